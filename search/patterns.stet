@@ -1,0 +1,92 @@
+// Lists the error patterns in the order that they're guessed.
+//
+// A pattern is a set of ranks, where the least trusted bit has rank 1. Those whose ranks add up to
+// the same sum are that sum's partitions into distinct parts. Lower sums come first, then fewer
+// parts, and then lower first parts, so the order begins:
+//
+//     {} {1} {2} {3} {1 2} {4} {1 3} {5} {1 4} {2 3} {6} {1 5} {2 4} {1 2 3}
+
+// A position in that order. The pattern is `parts[..count]`, in ascending order.
+pub type Patterns {
+  parts: List<Int>,
+  count: Size = 0,
+  top_rank: Size = 0,
+  pub readonly sum: Size = 0,
+} where count <= top_rank <= parts.size
+  tested claim is_pattern(@parts[..@count], @top_rank) and @parts[..@count].sum() == @sum
+
+// This allocates all the room that a message of up to `max_bits` bits can need.
+pub fn Patterns.new(max_bits: Size) -> Patterns { Patterns { parts: List.filled(max_bits, 0) } }
+
+// Goes back to the empty pattern, for a message of this many bits.
+pub fn Patterns.restart(edit self, bits: Size) {
+  require bits <= @parts.size
+
+  @count = 0
+  @sum = 0
+  @top_rank = bits
+}
+
+pub fn Patterns.ranks(self) -> [Int] { @parts[..@count] }
+
+// The last pattern flips every bit.
+pub fn Patterns.is_last(self) -> Bool { @count == @top_rank }
+
+// Moves to the next pattern.
+pub fn Patterns.advance(edit self) {
+  require not @is_last()
+  claim never allocates
+  tested claim comes_before((old self).ranks(), @ranks()) and @sum <= old @sum + 1
+
+  // Raise the last part that can go up by one, and share what's left among those after it.
+  var tail_sum = 0
+  for at in reverse 0..@count {
+    tail_sum += @parts[at]
+    raised = @parts[at] + 1
+    if least_sum(@count - at, raised) <= tail_sum {
+      spread(edit @parts[at..@count], tail_sum, raised, @top_rank)
+      return
+    }
+  }
+
+  if least_sum(@count + 1, 1) <= @sum {
+    @count += 1
+  } else {
+    @sum += 1
+
+    // No part is above the top rank, so a large sum can't be made of just a few.
+    @count = 1
+    while greatest_sum(@count, @top_rank) < @sum { @count += 1 }
+  }
+
+  spread(edit @parts[..@count], @sum, 1, @top_rank)
+}
+
+// Writes the first partition of `sum` whose parts are all from `low` to `high`. Each part is as low
+// as it can be without leaving more than the later ones can hold.
+fn spread(edit parts: [Int], sum: Int, low: Int, high: Int) {
+  var left = sum, least = low
+  for at in 0..parts.size {
+    part = max(least, left - greatest_sum(parts.size - at - 1, high))
+    parts[at] = part
+    left -= part
+    least = part + 1
+  }
+}
+
+// The least sum of `count` distinct parts that are `low` or more.
+fn least_sum(count: Int, low: Int) -> Int { count * low + count * (count - 1) / 2 }
+
+// The greatest sum of `count` distinct parts that are `high` or less.
+fn greatest_sum(count: Int, high: Int) -> Int { count * high - count * (count - 1) / 2 }
+
+spec fn is_pattern(ranks: [Int], top_rank: Int) -> Bool {
+  (every rank in ranks { 1 <= rank <= top_rank })
+    and every i in 1..ranks.size { ranks[i - 1] < ranks[i] }
+}
+
+spec fn comes_before(a: [Int], b: [Int]) -> Bool {
+  if a.sum() != b.sum() { return a.sum() < b.sum() }
+  if a.size != b.size { return a.size < b.size }
+  any i in 0..a.size { a[..i] == b[..i] and a[i] < b[i] }
+}
