@@ -1,0 +1,31 @@
+fn rank_all(edit ranking: Ranking, confidences: [F32]) -> List<Size> {
+  ranking.restart(confidences)
+  for _ in confidences { _ = ranking.rank_next() }
+  List.filled_by(confidences.size, i => ranking.position_of(i + 1))
+}
+
+test "ties go to the earlier bit, and extreme confidences keep their order" {
+  var ranking = Ranking(8)
+  infinity = F32.infinity()
+  tiniest = F32.from_bits(1)
+  confidences: [F32; 8] = [infinity, 0.0, 2.5, -0.0, F32.max_value(), tiniest, infinity, 0.0]
+  expect rank_all(edit ranking, confidences) == [1, 3, 7, 5, 2, 4, 0, 6]
+}
+
+test "it agrees with a stable sort, message after message" (messages: List<List<F32>>) {
+  var ranking = Ranking(messages.map(message => message.size).max() else 0)
+  for message in messages {
+    confidences = message.map(x => if x.is_nan() { F32(1) } else { x.abs() })
+    var positions = List.filled_by(confidences.size, i => i)
+    positions.sort_with((a, b) => confidences[a] < confidences[b])
+    expect rank_all(edit ranking, confidences) == positions
+  }
+}
+
+test "it agrees with a stable sort on messages that span several vectors" {
+  bits = each(31, 32, 33, 100, 257)
+  confidences = List.filled_by(bits, i => F32((bits - i) * 37 % 41))
+  var ranking = Ranking(300), positions = List.filled_by(bits, i => i)
+  positions.sort_with((a, b) => confidences[a] < confidences[b])
+  expect rank_all(edit ranking, confidences) == positions
+}
