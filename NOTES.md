@@ -12,7 +12,7 @@
 2. Up to my budget, every pattern is tried once, with none skipped and no higher sum before a lower.
    The least trusted bit has rank 1.
 3. The decoder stops at the first valid message, and never makes more guesses than my budget.
-4. If it gives up, it tells me so, and hands me no message.
+4. If it gives up, it tells me so, and leaves my bits as they arrived.
 5. Guessing allocates nothing.
 6. Parity checks only make it quicker: I get the same answer as from a test of those checks.
 7. The simulation never counts a valid but wrong message as a success.

@@ -1,0 +1,101 @@
+import noiseguess { Decoder, Repair }
+import random
+import ./plain { bits_of }
+
+fn has_even_parity(message: [Bool]) -> Bool { message.count(bit => bit) % 2 == 0 }
+
+test "a valid message is left as it is, on the first guess" {
+  var decoder = Decoder(8), bits = bits_of("0110")
+  expect decoder.decode(edit bits, [1.0, 1.0, 1.0, 1.0], 1, has_even_parity)
+    == :found(Repair { flips: 0, guesses: 1 })
+
+  expect bits == bits_of("0110")
+}
+
+test "the least trusted bit is flipped first" {
+  var decoder = Decoder(8), bits = bits_of("0111")
+  expect decoder.decode(edit bits, [0.9, 0.8, 0.1, 0.7], 9, has_even_parity)
+    == :found(Repair { flips: 1, guesses: 2 })
+
+  expect bits == bits_of("0101")
+}
+
+test "giving up changes nothing, and says whether a larger budget could help" {
+  var decoder = Decoder(3), bits = bits_of("010")
+  budget = each(0, 1, 7, 8, 9, 1 << 56)
+  expect decoder.decode(edit bits, [3.0, 2.0, 1.0], budget, _ => false)
+    == :gave_up(if budget < 8 { :out_of_budget } else { :no_valid_message })
+
+  expect bits == bits_of("010")
+}
+
+test "a budget of 0 doesn't even accept a valid message" {
+  var decoder = Decoder(2), bits = bits_of("11")
+  expect decoder.decode(edit bits, [1.0, 1.0], 0, has_even_parity) == :gave_up(:out_of_budget)
+}
+
+test "an empty message has one pattern" {
+  var decoder = Decoder(0), bits = bits_of("")
+  expect decoder.decode(edit bits, [], 5, _ => true) == :found(Repair { flips: 0, guesses: 1 })
+  expect decoder.decode(edit bits, [], 5, _ => false) == :gave_up(:no_valid_message)
+}
+
+test "bad arguments are refused, even if the message is valid" {
+  var decoder = Decoder(2), two = bits_of("00"), three = bits_of("000")
+  expect decoder.decode(edit three, [1.0, 1.0, 1.0], 9, _ => true) fails :too_long(3, 2)
+  expect decoder.decode(edit two, [1.0], 9, _ => true) fails :wrong_confidence_count(2, 1)
+
+  bad = each(F32(-0.5), F32.nan(), -F32.infinity())
+  expect decoder.decode(edit two, [1.0, bad], 9, _ => true) fails :bad_confidence(1)
+}
+
+// A confidence has only a few values, so that ties are common.
+type Trust = Int where 0 <= it <= 5
+type SoftBits = List<(Bool, Trust)> where it.size <= 12
+data Call { soft_bits: SoftBits, budget: u8, valid_guess: u8 }
+type Calls = List<Call> where it.size <= 4
+
+test "one decoder makes the plain one's guesses, and stops at the first valid one" (calls: Calls) {
+  var decoder = Decoder(12)
+  for call in calls {
+    received = call.soft_bits.map(((bit, _)) => bit)
+    confidences = call.soft_bits.map(((_, trust)) => F32(trust))
+    expected = plain.guesses(received, confidences, call.budget)
+    valid = expected.get(call.valid_guess)
+
+    var bits = copy received, tested = List<List<Bool>>()
+    outcome = decoder.decode(edit bits, confidences, call.budget, message => {
+      tested.push(copy message)
+      valid is some(sent) and message == sent
+    })
+
+    expect tested == expected.first_items(Int(call.valid_guess) + 1)
+    expect bits == (valid else received)
+    match outcome {
+      :found(repair) => {
+        expect valid is not none and repair.guesses == tested.size
+        expect repair.flips
+          == List.filled_by(received.size, i => received[i] != bits[i]).count(x => x)
+      }
+      :gave_up(reason) => {
+        expect valid is none
+        expect (reason == :no_valid_message) == (tested.size == 1 << received.size)
+      }
+    }
+  }
+}
+
+test "a message of real length gets the plain decoder's first 3,000 guesses" {
+  bits = each(20, 100, 128)
+  var rng = random.new(bits), decoder = Decoder(128), tested = List<List<Bool>>()
+  received = List.filled_by(bits, _ => rng.chance(0.5))
+  confidences = List.filled_by(bits, _ => F32(rng.float()))
+  var guess = copy received
+  outcome = decoder.decode(edit guess, confidences, 3_000, message => {
+    tested.push(copy message)
+    false
+  })
+
+  expect outcome == :gave_up(:out_of_budget) and guess == received
+  expect tested == plain.guesses(received, confidences, 3_000)
+}
