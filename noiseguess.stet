@@ -12,8 +12,13 @@
 
 pub module
 
+import ./search/parity
 import ./search/patterns { Patterns }
 import ./search/ranking { Ranking }
+
+pub type ParityCheck = parity.ParityCheck
+pub type ParityChecks = parity.ParityChecks
+pub type CheckError = parity.CheckError
 
 pub type Outcome = found(Repair) | gave_up(GiveUp)
 

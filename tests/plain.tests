@@ -1,7 +1,13 @@
 // A slow and obvious decoder, written from the spec, that shares no code with the real one.
 
+import noiseguess { ParityCheck }
+
 // Reads bits from text such as "0110".
 pub fn bits_of(text: Str) -> List<Bool> { text.bytes.map(digit => digit == '1') }
+
+pub fn passes(checks: [ParityCheck], message: [Bool]) -> Bool {
+  checks.all(check => check.positions.count(at => message[at]) % 2 == Int(check.is_odd))
+}
 
 // Returns the messages that should be tested, in order, up to the budget.
 pub fn guesses(received: [Bool], confidences: [F32], budget: Size) -> List<List<Bool>> {
