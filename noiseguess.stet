@@ -36,6 +36,7 @@ pub type InputError =
   | too_long(bits: Size, max_bits: Size)
   | wrong_confidence_count(bits: Size, confidences: Size)
   | bad_confidence(position: Size)
+  | wrong_length_for_code(bits: Size, code_bits: Size)
 
 InputError is Shown {
   fn text(self) -> Text {
@@ -44,17 +45,29 @@ InputError is Shown {
       :wrong_confidence_count(bits, confidences) =>
         "{bits} bits came with {confidences} confidences"
       :bad_confidence(position) => "the confidence of bit {position} is negative or NaN"
+      :wrong_length_for_code(bits, code_bits) =>
+        "the message has {bits} bits, but its code has {code_bits}"
     }
   }
 }
 
 // The memory that guessing works in. One decoder can serve any number of codes, and nothing from
 // one message affects the next.
-pub type Decoder { pub readonly max_bits: Size, ranking: Ranking, patterns: Patterns }
+pub type Decoder {
+  pub readonly max_bits: Size,
+  ranking: Ranking,
+  patterns: Patterns,
+  columns: List<u64>,  // How each ranked bit changes the syndrome, from rank 1 upward.
+}
 
 // Makes a decoder for messages of up to `max_bits` bits. Its methods never allocate.
 pub fn Decoder.new(max_bits: Size) -> Decoder {
-  Decoder { max_bits, ranking: Ranking(max_bits), patterns: Patterns(max_bits) }
+  Decoder {
+    max_bits,
+    ranking: Ranking(max_bits),
+    patterns: Patterns(max_bits),
+    columns: List.filled(max_bits, u64(0)),
+  }
 }
 
 // Changes `message` into the first guess that passes `is_valid`, which is called at most `budget`
@@ -76,23 +89,81 @@ pub fn Decoder.decode(
   tested claim if fails or result is :gave_up(_) { message == old message }
   claim never allocates
 
+  check_input(message.size, confidences, @max_bits)
+
+  // With no checks to go by, the syndrome is always 0, and so every guess is tested.
+  @search(edit message, confidences, budget, 0, _ => 0, is_valid)
+}
+
+// Does what `decode` does with `checks.accepts` as its test, but many times faster.
+//
+// If a valid message has to meet some other rule too, pass that as `is_valid`. It's only asked
+// about guesses that pass the checks, and the budget counts every guess.
+pub fn Decoder.decode_linear(
+  edit self,
+  edit message: [Bool],
+  confidences: [F32],
+  budget: Size,
+  checks: ParityChecks,
+  is_valid: fn([Bool]) -> Bool = any_message,
+) -> Outcome fails InputError {
+  claim if succeeds and result is :found(repair) {
+    checks.accepts(message) and is_valid(message) and 1 <= repair.guesses <= budget
+  }
+
+  tested claim if fails or result is :gave_up(_) { message == old message }
+  claim never allocates
+
+  check_input(message.size, confidences, @max_bits)
+  if message.size != checks.bits { fail :wrong_length_for_code(message.size, checks.bits) }
+  @search(
+    edit message,
+    confidences,
+    budget,
+    parity.quick_syndrome(checks, message),
+    position => parity.quick_column(checks, position),
+    guess => checks.accepts(guess) and is_valid(guess),
+  )
+}
+
+// The test for a code that has no rule but its parity checks.
+pub fn any_message(_message: [Bool]) -> Bool { true }
+
+// Goes through the patterns, and tests each one whose columns cancel the syndrome. The others are
+// known to be invalid, so they use up a guess without touching the message.
+fn Decoder.search(
+  edit self,
+  edit message: [Bool],
+  confidences: [F32],
+  budget: Size,
+  syndrome: u64,
+  column_at: fn(Size) -> u64,
+  is_valid: fn([Bool]) -> Bool,
+) -> Outcome {
+  claim if result is :found(repair) { is_valid(message) and 1 <= repair.guesses <= budget }
+
   bits = message.size
-  check_input(bits, confidences, @max_bits)
   @ranking.restart(confidences)
   @patterns.restart(bits)
 
   for guesses in 1..=budget {
-    flip(edit message, @patterns, @ranking)
-    if is_valid(message) {
-      return :found(Repair { flips: @patterns.ranks().size, guesses })
+    var left = syndrome
+    for rank in @patterns.ranks() { left ^= @columns[rank - 1] }
+    if left == 0 {
+      flip(edit message, @patterns, @ranking)
+      if is_valid(message) {
+        return :found(Repair { flips: @patterns.ranks().size, guesses })
+      }
+
+      flip(edit message, @patterns, @ranking)
     }
 
-    flip(edit message, @patterns, @ranking)
     if @patterns.is_last() { return :gave_up(:no_valid_message) }
     @patterns.advance()
 
     // A pattern's ranks are never above its sum.
-    if @ranking.ranked < min(@patterns.sum, bits) { _ = @ranking.rank_next() }
+    ranked = @ranking.ranked
+    if ranked < min(@patterns.sum, bits) { @columns[ranked] = column_at(@ranking.rank_next()) }
   }
 
   :gave_up(:out_of_budget)

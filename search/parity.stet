@@ -54,6 +54,17 @@ pub fn ParityChecks.accepts(self, message: [Bool]) -> Bool {
   message.size == @bits and @banks.all(bank => bank.syndrome(message) == 0)
 }
 
+// A search keeps track of just the first 64 checks, and only asks `accepts` about a guess that
+// passes those. This returns a bit for each of them that the message fails.
+pub fn quick_syndrome(checks: ParityChecks, message: [Bool]) -> u64 {
+  checks.banks[0].syndrome(message)
+}
+
+// Returns the bits of the quick syndrome that change when this position is flipped.
+pub fn quick_column(checks: ParityChecks, position: Size) -> u64 {
+  checks.banks[0].columns[position]
+}
+
 // Returns a bit for each check that the message fails.
 simd fn Bank.syndrome(self, message: [Bool]) -> u64 {
   require message.size == @columns.size

@@ -13,7 +13,6 @@ pub type Patterns {
   top_rank: Size = 0,
   pub readonly sum: Size = 0,
 } where count <= top_rank <= parts.size
-  tested claim is_pattern(@parts[..@count], @top_rank) and @parts[..@count].sum() == @sum
 
 // This allocates all the room that a message of up to `max_bits` bits can need.
 pub fn Patterns.new(max_bits: Size) -> Patterns { Patterns { parts: List.filled(max_bits, 0) } }
@@ -36,7 +35,9 @@ pub fn Patterns.is_last(self) -> Bool { @count == @top_rank }
 pub fn Patterns.advance(edit self) {
   require not @is_last()
   claim never allocates
-  tested claim comes_before((old self).ranks(), @ranks()) and @sum <= old @sum + 1
+  tested claim if (old self).is_valid() {
+    @is_valid() and comes_before((old self).ranks(), @ranks()) and @sum <= old @sum + 1
+  }
 
   // Raise the last part that can go up by one, and share what's left among those after it.
   var tail_sum = 0
@@ -80,8 +81,10 @@ fn least_sum(count: Int, low: Int) -> Int { count * low + count * (count - 1) / 
 // The greatest sum of `count` distinct parts that are `high` or less.
 fn greatest_sum(count: Int, high: Int) -> Int { count * high - count * (count - 1) / 2 }
 
-spec fn is_pattern(ranks: [Int], top_rank: Int) -> Bool {
-  (every rank in ranks { 1 <= rank <= top_rank })
+spec fn Patterns.is_valid(self) -> Bool {
+  ranks = @parts[..@count]
+  ranks.sum() == @sum
+    and (every rank in ranks { 1 <= rank <= @top_rank })
     and every i in 1..ranks.size { ranks[i - 1] < ranks[i] }
 }
 

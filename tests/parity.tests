@@ -1,4 +1,4 @@
-import noiseguess { ParityCheck, ParityChecks }
+import noiseguess { Decoder, ParityCheck, ParityChecks, Repair }
 import random
 import ./plain { bits_of }
 
@@ -55,4 +55,90 @@ test "a check with a bad position is refused" {
     1,
     2,
   )
+}
+
+test "soft guessing mends two errors in a Hamming word, which the code alone can't" {
+  var decoder = Decoder(7), bits = bits_of("1110010")
+  confidences: [F32; 7] = [0.2, 3.0, 3.0, 3.0, 3.0, 3.0, 0.1]
+  expect decoder.decode_linear(edit bits, confidences, 100, hamming_7_4())
+    == :found(Repair { flips: 2, guesses: 5 })
+
+  expect bits == bits_of("0110011")
+}
+
+test "checks give the same outcome as a test of them, whatever the budget" (seed: u16) {
+  var rng = random.new(seed), decoder = Decoder(100)
+  bits = each(0, 1, 5, 9, 24, 100)
+  sent = List.filled_by(bits, _ => rng.chance(0.5))
+  checks = random_checks(edit rng, sent, rng.below(11))
+  received = List.filled_by(bits, _ => rng.chance(0.5))
+  confidences = List.filled_by(bits, _ => F32(rng.below(20)))
+  budget = rng.below(400)
+
+  var quick = copy received, slow = copy received
+  outcome = decoder.decode_linear(edit quick, confidences, budget, ParityChecks(bits, checks))
+  expect outcome == decoder.decode(edit slow, confidences, budget, m => plain.passes(checks, m))
+  expect quick == slow
+}
+
+test "every guess is reached on its turn, and not with one guess less in the budget" {
+  bits = each(8, 70)
+  var rng = random.new(bits), decoder = Decoder(bits)
+  received = List.filled_by(bits, _ => rng.chance(0.5))
+  confidences = List.filled_by(bits, _ => F32(rng.float()))
+  for before, only_valid in plain.guesses(received, confidences, 400) {
+    checks = ParityChecks(bits, List.filled_by(bits, at => {
+      ParityCheck { positions: [at], is_odd: only_valid[at] }
+    }))
+
+    var message = copy received
+    expect decoder.decode_linear(edit message, confidences, before, checks)
+      == :gave_up(:out_of_budget)
+
+    expect decoder.decode_linear(edit message, confidences, before + 1, checks) is :found(repair)
+      and repair.guesses == before + 1
+
+    expect message == only_valid
+  }
+}
+
+test "a guess that passes the first 64 checks still has to pass the rest" {
+  var checks = List.filled(64, ParityCheck { positions: [0] })
+  checks.push(ParityCheck { positions: [2] })
+  var decoder = Decoder(3), bits = bits_of("101")
+  expect decoder.decode_linear(edit bits, [1.0, 2.0, 3.0], 99, ParityChecks(3, checks))
+    == :found(Repair { flips: 2, guesses: 6 })
+
+  expect bits == bits_of("000")
+}
+
+test "a further rule is asked about each word that passes the checks, in order" {
+  checks = hamming_7_4()
+  received = bits_of("1010011")
+  confidences: [F32; 7] = [4.0, 2.0, 7.0, 1.0, 3.0, 6.0, 5.0]
+  var decoder = Decoder(7), bits = copy received, asked = List<List<Bool>>()
+  outcome = decoder.decode_linear(edit bits, confidences, 128, checks, message => {
+    asked.push(copy message)
+    false
+  })
+
+  expect outcome == :gave_up(:no_valid_message) and bits == received
+  expect asked == plain.guesses(received, confidences, 128).filter(word => checks.accepts(word))
+}
+
+test "a message of the wrong length for its code is refused" {
+  var decoder = Decoder(7), bits = bits_of("00")
+  expect decoder.decode_linear(
+    edit bits,
+    [1.0, 1.0],
+    9,
+    hamming_7_4(),
+  ) fails :wrong_length_for_code(2, 7)
+
+  expect decoder.decode_linear(
+    edit bits,
+    [1.0, -1.0],
+    9,
+    ParityChecks(2, []),
+  ) fails :bad_confidence(1)
 }
