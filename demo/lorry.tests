@@ -1,0 +1,44 @@
+import noiseguess { Repair }
+
+const mild = Settings { messages: 300, noise: 0.4, budget: 300, seed: 1, uses_checks: true }
+
+test "with no noise, every message is intact and the dashboard shows each tyre's pressure" {
+  tallies = simulate_drive(Settings { ..mild, messages: 20, noise: 0.0 })
+  expect tallies.map(tally => tally.intact) == [4, 4, 3, 3, 3, 3]
+  expect tallies.sum(tally => tally.sent()) == 20
+  for index, tally in tallies {
+    expect (Int(try tally.last_pressure) - Wheel.all[index].kilopascals).abs() <= 4
+  }
+}
+
+test "in mild noise, nearly every damaged message is repaired" {
+  tallies = simulate_drive(mild)
+  expect tallies.all(tally => tally.sent() == 50 and tally.repaired > 0)
+  expect tallies.sum(tally => tally.intact + tally.repaired) >= 290
+}
+
+test "in pure noise, a weak code gives wrong messages and a strong one gives up" {
+  tallies = simulate_drive(Settings { ..mild, messages: 60, noise: 100.0, budget: 3_000 })
+  expect tallies.all(tally => tally.intact == 0 and tally.repaired == 0)
+  expect tallies[Int(Wheel.front_left)].wrong == 10
+  expect tallies[Int(Wheel.rear_left)] == Tally { gave_up: 10 }
+}
+
+test "parity checks don't change what becomes of any wheel's messages" (seed: u8) {
+  settings = Settings { ..mild, messages: 12, noise: 0.55, budget: 100, seed }
+  expect simulate_drive(settings) == simulate_drive(Settings { ..settings, uses_checks: false })
+}
+
+test "a wrong message is counted as wrong, even if it arrived valid" {
+  flips = each(0, 2)
+  expect judge(:found(Repair { flips, guesses: 1 }), [true, true], [false, false]) == :wrong
+}
+
+// A level crosses 0 when the noise is over 2 standard deviations, which it is 2.275% of the time.
+test "the air flips as many bits as Gaussian noise should" {
+  sent = List.filled_by(40_000, i => i % 2 == 0)
+  var rng = random.new(7), heard = copy sent, confidences = List.filled(sent.size, F32(0))
+  transmit(sent, 0.5, edit rng, edit heard, edit confidences)
+  flipped = List.filled_by(sent.size, i => heard[i] != sent[i]).count(is_flipped => is_flipped)
+  expect (flipped - 910).abs() < 120
+}
