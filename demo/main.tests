@@ -1,0 +1,31 @@
+import system { FakeEnv, FakeLog, FakeStdout }
+
+fn run(take arguments: List<Text>) -> (u8, Text) {
+  var stdout = FakeStdout.new()
+  code = with Console = edit stdout, Log = FakeLog.new(), Env = FakeEnv { arguments } { main() }
+  (code, stdout.out.utf8_lossy())
+}
+
+test "each count goes in its own column, and the last row adds them up" {
+  tallies = [
+    Tally { intact: 1_000, repaired: 200, wrong: 30, gave_up: 4, last_pressure: 851 },
+    Tally { gave_up: 5 },
+  ]
+
+  expect report(tallies).lines() == [
+    "wheel        code         bits   sent  intact  repaired  wrong  gave up  last kPa",
+    "front left   Hamming        88  1,234   1,000       200     30        4       851",
+    "front right  parity grid    99      5       0         0      0        5         -",
+    "all                             1,239   1,000       200     30        9",
+  ]
+}
+
+test "the options reach the simulation" {
+  (code, text) = run(["--messages", "24", "--noise", "0.6", "--budget", "20", "--seed", "9"])
+  settings = Settings { messages: 24, noise: 0.6, budget: 20, seed: 9, uses_checks: true }
+  expect code == 0 and text == report(lorry.simulate_drive(settings))
+}
+
+test "a number that's out of range is refused" {
+  expect run([each("--noise=-1", "--noise=nan", "--budget=-1", "--messages=-1")]) == (2, "")
+}
