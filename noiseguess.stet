@@ -146,10 +146,11 @@ fn Decoder.search(
   @ranking.restart(confidences)
   @patterns.restart(bits)
 
-  for guesses in 1..=budget {
-    var left = syndrome
-    for rank in @patterns.ranks() { left ^= @columns[rank - 1] }
-    if left == 0 {
+  var guesses = 0
+  while guesses < budget {
+    // The pattern that this stops at is a guess too, so the budget has to have room for it.
+    guesses += @patterns.skip_misses(syndrome, @columns, budget - guesses - 1) + 1
+    if @patterns.syndrome_after(syndrome, @columns) == 0 {
       flip(edit message, @patterns, @ranking)
       if is_valid(message) {
         return :found(Repair { flips: @patterns.ranks().size, guesses })

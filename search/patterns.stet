@@ -63,6 +63,50 @@ pub fn Patterns.advance(edit self) {
   spread(edit @parts[..@count], @sum, 1, @top_rank)
 }
 
+// Returns what's left of the syndrome once this pattern's bits are flipped. `columns` has each
+// rank's effect on it, from rank 1 upward.
+pub fn Patterns.syndrome_after(self, syndrome: u64, columns: [u64]) -> u64 {
+  with_flips(syndrome, @ranks(), columns)
+}
+
+// Advances past up to `limit` patterns that don't cancel the syndrome, and returns how many.
+//
+// This is the hot loop of a long search. It only moves the last three parts, which stay in
+// registers, so it also stops where `advance` would have to change an earlier one.
+pub fn Patterns.skip_misses(edit self, syndrome: u64, columns: [u64], limit: Size) -> Size {
+  claim result <= limit
+
+  if @count < 3 { return 0 }
+  at = @count - 3
+  wanted = with_flips(syndrome, @parts[..at], columns)
+  var low = @parts[at], middle = @parts[at + 1], high = @parts[at + 2], skipped = 0
+  while skipped < limit and (columns[low - 1] ^ columns[middle - 1] ^ columns[high - 1]) != wanted {
+    if middle + 2 < high {
+      middle += 1
+      high -= 1
+    } else {
+      rest = middle + high - 1
+      if rest < least_sum(2, low + 2) { break }
+      low += 1
+      middle = max(low + 1, rest - @top_rank)
+      high = rest - middle
+    }
+
+    skipped += 1
+  }
+
+  @parts[at] = low
+  @parts[at + 1] = middle
+  @parts[at + 2] = high
+  skipped
+}
+
+fn with_flips(syndrome: u64, ranks: [Int], columns: [u64]) -> u64 {
+  var left = syndrome
+  for rank in ranks { left ^= columns[rank - 1] }
+  left
+}
+
 // Writes the first partition of `sum` whose parts are all from `low` to `high`. Each part is as low
 // as it can be without leaving more than the later ones can hold.
 fn spread(edit parts: [Int], sum: Int, low: Int, high: Int) {

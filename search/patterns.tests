@@ -1,3 +1,5 @@
+import random
+
 fn first_patterns(bits: Size, limit: Size) -> List<List<Int>> {
   var patterns = Patterns(bits), listed = List<List<Int>>()
   patterns.restart(bits)
@@ -51,4 +53,28 @@ test "a restart forgets the last message" {
   expect patterns.ranks().is_empty() and patterns.sum == 0
   patterns.advance()
   expect patterns.ranks() == [1] and patterns.is_last()
+}
+
+// The columns have few bits, so that many patterns cancel the syndrome.
+test "skipping lands where advancing would, and passes only misses" (seed: u16) {
+  bits = each(3, 6, 10, 40)
+  var rng = random.new(seed), quick = Patterns(bits), slow = Patterns(bits)
+  columns = List.filled_by(bits, _ => u64(rng.below(16)))
+  syndrome = u64(rng.below(16))
+  quick.restart(bits)
+  slow.restart(bits)
+  for _ in 0..300 {
+    limit = rng.below(12)
+    skipped = quick.skip_misses(syndrome, columns, limit)
+    expect skipped <= limit
+    for _ in 0..skipped {
+      expect slow.syndrome_after(syndrome, columns) != 0
+      slow.advance()
+    }
+
+    expect quick.ranks() == slow.ranks() and quick.sum == slow.sum
+    if slow.is_last() { return }
+    quick.advance()
+    slow.advance()
+  }
 }
