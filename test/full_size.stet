@@ -1,0 +1,70 @@
+// Runs the built package at sizes that would be too slow for an ordinary test.
+
+import noiseguess { Decoder, ParityCheck, ParityChecks, Repair }
+import ../demo/codes
+import ../demo/lorry { Settings }
+
+fn check(holds: Bool, rule: Str) {
+  if not holds { panic("it isn't true that {rule}") }
+}
+
+fn drive_a_hundred_thousand_messages() {
+  settings = Settings { messages: 100_000, noise: 0.38, budget: 10_000, seed: 1, uses_checks: true }
+  start = Clock.monotonic()
+  tallies = lorry.simulate_drive(settings)
+  check(Clock.monotonic() - start < 10s, "100,000 messages take only seconds")
+  check(tallies.sum(tally => tally.sent()) == 100_000, "every message is counted")
+  check(tallies.sum(tally => tally.repaired) > 30_000, "about a third are repaired")
+  check(tallies.sum(tally => tally.wrong + tally.gave_up) < 200, "few are wrong or lost")
+  check(
+    tallies == lorry.simulate_drive(Settings { ..settings, uses_checks: false }),
+    "parity checks don't change the counts",
+  )
+}
+
+fn try_every_pattern_of_22_bits() {
+  bits = 22
+  var decoder = Decoder(bits), message = List.filled(bits, false)
+  var seen = List.filled(1 << bits, false), last_sum = 0
+  confidences = List.filled_by(bits, at => F32(at))  // So position `at` has rank `at + 1`.
+  outcome = decoder.decode(edit message, confidences, 1 << 56, guess => {
+    var sum = 0
+    for at, is_flipped in guess { sum += Int(is_flipped) * (at + 1) }
+    check(sum >= last_sum, "no higher sum comes before a lower")
+    check(not replace(edit seen[Int(codes.read_number(guess))], true), "no pattern comes twice")
+    last_sum = sum
+    false
+  })
+
+  check(outcome == :gave_up(:no_valid_message), "the decoder says that it tried everything")
+  check(seen.all(is_seen => is_seen), "no pattern is skipped")
+
+  // Only the very last pattern passes these.
+  all_set = ParityChecks(bits, List.filled_by(bits, at => {
+    ParityCheck { positions: [at], is_odd: true }
+  }))
+
+  check(
+    decoder.decode_linear(edit message, confidences, 1 << 56, all_set)
+      == :found(Repair { flips: bits, guesses: 1 << bits }),
+    "a search by parity checks counts every pattern",
+  )
+}
+
+fn repair_a_million_bits() {
+  bits = 1_000_000
+  var decoder = Decoder(bits), message = List.filled(bits, false)
+  confidences = List.filled_by(bits, at => F32(bits - at))
+  damaged: List<Size> = [bits - 3, bits - 20, bits - 41]
+  for at in damaged { message[at] = true }
+  checks = ParityChecks(bits, List.filled_by(100, i => ParityCheck { positions: [bits - 1 - i] }))
+  outcome = decoder.decode_linear(edit message, confidences, 1_000_000, checks)
+  check(outcome is :found(repair) and repair.flips == 3, "a long message is repaired")
+  check(not message.has(true), "the repair is the right one")
+}
+
+fn main() {
+  drive_a_hundred_thousand_messages()
+  try_every_pattern_of_22_bits()
+  repair_a_million_bits()
+}
