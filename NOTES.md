@@ -16,3 +16,11 @@
 5. Guessing allocates nothing.
 6. Parity checks only make it quicker: I get the same answer as from a test of those checks.
 7. The simulation never counts a valid but wrong message as a success.
+
+## Other rules
+- Of two bits with the same confidence, the earlier one gets the lower rank. -0 ties with 0, and an
+  infinite confidence is allowed. Such a bit can still be flipped, since only its rank counts.
+- If the budget runs out on the very last pattern, the reason given is `no_valid_message`.
+- A message that's longer than the decoder's `max_bits` is refused.
+- A parity check that names a bit twice, or one past the message's end, is refused.
+- In the demo, `--noise` is from 0 to 100, and the same seed gives the same counts.

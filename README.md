@@ -1,2 +1,101 @@
 # noiseguess
-A decoder that repairs short messages in any code, by trying the likeliest error patterns first.
+A decoder that repairs short messages in any code. Give it the received bits, a confidence for each,
+and a test for valid messages. It ranks the bits from the least trusted upward, and flips sets of
+them in order of their summed ranks, until the test passes or the budget of guesses runs out. The
+method is known as ORBGRAND.
+
+## Using it
+Add the package to your program with `stet add PATH/TO/THIS/FOLDER radio/noiseguess`.
+
+```stet
+import radio/noiseguess { Decoder, ParityCheck, ParityChecks }
+
+// Any rule can be a code. In this one, a valid message has exactly three bits set.
+fn has_three_set(message: [Bool]) -> Bool { message.count(bit => bit) == 3 }
+
+fn main() {
+  var decoder = Decoder(max_bits: 128)  // Make one, and use it for every message and code.
+  confidences: [F32; 7] = [0.2, 3.0, 2.5, 2.8, 3.1, 2.9, 0.1]
+
+  var bits = [true, true, true, false, false, false, true]
+  match decoder.decode(edit bits, confidences, 1_000, has_three_set) {
+    :found(repair) => Console.print("{bits} on guess {repair.guesses}")
+    :gave_up(reason) => Console.print("gave up: {reason.name}")
+  }
+
+  // A linear code, such as this Hamming code, can give its parity checks in place of a test.
+  hamming = ParityChecks(7, [
+    ParityCheck { positions: [0, 2, 4, 6] },
+    ParityCheck { positions: [1, 2, 5, 6] },
+    ParityCheck { positions: [3, 4, 5, 6] },
+  ])
+
+  var word = [true, true, true, false, false, true, false]
+  match decoder.decode_linear(edit word, confidences, 1_000, hamming) {
+    :found(repair) => Console.print("{word} on guess {repair.guesses}")
+    :gave_up(reason) => Console.print("gave up: {reason.name}")
+  }
+}
+```
+```text
+[true, true, true, false, false, false, false] on guess 2
+[false, true, true, false, false, true, true] on guess 5
+```
+
+- **The bits are repaired in place.** They only change if the outcome is `:found`.
+- **Giving up** is `:out_of_budget`, or `:no_valid_message` if every pattern was tried.
+- **A confidence** is 0 or more, and only their order matters. For a log-likelihood ratio, pass its
+  absolute value. A negative or NaN one, or a list of the wrong length, fails with an `InputError`.
+- **The budget** counts the first guess, which is that the bits arrived intact.
+- **A valid message may still be the wrong one.** Under heavy noise, a code with `r` check bits
+  passes about one guess in 2^r by luck, so keep the budget far below 2^r.
+- **Parity checks** can be any in number. Give one `is_odd: true` if it wants an odd count, as some
+  of a CRC's do. demo/codes.stet works out a CRC's checks from its encoder. If a valid message has
+  to meet another rule too, pass that test as `decode_linear`'s last argument.
+
+## The lorry
+The demo simulates six tyre-pressure sensors, each with its own code, and one receiver. Gaussian
+noise is added to every bit, and more of it for the wheels that are further from the cab.
+
+```text
+$ stet build demo/main.stet -o tmp/lorry
+$ tmp/lorry
+wheel        code         bits     sent  intact  repaired  wrong  gave up  last kPa
+front left   Hamming        88   16,667  14,361     2,303      3        0       853
+front right  parity grid    99   16,667  14,056     2,611      0        0       848
+drive left   CRC-16         96   16,667  11,094     5,573      0        0       758
+drive right  Fletcher-16    96   16,667  11,123     5,533     11        0       763
+rear left    CRC-24        104   16,666   6,942     9,711      0       13       897
+rear right   mod 1000003   100   16,666   7,229     9,359     68       10       536
+all                             100,000  64,805    35,090     82       23
+```
+`wrong` counts messages that were valid, but weren't the ones sent. To see many more of those, run
+`tmp/lorry --noise 0.6 --messages 6000`. `--help` lists the other options.
+
+## Speed
+On one core of a Xeon server, the run above takes 0.1 s. bench/main.stet times the decoder alone, on
+100-bit messages with 40 checks:
+
+| | `decode`, testing the same checks | `decode_linear` |
+|-|-:|-:|
+| An intact message | 45 ns | 60 ns |
+| A mildly noisy message, on average | 210 ns | 120 ns |
+| Each guess of a long search | 40 to 45 ns | 2 to 4 ns |
+
+## What's proved
+For the codes that the demo and the benchmark pass in:
+- When a message is reported as found, it passes the code's test, and the reported number of guesses
+  is within the budget. `decode_linear`'s also passes `ParityChecks.accepts`. That `accepts` agrees
+  with the checks that you listed is only tested.
+- `decode` and `decode_linear` allocate nothing. Your own test might.
+- The simulation's verdict on a message is a success exactly when it was found and equals the one
+  sent, and is `wrong` exactly when it was found and doesn't. Adding up the verdicts is only tested.
+
+## What's only tested
+- Every pattern is tried once, with none skipped and no higher sum before a lower. The tests compare
+  the guesses with those of a plain decoder, and go through all 4 million patterns of 22 bits.
+- The ranking, stopping at the first valid message, using the whole budget and no more, and leaving
+  the bits as they were after giving up.
+- Parity checks give the same outcome as a test of those checks.
+
+Indexes and arithmetic that aren't proved safe are checked at run time.
