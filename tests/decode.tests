@@ -1,4 +1,4 @@
-import noiseguess { Decoder, Repair }
+import noiseguess { CheckError, Decoder, InputError, Repair }
 import random
 import ./plain { bits_of }
 
@@ -98,4 +98,13 @@ test "a message of real length gets the plain decoder's first 3,000 guesses" {
 
   expect outcome == :gave_up(:out_of_budget) and guess == received
   expect tested == plain.guesses(received, confidences, 3_000)
+}
+
+test "a refusal says what was wrong" {
+  expect "{InputError.too_long(9, 8)}" == "the message has 9 bits, but max_bits is 8"
+  expect "{InputError.wrong_confidence_count(9, 8)}" == "9 bits came with 8 confidences"
+  expect "{InputError.bad_confidence(3)}" == "the confidence of bit 3 is negative or NaN"
+  expect "{InputError.wrong_length_for_code(9, 8)}" == "the message has 9 bits, but its code has 8"
+  expect "{CheckError.outside_message(1, 9)}" == "check 1 has bit 9, which is past the end"
+  expect "{CheckError.repeated_position(1, 2)}" == "check 1 has bit 2 twice"
 }
