@@ -12,6 +12,8 @@
 
 pub module
 
+import ./search/guess { Guesser }
+import ./search/listed
 import ./search/parity
 import ./search/patterns { Patterns }
 import ./search/ranking { Ranking }
@@ -75,7 +77,7 @@ pub fn Decoder.new(max_bits: Size) -> Decoder {
 //
 // A confidence is 0 or more, and a higher one means that its bit is more trusted. Only their order
 // matters. For a log-likelihood ratio, pass its absolute value.
-pub fn Decoder.decode(
+pub simd fn Decoder.decode(
   edit self,
   edit message: [Bool],
   confidences: [F32],
@@ -90,9 +92,35 @@ pub fn Decoder.decode(
   claim never allocates
 
   check_input(message.size, confidences, @max_bits)
+  if budget == 0 { return :gave_up(:out_of_budget) }
+  if is_valid(message) { return :found(Repair { flips: 0, guesses: 1 }) }
+
+  bits = message.size
+  @ranking.restart(confidences)
+  var sum: Size = 1, guesses: Size = 1
+  if bits <= guess.max_bits {
+    var guesser = Guesser(message), attempt = [false; guess.max_bits]
+    while sum <= min(bits, listed.top_sum) {
+      guesser.set_rank(@ranking.rank_next(), sum)
+      end = Int(listed.starts[sum + 1])
+      while guesses < min(end, budget) {
+        pattern = listed.masks[guesses]
+        guesses += 1
+        guesser.write(pattern, edit attempt)
+        if is_valid(attempt[..bits]) {
+          message.copy_from(attempt[..bits])
+          return :found(Repair { flips: pattern.count_ones(), guesses })
+        }
+      }
+
+      if guesses < end { return :gave_up(:out_of_budget) }
+      sum += 1
+    }
+  }
 
   // With no checks to go by, the syndrome is always 0, and so every guess is tested.
-  @search(edit message, confidences, budget, 0, _ => 0, is_valid)
+  @columns[..@ranking.ranked].fill(0)
+  @search(edit message, sum, guesses, budget, 0, _ => 0, is_valid)
 }
 
 // Does what `decode` does with `checks.accepts` as its test, but a long search is ten times faster.
@@ -116,25 +144,29 @@ pub fn Decoder.decode_linear(
 
   check_input(message.size, confidences, @max_bits)
   if message.size != checks.bits { fail :wrong_length_for_code(message.size, checks.bits) }
+  @ranking.restart(confidences)
   @search(
     edit message,
-    confidences,
+    0,
+    0,
     budget,
     parity.quick_syndrome(checks, message),
     position => parity.quick_column(checks, position),
-    guess => checks.accepts(guess) and is_valid(guess),
+    attempt => checks.accepts(attempt) and is_valid(attempt),
   )
 }
 
 // The test for a code that has no rule but its parity checks.
 pub fn any_message(_message: [Bool]) -> Bool { true }
 
-// Goes through the patterns, and tests each one whose columns cancel the syndrome. The others are
-// known to be invalid, so they use up a guess without touching the message.
-fn Decoder.search(
+// Goes through the patterns from `first_sum` on, after `used` guesses have been made. It tests each
+// one whose columns cancel the syndrome. The others are known to be invalid, so they use up a guess
+// without touching the message.
+simd fn Decoder.search(
   edit self,
   edit message: [Bool],
-  confidences: [F32],
+  first_sum: Size,
+  used: Size,
   budget: Size,
   syndrome: u64,
   column_at: fn(Size) -> u64,
@@ -143,31 +175,35 @@ fn Decoder.search(
   claim if result is :found(repair) { is_valid(message) and 1 <= repair.guesses <= budget }
 
   bits = message.size
-  @ranking.restart(confidences)
   @patterns.restart(bits)
 
-  var guesses = 0
-  while guesses < budget {
-    // The pattern that this stops at is a guess too, so the budget has to have room for it.
-    guesses += @patterns.skip_misses(syndrome, @columns, budget - guesses - 1) + 1
-    if @patterns.syndrome_after(syndrome, @columns) == 0 {
-      flip(edit message, @patterns, @ranking)
-      if is_valid(message) {
-        return :found(Repair { flips: @patterns.ranks().size, guesses })
+  var sum = first_sum, guesses = used
+  while @patterns.has_sum(sum) {
+    // A pattern's ranks are never above its sum.
+    if 1 <= sum <= bits { @columns[sum - 1] = column_at(@ranking.rank_next()) }
+    @patterns.start_sum(sum)
+    while @patterns.sum == sum {
+      if guesses >= budget { return :gave_up(:out_of_budget) }
+
+      // The pattern that this stops at is a guess too, so the budget has to have room for it.
+      guesses += @patterns.skip_misses(syndrome, @columns, budget - guesses - 1) + 1
+      if @patterns.syndrome_after(syndrome, @columns) == 0 {
+        flip(edit message, @patterns, @ranking)
+        if is_valid(message) {
+          return :found(Repair { flips: @patterns.ranks().size, guesses })
+        }
+
+        flip(edit message, @patterns, @ranking)
       }
 
-      flip(edit message, @patterns, @ranking)
+      if @patterns.is_last() { break }
+      @patterns.advance()
     }
 
-    if @patterns.is_last() { return :gave_up(:no_valid_message) }
-    @patterns.advance()
-
-    // A pattern's ranks are never above its sum.
-    ranked = @ranking.ranked
-    if ranked < min(@patterns.sum, bits) { @columns[ranked] = column_at(@ranking.rank_next()) }
+    sum += 1
   }
 
-  :gave_up(:out_of_budget)
+  :gave_up(:no_valid_message)
 }
 
 // A negative confidence is refused because it's most likely a signed ratio, which would rank the

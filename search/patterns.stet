@@ -26,6 +26,22 @@ pub fn Patterns.restart(edit self, bits: Size) {
   @top_rank = bits
 }
 
+// Each sum has some pattern, up to that of all the ranks.
+pub fn Patterns.has_sum(self, sum: Size) -> Bool {
+  2 * i128(sum) <= i128(@top_rank) * i128(@top_rank + 1)
+}
+
+// Goes to the first pattern with this sum.
+pub fn Patterns.start_sum(edit self, sum: Size) {
+  require @has_sum(sum)
+
+  // No part is above the top rank, so a large sum can't be made of just a few.
+  @sum = sum
+  @count = 0
+  while @count < @top_rank and greatest_sum(@count, @top_rank) < sum { @count += 1 }
+  spread(edit @parts[..@count], sum, 1, @top_rank)
+}
+
 pub fn Patterns.ranks(self) -> [Int] { @parts[..@count] }
 
 // The last pattern flips every bit.
@@ -52,15 +68,10 @@ pub fn Patterns.advance(edit self) {
 
   if least_sum(@count + 1, 1) <= @sum {
     @count += 1
+    spread(edit @parts[..@count], @sum, 1, @top_rank)
   } else {
-    @sum += 1
-
-    // No part is above the top rank, so a large sum can't be made of just a few.
-    @count = 1
-    while greatest_sum(@count, @top_rank) < @sum { @count += 1 }
+    @start_sum(@sum + 1)
   }
-
-  spread(edit @parts[..@count], @sum, 1, @top_rank)
 }
 
 // Returns what's left of the syndrome once this pattern's bits are flipped. `columns` has each

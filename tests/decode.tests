@@ -86,8 +86,8 @@ test "one decoder makes the plain one's guesses, and stops at the first valid on
 }
 
 test "a message of real length gets the plain decoder's first 3,000 guesses" {
-  bits = each(20, 100, 128)
-  var rng = random.new(bits), decoder = Decoder(128), tested = List<List<Bool>>()
+  bits = each(20, 100, 128, 129)
+  var rng = random.new(bits), decoder = Decoder(129), tested = List<List<Bool>>()
   received = List.filled_by(bits, _ => rng.chance(0.5))
   confidences = List.filled_by(bits, _ => F32(rng.float()))
   var guess = copy received
@@ -98,6 +98,26 @@ test "a message of real length gets the plain decoder's first 3,000 guesses" {
 
   expect outcome == :gave_up(:out_of_budget) and guess == received
   expect tested == plain.guesses(received, confidences, 3_000)
+}
+
+// The decoder has a list of the patterns with sums up to 48, and works out the later ones.
+test "the guesses carry on in order where the listed ones end" {
+  bits = 60
+  listed = plain.count_patterns(bits, 48)
+  var decoder = Decoder(bits), message = List.filled(bits, false)
+  var calls = 0, sets = List<Text>()
+  confidences = List.filled_by(bits, at => F32(at))  // So position `at` has rank `at + 1`.
+  outcome = decoder.decode(edit message, confidences, listed + 2, guess => {
+    calls += 1
+    if calls >= listed {
+      sets.push("{List.filled_by(bits, at => at + 1).filter(rank => guess[rank - 1])}")
+    }
+
+    false
+  })
+
+  expect outcome == :gave_up(:out_of_budget) and not message.has(true)
+  expect sets == ["[1, 2, 3, 4, 5, 6, 8, 9, 10]", "[49]", "[1, 48]"]
 }
 
 test "a refusal says what was wrong" {

@@ -31,6 +31,18 @@ pub fn guesses(received: [Bool], confidences: [F32], budget: Size) -> List<List<
   messages
 }
 
+// Returns how many patterns have a sum of `top_sum` or less. Those of each sum are counted by the
+// coefficients of (1 + x)(1 + x^2)...(1 + x^bits).
+pub fn count_patterns(bits: Size, top_sum: Size) -> Size {
+  var counts = List.filled(top_sum + 1, 0)
+  counts[0] = 1
+  for rank in 1..=min(bits, top_sum) {
+    for sum in reverse rank..top_sum + 1 { counts[sum] += counts[sum - rank] }
+  }
+
+  counts.sum()
+}
+
 // Returns every way to make `sum` from distinct parts of at most `top`, each in ascending order.
 fn partitions(sum: Int, top: Int) -> List<List<Int>> {
   if sum == 0 { return [[]] }
