@@ -12,6 +12,7 @@
 
 pub module
 
+import masks
 import ./search/guess { Guesser }
 import ./search/listed
 import ./search/parity
@@ -59,7 +60,8 @@ pub type Decoder {
   pub readonly max_bits: Size,
   ranking: Ranking,
   patterns: Patterns,
-  columns: List<u64>,  // How each ranked bit changes the syndrome, from rank 1 upward.
+  columns: List<u32>,  // How each ranked bit changes the syndrome, from rank 1 upward.
+  syndromes: [u32; listed.short_count] = [0; listed.short_count],  // What each guess leaves of it.
 }
 
 // Makes a decoder for messages of up to `max_bits` bits. Its methods never allocate.
@@ -68,7 +70,7 @@ pub fn Decoder.new(max_bits: Size) -> Decoder {
     max_bits,
     ranking: Ranking(max_bits),
     patterns: Patterns(max_bits),
-    columns: List.filled(max_bits, u64(0)),
+    columns: List.filled(max_bits, u32(0)),
   }
 }
 
@@ -127,7 +129,7 @@ pub simd fn Decoder.decode(
 //
 // If a valid message has to meet some other rule too, pass that as `is_valid`. It's only asked
 // about guesses that pass the checks, and the budget counts every guess.
-pub fn Decoder.decode_linear(
+pub simd fn Decoder.decode_linear(
   edit self,
   edit message: [Bool],
   confidences: [F32],
@@ -136,23 +138,55 @@ pub fn Decoder.decode_linear(
   is_valid: fn([Bool]) -> Bool = any_message,
 ) -> Outcome fails InputError {
   claim if succeeds and result is :found(repair) {
-    checks.accepts(message) and is_valid(message) and 1 <= repair.guesses <= budget
+    is_valid(message) and 1 <= repair.guesses <= budget
   }
 
+  tested claim if succeeds and result is :found(_) { checks.accepts(message) }
   tested claim if fails or result is :gave_up(_) { message == old message }
   claim never allocates
 
   check_input(message.size, confidences, @max_bits)
   if message.size != checks.bits { fail :wrong_length_for_code(message.size, checks.bits) }
+  if budget == 0 { return :gave_up(:out_of_budget) }
+  syndrome = parity.quick_syndrome(checks, message)
+  if syndrome == 0 and parity.passes_later(checks, message) and is_valid(message) {
+    return :found(Repair { flips: 0, guesses: 1 })
+  }
+
   @ranking.restart(confidences)
+  @syndromes[0] = syndrome
+  var sum: Size = 1, guesses: Size = 1
+  while sum <= min(message.size, listed.short_sum) {
+    @columns[sum - 1] = parity.quick_column(checks, @ranking.rank_next())
+    end = Int(listed.starts[sum + 1])
+    while guesses < min(end, budget) {
+      extension = listed.extensions[guesses]
+      left = @syndromes[extension.parent] ^ @columns[extension.rank - 1]
+      @syndromes[guesses] = left
+      guesses += 1
+      if left == 0 {
+        pattern = listed.masks[guesses - 1]
+        flip_listed(edit message, pattern, @ranking)
+        if parity.passes_later(checks, message) and is_valid(message) {
+          return :found(Repair { flips: pattern.count_ones(), guesses })
+        }
+
+        flip_listed(edit message, pattern, @ranking)
+      }
+    }
+
+    if guesses < end { return :gave_up(:out_of_budget) }
+    sum += 1
+  }
+
   @search(
     edit message,
-    0,
-    0,
+    sum,
+    guesses,
     budget,
-    parity.quick_syndrome(checks, message),
+    syndrome,
     position => parity.quick_column(checks, position),
-    attempt => checks.accepts(attempt) and is_valid(attempt),
+    attempt => parity.passes_later(checks, attempt) and is_valid(attempt),
   )
 }
 
@@ -168,8 +202,8 @@ simd fn Decoder.search(
   first_sum: Size,
   used: Size,
   budget: Size,
-  syndrome: u64,
-  column_at: fn(Size) -> u64,
+  syndrome: u32,
+  column_at: fn(Size) -> u32,
   is_valid: fn([Bool]) -> Bool,
 ) -> Outcome {
   claim if result is :found(repair) { is_valid(message) and 1 <= repair.guesses <= budget }
@@ -208,14 +242,37 @@ simd fn Decoder.search(
 
 // A negative confidence is refused because it's most likely a signed ratio, which would rank the
 // most trusted bits first.
-fn check_input(bits: Size, confidences: [F32], max_bits: Size) {
+inline fn check_input(bits: Size, confidences: [F32], max_bits: Size) {
   if bits > max_bits { fail InputError.too_long(bits, max_bits) }
   if confidences.size != bits {
     fail InputError.wrong_confidence_count(bits, confidences.size)
   }
 
+  if bits >= 16 and are_all_in_range(confidences) { return }
   if confidences.find_where(confidence => not (confidence >= 0.0)) is some(position) {
     fail InputError.bad_confidence(position)
+  }
+}
+
+// Tests 16 confidences at a time. The last 16 may overlap the ones before.
+inline fn are_all_in_range(confidences: [F32]) -> Bool {
+  require confidences.size >= 16
+
+  var good = masks.bitmask_x16(k => confidences[confidences.size - 16 + k] >= 0.0), at: Size = 0
+  while at + 16 < confidences.size {
+    good &= masks.bitmask_x16(k => confidences[at + k] >= 0.0)
+    at += 16
+  }
+
+  good == 0xffff
+}
+
+inline fn flip_listed(edit message: [Bool], pattern: u64, ranking: Ranking) {
+  var left = pattern
+  while left != 0 {
+    position = ranking.position_of(masks.first_set_bit(left) + 1)
+    message[position] = not message[position]
+    left = masks.clear_first_set_bit(left)
   }
 }
 

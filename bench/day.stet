@@ -115,11 +115,19 @@ fn drive(road: Road) {
   Console.print("lorry, {road.name}: {time.ms()} ms, {repaired} repaired and {wrong} wrong")
 }
 
-fn main() {
+fn time_decoder() {
   var decoder = Decoder(max_bits)
   checks = Code.all.map(code => code.parity_checks())
   _ = hear(:mild, edit decoder, checks)
   lost = hear(:bad, edit decoder, checks)
   retry(lost, edit decoder, checks[Int(Code.crc_24)] else panic("a CRC is linear"))
-  for road in Road.all { drive(road) }
+}
+
+// Pass `decoder` or `lorry` to time just that half.
+fn main() {
+  arguments = Env.args()
+  if not arguments.has("lorry") { time_decoder() }
+  if not arguments.has("decoder") {
+    for road in Road.all { drive(road) }
+  }
 }

@@ -17,6 +17,22 @@ pub const starts: List<u16> = List.filled_by(top_sum + 2, sum => {
   u16(masks.partition_point(pattern => sum_of(pattern) < sum))
 })
 
+// A search by parity checks takes only the patterns up to this sum from the list.
+pub const short_sum = 20
+pub const short_count = 371
+
+expect starts[short_sum + 1] == short_count
+
+// A pattern is an earlier one, whose index is `parent`, with one more rank.
+pub data Extension { parent: u16 where it < short_count, rank: u8 where 1 <= it <= short_sum }
+
+// The one at index 0 is never used, since the empty pattern extends no other.
+pub const extensions: List<Extension> = List.filled_by(short_count, index => {
+  mask = masks[max(index, 1)]
+  parent = masks.find(mask & (mask - 1)) else panic("a pattern with a lower sum is listed too")
+  Extension { parent: u16(parent), rank: u8(mask.trailing_zeros() + 1) }
+})
+
 fn list_patterns() -> List<u64> {
   var order = Patterns(top_sum), listed = List<u64>()
   order.restart(top_sum)

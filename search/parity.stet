@@ -1,4 +1,4 @@
-// A linear code's parity checks, stored so that flipping a bit updates 64 of them with one XOR.
+// A linear code's parity checks, stored so that flipping a bit updates 32 of them with one XOR.
 
 // Says that an even number of the bits at these positions are set. A CRC that starts from a value
 // other than 0, or inverts its result, also has checks that want an odd number.
@@ -18,22 +18,25 @@ CheckError is Shown {
   }
 }
 
-// Up to 64 checks. Each has one bit in `odd`, and the same bit in the column of each position that
+// Up to 32 checks. Each has one bit in `odd`, and the same bit in the column of each position that
 // it covers.
-type Bank { columns: List<u64>, odd: u64 = 0 }
+//
+// A message is read 16 bits at a time, and the last read overlaps the one before. `ending` has the
+// columns for that read, with 0 for the positions that were already counted.
+type Bank { columns: List<u32>, ending: [u32; 16] = [0; 16], odd: u32 = 0 }
 
-pub type ParityChecks { pub readonly bits: Size, banks: List<Bank> }
+pub type ParityChecks { pub readonly bits: Size, first: Bank, later: List<Bank> }
 
 // Prepares the checks of a code whose messages have this many bits. There can be any number.
 pub fn ParityChecks.new(bits: Size, checks: [ParityCheck]) -> ParityChecks fails CheckError {
   // There's a first bank even with no checks, so that a search can always use it.
-  var banks = List.filled_by(max(1, checks.size.ceil_div(64)), _ => {
-    Bank { columns: List.filled(bits, u64(0)) }
+  var banks = List.filled_by(max(1, checks.size.ceil_div(32)), _ => {
+    Bank { columns: List.filled(bits, u32(0)) }
   })
 
   for index, check in checks {
-    edit bank = banks[index / 64]
-    mask = u64(1) << (index % 64)
+    edit bank = banks[index / 32]
+    mask = u32(1) << (index % 32)
     if check.is_odd { bank.odd |= mask }
     for position in check.positions {
       if position >= bits { fail :outside_message(index, position) }
@@ -44,35 +47,83 @@ pub fn ParityChecks.new(bits: Size, checks: [ParityCheck]) -> ParityChecks fails
     }
   }
 
-  ParityChecks { bits, banks }
+  // A search looks at only the first 16 or 32 checks, so each later one is added to some of those.
+  // The code stays the same, but then a guess that fails any check nearly always fails one of them.
+  for index in 16..checks.size {
+    mix = scatter(index) & (if index < 32 { 0xffff } else { 0xffff_ffff })
+    if checks[index].is_odd { banks[0].odd ^= mix }
+    for position in checks[index].positions { banks[0].columns[position] ^= mix }
+  }
+
+  if bits >= 16 {
+    for edit bank in banks {
+      for k in 16 - bits % 16..16 { bank.ending[k] = bank.columns[bits - 16 + k] }
+    }
+  }
+
+  first = banks.remove(0)
+  ParityChecks { bits, first, later: banks }
+}
+
+// Returns bits that look random. Any would give the same answers.
+fn scatter(index: Size) -> u32 {
+  stirred = u64(index) *% 0x9e37_79b9_7f4a_7c15
+  u32(((stirred ^ (stirred >> 32)) *% 0xd6e8_feb8_6659_fd93) >> 32)
 }
 
 // Returns true if the message has the code's length and passes every check.
-pub fn ParityChecks.accepts(self, message: [Bool]) -> Bool {
+pub simd fn ParityChecks.accepts(self, message: [Bool]) -> Bool {
   claim never allocates
 
-  message.size == @bits and @banks.all(bank => bank.syndrome(message) == 0)
+  message.size == @bits and quick_syndrome(self, message) == 0 and passes_later(self, message)
 }
 
-// A search keeps track of just the first 64 checks, and only asks `accepts` about a guess that
-// passes those. This returns a bit for each of them that the message fails.
-pub fn quick_syndrome(checks: ParityChecks, message: [Bool]) -> u64 {
-  checks.banks[0].syndrome(message)
+// A search keeps track of just the first 32 checks. This returns a bit for each of them that the
+// message fails.
+pub inline fn quick_syndrome(checks: ParityChecks, message: [Bool]) -> u32 {
+  checks.first.syndrome(message)
 }
 
 // Returns the bits of the quick syndrome that change when this position is flipped.
-pub fn quick_column(checks: ParityChecks, position: Size) -> u64 {
-  checks.banks[0].columns[position]
+pub inline fn quick_column(checks: ParityChecks, position: Size) -> u32 {
+  checks.first.columns[position]
+}
+
+// Returns true if the message passes the checks that the quick syndrome leaves out.
+pub inline fn passes_later(checks: ParityChecks, message: [Bool]) -> Bool {
+  for bank in checks.later {
+    if bank.syndrome(message) != 0 { return false }
+  }
+
+  true
 }
 
 // Returns a bit for each check that the message fails.
-simd fn Bank.syndrome(self, message: [Bool]) -> u64 {
+inline fn Bank.syndrome(self, message: [Bool]) -> u32 {
   require message.size == @columns.size
 
   var failed = @odd
-  for i, column in @columns {
-    failed ^= if message[i] { column } else { 0 }
+  if message.size < 16 {
+    for i, column in @columns { failed ^= column * u32(Int(message[i])) }
+    return failed
   }
 
+  var lanes = [u32(0); 16], at: Size = 0
+  add_columns(edit lanes, message[message.size - 16..], @ending)
+  while at + 16 <= message.size {
+    add_columns(edit lanes, message[at..at + 16], @columns[at..at + 16])
+    at += 16
+  }
+
+  for k in 0..16 { failed ^= lanes[k] }
   failed
+}
+
+inline fn add_columns(edit lanes: [u32; 16], bits: [Bool], columns: [u32]) {
+  require bits.size == 16, columns.size == 16
+
+  for k in 0..16 {
+    column = columns[k]
+    lanes[k] ^= if bits[k] { column } else { 0 }
+  }
 }

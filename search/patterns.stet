@@ -76,7 +76,7 @@ pub fn Patterns.advance(edit self) {
 
 // Returns what's left of the syndrome once this pattern's bits are flipped. `columns` has each
 // rank's effect on it, from rank 1 upward.
-pub fn Patterns.syndrome_after(self, syndrome: u64, columns: [u64]) -> u64 {
+pub fn Patterns.syndrome_after(self, syndrome: u32, columns: [u32]) -> u32 {
   with_flips(syndrome, @ranks(), columns)
 }
 
@@ -84,7 +84,7 @@ pub fn Patterns.syndrome_after(self, syndrome: u64, columns: [u64]) -> u64 {
 //
 // This is the hot loop of a long search. It only moves the last three parts, which stay in
 // registers, so it also stops where `advance` would have to change an earlier one.
-pub fn Patterns.skip_misses(edit self, syndrome: u64, columns: [u64], limit: Size) -> Size {
+pub fn Patterns.skip_misses(edit self, syndrome: u32, columns: [u32], limit: Size) -> Size {
   claim result <= limit
 
   if @count < 3 { return 0 }
@@ -112,7 +112,7 @@ pub fn Patterns.skip_misses(edit self, syndrome: u64, columns: [u64], limit: Siz
   skipped
 }
 
-fn with_flips(syndrome: u64, ranks: [Int], columns: [u64]) -> u64 {
+fn with_flips(syndrome: u32, ranks: [Int], columns: [u32]) -> u32 {
   var left = syndrome
   for rank in ranks { left ^= columns[rank - 1] }
   left

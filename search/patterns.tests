@@ -59,8 +59,8 @@ test "a restart forgets the last message" {
 test "skipping lands where advancing would, and passes only misses" (seed: u16) {
   bits = each(3, 6, 10, 40)
   var rng = random.new(seed), quick = Patterns(bits), slow = Patterns(bits)
-  columns = List.filled_by(bits, _ => u64(rng.below(16)))
-  syndrome = u64(rng.below(16))
+  columns = List.filled_by(bits, _ => u32(rng.below(16)))
+  syndrome = u32(rng.below(16))
   quick.restart(bits)
   slow.restart(bits)
   for _ in 0..300 {

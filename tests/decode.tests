@@ -49,6 +49,16 @@ test "bad arguments are refused, even if the message is valid" {
   expect decoder.decode(edit two, [1.0, bad], 9, _ => true) fails :bad_confidence(1)
 }
 
+test "a bad confidence is found wherever it is in a longer message" {
+  bits = each(16, 17, 32, 40)
+  at = each(0..bits)
+  var decoder = Decoder(bits), message = List.filled(bits, false)
+  var confidences = List.filled(bits, F32(-0.0))
+  expect decoder.decode(edit message, confidences, 9, _ => true) is :found(_)
+  confidences[at] = each(-F32.from_bits(1), F32.nan())
+  expect decoder.decode(edit message, confidences, 9, _ => true) fails :bad_confidence(at)
+}
+
 // A confidence has only a few values, so that ties are common.
 type Trust = Int where 0 <= it <= 5
 type SoftBits = List<(Bool, Trust)> where it.size <= 12

@@ -28,7 +28,7 @@ test "the Hamming code accepts 16 of its 128 words, and none of another length" 
 
 test "every check counts, however many there are" (seed: u16) {
   var rng = random.new(seed)
-  count = each(1, 63, 64, 65, 130)
+  count = each(1, 16, 17, 32, 33, 63, 64, 65, 130)
   sent = List.filled_by(rng.below(100), _ => rng.chance(0.5))
   var checks = random_checks(edit rng, sent, count)
   expect ParityChecks(sent.size, checks).accepts(sent)
@@ -46,6 +46,18 @@ test "checks agree with counting the bits" (seed: u16) {
     word = bits_of(n.to_radix(2, 6))
     expect prepared.accepts(word) == plain.passes(checks, word)
   }
+}
+
+test "checks agree with counting the bits, at lengths around a vector's" (seed: u16) {
+  var rng = random.new(seed)
+  bits = each(15, 16, 17, 31, 32, 33, 100)
+  var word = List.filled_by(bits, _ => rng.chance(0.5))
+  checks = random_checks(edit rng, word, each(1, 24, 40))
+  prepared = ParityChecks(bits, checks)
+  expect prepared.accepts(word)
+  at = each(0, rng.below(bits), bits - 1)
+  word[at] = not word[at]
+  expect prepared.accepts(word) == plain.passes(checks, word)
 }
 
 test "a check with a bad position is refused" {
