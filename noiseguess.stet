@@ -103,7 +103,7 @@ pub simd fn Decoder.decode(
   if bits <= guess.max_bits {
     var guesser = Guesser(message), attempt = [false; guess.max_bits]
     while sum <= min(bits, listed.top_sum) {
-      guesser.set_rank(@ranking.rank_next(), sum)
+      guesser.set_rank(@ranking.rank_next(confidences), sum)
       end = Int(listed.starts[sum + 1])
       while guesses < min(end, budget) {
         pattern = listed.masks[guesses]
@@ -122,7 +122,7 @@ pub simd fn Decoder.decode(
 
   // With no checks to go by, the syndrome is always 0, and so every guess is tested.
   @columns[..@ranking.ranked].fill(0)
-  @search(edit message, sum, guesses, budget, 0, _ => 0, is_valid)
+  @search(edit message, confidences, sum, guesses, budget, 0, _ => 0, is_valid)
 }
 
 // Does what `decode` does with `checks.accepts` as its test, but a long search is ten times faster.
@@ -157,7 +157,7 @@ pub simd fn Decoder.decode_linear(
   @syndromes[0] = syndrome
   var sum: Size = 1, guesses: Size = 1
   while sum <= min(message.size, listed.short_sum) {
-    @columns[sum - 1] = parity.quick_column(checks, @ranking.rank_next())
+    @columns[sum - 1] = parity.quick_column(checks, @ranking.rank_next(confidences))
     end = Int(listed.starts[sum + 1])
     while guesses < min(end, budget) {
       extension = listed.extensions[guesses]
@@ -181,6 +181,7 @@ pub simd fn Decoder.decode_linear(
 
   @search(
     edit message,
+    confidences,
     sum,
     guesses,
     budget,
@@ -199,6 +200,7 @@ pub fn any_message(_message: [Bool]) -> Bool { true }
 simd fn Decoder.search(
   edit self,
   edit message: [Bool],
+  confidences: [F32],
   first_sum: Size,
   used: Size,
   budget: Size,
@@ -214,7 +216,10 @@ simd fn Decoder.search(
   var sum = first_sum, guesses = used
   while @patterns.has_sum(sum) {
     // A pattern's ranks are never above its sum.
-    if 1 <= sum <= bits { @columns[sum - 1] = column_at(@ranking.rank_next()) }
+    if 1 <= sum <= bits {
+      @columns[sum - 1] = column_at(@ranking.rank_next(confidences))
+    }
+
     @patterns.start_sum(sum)
     while @patterns.sum == sum {
       if guesses >= budget { return :gave_up(:out_of_budget) }

@@ -1,6 +1,8 @@
+import random
+
 fn rank_all(edit ranking: Ranking, confidences: [F32]) -> List<Size> {
   ranking.restart(confidences)
-  for _ in confidences { _ = ranking.rank_next() }
+  for _ in confidences { _ = ranking.rank_next(confidences) }
   List.filled_by(confidences.size, i => ranking.position_of(i + 1))
 }
 
@@ -28,4 +30,18 @@ test "it agrees with a stable sort on messages that span several vectors" {
   var ranking = Ranking(300), positions = List.filled_by(bits, i => i)
   positions.sort_with((a, b) => confidences[a] < confidences[b])
   expect rank_all(edit ranking, confidences) == positions
+}
+
+// A rough key lacks a confidence's lowest 6 bits, so these have many that it can't tell apart.
+test "it agrees with a stable sort on confidences that are barely different" (seed: u16) {
+  var rng = random.new(seed), ranking = Ranking(129)
+  spread = each(4, 200, 20_000, 0x7f80_0000)
+  for bits in [15, 16, 128, 129, rng.between(17, 127)] {
+    lowest = rng.between(0, 0x7f80_0000 - spread)
+    var confidences = List.filled_by(bits, _ => F32.from_bits(u32(lowest + rng.below(spread))))
+    for extreme in [F32(-0.0), F32.infinity()] { confidences[rng.below(bits)] = extreme }
+    var positions = List.filled_by(bits, i => i)
+    positions.sort_with((a, b) => confidences[a] < confidences[b])
+    expect rank_all(edit ranking, confidences) == positions
+  }
 }
