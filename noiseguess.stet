@@ -18,6 +18,7 @@ import ./search/listed
 import ./search/parity
 import ./search/patterns { Patterns }
 import ./search/ranking { Ranking }
+import ./search/sieve { Sieve, Sifted }
 
 pub type ParityCheck = parity.ParityCheck
 pub type ParityChecks = parity.ParityChecks
@@ -60,6 +61,7 @@ pub type Decoder {
   pub readonly max_bits: Size,
   ranking: Ranking,
   patterns: Patterns,
+  sieve: Sieve?,  // Only a search that gets past the short list needs one.
   columns: List<u32>,  // How each ranked bit changes the syndrome, from rank 1 upward.
   syndromes: [u32; listed.short_count] = [0; listed.short_count],  // What each guess leaves of it.
 }
@@ -70,6 +72,7 @@ pub fn Decoder.new(max_bits: Size) -> Decoder {
     max_bits,
     ranking: Ranking(max_bits),
     patterns: Patterns(max_bits),
+    sieve: if max_bits > listed.short_sum { Sieve() } else { none },
     columns: List.filled(max_bits, u32(0)),
   }
 }
@@ -122,7 +125,7 @@ pub simd fn Decoder.decode(
 
   // With no checks to go by, the syndrome is always 0, and so every guess is tested.
   @columns[..@ranking.ranked].fill(0)
-  @search(edit message, confidences, sum, guesses, budget, 0, _ => 0, is_valid)
+  @search(edit message, confidences, sum, guesses, budget, none, _ => 0, is_valid)
 }
 
 // Does what `decode` does with `checks.accepts` as its test, but a long search is ten times faster.
@@ -204,23 +207,40 @@ simd fn Decoder.search(
   first_sum: Size,
   used: Size,
   budget: Size,
-  syndrome: u32,
+  checked: u32?,
   column_at: fn(Size) -> u32,
   is_valid: fn([Bool]) -> Bool,
 ) -> Outcome {
   claim if result is :found(repair) { is_valid(message) and 1 <= repair.guesses <= budget }
 
   bits = message.size
+  syndrome = checked else 0
   @patterns.restart(bits)
+  if edit @sieve is some(sieve) { sieve.restart(bits) }
 
   var sum = first_sum, guesses = used
   while @patterns.has_sum(sum) {
+    if guesses >= budget { return :gave_up(:out_of_budget) }
+
     // A pattern's ranks are never above its sum.
     if 1 <= sum <= bits {
       @columns[sum - 1] = column_at(@ranking.rank_next(confidences))
     }
 
+    var sifted = Sifted.undecided
+    if checked is not none and edit @sieve is some(sieve) {
+      sifted = sieve.sift(sum, syndrome, @columns)
+    }
+
+    if sifted is :all_miss(count) {
+      guesses += count
+      if guesses > budget { return :gave_up(:out_of_budget) }
+      sum += 1
+      continue
+    }
+
     @patterns.start_sum(sum)
+    if sifted is :only(ranks) { guesses += @patterns.jump_to(ranks.all()) }
     while @patterns.sum == sum {
       if guesses >= budget { return :gave_up(:out_of_budget) }
 

@@ -42,6 +42,26 @@ pub fn Patterns.start_sum(edit self, sum: Size) {
   spread(edit @parts[..@count], sum, 1, @top_rank)
 }
 
+// Goes from the first pattern of a sum straight to another of that sum, and returns how many it
+// passed. It stays where it is if they can't be counted from the table, which knows no top rank.
+pub fn Patterns.jump_to(edit self, ranks: [Int]) -> Size {
+  if @sum > min(@top_rank, max_counted_sum) { return 0 }
+
+  var passed = 0, left = @sum, low = 1
+  for count in 1..ranks.size { passed += count_partitions(@sum, count, 1) }
+  for at, rank in ranks {
+    // These have the same parts up to here, and then a lower one.
+    count = ranks.size - at
+    passed += count_partitions(left, count, low) - count_partitions(left, count, rank)
+    @parts[at] = rank
+    left -= rank
+    low = rank + 1
+  }
+
+  @count = ranks.size
+  passed
+}
+
 pub fn Patterns.ranks(self) -> [Int] { @parts[..@count] }
 
 // The last pattern flips every bit.
@@ -128,6 +148,32 @@ fn spread(edit parts: [Int], sum: Int, low: Int, high: Int) {
     left -= part
     least = part + 1
   }
+}
+
+const max_counted_sum = 127
+const max_counted_parts = 15  // Sixteen distinct parts add up to more than that.
+
+// `ways[count][extra]` is the number of partitions of `extra` into at most `count` parts.
+const ways: [[u32; max_counted_sum + 1]; max_counted_parts + 1] = count_ways()
+
+fn count_ways() -> [[u32; max_counted_sum + 1]; max_counted_parts + 1] {
+  var counted = [[u32(0); max_counted_sum + 1]; max_counted_parts + 1]
+  counted[0][0] = 1
+  for count in 1..=max_counted_parts {
+    for extra in 0..=max_counted_sum {
+      with_all = if extra >= count { counted[count][extra - count] } else { 0 }
+      counted[count][extra] = counted[count - 1][extra] + with_all
+    }
+  }
+
+  counted
+}
+
+// How many partitions of `sum` have `count` distinct parts that are `low` or more. Each is the
+// least such parts, with what's left over shared out among the highest of them.
+fn count_partitions(sum: Int, count: Int, low: Int) -> Int {
+  extra = sum - least_sum(count, low)
+  if extra < 0 { 0 } else { ways[count][extra] }
 }
 
 // The least sum of `count` distinct parts that are `low` or more.

@@ -78,3 +78,26 @@ test "skipping lands where advancing would, and passes only misses" (seed: u16) 
     slow.advance()
   }
 }
+
+test "a jump lands where advancing would, and counts what it passed" {
+  sum = each(1, 2, 10, 21, 27)
+  bits = each(sum, 40)
+  var slow = Patterns(bits), quick = Patterns(bits), passed = 0
+  slow.restart(bits)
+  quick.restart(bits)
+  slow.start_sum(sum)
+  while slow.sum == sum {
+    quick.start_sum(sum)
+    expect quick.jump_to(slow.ranks()) == passed and quick.ranks() == slow.ranks()
+    if slow.is_last() { break }
+    slow.advance()
+    passed += 1
+  }
+}
+
+test "there's no jump if the message is too short for some of the sum's partitions" {
+  var patterns = Patterns(9)
+  patterns.restart(9)
+  patterns.start_sum(10)
+  expect patterns.jump_to([1, 2, 3, 4]) == 0 and patterns.ranks() == [1, 9]
+}

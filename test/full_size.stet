@@ -1,6 +1,7 @@
 // Runs the built package at sizes that would be too slow for an ordinary test.
 
 import noiseguess { Decoder, ParityCheck, ParityChecks, Repair }
+import random
 import ../demo/codes
 import ../demo/lorry { Settings }
 
@@ -51,6 +52,27 @@ fn try_every_pattern_of_22_bits() {
   )
 }
 
+// The budgets reach each of the sieve's stages, and go past the last. A further rule turns down
+// half of the words that pass the checks.
+fn search_long_by_checks_and_by_test() {
+  var rng = random.new(1), decoder = Decoder(130)
+  for count in 8..=24 {
+    for _ in 0..(if count <= 20 { 16 } else { 4 }) {
+      bits = rng.between(18, 130)
+      budget = rng.between(1 << count, 2 << count)
+      checks = ParityChecks(bits, List.filled_by(count, _ => {
+        ParityCheck { positions: List.filled_by<Size>(bits, i => i).filter(_ => rng.chance(0.5)) }
+      }))
+
+      confidences = List.filled_by(bits, _ => F32(rng.float()))
+      var quick = List.filled_by(bits, _ => rng.chance(0.5)), slow = copy quick
+      outcome = decoder.decode_linear(edit quick, confidences, budget, checks, m => m[0])
+      expected = decoder.decode(edit slow, confidences, budget, m => m[0] and checks.accepts(m))
+      check(outcome == expected and quick == slow, "parity checks only make a long search quicker")
+    }
+  }
+}
+
 fn repair_a_million_bits() {
   bits = 1_000_000
   var decoder = Decoder(bits), message = List.filled(bits, false)
@@ -66,5 +88,6 @@ fn repair_a_million_bits() {
 fn main() {
   drive_a_hundred_thousand_messages()
   try_every_pattern_of_22_bits()
+  search_long_by_checks_and_by_test()
   repair_a_million_bits()
 }

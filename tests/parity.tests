@@ -93,6 +93,29 @@ test "checks give the same outcome as a test of them, whatever the budget" (seed
   expect quick == slow
 }
 
+test "a longer search asks a further rule about the same words as a test would" (seed: u16) {
+  var rng = random.new(seed), decoder = Decoder(40)
+  bits = each(11, 21, 40)
+  checks = random_checks(edit rng, List.filled(bits, false), rng.between(4, 10))
+  prepared = ParityChecks(bits, checks)
+  received = List.filled_by(bits, _ => rng.chance(0.5))
+  confidences = List.filled_by(bits, _ => F32(rng.float()))
+  budget = rng.between(300, 2_100)
+
+  var message = copy received, asked = List<List<Bool>>(), expected = List<List<Bool>>()
+  outcome = decoder.decode_linear(edit message, confidences, budget, prepared, word => {
+    asked.push(copy word)
+    false
+  })
+
+  expect outcome == decoder.decode(edit message, confidences, budget, word => {
+    if prepared.accepts(word) { expected.push(copy word) }
+    false
+  })
+
+  expect asked == expected and message == received
+}
+
 test "every guess is reached on its turn, and not with one guess less in the budget" {
   bits = each(8, 70)
   var rng = random.new(bits), decoder = Decoder(bits)
