@@ -100,32 +100,12 @@ pub simd fn Decoder.decode(
   if budget == 0 { return :gave_up(:out_of_budget) }
   if is_valid(message) { return :found(Repair { flips: 0, guesses: 1 }) }
 
-  bits = message.size
   @ranking.restart(confidences)
-  var sum: Size = 1, guesses: Size = 1
-  if bits <= guess.max_bits {
-    var guesser = Guesser(message), attempt = [false; guess.max_bits]
-    while sum <= min(bits, listed.top_sum) {
-      guesser.set_rank(@ranking.rank_next(confidences), sum)
-      end = Int(listed.starts[sum + 1])
-      while guesses < min(end, budget) {
-        pattern = listed.masks[guesses]
-        guesses += 1
-        guesser.write(pattern, edit attempt)
-        if is_valid(attempt[..bits]) {
-          message.copy_from(attempt[..bits])
-          return :found(Repair { flips: pattern.count_ones(), guesses })
-        }
-      }
-
-      if guesses < end { return :gave_up(:out_of_budget) }
-      sum += 1
-    }
-  }
+  if @try_listed(edit message, confidences, budget, is_valid) is some(outcome) { return outcome }
 
   // With no checks to go by, the syndrome is always 0, and so every guess is tested.
   @columns[..@ranking.ranked].fill(0)
-  @search(edit message, confidences, sum, guesses, budget, none, _ => 0, is_valid)
+  @search(edit message, confidences, budget, none, _ => 0, is_valid)
 }
 
 // Does what `decode` does with `checks.accepts` as its test, but a long search is ten times faster.
@@ -157,36 +137,13 @@ pub simd fn Decoder.decode_linear(
   }
 
   @ranking.restart(confidences)
-  @syndromes[0] = syndrome
-  var sum: Size = 1, guesses: Size = 1
-  while sum <= min(message.size, listed.short_sum) {
-    @columns[sum - 1] = parity.quick_column(checks, @ranking.rank_next(confidences))
-    end = Int(listed.starts[sum + 1])
-    while guesses < min(end, budget) {
-      extension = listed.extensions[guesses]
-      left = @syndromes[extension.parent] ^ @columns[extension.rank - 1]
-      @syndromes[guesses] = left
-      guesses += 1
-      if left == 0 {
-        pattern = listed.masks[guesses - 1]
-        flip_listed(edit message, pattern, @ranking)
-        if parity.passes_later(checks, message) and is_valid(message) {
-          return :found(Repair { flips: pattern.count_ones(), guesses })
-        }
-
-        flip_listed(edit message, pattern, @ranking)
-      }
-    }
-
-    if guesses < end { return :gave_up(:out_of_budget) }
-    sum += 1
+  if @check_listed(edit message, confidences, budget, checks, syndrome, is_valid) is some(outcome) {
+    return outcome
   }
 
   @search(
     edit message,
     confidences,
-    sum,
-    guesses,
     budget,
     syndrome,
     position => parity.quick_column(checks, position),
@@ -197,15 +154,97 @@ pub simd fn Decoder.decode_linear(
 // The test for a code that has no rule but its parity checks.
 pub fn any_message(_message: [Bool]) -> Bool { true }
 
-// Goes through the patterns from `first_sum` on, after `used` guesses have been made. It tests each
-// one whose columns cancel the syndrome. The others are known to be invalid, so they use up a guess
-// without touching the message.
+// Guesses are written out this many at a time, before any of them is tested. A test that reads many
+// bits at once would otherwise wait for the stores that had just written them.
+const batch_size = 8
+
+// Tests the listed patterns after the empty one, and returns none if the search has to go further.
+inline fn Decoder.try_listed(
+  edit self,
+  edit message: [Bool],
+  confidences: [F32],
+  budget: Size,
+  is_valid: fn([Bool]) -> Bool,
+) -> Outcome? {
+  claim if result is some(:found(repair)) { is_valid(message) and 1 <= repair.guesses <= budget }
+
+  bits = message.size
+  if bits > guess.max_bits { return none }
+  var guesser = Guesser(message), batch = [false; batch_size * guess.max_bits], guesses: Size = 1
+  for sum in 1..=min(bits, listed.top_sum) {
+    guesser.set_rank(@ranking.rank_next(confidences), sum)
+    end = Int(listed.starts[sum + 1])
+    while guesses < min(end, budget) {
+      count = min(min(end, budget) - guesses, batch_size)
+      for row in 0..count {
+        guesser.write(guesses + row, edit batch.chunk(row, guess.max_bits))
+      }
+
+      for row in 0..count {
+        attempt = batch.chunk(row, guess.max_bits)[..bits]
+        if is_valid(attempt) {
+          message.copy_from(attempt)
+          flips = listed.mask_at(guesses + row).count_ones()
+          return Outcome.found(Repair { flips, guesses: guesses + row + 1 })
+        }
+      }
+
+      guesses += count
+    }
+
+    if guesses < end { return Outcome.gave_up(:out_of_budget) }
+  }
+
+  none
+}
+
+// Puts the first few listed patterns after the empty one through the parity checks, and returns
+// none if the search has to go further.
+inline fn Decoder.check_listed(
+  edit self,
+  edit message: [Bool],
+  confidences: [F32],
+  budget: Size,
+  checks: ParityChecks,
+  syndrome: u32,
+  is_valid: fn([Bool]) -> Bool,
+) -> Outcome? {
+  claim if result is some(:found(repair)) { is_valid(message) and 1 <= repair.guesses <= budget }
+
+  @syndromes[0] = syndrome
+  var guesses: Size = 1
+  for sum in 1..=min(message.size, listed.short_sum) {
+    @columns[sum - 1] = parity.quick_column(checks, @ranking.rank_next(confidences))
+    end = Int(listed.starts[sum + 1])
+    while guesses < min(end, budget) {
+      extension = listed.extensions[guesses]
+      left = @syndromes[extension.parent] ^ @columns[extension.rank - 1]
+      @syndromes[guesses] = left
+      guesses += 1
+      if left == 0 {
+        mask = listed.mask_at(guesses - 1)
+        flip_listed(edit message, mask, @ranking)
+        if parity.passes_later(checks, message) and is_valid(message) {
+          return Outcome.found(Repair { flips: mask.count_ones(), guesses })
+        }
+
+        flip_listed(edit message, mask, @ranking)
+      }
+    }
+
+    if guesses < end { return Outcome.gave_up(:out_of_budget) }
+  }
+
+  none
+}
+
+// Goes on from the listed patterns, a sum at a time. `checked` is the message's syndrome, if its
+// code has parity checks. A pattern is only tested if its columns cancel that. The others are known
+// to be invalid, so they use up a guess without touching the message.
 simd fn Decoder.search(
   edit self,
   edit message: [Bool],
   confidences: [F32],
-  first_sum: Size,
-  used: Size,
   budget: Size,
   checked: u32?,
   column_at: fn(Size) -> u32,
@@ -218,12 +257,13 @@ simd fn Decoder.search(
   @patterns.restart(bits)
   if edit @sieve is some(sieve) { sieve.restart(bits) }
 
-  var sum = first_sum, guesses = used
+  // Each sum that's been tried so far took one more rank.
+  var sum = @ranking.ranked + 1, guesses = Int(listed.starts[sum])
   while @patterns.has_sum(sum) {
     if guesses >= budget { return :gave_up(:out_of_budget) }
 
     // A pattern's ranks are never above its sum.
-    if 1 <= sum <= bits {
+    if sum <= bits {
       @columns[sum - 1] = column_at(@ranking.rank_next(confidences))
     }
 
@@ -292,8 +332,8 @@ inline fn are_all_in_range(confidences: [F32]) -> Bool {
   good == 0xffff
 }
 
-inline fn flip_listed(edit message: [Bool], pattern: u64, ranking: Ranking) {
-  var left = pattern
+inline fn flip_listed(edit message: [Bool], mask: u64, ranking: Ranking) {
+  var left = mask
   while left != 0 {
     position = ranking.position_of(masks.first_set_bit(left) + 1)
     message[position] = not message[position]

@@ -23,9 +23,10 @@ pub simd fn Code.seal(self, edit message: [Bool]) {
   write_number(edit message[data_bits..], trailer)
 }
 
-pub simd fn Code.is_valid(self, message: [Bool]) -> Bool {
+pub inline fn Code.is_valid(self, message: [Bool]) -> Bool {
   require message.size == @bits(), message.size >= data_bits
 
+  if self is :residue { return has_residue(message) }
   ending = u64(read_32(message[message.size - 32..]))
   @trailer(message[..data_bits]) == (ending & ((u64(1) << @trailer_bits) - 1))
 }
@@ -152,6 +153,17 @@ inline fn residue(data: [Bool]) -> u64 {
   head = read_64(data[..64])
   low_48 = ((head & 0xffff_ffff) << 16) | u64(read_16(data[64..]))
   ((head >> 32) * ((u64(1) << 48) % prime) + low_48) % prime
+}
+
+// Tells whether the data less the trailer is a multiple of the prime, which needs no division.
+inline fn has_residue(message: [Bool]) -> Bool {
+  require message.size == 100
+
+  ending = read_64(message[36..])
+  trailer = ending & 0xf_ffff
+  first_36 = read_64(message[..64]) >> 28
+  data = first_36 * ((u64(1) << 44) % prime) + (ending >> 20)
+  (data + 2 * prime - trailer) % prime == 0 and trailer < prime
 }
 
 // These are `read_number` for a fixed size, in a few vector instructions.

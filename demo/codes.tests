@@ -62,6 +62,13 @@ test "the residue is that of the whole number" {
   expect Code.residue.trailer([true; 80]) == u64(((i128(1) << 80) - 1) % 1_000_003)
 }
 
+test "a trailer that's the residue plus the prime is refused" {
+  var message = List.filled(Code.residue.bits(), false)
+  write_number(edit message[16..data_bits], 5)
+  write_number(edit message[data_bits..], 5 + prime)
+  expect not Code.residue.is_valid(message)
+}
+
 test "a sealed message is valid, and no single flip of it is" {
   code = each(Code.all)
   var rng = random.new(each(0..4))

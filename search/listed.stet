@@ -1,5 +1,8 @@
 // The first patterns, listed when the program is built. Nearly every search ends among these, and
 // reading the next one from a list takes no branch that the processor could get wrong.
+//
+// A message of fewer than `top_sum` bits lacks the higher ranks, so for that the list only holds as
+// far as the sum that equals its length.
 
 import ./patterns { Patterns }
 
@@ -7,15 +10,24 @@ import ./patterns { Patterns }
 pub const top_sum = 48
 
 // The patterns in the order that they're guessed. Bit 0 of each is set if it has rank 1, and so on.
-//
-// A message that has fewer than `top_sum` bits lacks the higher ranks, so for that the list only
-// holds as far as the sum that equals its length.
-pub const masks: List<u64> = list_patterns()
+const masks: List<u64> = list_patterns()
 
-// The patterns with a sum of `s` are `masks[starts[s]..starts[s + 1]]`.
-pub const starts: List<u16> = List.filled_by(top_sum + 2, sum => {
-  u16(masks.partition_point(pattern => sum_of(pattern) < sum))
-})
+// The patterns with a sum of `s` are those from index `starts[s]` up to `starts[s + 1]`.
+pub const starts: List<u16> =
+  List.filled_by(top_sum + 2, sum => { u16(masks.partition_point(mask => sum_of(mask) < sum)) })
+
+// The program only holds this, which has each mask's six bytes and then room for a wider read.
+const mask_size = top_sum / 8
+
+const packed: List<u8> =
+  masks.flat_map(mask => mask.le_bytes()[..mask_size].list()) + List.filled(16 - mask_size, u8(0))
+
+pub inline fn mask_at(index: Size) -> u64 {
+  packed.load_le64(mask_size * index) & ((u64(1) << top_sum) - 1)
+}
+
+// Returns 16 bytes, which begin with those of the mask.
+pub inline fn bytes_at(index: Size) -> [u8] { packed[mask_size * index..mask_size * index + 16] }
 
 // A search by parity checks takes only the patterns up to this sum from the list.
 pub const short_sum = 20
@@ -44,8 +56,8 @@ fn list_patterns() -> List<u64> {
   listed
 }
 
-fn sum_of(pattern: u64) -> Int {
+fn sum_of(mask: u64) -> Int {
   var sum = 0
-  for rank in 1..=top_sum { sum += rank * Int((pattern >> (rank - 1)) & 1) }
+  for rank in 1..=top_sum { sum += rank * Int((mask >> (rank - 1)) & 1) }
   sum
 }
