@@ -18,9 +18,13 @@ pub table Code | title: Str    | trailer_bits: Size | is_linear: Bool {
 pub fn Code.bits(self) -> Size { data_bits + @trailer_bits }
 
 // Writes the trailer of a message whose data is already there.
-pub simd fn Code.seal(self, edit message: [Bool]) {
+pub inline fn Code.seal(self, edit message: [Bool]) {
+  require message.size == @bits(), message.size >= data_bits
+
+  // The last 32 bits are written together, and those before the trailer stay as they are.
   trailer = @trailer(message[..data_bits])
-  write_number(edit message[data_bits..], trailer)
+  kept = u64(read_16(message[64..data_bits])) | (u64(read_16(message[48..64])) << 16)
+  write_32(edit message[message.size - 32..], u32.wrap((kept << @trailer_bits) | trailer))
 }
 
 pub inline fn Code.is_valid(self, message: [Bool]) -> Bool {
@@ -179,10 +183,25 @@ inline fn read_32(bits: [Bool]) -> u32 {
   masks.bitmask_x32(k => bits[31 - k])
 }
 
-inline fn read_16(bits: [Bool]) -> u16 {
+pub inline fn read_16(bits: [Bool]) -> u16 {
   require bits.size == 16
 
   masks.bitmask_x16(k => bits[15 - k])
+}
+
+// These are `write_number` for a fixed size.
+pub inline fn write_64(edit bits: [Bool], number: u64) {
+  require bits.size == 64
+
+  bytes = number.be_bytes()
+  for k in 0..64 { bits[k] = (bytes[k / 8] & (u8(0x80) >> (k % 8))) != 0 }
+}
+
+pub inline fn write_32(edit bits: [Bool], number: u32) {
+  require bits.size == 32
+
+  bytes = u64(number).be_bytes()
+  for k in 0..32 { bits[k] = (bytes[4 + k / 8] & (u8(0x80) >> (k % 8))) != 0 }
 }
 
 pub fn read_number(bits: [Bool]) -> u64 {

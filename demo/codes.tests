@@ -48,7 +48,9 @@ test "each code gives the plain trailer, and accepts no other" (seed: u16) {
   var message = List.filled_by(code.bits(), _ => rng.chance(density))
   expected = plain_trailer(code, message[..data_bits])
   expect code.is_valid(message) == (read_number(message[data_bits..]) == expected)
+  data = copy message[..data_bits]
   code.seal(edit message)
+  expect message[..data_bits] == data
   expect read_number(message[data_bits..]) == expected and code.is_valid(message)
 }
 

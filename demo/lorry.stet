@@ -1,7 +1,7 @@
 // Simulates a lorry's tyre sensors, the noisy air around them, and one receiver that hears them
 // all.
 
-import noiseguess { Decoder, Outcome }
+import noiseguess { Decoder, Outcome, ParityChecks }
 import random { Rng }
 import ./codes { Code }
 
@@ -33,55 +33,88 @@ type Verdict = intact | repaired | wrong | gave_up
 
 // Returns a tally for each wheel, in the order of `Wheel.all`. The wheels take turns to send.
 pub fn simulate_drive(settings: Settings) -> List<Tally> {
-  max_bits = Code.all.map(code => code.bits()).max() else panic("there are codes")
-  checks =
-    Wheel.all.map(wheel => if settings.uses_checks { wheel.code.parity_checks() } else { none })
-  var decoder = Decoder(max_bits), rng = random.new(settings.seed)
-  var tallies = List.filled(Wheel.all.size, Tally {})
-  var sent_buffer = List.filled(max_bits, false), heard_buffer = List.filled(max_bits, false)
-  var confidence_buffer = List.filled(max_bits, F32(0))
-
-  for turn in 0..settings.messages {
-    wheel = Wheel.all[turn % Wheel.all.size]
-    bits = wheel.code.bits()
-    edit sent = sent_buffer[..bits]
-    edit heard = heard_buffer[..bits]
-    edit confidences = confidence_buffer[..bits]
-    write_reading(edit sent, wheel, turn / Wheel.all.size, edit rng)
-    transmit(sent, settings.noise * wheel.distance, edit rng, edit heard, edit confidences)
-
-    outcome = if checks[Int(wheel)] is some(parity_checks) {
-      decoder.decode_linear(edit heard, confidences, settings.budget, parity_checks)
-    } else {
-      decoder.decode(edit heard, confidences, settings.budget, guess => wheel.code.is_valid(guess))
-    }
-
-    edit tally = tallies[Int(wheel)]
-    tally.record(judge(outcome, sent, heard))
-    if outcome is :found(_) { tally.last_pressure = pressure_in(heard) }
-  }
-
-  tallies
+  var drive = Drive(settings), rng = random.new(settings.seed)
+  for _ in 0..settings.messages { drive.take_turn(edit rng) }
+  drive.tallies
 }
 
-fn write_reading(edit message: [Bool], wheel: Wheel, sequence: Size, edit rng: Rng) {
-  codes.write_number(edit message[0..32], 0x7e5_1000 + u64(Int(wheel)))  // The sensor's id.
-  codes.write_number(edit message[32..48], u16.wrap(sequence))
-  codes.write_number(edit message[48..64], u64(wheel.kilopascals + rng.between(-4, 4)))
-  codes.write_number(edit message[64..72], u64(rng.between(35, 60)))  // Degrees Celsius.
-  codes.write_number(edit message[72..80], u64(rng.between(88, 92)))  // The battery's percentage.
+const max_bits = 104
+
+// The receiver's state, and room for one message.
+type Drive {
+  settings: Settings,
+  checks: List<ParityChecks?>,
+  decoder: Decoder,
+  tallies: List<Tally>,
+  turn: Size = 0,
+  sent: [Bool; max_bits] = [false; max_bits],
+  heard: [Bool; max_bits] = [false; max_bits],
+  normals: [F32; max_bits] = [0.0; max_bits],
+  confidences: [F32; max_bits] = [0.0; max_bits],
+}
+
+fn Drive.new(settings: Settings) -> Drive {
+  checks =
+    Wheel.all.map(wheel => if settings.uses_checks { wheel.code.parity_checks() } else { none })
+  tallies = List.filled(Wheel.all.size, Tally {})
+  Drive { settings, checks, decoder: Decoder(max_bits), tallies }
+}
+
+// Sends the next wheel's message, decodes it and counts what became of it.
+simd fn Drive.take_turn(edit self, edit rng: Rng) {
+  wheel = Wheel.all[@turn % Wheel.all.size]
+  code = wheel.code
+  bits = code.bits()
+  write_reading(edit @sent[..bits], wheel, @turn / Wheel.all.size, edit rng)
+  for edit normal in @normals[..bits] { normal = F32(rng.normal()) }
+  noise = @settings.noise * wheel.distance
+  transmit(@sent, noise, @normals, edit @heard, edit @confidences)
+
+  edit heard = @heard[..bits]
+  confidences = @confidences[..bits]
+  outcome = if @checks[Int(wheel)] is some(checks) {
+    @decoder.decode_linear(edit heard, confidences, @settings.budget, checks)
+  } else {
+    @decoder.decode(edit heard, confidences, @settings.budget, guess => code.is_valid(guess))
+  }
+
+  edit tally = @tallies[Int(wheel)]
+  tally.record(judge(outcome, @sent[..bits], heard))
+  if outcome is :found(_) { tally.last_pressure = pressure_in(heard) }
+  @turn += 1
+}
+
+// The data is the sensor's id in 32 bits, a count in 16, the pressure in 16, and then a byte each
+// for the temperature and the battery.
+inline fn write_reading(edit message: [Bool], wheel: Wheel, sequence: Size, edit rng: Rng) {
+  id = 0x7e5_1000 + u64(Int(wheel))
+  kilopascals = u16(wheel.kilopascals + rng.between(-4, 4))
+  celsius = u8(rng.between(35, 60))
+  battery_percent = u8(rng.between(88, 92))
+
+  // These overlap, and both have the pressure.
+  last_32 = (u32(kilopascals) << 16) | (u32(celsius) << 8) | u32(battery_percent)
+  first_64 = (id << 32) | (u64(u16.wrap(sequence)) << 16) | u64(kilopascals)
+  codes.write_32(edit message[48..80], last_32)
+  codes.write_64(edit message[..64], first_64)
   wheel.code.seal(edit message)
 }
 
-fn pressure_in(message: [Bool]) -> u64 { codes.read_number(message[48..64]) }
+inline fn pressure_in(message: [Bool]) -> u64 { u64(codes.read_16(message[48..64])) }
 
 // Adds Gaussian noise to each bit's level. The receiver takes the level's sign as the bit, and its
 // distance from 0 as the confidence.
-fn transmit(sent: [Bool], noise: F32, edit rng: Rng, edit heard: [Bool], edit confidences: [F32]) {
-  require heard.size == sent.size, confidences.size == sent.size
+inline fn transmit(
+  sent: [Bool],
+  noise: F32,
+  normals: [F32],
+  edit heard: [Bool],
+  edit confidences: [F32],
+) {
+  require normals.size == sent.size, heard.size == sent.size, confidences.size == sent.size
 
   for at, bit in sent {
-    level = F32(2 * Int(bit) - 1) + noise * F32(rng.normal())
+    level = (if bit { F32(1) } else { F32(-1) }) + noise * normals[at]
     heard[at] = level > 0.0
     confidences[at] = level.abs()
   }

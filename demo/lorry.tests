@@ -29,6 +29,38 @@ test "parity checks don't change what becomes of any wheel's messages" (seed: u8
   expect simulate_drive(settings) == simulate_drive(Settings { ..settings, uses_checks: false })
 }
 
+// The whole simulation a bit at a time, with every number drawn from the generator as it's needed.
+fn plain_drive(settings: Settings) -> List<Tally> {
+  var decoder = Decoder(128), rng = random.new(settings.seed), tallies = List.filled(6, Tally {})
+  for turn in 0..settings.messages {
+    wheel = Wheel.all[turn % 6]
+    var sent = List.filled(wheel.code.bits(), false)
+    codes.write_number(edit sent[0..32], 0x7e5_1000 + u64(Int(wheel)))
+    codes.write_number(edit sent[32..48], u16.wrap(turn / 6))
+    codes.write_number(edit sent[48..64], u64(wheel.kilopascals + rng.between(-4, 4)))
+    codes.write_number(edit sent[64..72], u64(rng.between(35, 60)))
+    codes.write_number(edit sent[72..80], u64(rng.between(88, 92)))
+    wheel.code.seal(edit sent)
+
+    noise = settings.noise * wheel.distance
+    levels = sent.map(bit => F32(2 * Int(bit) - 1) + noise * F32(rng.normal()))
+    var heard = levels.map(level => level > 0.0)
+    confidences = levels.map(level => level.abs())
+    outcome = decoder.decode(edit heard, confidences, settings.budget, m => wheel.code.is_valid(m))
+    tallies[turn % 6].record(judge(outcome, sent, heard))
+    if outcome is :found(_) {
+      tallies[turn % 6].last_pressure = codes.read_number(heard[48..64])
+    }
+  }
+
+  tallies
+}
+
+test "a drive goes just as the plain simulation's does" (seed: Int) {
+  settings = Settings { ..mild, messages: 30, noise: 0.5, budget: 20, seed }
+  expect simulate_drive(settings) == plain_drive(settings)
+}
+
 test "a wrong message is counted as wrong, even if it arrived valid" {
   flips = each(0, 2)
   expect judge(:found(Repair { flips, guesses: 1 }), [true, true], [false, false]) == :wrong
@@ -38,7 +70,8 @@ test "a wrong message is counted as wrong, even if it arrived valid" {
 test "the air flips as many bits as Gaussian noise should" {
   sent = List.filled_by(40_000, i => i % 2 == 0)
   var rng = random.new(7), heard = copy sent, confidences = List.filled(sent.size, F32(0))
-  transmit(sent, 0.5, edit rng, edit heard, edit confidences)
+  normals = List.filled_by(sent.size, _ => F32(rng.normal()))
+  transmit(sent, 0.5, normals, edit heard, edit confidences)
   flipped = List.filled_by(sent.size, i => heard[i] != sent[i]).count(is_flipped => is_flipped)
   expect (flipped - 910).abs() < 120
 }
