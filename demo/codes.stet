@@ -21,10 +21,10 @@ pub fn Code.bits(self) -> Size { data_bits + @trailer_bits }
 pub inline fn Code.seal(self, edit message: [Bool]) {
   require message.size == @bits(), message.size >= data_bits
 
-  // The last 32 bits are written together, and those before the trailer stay as they are.
+  // The last 64 bits are written together, and those before the trailer stay as they are.
   trailer = @trailer(message[..data_bits])
-  kept = u64(read_16(message[64..data_bits])) | (u64(read_16(message[48..64])) << 16)
-  write_32(edit message[message.size - 32..], u32.wrap((kept << @trailer_bits) | trailer))
+  kept = (read_64(message[..64]) <<% 16) | u64(read_16(message[64..data_bits]))
+  write_64(edit message[message.size - 64..], (kept <<% @trailer_bits) | trailer)
 }
 
 pub inline fn Code.is_valid(self, message: [Bool]) -> Bool {
@@ -189,19 +189,12 @@ pub inline fn read_16(bits: [Bool]) -> u16 {
   masks.bitmask_x16(k => bits[15 - k])
 }
 
-// These are `write_number` for a fixed size.
+// This is `write_number` for a fixed size.
 pub inline fn write_64(edit bits: [Bool], number: u64) {
   require bits.size == 64
 
-  bytes = number.be_bytes()
-  for k in 0..64 { bits[k] = (bytes[k / 8] & (u8(0x80) >> (k % 8))) != 0 }
-}
-
-pub inline fn write_32(edit bits: [Bool], number: u32) {
-  require bits.size == 32
-
-  bytes = u64(number).be_bytes()
-  for k in 0..32 { bits[k] = (bytes[4 + k / 8] & (u8(0x80) >> (k % 8))) != 0 }
+  bytes = number.le_bytes()
+  for k in 0..64 { bits[k] = (bytes[7 - k / 8] & (u8(0x80) >> (k % 8))) != 0 }
 }
 
 pub fn read_number(bits: [Bool]) -> u64 {

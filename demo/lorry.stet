@@ -2,8 +2,10 @@
 // all.
 
 import noiseguess { Decoder, Outcome, ParityChecks }
+import parallel
 import random { Rng }
 import ./codes { Code }
+import ./noise { Player, Tape }
 
 // `distance` scales the noise, since the receiver is in the cab. One of the tyres is going flat.
 pub table Wheel | title: Str    | code: Code | distance: F32 | kilopascals: Int {
@@ -33,8 +35,40 @@ type Verdict = intact | repaired | wrong | gave_up
 
 // Returns a tally for each wheel, in the order of `Wheel.all`. The wheels take turns to send.
 pub fn simulate_drive(settings: Settings) -> List<Tally> {
-  var drive = Drive(settings), rng = random.new(settings.seed)
-  for _ in 0..settings.messages { drive.take_turn(edit rng) }
+  if settings.messages >= long_drive { return drive_with_tapes(settings, tape_stretches) }
+
+  var drive = Drive(settings), player = Player(settings.seed)
+  blank = Tape(0)
+  for _ in 0..settings.messages { drive.take_turn(edit player, blank) }
+  drive.tallies
+}
+
+// A shorter drive is over before other cores could help.
+const long_drive = 5_000
+
+// That's about 500 messages. A longer tape takes more memory, and isn't any quicker.
+const tape_stretches = 12
+
+// The receiver hears the noise from one tape while other cores record the next.
+fn drive_with_tapes(settings: Settings, stretches: Size) -> List<Tally> {
+  var drive = Drive(settings), player = Player(settings.seed), start = copy player.rng
+  var playing = Tape(stretches), recording = Tape(stretches)
+  while drive.turn < settings.messages {
+    // The first tape is blank. Any other that the player isn't on is recorded again too.
+    if not player.load(playing) {
+      start = copy player.rng
+      playing.record(edit start)
+      _ = player.load(playing)
+    }
+
+    _ = parallel.both_complete(
+      () => drive.hear(edit player, playing),
+      () => recording.record(edit start),
+    )
+
+    swap(edit playing, edit recording)
+  }
+
   drive.tallies
 }
 
@@ -60,15 +94,22 @@ fn Drive.new(settings: Settings) -> Drive {
   Drive { settings, checks, decoder: Decoder(max_bits), tallies }
 }
 
+// Takes turns until the tape or the drive ends.
+fn Drive.hear(edit self, edit player: Player, tape: Tape) {
+  for _ in @turn..@settings.messages {
+    @take_turn(edit player, tape)
+    if player.is_past(tape) { return }
+  }
+}
+
 // Sends the next wheel's message, decodes it and counts what became of it.
-simd fn Drive.take_turn(edit self, edit rng: Rng) {
+simd fn Drive.take_turn(edit self, edit player: Player, tape: Tape) {
   wheel = Wheel.all[@turn % Wheel.all.size]
   code = wheel.code
   bits = code.bits()
-  write_reading(edit @sent[..bits], wheel, @turn / Wheel.all.size, edit rng)
-  for edit normal in @normals[..bits] { normal = F32(rng.normal()) }
-  noise = @settings.noise * wheel.distance
-  transmit(@sent, noise, @normals, edit @heard, edit @confidences)
+  write_reading(edit @sent[..bits], wheel, @turn / Wheel.all.size, edit player.rng)
+  player.fill(tape, edit @normals[..bits])
+  transmit(@sent, @settings.noise * wheel.distance, @normals, edit @heard, edit @confidences)
 
   edit heard = @heard[..bits]
   confidences = @confidences[..bits]
@@ -92,11 +133,11 @@ inline fn write_reading(edit message: [Bool], wheel: Wheel, sequence: Size, edit
   celsius = u8(rng.between(35, 60))
   battery_percent = u8(rng.between(88, 92))
 
-  // These overlap, and both have the pressure.
-  last_32 = (u32(kilopascals) << 16) | (u32(celsius) << 8) | u32(battery_percent)
-  first_64 = (id << 32) | (u64(u16.wrap(sequence)) << 16) | u64(kilopascals)
-  codes.write_32(edit message[48..80], last_32)
-  codes.write_64(edit message[..64], first_64)
+  // The 80 bits are written as the last 64, and then the first 64.
+  first = (id << 32) | (u64(u16.wrap(sequence)) << 16) | u64(kilopascals)
+  last = (first <<% 16) | (u64(celsius) << 8) | u64(battery_percent)
+  codes.write_64(edit message[16..80], last)
+  codes.write_64(edit message[..64], first)
   wheel.code.seal(edit message)
 }
 
@@ -106,7 +147,7 @@ inline fn pressure_in(message: [Bool]) -> u64 { u64(codes.read_16(message[48..64
 // distance from 0 as the confidence.
 inline fn transmit(
   sent: [Bool],
-  noise: F32,
+  deviation: F32,
   normals: [F32],
   edit heard: [Bool],
   edit confidences: [F32],
@@ -114,7 +155,7 @@ inline fn transmit(
   require normals.size == sent.size, heard.size == sent.size, confidences.size == sent.size
 
   for at, bit in sent {
-    level = (if bit { F32(1) } else { F32(-1) }) + noise * normals[at]
+    level = (if bit { F32(1) } else { F32(-1) }) + deviation * normals[at]
     heard[at] = level > 0.0
     confidences[at] = level.abs()
   }

@@ -61,6 +61,11 @@ test "a drive goes just as the plain simulation's does" (seed: Int) {
   expect simulate_drive(settings) == plain_drive(settings)
 }
 
+test "tapes of noise don't change a drive" {
+  settings = Settings { ..mild, messages: 200, budget: 10, seed: each(0, 1, -5) }
+  expect drive_with_tapes(settings, each(1, 2)) == plain_drive(settings)
+}
+
 test "a wrong message is counted as wrong, even if it arrived valid" {
   flips = each(0, 2)
   expect judge(:found(Repair { flips, guesses: 1 }), [true, true], [false, false]) == :wrong

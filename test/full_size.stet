@@ -17,6 +17,12 @@ fn drive_a_hundred_thousand_messages() {
   check(tallies.sum(tally => tally.sent()) == 100_000, "every message is counted")
   check(tallies.sum(tally => tally.repaired) > 30_000, "about a third are repaired")
   check(tallies.sum(tally => tally.wrong + tally.gave_up) < 200, "few are wrong or lost")
+
+  // These are the counts from one core drawing every number in turn.
+  check(
+    tallies.map(tally => tally.intact) == [14_361, 14_056, 11_094, 11_123, 6_942, 7_229],
+    "recording the noise on other cores doesn't change it",
+  )
   check(
     tallies == lorry.simulate_drive(Settings { ..settings, uses_checks: false }),
     "parity checks don't change the counts",
