@@ -154,10 +154,6 @@ pub simd fn Decoder.decode_linear(
 // The test for a code that has no rule but its parity checks.
 pub fn any_message(_message: [Bool]) -> Bool { true }
 
-// Guesses are written out this many at a time, before any of them is tested. A test that reads many
-// bits at once would otherwise wait for the stores that had just written them.
-const batch_size = 8
-
 // Tests the listed patterns after the empty one, and returns none if the search has to go further.
 inline fn Decoder.try_listed(
   edit self,
@@ -170,26 +166,26 @@ inline fn Decoder.try_listed(
 
   bits = message.size
   if bits > guess.max_bits { return none }
-  var guesser = Guesser(message), batch = [false; batch_size * guess.max_bits], guesses: Size = 1
+  var guesser = Guesser(message), guesses: Size = 1
+  var batch = [false; listed.block_patterns * guess.max_bits]
   for sum in 1..=min(bits, listed.top_sum) {
     guesser.set_rank(@ranking.rank_next(confidences), sum)
     end = Int(listed.starts[sum + 1])
+    var block = Int(listed.first_blocks[sum])
     while guesses < min(end, budget) {
-      count = min(min(end, budget) - guesses, batch_size)
-      for row in 0..count {
-        guesser.write(guesses + row, edit batch.chunk(row, guess.max_bits))
-      }
-
+      count = min(min(end, budget) - guesses, listed.block_patterns)
+      guesser.write(block, count, edit batch)
       for row in 0..count {
         attempt = batch.chunk(row, guess.max_bits)[..bits]
         if is_valid(attempt) {
           message.copy_from(attempt)
-          flips = listed.mask_at(guesses + row).count_ones()
+          flips = guess.count_flips(block, row)
           return Outcome.found(Repair { flips, guesses: guesses + row + 1 })
         }
       }
 
       guesses += count
+      block += 1
     }
 
     if guesses < end { return Outcome.gave_up(:out_of_budget) }
@@ -222,13 +218,12 @@ inline fn Decoder.check_listed(
       @syndromes[guesses] = left
       guesses += 1
       if left == 0 {
-        mask = listed.mask_at(guesses - 1)
-        flip_listed(edit message, mask, @ranking)
+        flips = flip_listed(edit message, guesses - 1, @ranking)
         if parity.passes_later(checks, message) and is_valid(message) {
-          return Outcome.found(Repair { flips: mask.count_ones(), guesses })
+          return Outcome.found(Repair { flips, guesses })
         }
 
-        flip_listed(edit message, mask, @ranking)
+        _ = flip_listed(edit message, guesses - 1, @ranking)
       }
     }
 
@@ -332,13 +327,18 @@ inline fn are_all_in_range(confidences: [F32]) -> Bool {
   good == 0xffff
 }
 
-inline fn flip_listed(edit message: [Bool], mask: u64, ranking: Ranking) {
-  var left = mask
-  while left != 0 {
-    position = ranking.position_of(masks.first_set_bit(left) + 1)
+// Flips the bits of a pattern from the short list, and returns how many there are.
+inline fn flip_listed(edit message: [Bool], index: Size, ranking: Ranking) -> Size {
+  var at = index, flips = 0
+  while at != 0 {
+    extension = listed.extensions[at]
+    position = ranking.position_of(extension.rank)
     message[position] = not message[position]
-    left = masks.clear_first_set_bit(left)
+    flips += 1
+    at = extension.parent
   }
+
+  flips
 }
 
 fn flip(edit message: [Bool], patterns: Patterns, ranking: Ranking) {

@@ -16,18 +16,20 @@ const masks: List<u64> = list_patterns()
 pub const starts: List<u16> =
   List.filled_by(top_sum + 2, sum => { u16(masks.partition_point(mask => sum_of(mask) < sum)) })
 
-// The program only holds this, which has each mask's six bytes and then room for a wider read.
-const mask_size = top_sum / 8
+// The program holds each sum's patterns in blocks of eight. A block has a byte for each rank, whose
+// bit 0 is set if the first pattern has that rank, and so on. Byte 0 is for no rank, and is 0.
+pub const block_patterns = 8
+const block_size = top_sum + 1
 
-const packed: List<u8> =
-  masks.flat_map(mask => mask.le_bytes()[..mask_size].list()) + List.filled(16 - mask_size, u8(0))
+// The index of each sum's first block.
+pub const first_blocks: List<u16> = List.filled_by(top_sum + 1, sum => {
+  u16(List.filled_by(sum, lower => masks_of(lower).size.ceil_div(block_patterns)).sum())
+})
 
-pub inline fn mask_at(index: Size) -> u64 {
-  packed.load_le64(mask_size * index) & ((u64(1) << top_sum) - 1)
-}
+const blocks: List<u8> = list_blocks()
 
-// Returns 16 bytes, which begin with those of the mask.
-pub inline fn bytes_at(index: Size) -> [u8] { packed[mask_size * index..mask_size * index + 16] }
+// Returns 64 bytes, which begin with those of the block.
+pub inline fn block_at(index: Size) -> [u8] { blocks[block_size * index..block_size * index + 64] }
 
 // A search by parity checks takes only the patterns up to this sum from the list.
 pub const short_sum = 20
@@ -54,6 +56,25 @@ fn list_patterns() -> List<u64> {
   }
 
   listed
+}
+
+fn masks_of(sum: Size) -> [u64] { masks[starts[sum]..starts[sum + 1]] }
+
+fn list_blocks() -> List<u8> {
+  var bytes = List<u8>()
+  for sum in 0..=top_sum {
+    for block in masks_of(sum).chunks(block_patterns) {
+      bytes.push(0)
+      for rank in 1..=top_sum {
+        var byte: u8 = 0
+        for row, mask in block { byte |= u8((mask >> (rank - 1)) & 1) << row }
+        bytes.push(byte)
+      }
+    }
+  }
+
+  bytes.grow_by(64 - block_size, 0)
+  bytes
 }
 
 fn sum_of(mask: u64) -> Int {
