@@ -20,10 +20,7 @@ CheckError is Shown {
 
 // Up to 32 checks. Each has one bit in `odd`, and the same bit in the column of each position that
 // it covers.
-//
-// A message is read 16 bits at a time, and the last read overlaps the one before. `ending` has the
-// columns for that read, with 0 for the positions that were already counted.
-type Bank { columns: List<u32>, ending: [u32; 16] = [0; 16], odd: u32 = 0 }
+type Bank { columns: List<u32>, odd: u32 = 0 }
 
 pub type ParityChecks { pub readonly bits: Size, first: Bank, later: List<Bank> }
 
@@ -53,12 +50,6 @@ pub fn ParityChecks.new(bits: Size, checks: [ParityCheck]) -> ParityChecks fails
     mix = scatter(index) & (if index < 32 { 0xffff } else { 0xffff_ffff })
     if checks[index].is_odd { banks[0].odd ^= mix }
     for position in checks[index].positions { banks[0].columns[position] ^= mix }
-  }
-
-  if bits >= 16 {
-    for edit bank in banks {
-      for k in 16 - bits % 16..16 { bank.ending[k] = bank.columns[bits - 16 + k] }
-    }
   }
 
   first = banks.remove(0)
@@ -108,10 +99,12 @@ inline fn Bank.syndrome(self, message: [Bool]) -> u32 {
     return failed
   }
 
+  // The last 16 bits overlap the whole rows, and only the ones after those count.
   var lanes = [u32(0); 16], at: Size = 0
-  add_columns(edit lanes, message[message.size - 16..], @ending)
+  last = message.size - 16
+  add_columns(edit lanes, message[last..], @columns[last..], u32(16 - message.size % 16))
   while at + 16 <= message.size {
-    add_columns(edit lanes, message[at..at + 16], @columns[at..at + 16])
+    add_columns(edit lanes, message[at..at + 16], @columns[at..at + 16], 0)
     at += 16
   }
 
@@ -119,11 +112,11 @@ inline fn Bank.syndrome(self, message: [Bool]) -> u32 {
   failed
 }
 
-inline fn add_columns(edit lanes: [u32; 16], bits: [Bool], columns: [u32]) {
+inline fn add_columns(edit lanes: [u32; 16], bits: [Bool], columns: [u32], first: u32) {
   require bits.size == 16, columns.size == 16
 
   for k in 0..16 {
     column = columns[k]
-    lanes[k] ^= if bits[k] { column } else { 0 }
+    lanes[k] ^= if bits[k] & (u32(k) >= first) { column } else { 0 }
   }
 }
