@@ -108,7 +108,7 @@ pub simd fn Decoder.decode(
   @search(edit message, confidences, budget, none, _ => 0, is_valid)
 }
 
-// Does what `decode` does with `checks.accepts` as its test, but a long search is ten times faster.
+// Does what `decode` does with `checks.accepts` as its test, but a long search is far faster.
 //
 // If a valid message has to meet some other rule too, pass that as `is_valid`. It's only asked
 // about guesses that pass the checks, and the budget counts every guess.

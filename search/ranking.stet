@@ -7,8 +7,6 @@
 // of the usual length starts with rough keys, which give up their lowest bits to hold the position.
 // Those are in the right order until two of them are too close to tell apart.
 
-import hint
-
 // This is above the exact key of any confidence, even an infinite one.
 const already_ranked: u32 = 0xffff_ffff
 
@@ -67,7 +65,6 @@ inline fn Ranking.take_rough(edit self, confidences: [F32]) -> Size? {
   key = try @next_rough_key
   following = least_after(@rough_keys, key)
   if (following ^ key) <= position_mask {
-    hint.cold_path()
     @use_exact_keys(confidences)
     return none
   }
@@ -79,8 +76,6 @@ inline fn Ranking.take_rough(edit self, confidences: [F32]) -> Size? {
 // Floats with no sign are in the same order as their bits. `abs` is for -0, which ties with 0.
 simd fn Ranking.use_exact_keys(edit self, confidences: [F32]) {
   require confidences.size == @bits
-
-  hint.no_inline()
 
   @next_rough_key = none
   edit keys = @keys[..confidences.size]

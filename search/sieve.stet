@@ -4,7 +4,6 @@
 // their two effects do. So each low set is tried against the whole group of high sets that makes up
 // the sum. That compares 16 bits, and the few patterns that match are then checked in full.
 
-import hint
 import masks
 import ./halves { Half, lanes }
 
@@ -12,6 +11,7 @@ import ./halves { Half, lanes }
 // each of these is used until the high sets no longer fit.
 const splits: [Size; 4] = [2, 7, 10, 12]
 const last_split = 12
+const low_sums = last_split * (last_split + 1) / 2 + 1
 
 // With the last split, this lasts for about 11 million guesses.
 const high_capacity = 32_768
@@ -39,7 +39,7 @@ pub type Sieve { low: Half, high: Half, bits: Size = 0, stage: Size = 0 }
 
 // A lower `capacity` gives the same verdicts, until it's `undecided` about every sum.
 pub fn Sieve.new(capacity: u16 = high_capacity) -> Sieve {
-  Sieve { low: Half(1 << last_split, sum_up_to(last_split)), high: Half(capacity, halves.top_sum) }
+  Sieve { low: Half(1 << last_split, low_sums - 1), high: Half(capacity, halves.top_sum) }
 }
 
 // Starts on a new message of this many bits.
@@ -49,22 +49,36 @@ pub fn Sieve.restart(edit self, bits: Size) {
 }
 
 // `columns` has each rank's effect on the syndrome, from rank 1 up to the sum or the last rank.
-pub simd fn Sieve.sift(edit self, sum: Size, syndrome: u32, columns: [u32]) -> Sifted {
-  if not @reach(sum, columns) { return :undecided }
+pub fn Sieve.sift(edit self, sum: Size, syndrome: u32, columns: [u32]) -> Sifted {
+  scan = @scan(sum, u16.wrap(syndrome), columns) else return :undecided
+  var sifted = Sifted.all_miss(scan.patterns)
+  for low_sum in scan.alarms[..scan.alarm_count] {
+    @check_matches(low_sum, sum - low_sum, syndrome, columns, edit sifted)
+    if sifted is :undecided { break }
+  }
 
-  var patterns = 0, sifted = Sifted.all_miss(0)
+  sifted
+}
+
+// How many patterns a sum has, and each low sum that raised an alarm.
+type Scan { patterns: Size = 0, alarms: [u8; low_sums] = [0; low_sums], alarm_count: Size = 0 }
+
+// Compares 16 bits of each pattern's syndrome, or returns none if the sum is too large.
+simd fn Sieve.scan(edit self, sum: Size, wanted: u16, columns: [u32]) -> Scan? {
+  if not @reach(sum, columns) { return none }
+  var scan = Scan {}
   for low_sum in 0..min(sum + 1, @low.sums) {
     (low_start, low_end) = @low.group(low_sum)
     (start, end) = @high.group(sum - low_sum)
-    patterns += (low_end - low_start) * (end - start)
+    scan.patterns += (low_end - low_start) * (end - start)
     lows = @low.hashes[low_start..low_end]
-    if may_match(lows, @high.hashes[start..end + lanes], u16.wrap(syndrome)) {
-      @check_matches(low_sum, sum - low_sum, syndrome, columns, edit sifted)
-      if sifted is :undecided { return :undecided }
+    if may_match(lows, @high.hashes[start..end + lanes], wanted) {
+      scan.alarms[scan.alarm_count] = u8(low_sum)
+      scan.alarm_count += 1
     }
   }
 
-  if sifted is :all_miss(_) { :all_miss(patterns) } else { sifted }
+  scan
 }
 
 fn Sieve.start_stage(edit self, stage: Size) {
@@ -122,8 +136,6 @@ simd fn Sieve.check_matches(
   columns: [u32],
   edit sifted: Sifted,
 ) {
-  hint.no_inline()
-
   (low_start, low_end) = @low.group(low_sum)
   (start, end) = @high.group(high_sum)
   for low in low_start..low_end {
