@@ -73,20 +73,40 @@ all                             100,000  64,805    35,090     82       23
 `tmp/lorry --noise 0.6 --messages 6000`. `--help` lists the other options.
 
 ## Speed
-On one core of a Xeon server, the run above takes 0.1 s. bench/main.stet times the decoder alone, on
-100-bit messages with 40 checks:
+bench/day.stet times a receiver's long day with those six sensors, and a budget of 10,000 guesses.
+These are the best of several runs on a Xeon server with AVX-512. With only AVX2, the decoder takes
+up to 70% longer.
+
+| | The decoder alone, on one core | The whole lorry, on four |
+|-|-:|-:|
+| 5,000,000 messages at noise 0.38 | 0.30 s | 0.8 s |
+| 100,000 messages at noise 0.5 | 0.25 s | 0.27 s |
+| 2,000 lost CRC-24 messages again, with a budget of 1,000,000 | 0.024 s | |
+
+Most of the lorry's work is drawing the noise, so a long drive has other cores do that ahead of the
+one decoder. The counts are the same on any number of cores. On one, the first row takes 1.9 s.
+
+bench/main.stet times 100-bit messages with 40 checks:
 
 | | `decode`, testing the same checks | `decode_linear` |
 |-|-:|-:|
-| An intact message | 45 ns | 60 ns |
-| A mildly noisy message, on average | 210 ns | 120 ns |
-| Each guess of a long search | 40 to 45 ns | 2 to 4 ns |
+| An intact message | 27 ns | 27 ns |
+| A mildly noisy message, on average | 95 ns | 46 ns |
+| Each guess of a search of up to 10,000 | 11 ns | 0.3 ns |
+| Each guess of a search of 10,000,000 | 33 ns | 0.2 ns |
+
+- **`decode`** is quickest for the first 24,000 guesses at a message of up to 128 bits. Most of that
+  time is your test's, so it pays to read many bits at once, as demo/codes.stet does.
+- **`decode_linear`** compares 32 patterns' syndromes at a time, for the first 10 million guesses or
+  so. After that, or once the ranks add up to over 127, a guess takes a few nanoseconds.
+- **A decoder** for more than 20 bits holds about 100 KB, and takes 2 µs to make, so keep one. The
+  package also adds 150 KB of listed patterns to your program.
 
 ## What's proved
-For the codes that the demo and the benchmark pass in:
-- When a message is reported as found, it passes the code's test, and the reported number of guesses
-  is within the budget. `decode_linear`'s also passes `ParityChecks.accepts`. That `accepts` agrees
-  with the checks that you listed is only tested.
+For the codes that the demo and the benchmarks pass in:
+- When `decode` reports a message as found, it passes the code's test. When `decode_linear` does, it
+  passes the further rule, if you gave one. That it passes the parity checks is only tested.
+- The reported number of guesses is within the budget.
 - `decode` and `decode_linear` allocate nothing. Your own test might.
 - The simulation's verdict on a message is a success exactly when it was found and equals the one
   sent, and is `wrong` exactly when it was found and doesn't. Adding up the verdicts is only tested.
@@ -96,6 +116,9 @@ For the codes that the demo and the benchmark pass in:
   the guesses with those of a plain decoder, and go through all 4 million patterns of 22 bits.
 - The ranking, stopping at the first valid message, using the whole budget and no more, and leaving
   the bits as they were after giving up.
-- Parity checks give the same outcome as a test of those checks.
+- A message that `decode_linear` finds passes `ParityChecks.accepts`, and that agrees with the checks
+  that you listed.
+- Parity checks give the same outcome as a test of those checks, with budgets of up to 33 million.
+- The demo's codes and its drive give the same results as plain versions that go a bit at a time.
 
 Indexes and arithmetic that aren't proved safe are checked at run time.
