@@ -97,7 +97,7 @@ bench/main.stet times 100-bit messages with 40 checks:
 
 - **`decode`** is quickest for the first 24,000 guesses at a message of up to 128 bits. Most of that
   time is your test's, so it pays to read many bits at once, as demo/codes.stet does.
-- **`decode_linear`** compares 32 patterns' syndromes at a time, for the first 10 million guesses or
+- **`decode_linear`** compares 32 patterns' syndromes at a time, for the first 9 million guesses or
   so. After that, or once the ranks add up to over 127, a guess takes a few nanoseconds.
 - **A decoder** for more than 20 bits holds about 100 KB, and takes 2 µs to make, so keep one. The
   package also adds 150 KB of listed patterns to your program.

@@ -13,7 +13,7 @@ const splits: [Size; 4] = [2, 7, 10, 12]
 const last_split = 12
 const low_sums = last_split * (last_split + 1) / 2 + 1
 
-// With the last split, this lasts for about 11 million guesses.
+// With the last split, this lasts for about 9 million guesses.
 const high_capacity = 32_768
 
 // Sixteen ranks add up to more than `halves.top_sum`.
