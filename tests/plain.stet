@@ -12,23 +12,37 @@ pub fn passes(checks: [ParityCheck], message: [Bool]) -> Bool {
 // Returns the messages that should be tested, in order, up to the budget.
 pub fn guesses(received: [Bool], confidences: [F32], budget: Size) -> List<List<Bool>> {
   bits = received.size
-  var positions = List.filled_by(bits, i => i)
-  positions.sort_with((a, b) => confidences[a] < confidences[b])
-
+  positions = by_trust(confidences)
   var messages = List<List<Bool>>()
   for sum in 0..=bits * (bits + 1) / 2 {
-    for ranks in partitions(sum, bits).sorted_by(ranks => (ranks.size, ranks[..])) {
+    for ranks in patterns_of(sum, bits) {
       if messages.size == budget { return messages }
-      var message = copy received
-      for rank in ranks {
-        message[positions[rank - 1]] = not received[positions[rank - 1]]
-      }
-
-      messages.push(message)
+      messages.push(flipped(received, positions, ranks))
     }
   }
 
   messages
+}
+
+// Returns the bits' positions, from the least trusted upward.
+pub fn by_trust(confidences: [F32]) -> List<Int> {
+  var positions = List.filled_by(confidences.size, i => i)
+  positions.sort_with((a, b) => confidences[a] < confidences[b])
+  positions
+}
+
+// Returns one sum's patterns, in the order that they should be tried.
+pub fn patterns_of(sum: Int, bits: Size) -> List<List<Int>> {
+  partitions(sum, bits).sorted_by(ranks => (ranks.size, ranks[..]))
+}
+
+pub fn flipped(received: [Bool], positions: [Int], ranks: [Int]) -> List<Bool> {
+  var message = copy received
+  for rank in ranks {
+    message[positions[rank - 1]] = not received[positions[rank - 1]]
+  }
+
+  message
 }
 
 // Returns how many patterns have a sum of `top_sum` or less. Those of each sum are counted by the
@@ -46,6 +60,7 @@ pub fn count_patterns(bits: Size, top_sum: Size) -> Size {
 // Returns every way to make `sum` from distinct parts of at most `top`, each in ascending order.
 fn partitions(sum: Int, top: Int) -> List<List<Int>> {
   if sum == 0 { return [[]] }
+  if sum > top * (top + 1) / 2 { return [] }
   var found = List<List<Int>>()
   for largest in 1..=min(sum, top) {
     for rest in partitions(sum - largest, largest - 1) { found.push(rest + [largest]) }

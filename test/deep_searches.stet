@@ -1,0 +1,60 @@
+// Compares long searches with the plain decoder, at the lengths of real messages.
+
+import noiseguess { Decoder, ParityCheck, ParityChecks, Repair }
+import random { Rng }
+import ../tests/plain
+
+fn check(holds: Bool, rule: Str) {
+  if not holds { panic("it isn't true that {rule}") }
+}
+
+// The list holds about 24,000 patterns, and isn't used for a message of over 128 bits.
+fn compare_each_guess(edit decoder: Decoder, edit rng: Rng, bits: Size) {
+  budget = 100_000
+  received = List.filled_by(bits, _ => rng.chance(0.5))
+  confidences = List.filled_by(bits, _ => F32(rng.float()))
+  expected = plain.guesses(received, confidences, budget)
+  var message = copy received, calls = 0
+  outcome = decoder.decode(edit message, confidences, budget, guess => {
+    check(guess == expected[calls], "each guess is the plain decoder's")
+    calls += 1
+    false
+  })
+
+  check(calls == budget, "the whole budget is used")
+  check(outcome == :gave_up(:out_of_budget) and message == received, "it gives up cleanly")
+}
+
+// Makes one pattern of this sum the only repair, and sees that it's reached on just its turn.
+fn find_planted_repairs(edit decoder: Decoder, edit rng: Rng, bits: Size, sum: Size) {
+  received = List.filled_by(bits, _ => rng.chance(0.5))
+  confidences = List.filled_by(bits, _ => F32(rng.float()))
+  patterns = plain.patterns_of(sum, bits)
+  for place in [0, rng.below(patterns.size), patterns.size - 1] {
+    sent = plain.flipped(received, plain.by_trust(confidences), patterns[place])
+    checks = ParityChecks(bits, List.filled_by(bits, at => {
+      ParityCheck { positions: [at], is_odd: sent[at] }
+    }))
+
+    guesses = plain.count_patterns(bits, sum - 1) + place + 1
+    var message = copy received
+    early = decoder.decode_linear(edit message, confidences, guesses - 1, checks)
+    check(early == :gave_up(:out_of_budget) and message == received, "no repair comes early")
+
+    outcome = decoder.decode_linear(edit message, confidences, guesses, checks)
+    repair = Repair { flips: patterns[place].size, guesses }
+    check(outcome == :found(repair) and message == sent, "a repair is found on its turn")
+  }
+}
+
+fn main() {
+  var rng = random.new(1), decoder = Decoder(130)
+  for bits in [20, 47, 48, 49, 100, 128, 129] { compare_each_guess(edit decoder, edit rng, bits) }
+
+  // The sieve goes through its splits, and has run out of room by the last of these.
+  for sum in 1..=70 { find_planted_repairs(edit decoder, edit rng, 100, sum) }
+  for sum in [80, 90, 100, 108] { find_planted_repairs(edit decoder, edit rng, 130, sum) }
+
+  // A short message has no top ranks to jump by, and its sums go past the sieve's greatest.
+  for sum in 1..=210 { find_planted_repairs(edit decoder, edit rng, 20, sum) }
+}
