@@ -7,6 +7,35 @@
 // of the usual length starts with rough keys, which give up their lowest bits to hold the position.
 // Those are in the right order until two of them are too close to tell apart.
 
+part proofs/ranking
+
+must not panic
+
+// The positions of the bits, from the least trusted upward. This is the definition that claims use.
+pub spec fn by_trust(confidences: [F32]) -> List<Int> {
+  opaque
+
+  claim result.size == confidences.size
+  claim every position in result { 0 <= position < confidences.size }
+
+  range_list(0, confidences.size).sorted_by(position => exact_key(confidences, position))
+}
+
+// Each bit has a rank, and of two bits, the less trusted has the lower one, or in a tie the
+// earlier.
+pub proof fn ranks_follow_trust(confidences: [F32], lower: Int, higher: Int) {
+  require every confidence in confidences { confidence >= 0.0 }
+  require 0 <= lower < higher < confidences.size
+
+  spec a = by_trust(confidences)[lower]
+  spec b = by_trust(confidences)[higher]
+  claim every position in 0..confidences.size { by_trust(confidences).has(position) }
+  claim confidences[a] < confidences[b] or confidences[a] == confidences[b] and a < b
+
+  is_sorted_by_key(confidences)
+  keys_keep_order(confidences[a], confidences[b])
+}
+
 // This is above the exact key of any confidence, even an infinite one.
 const already_ranked: u32 = 0xffff_ffff
 
@@ -24,19 +53,35 @@ pub type Ranking {
   pub readonly ranked: Size = 0,
 } where ranked <= bits <= keys.size and positions.size == keys.size
 
+pub spec fn Ranking.max_bits(self) -> Int { @keys.size }
+
+// The ranks that have been given so far are the true ones for these confidences.
+pub spec fn Ranking.is_for(self, confidences: [F32]) -> Bool {
+  opaque
+
+  claim if result { @ranked <= confidences.size }
+
+  @has_positions(confidences) and @has_keys(confidences, @ranked)
+}
+
 // This allocates all the room that a message of up to `max_bits` bits can need.
 pub fn Ranking.new(max_bits: Size) -> Ranking {
+  claim result.max_bits() == max_bits
+
   Ranking { keys: List.filled(max_bits, u32(0)), positions: List.filled(max_bits, 0) }
 }
 
 // Starts on a new message. No confidence may be negative or NaN.
 pub inline fn Ranking.restart(edit self, confidences: [F32]) {
   require confidences.size <= @keys.size
+  claim @is_for(confidences) and @ranked == 0
 
   @ranked = 0
   @bits = confidences.size
   if 16 <= confidences.size <= rough_count {
-    @next_rough_key = write_rough_keys(edit @rough_keys, confidences)
+    least = write_rough_keys(edit @rough_keys, confidences)
+    proof starts_rough(confidences, @rough_keys, least)
+    @next_rough_key = least
   } else {
     @use_exact_keys(confidences)
   }
@@ -46,8 +91,11 @@ pub inline fn Ranking.restart(edit self, confidences: [F32]) {
 // a tie, the earlier bit gets the lower rank. The confidences are those that `restart` was given.
 pub inline fn Ranking.rank_next(edit self, confidences: [F32]) -> Size {
   require @ranked < @bits
+  proved require @is_for(confidences) and @ranked < confidences.size
+  claim @is_for(confidences) and @ranked == old @ranked + 1
+  claim result == by_trust(confidences)[old @ranked]
 
-  position = @take_rough(confidences) else take_least(edit @keys[..@bits])
+  position = @take_rough(confidences) else @take_exact(confidences)
   @positions[@ranked] = position
   @ranked += 1
   position
@@ -59,9 +107,23 @@ pub inline fn Ranking.position_of(self, rank: Int) -> Size {
   @positions[rank - 1]
 }
 
+pub proof fn position_is_true(ranking: Ranking, confidences: [F32], rank: Int) {
+  require ranking.is_for(confidences), 1 <= rank <= ranking.ranked
+  claim ranking.position_of(rank) == by_trust(confidences)[rank - 1]
+
+  unfold ranking.is_for(confidences)
+}
+
 // Returns the next position if the rough keys can tell it, and otherwise leaves the exact ones
 // ready.
 inline fn Ranking.take_rough(edit self, confidences: [F32]) -> Size? {
+  proved require @has_positions(confidences) and @has_keys(confidences, @ranked) and @ranked < @bits
+  claim if result is some(position) {
+    position == by_trust(confidences)[@ranked] and @has_keys(confidences, @ranked + 1)
+  } else {
+    @next_rough_key is none and @has_keys(confidences, @ranked)
+  }
+
   key = try @next_rough_key
   following = least_after(@rough_keys, key)
   if (following ^ key) <= position_mask {
@@ -69,26 +131,56 @@ inline fn Ranking.take_rough(edit self, confidences: [F32]) -> Size? {
     return none
   }
 
+  proof rough_is_next(confidences, @rough_keys, @ranked, key, following)
   @next_rough_key = following
   Int(key & position_mask)
+}
+
+inline fn Ranking.take_exact(edit self, _confidences: [F32]) -> Size {
+  proved require @next_rough_key is none and @has_keys(_confidences, @ranked) and @ranked < @bits
+  claim result == by_trust(_confidences)[@ranked] and @has_keys(_confidences, @ranked + 1)
+
+  spec before = @keys[..@bits]
+  position = take_least(edit @keys[..@bits])
+  proof exact_is_next(_confidences, before, @ranked, position)
+  position
 }
 
 // Floats with no sign are in the same order as their bits. `abs` is for -0, which ties with 0.
 simd fn Ranking.use_exact_keys(edit self, confidences: [F32]) {
   require confidences.size == @bits
+  proved require @has_positions(confidences)
+  claim @next_rough_key is none and @has_keys(confidences, @ranked)
 
+  proof ranks_and_positions(confidences)
   @next_rough_key = none
   edit keys = @keys[..confidences.size]
-  for i, confidence in confidences { keys[i] = confidence.abs().bits() }
-  for position in @positions[..@ranked] { keys[position] = already_ranked }
+  for i, confidence in confidences {
+    invariant every at in 0..i { keys[at] == exact_key(confidences, at) }
+
+    keys[i] = confidence.abs().bits()
+  }
+
+  for done, position in @positions[..@ranked] {
+    invariant are_exact(keys, confidences, done)
+
+    keys[position] = already_ranked
+  }
 }
 
 simd fn take_least(edit keys: [u32]) -> Size {
   require not keys.is_empty()
+  claim is_first_least(old keys, result) and keys == (old keys).with_item_at(result, already_ranked)
 
   var least = already_ranked
-  for key in keys { least = min(least, key) }
-  position = keys.find(least) else panic("the least key is one of the keys")
+  for done, key in keys {
+    invariant every at in 0..done { least <= keys[at] }
+    invariant if done == 0 { least == already_ranked } else { keys.has(least) }
+
+    least = min(least, key)
+  }
+
+  position = keys.find(least) else never
   keys[position] = already_ranked
   position
 }
@@ -97,35 +189,67 @@ simd fn take_least(edit keys: [u32]) -> Size {
 // keys, so no loop here depends on its length.
 inline fn write_rough_keys(edit keys: [u32; rough_count], confidences: [F32]) -> u32 {
   require 16 <= confidences.size <= rough_count
+  claim are_rough(keys, confidences) and is_least(result, keys, 0)
 
   var lanes = [u32.max_value(); 16]
   for row in 0..rough_count / 16 {
+    invariant every slot in 0..16 * row { keys[slot] == slot_key(confidences, slot) }
+    invariant are_least_so_far(lanes, keys, 0, 16 * row)
+
     start = min(16 * row, confidences.size - 16)
     for k in 0..16 {
+      invariant every slot in 0..16 * row + k { keys[slot] == slot_key(confidences, slot) }
+      invariant are_least_so_far(lanes, keys, 0, 16 * row + k)
+
+      spec (lanes_before, keys_before) = (lanes, keys)
       unsigned = confidences[start + k].bits() <<% 1  // This drops the sign of -0.
       key = (unsigned & ~position_mask) | (u32(start) + u32(k))
+      proof rough_key_bits(confidences[start + k], u32(start + k))
+      prove key == slot_key(confidences, 16 * row + k)
       keys[16 * row + k] = key
       lanes[k] = min(lanes[k], key)
+      proof lane_lowered(lanes_before, keys_before, keys, 0, 16 * row + k)
     }
   }
 
-  least_lane(lanes)
+  least = least_lane(lanes)
+  proof least_of_lanes(lanes, keys, 0, least)
+  least
 }
 
 // Returns the least key that's above `previous`, or the least of all if there's none. The keys are
 // counted around a circle that starts just after `previous`, so these sums are meant to wrap.
 inline fn least_after(keys: [u32; rough_count], previous: u32) -> u32 {
+  claim is_least(result, keys, previous +% 1)
+
   origin = previous +% 1
   var lanes = [u32.max_value(); 16]
   for row in 0..rough_count / 16 {
-    for k in 0..16 { lanes[k] = min(lanes[k], keys[16 * row + k] -% origin) }
+    invariant are_least_so_far(lanes, keys, origin, 16 * row)
+
+    for k in 0..16 {
+      invariant are_least_so_far(lanes, keys, origin, 16 * row + k)
+
+      proof lane_lowered(lanes, keys, keys, origin, 16 * row + k)
+      lanes[k] = min(lanes[k], keys[16 * row + k] -% origin)
+    }
   }
 
-  least_lane(lanes) +% origin
+  least = least_lane(lanes)
+  proof least_of_lanes(lanes, keys, origin, least)
+  least +% origin
 }
 
 inline fn least_lane(lanes: [u32; 16]) -> u32 {
+  claim lanes.has(result) and every lane in lanes { result <= lane }
+
   var least = u32.max_value()
-  for k in 0..16 { least = min(least, lanes[k]) }
+  for k in 0..16 {
+    invariant every at in 0..k { least <= lanes[at] }
+    invariant if k == 0 { least == u32.max_value() } else { lanes.has(least) }
+
+    least = min(least, lanes[k])
+  }
+
   least
 }

@@ -1,0 +1,245 @@
+// Why the least key, whether exact or rough, is that of the next bit in `by_trust`.
+
+part of ranking
+
+spec fn exact_key(confidences: [F32], position: Int) -> u32 {
+  claim result < 0x8000_0000
+
+  (confidences.get(position) else 0.0).abs().bits()
+}
+
+proof fn keys_keep_order(a: F32, b: F32) {
+  require a >= 0.0, b >= 0.0
+  claim (a < b) == (a.abs().bits() < b.abs().bits())
+  claim (a == b) == (a.abs().bits() == b.abs().bits())
+}
+
+spec fn is_less_trusted(confidences: [F32], a: Int, b: Int) -> Bool {
+  exact_key(confidences, a) < exact_key(confidences, b)
+    or exact_key(confidences, a) == exact_key(confidences, b) and a < b
+}
+
+proof fn is_sorted_by_key(confidences: [F32]) {
+  spec positions = by_trust(confidences)
+  claim every position in 0..confidences.size { positions.has(position) }
+  claim every j in 0..positions.size {
+    every i in 0..j { is_less_trusted(confidences, positions[i], positions[j]) }
+  }
+
+  unfold by_trust(confidences)
+}
+
+// The least trusted bit has rank 1.
+pub spec fn rank_of(confidences: [F32], position: Int) -> Int {
+  opaque
+
+  (by_trust(confidences).find(position) else -1) + 1
+}
+
+pub proof fn ranks_and_positions(confidences: [F32]) {
+  spec positions = by_trust(confidences)
+  claim every position in 0..positions.size {
+    1 <= rank_of(confidences, position) <= positions.size
+      and positions[rank_of(confidences, position) - 1] == position
+  }
+
+  claim every at in 0..positions.size { rank_of(confidences, positions[at]) == at + 1 }
+
+  is_sorted_by_key(confidences)
+  prove every position in 0..positions.size {
+    1 <= rank_of(confidences, position) <= positions.size
+      and positions[rank_of(confidences, position) - 1] == position
+  } by {
+    unfold rank_of(confidences, position)
+  }
+}
+
+proof fn compare_ranks(confidences: [F32], a: Int, b: Int) {
+  require 0 <= a < confidences.size, 0 <= b < confidences.size
+  claim (rank_of(confidences, a) < rank_of(confidences, b)) == is_less_trusted(confidences, a, b)
+
+  is_sorted_by_key(confidences)
+  ranks_and_positions(confidences)
+}
+
+spec fn Ranking.has_positions(self, confidences: [F32]) -> Bool {
+  @bits == confidences.size
+    and every at in 0..@ranked { @positions[at] == by_trust(confidences)[at] }
+}
+
+// The keys are as they should be once this many bits have a rank.
+spec fn Ranking.has_keys(self, confidences: [F32], ranked: Int) -> Bool {
+  @bits == confidences.size
+    and if @next_rough_key is some(key) {
+      are_rough(@rough_keys, confidences) and (ranked == @bits or is_next(key, confidences, ranked))
+    } else {
+      are_exact(@keys[..@bits], confidences, ranked)
+    }
+}
+
+spec fn are_exact(keys: [u32], confidences: [F32], ranked: Int) -> Bool {
+  keys.size == confidences.size and every at in 0..keys.size {
+    keys[at]
+      == if rank_of(confidences, at) <= ranked {
+        already_ranked
+      } else {
+        exact_key(confidences, at)
+      }
+  }
+}
+
+spec fn is_first_least(keys: [u32], position: Int) -> Bool {
+  0 <= position < keys.size and every at in 0..keys.size {
+    keys[position] < keys[at] or keys[position] == keys[at] and position <= at
+  }
+}
+
+proof fn exact_is_next(confidences: [F32], keys: [u32], ranked: Int, position: Int) {
+  require are_exact(keys, confidences, ranked),
+    is_first_least(keys, position),
+    0 <= ranked < keys.size
+  claim position == by_trust(confidences)[ranked]
+  claim are_exact(keys.with_item_at(position, already_ranked), confidences, ranked + 1)
+
+  ranks_and_positions(confidences)
+  compare_ranks(confidences, by_trust(confidences)[ranked], position)
+}
+
+// A rough key, as a number: all but the lowest 6 bits of the exact key, and then the position.
+spec fn rough_key(confidences: [F32], position: Int) -> Int {
+  Int(exact_key(confidences, position)) / 64 * rough_count + position
+}
+
+proof fn rough_key_bits(confidence: F32, position: u32) {
+  require position < rough_count
+  claim ((confidence.bits() <<% 1) & ~position_mask) | position
+    == Int(confidence.abs().bits()) / 64 * rough_count + position
+
+  prove confidence.bits() <<% 1 == confidence.abs().bits() <<% 1
+    and confidence.abs().bits() < 0x8000_0000
+}
+
+spec fn slot_position(slot: Int, bits: Int) -> Int { min(slot - slot % 16, bits - 16) + slot % 16 }
+
+spec fn slot_key(confidences: [F32], slot: Int) -> Int {
+  rough_key(confidences, slot_position(slot, confidences.size))
+}
+
+spec fn are_rough(keys: [u32], confidences: [F32]) -> Bool {
+  16 <= confidences.size <= rough_count
+    and keys.size == rough_count
+    and every slot in 0..rough_count { keys[slot] == slot_key(confidences, slot) }
+}
+
+// This is some bit's rough key, and the bits that have a rank are just those with lower ones.
+spec fn is_next(key: u32, confidences: [F32], ranked: Int) -> Bool {
+  key % rough_count < confidences.size
+    and key == rough_key(confidences, key % rough_count)
+    and every at in 0..confidences.size {
+      (rank_of(confidences, at) <= ranked) == (rough_key(confidences, at) < key)
+    }
+}
+
+// This is the first of the keys on a circle that starts at `origin`.
+spec fn is_least(least: u32, keys: [u32], origin: u32) -> Bool {
+  keys.has(least) and every key in keys { least -% origin <= key -% origin }
+}
+
+proof fn least_rough_key(confidences: [F32], keys: [u32], least: u32, origin: u32, position: Int) {
+  require are_rough(keys, confidences),
+    is_least(least, keys, origin),
+    0 <= position < confidences.size
+  claim least % rough_count < confidences.size
+    and least == rough_key(confidences, least % rough_count)
+  claim if rough_key(confidences, position) >= origin {
+    origin <= least <= rough_key(confidences, position)
+  }
+
+  row = position - position % 16
+  slot = row + position - min(row, confidences.size - 16)
+  prove slot_position(slot, confidences.size) == position
+  prove keys[slot] == rough_key(confidences, position)
+  prove least -% origin <= keys[slot] -% origin
+  found = keys.find(least) else 0
+  prove least == rough_key(confidences, slot_position(found, confidences.size))
+  prove least % rough_count == slot_position(found, confidences.size)
+}
+
+proof fn starts_rough(confidences: [F32], keys: [u32], least: u32) {
+  require are_rough(keys, confidences), is_least(least, keys, 0)
+  claim is_next(least, confidences, 0)
+
+  ranks_and_positions(confidences)
+  least_rough_key(confidences, keys, least, 0, 0)
+  prove every at in 0..confidences.size { least <= rough_key(confidences, at) } by {
+    least_rough_key(confidences, keys, least, 0, at)
+  }
+}
+
+proof fn upper_bits_differ(a: u32, b: u32) {
+  claim ((a ^ b) > position_mask) == (a / rough_count != b / rough_count)
+  claim a & position_mask == a % rough_count
+}
+
+// If the following key differs in more than its position, so do all the later ones.
+proof fn rough_is_next(confidences: [F32], keys: [u32], ranked: Int, key: u32, following: u32) {
+  require are_rough(keys, confidences),
+    is_next(key, confidences, ranked),
+    0 <= ranked < confidences.size
+  require is_least(following, keys, key +% 1), (following ^ key) > position_mask
+  claim key & position_mask == by_trust(confidences)[ranked]
+  claim ranked + 1 == confidences.size or is_next(following, confidences, ranked + 1)
+
+  upper_bits_differ(following, key)
+  upper_bits_differ(key, following)
+  ranks_and_positions(confidences)
+  next = by_trust(confidences)[ranked]
+  compare_ranks(confidences, next, key % rough_count)
+  least_rough_key(confidences, keys, following, key +% 1, next)
+  prove rough_key(confidences, next) >= key
+  prove rough_key(confidences, next) / rough_count <= key / rough_count
+  prove rough_key(confidences, next) == key
+  if ranked + 1 < confidences.size {
+    after = by_trust(confidences)[ranked + 1]
+    least_rough_key(confidences, keys, following, key +% 1, after)
+    prove rough_key(confidences, after) > key
+    prove following > key
+    prove every at in 0..confidences.size {
+      (rank_of(confidences, at) <= ranked + 1) == (rough_key(confidences, at) < following)
+    } by {
+      least_rough_key(confidences, keys, following, key +% 1, at)
+      prove (rough_key(confidences, at) == key) == (at == next)
+    }
+  }
+}
+
+// Each lane has the least distance from `origin` of its slots below `count`.
+spec fn are_least_so_far(lanes: [u32], keys: [u32], origin: u32, count: Int) -> Bool {
+  lanes.size == 16
+    and count <= keys.size
+    and (every slot in 0..count { lanes[slot % 16] <= keys[slot] -% origin })
+    and every k in 0..16 {
+      lanes[k] == u32.max_value() or any slot in 0..count { lanes[k] == keys[slot] -% origin }
+    }
+}
+
+proof fn lane_lowered(lanes: [u32], before: [u32], keys: [u32], origin: u32, slot: Int) {
+  require are_least_so_far(lanes, before, origin, slot), 0 <= slot < keys.size
+  require every at in 0..slot { keys[at] == before[at] }
+  claim are_least_so_far(
+    lanes.with_item_at(slot % 16, min(lanes[slot % 16], keys[slot] -% origin)),
+    keys,
+    origin,
+    slot + 1,
+  )
+}
+
+proof fn least_of_lanes(lanes: [u32], keys: [u32], origin: u32, least: u32) {
+  require are_least_so_far(lanes, keys, origin, rough_count), keys.size == rough_count
+  require lanes.has(least), every lane in lanes { least <= lane }
+  claim is_least(least +% origin, keys, origin)
+
+  prove every slot in 0..rough_count { least <= keys[slot] -% origin }
+
+  if least == u32.max_value() { prove keys[0] == least +% origin }
+}
