@@ -170,8 +170,8 @@ inline fn Decoder.try_listed(
   var batch = [false; listed.block_patterns * guess.max_bits]
   for sum in 1..=min(bits, listed.top_sum) {
     guesser.set_rank(@ranking.rank_next(confidences), sum)
-    end = Int(listed.starts[sum + 1])
-    var block = Int(listed.first_blocks[sum])
+    end = listed.start_of(sum + 1)
+    var block = listed.first_block(sum)
     while guesses < min(end, budget) {
       count = min(min(end, budget) - guesses, listed.block_patterns)
       guesser.write(block, count, edit batch)
@@ -211,9 +211,9 @@ inline fn Decoder.check_listed(
   var guesses: Size = 1
   for sum in 1..=min(message.size, listed.short_sum) {
     @columns[sum - 1] = parity.quick_column(checks, @ranking.rank_next(confidences))
-    end = Int(listed.starts[sum + 1])
+    end = listed.start_of(sum + 1)
     while guesses < min(end, budget) {
-      extension = listed.extensions[guesses]
+      extension = listed.extension_at(guesses)
       left = @syndromes[extension.parent] ^ @columns[extension.rank - 1]
       @syndromes[guesses] = left
       guesses += 1
@@ -253,7 +253,7 @@ simd fn Decoder.search(
   if edit @sieve is some(sieve) { sieve.restart(bits) }
 
   // Each sum that's been tried so far took one more rank.
-  var sum = @ranking.ranked + 1, guesses = Int(listed.starts[sum])
+  var sum = @ranking.ranked + 1, guesses = listed.start_of(sum)
   while @patterns.has_sum(sum) {
     if guesses >= budget { return :gave_up(:out_of_budget) }
 
@@ -331,7 +331,7 @@ inline fn are_all_in_range(confidences: [F32]) -> Bool {
 inline fn flip_listed(edit message: [Bool], index: Size, ranking: Ranking) -> Size {
   var at = index, flips = 0
   while at != 0 {
-    extension = listed.extensions[at]
+    extension = listed.extension_at(at)
     position = ranking.position_of(extension.rank)
     message[position] = not message[position]
     flips += 1

@@ -28,6 +28,19 @@ pub type Patterns {
 // How many patterns come before this one.
 pub spec fn Patterns.turn(self) -> Int { order.turn_of(@ranks(), @top_rank) }
 
+pub proof fn is_on_its_turn(patterns: Patterns) {
+  spec bits = patterns.top_rank
+  claim patterns.ranks() == order.pattern(patterns.turn(), bits)
+  claim patterns.ranks().sum() == patterns.sum
+    and every rank in patterns.ranks() { rank <= patterns.sum }
+  claim order.first_turn(patterns.sum, bits) <= patterns.turn()
+  claim patterns.turn() < order.first_turn(patterns.sum + 1, bits) <= order.pattern_count(bits)
+
+  order.has_a_turn(patterns.ranks(), bits)
+  order.turn_bounds(patterns.ranks(), bits)
+  order.set_bounds(patterns.ranks(), 1, bits)
+}
+
 pub spec fn Patterns.max_bits(self) -> Int { @parts.size }
 
 // This allocates all the room that a message of up to `max_bits` bits can need.

@@ -173,3 +173,81 @@ pub proof fn sum_of_turn(turn: Int, sum: Int, bits: Int) {
   if found < sum { first_turn_grows(found + 1, sum, bits) }
   if found > sum { first_turn_grows(sum + 1, found, bits) }
 }
+
+// Ranks above a sum make no difference to its patterns.
+proof fn same_ways(sum: Int, count: Int, low: Int, top: Int, other_top: Int) {
+  require low >= 1, sum <= top <= other_top
+  decreases other_top + 1 - low
+  claim ways(sum, count, low, top) == ways(sum, count, low, other_top)
+
+  if count > 0 and low <= top {
+    same_ways(sum - low, count - 1, low + 1, top, other_top)
+    same_ways(sum, count, low + 1, top, other_top)
+  }
+
+  if count > 0 and low > top {
+    least_rises(count - 1, low + 1)
+    no_ways(sum, count, low, other_top)
+  }
+}
+
+proof fn same_fewer(sum: Int, count: Int, top: Int, other_top: Int) {
+  require sum <= top <= other_top
+  claim fewer(sum, count, 1, top) == fewer(sum, count, 1, other_top)
+
+  if count > 0 {
+    same_fewer(sum, count - 1, top, other_top)
+    same_ways(sum, count - 1, 1, top, other_top)
+  }
+}
+
+proof fn same_followers(ranks: [Int], top: Int, other_top: Int) {
+  require is_set(ranks, 1, top), ranks.sum() <= top <= other_top
+  claim followers(ranks, top) == followers(ranks, other_top)
+
+  if ranks.size > 0 {
+    split_first(ranks, 1, top)
+    same_followers(ranks[1..], top, other_top)
+    same_ways(ranks.sum(), ranks.size, ranks[0] + 1, top, other_top)
+  }
+}
+
+pub proof fn same_first_turn(sum: Int, bits: Int, other_bits: Int) {
+  require sum - 1 <= min(bits, other_bits)
+  claim first_turn(sum, bits) == first_turn(sum, other_bits)
+
+  if sum > 0 {
+    same_first_turn(sum - 1, bits, other_bits)
+    count = max(bits, other_bits) + 1
+    same_fewer(sum - 1, count, min(bits, other_bits), max(bits, other_bits))
+    fewer_are_all(sum - 1, count, 1, bits)
+    fewer_are_all(sum - 1, count, 1, other_bits)
+  }
+}
+
+// So messages of any two lengths start with the same patterns.
+pub proof fn same_pattern(turn: Int, sum: Int, bits: Int, other_bits: Int) {
+  require 0 <= turn < first_turn(sum + 1, bits), sum <= min(bits, other_bits)
+  claim pattern(turn, bits) == pattern(turn, other_bits)
+  claim every rank in pattern(turn, bits) { rank <= sum }
+
+  ranks = pattern(turn, bits)
+  (shorter, longer) = (min(bits, other_bits), max(bits, other_bits))
+  last_sum(sum + 1, bits)
+  pattern_has_turn(turn, bits)
+  turn_bounds(ranks, bits)
+  if ranks.sum() > sum { first_turn_grows(sum + 1, ranks.sum(), bits) }
+  set_bounds(ranks, 1, bits)
+  same_first_turn(ranks.sum(), bits, other_bits)
+  same_fewer(ranks.sum(), ranks.size + 1, shorter, longer)
+  same_followers(ranks, shorter, longer)
+  has_a_turn(ranks, other_bits)
+}
+
+pub proof fn first_pattern(bits: Int) {
+  require bits >= 0
+  claim pattern(0, bits).size == 0 and first_turn(1, bits) == 1
+
+  sum_of_turn(0, 0, bits)
+  set_bounds(pattern(0, bits), 1, bits)
+}
