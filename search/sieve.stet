@@ -5,7 +5,7 @@
 // the sum. That compares 16 bits, and the few patterns that match are then checked in full.
 
 import masks
-import ./halves { Half, lanes }
+import ./halves { Half, Ranks, lanes }
 
 // The highest low rank. A small one makes for long groups, which are quickest to go through, so
 // each of these is used until the high sets no longer fit.
@@ -15,20 +15,6 @@ const low_sums = last_split * (last_split + 1) / 2 + 1
 
 // With the last split, this lasts for about 9 million guesses.
 const high_capacity = 32_768
-
-// Sixteen ranks add up to more than `halves.top_sum`.
-const max_ranks = 15
-
-// A pattern's ranks, in ascending order.
-pub type Ranks { items: [Int; max_ranks] = [0; max_ranks], count: Size = 0 }
-  where count <= max_ranks
-
-pub fn Ranks.all(self) -> [Int] { @items[..@count] }
-
-fn Ranks.push(edit self, rank: Int) {
-  @items[@count] = rank
-  @count += 1
-}
 
 // Which of a sum's patterns cancel the syndrome. It's `undecided` if several do, or if the sum is
 // too large for the sieve.
@@ -144,9 +130,9 @@ simd fn Sieve.check_matches(
       row = @high.hashes[at..at + lanes]
       var matches = u64(masks.bitmask_x32(k => row[k] == needed))
       while matches != 0 and at + masks.first_set_bit(matches) < end {
-        var ranks = Ranks {}, left = syndrome
-        @low.each_rank(low_sum, low, rank => ranks.push(rank))
-        @high.each_rank(high_sum, at + masks.first_set_bit(matches), rank => ranks.push(rank))
+        var ranks = Ranks(), left = syndrome
+        @low.push_ranks(low_sum, low, edit ranks)
+        @high.push_ranks(high_sum, at + masks.first_set_bit(matches), edit ranks)
         for rank in ranks.all() { left ^= columns[rank - 1] }
         if left == 0 {
           sifted = if sifted is :all_miss(_) { :only(ranks) } else { :undecided }
