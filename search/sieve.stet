@@ -4,8 +4,15 @@
 // their two effects do. So each low set is tried against the whole group of high sets that makes up
 // the sum. That compares 16 bits, and the few patterns that match are then checked in full.
 
+part proofs/sieve
+
+must not panic
+
 import masks
+import ./effects { effect }
 import ./halves { Half, Ranks, lanes }
+import ./order { first_turn, is_set, sets }
+import ./patterns
 
 // The highest low rank. A small one makes for long groups, which are quickest to go through, so
 // each of these is used until the high sets no longer fit.
@@ -21,53 +28,133 @@ const high_capacity = 32_768
 pub type Sifted = all_miss(patterns: Size) | only(Ranks) | undecided
 
 // `stage` is an index into `splits`, and is past the end once they've all been used.
-pub type Sieve { low: Half, high: Half, bits: Size = 0, stage: Size = 0 }
+pub type Sieve { low: Half, high: Half, pub readonly bits: Size = 0, stage: Size = 0 }
+  claim @low.max_sum() == low_sums - 1 and @high.max_sum() == halves.top_sum
+
+// The groups that have been built are right for these columns, and none has a sum above `top`.
+pub spec fn Sieve.is_for(self, columns: [u32], top: Int) -> Bool {
+  @stage >= splits.size or @is_ready(columns) and @low.sums <= top + 1 and @high.sums <= top + 1
+}
 
 // A lower `capacity` gives the same verdicts, until it's `undecided` about every sum.
 pub fn Sieve.new(capacity: u16 = high_capacity) -> Sieve {
+  require capacity > 0
+
   Sieve { low: Half(1 << last_split, low_sums - 1), high: Half(capacity, halves.top_sum) }
 }
 
 // Starts on a new message of this many bits.
 pub fn Sieve.restart(edit self, bits: Size) {
+  claim @bits == bits and every columns: List<u32> { @is_for(columns, 0) }
+
   @bits = bits
   @start_stage(0)
 }
 
 // `columns` has each rank's effect on the syndrome, from rank 1 up to the sum or the last rank.
 pub fn Sieve.sift(edit self, sum: Size, syndrome: u32, columns: [u32]) -> Sifted {
-  scan = @scan(sum, u16.wrap(syndrome), columns) else return :undecided
-  var sifted = Sifted.all_miss(scan.patterns)
-  for low_sum in scan.alarms[..scan.alarm_count] {
-    @check_matches(low_sum, sum - low_sum, syndrome, columns, edit sifted)
-    if sifted is :undecided { break }
+  proved require @is_for(columns, sum) and @bits <= columns.size
+  claim @is_for(columns, sum)
+
+  // No pattern is counted twice or left out, and none that cancels the syndrome is passed over.
+  claim if result is :all_miss(count) {
+    count == sets(sum, 1, @bits)
+      and patterns.all_miss(
+        first_turn(sum, @bits),
+        first_turn(sum + 1, @bits),
+        @bits,
+        syndrome,
+        columns,
+      )
   }
 
+  claim if result is :only(ranks) {
+    is_set(ranks.all(), 1, @bits)
+      and ranks.all().sum() == sum
+      and patterns.all_miss(
+        first_turn(sum, @bits),
+        order.turn_of(ranks.all(), @bits),
+        @bits,
+        syndrome,
+        columns,
+      )
+  }
+
+  scan = @scan(sum, syndrome, columns) else return :undecided
+  var sifted = Sifted.all_miss(scan.patterns)
+  for done, low_sum in scan.alarms[..scan.alarm_count] {
+    invariant is_sound(sifted, sum, @bits)
+    invariant every at in 0..done {
+      @covers_groups(sifted, scan.alarms[at], sum, syndrome, columns)
+    }
+
+    spec before = sifted
+    @check_matches(low_sum, sum, syndrome, columns, edit sifted)
+    if sifted is :undecided { return sifted }
+    prove every at in 0..done {
+      @covers_groups(sifted, scan.alarms[at], sum, syndrome, columns)
+    } by {
+      still_covers(self, before, sifted, scan.alarms[at], sum, syndrome, columns)
+    }
+  }
+
+  prove every low_sum in 0..min(sum + 1, @low.sums) {
+    @covers_groups(sifted, low_sum, sum, syndrome, columns)
+  } by {
+    if not scan.has_alarm(low_sum) {
+      still_covers(self, :all_miss(0), sifted, low_sum, sum, syndrome, columns)
+    }
+  }
+
+  proof covers_the_sum(self, sifted, sum, syndrome, columns)
   sifted
 }
 
 // How many patterns a sum has, and each low sum that raised an alarm.
 type Scan { patterns: Size = 0, alarms: [u8; low_sums] = [0; low_sums], alarm_count: Size = 0 }
+  where alarm_count <= low_sums
 
 // Compares 16 bits of each pattern's syndrome, or returns none if the sum is too large.
-simd fn Sieve.scan(edit self, sum: Size, wanted: u16, columns: [u32]) -> Scan? {
+simd fn Sieve.scan(edit self, sum: Size, syndrome: u32, columns: [u32]) -> Scan? {
+  proved require @is_for(columns, sum) and @bits <= columns.size
+  claim @is_for(columns, sum)
+  claim if result is some(scan) {
+    @has_reached(sum, columns)
+      and scan.patterns == sets(sum, 1, @bits)
+      and @has_scanned(scan, min(sum + 1, @low.sums), sum, syndrome, columns)
+  }
+
   if not @reach(sum, columns) { return none }
   var scan = Scan {}
   for low_sum in 0..min(sum + 1, @low.sums) {
+    invariant scan.patterns == pairs(low_sum, sum, 1, @low.ceiling, @high.floor, @bits)
+    invariant scan.patterns <= low_sum << 32 and scan.alarm_count <= low_sum
+    invariant @has_scanned(scan, low_sum, sum, syndrome, columns)
+
+    proof halves.group_bounds(@low, low_sum)
+    proof halves.group_bounds(@high, sum - low_sum)
     (low_start, low_end) = @low.group(low_sum)
     (start, end) = @high.group(sum - low_sum)
+    proof product_is_small(low_end - low_start, end - start)
+    spec before = scan
     scan.patterns += (low_end - low_start) * (end - start)
     lows = @low.hashes[low_start..low_end]
-    if may_match(lows, @high.hashes[start..end + lanes], wanted) {
+    if may_match(lows, @high.hashes[start..end + lanes], u16.wrap(syndrome)) {
       scan.alarms[scan.alarm_count] = u8(low_sum)
       scan.alarm_count += 1
+      prove scan.alarms[..scan.alarm_count] == before.alarms[..before.alarm_count] + [u8(low_sum)]
+    } else {
+      proof no_alarm(self, low_sum, sum, syndrome, columns)
     }
   }
 
+  proof pairs_are_all(min(sum + 1, @low.sums), sum, 1, @low.ceiling, @high.floor, @bits)
   scan
 }
 
 fn Sieve.start_stage(edit self, stage: Size) {
+  claim @stage == stage and every columns: List<u32> { @is_for(columns, 0) }
+
   @stage = stage
   if splits.get(stage) is some(split) {
     @low.restart(0, min(split, @bits))
@@ -77,9 +164,17 @@ fn Sieve.start_stage(edit self, stage: Size) {
 
 // Builds the groups that this sum needs, or returns false if they don't fit.
 inline fn Sieve.reach(edit self, sum: Size, columns: [u32]) -> Bool {
+  proved require @is_for(columns, sum) and @bits <= columns.size
+  claim @is_for(columns, sum)
+  claim if result { @has_reached(sum, columns) }
+
   if sum > halves.top_sum { return false }
   for stage in @stage..splits.size {
+    invariant @is_for(columns, sum)
+      and (stage == @stage or @stage >= splits.size and stage >= splits.size)
+
     if grow_to(edit @high, sum, columns) {
+      proof order.least_formula(@low.ceiling, 1)
       return grow_to(edit @low, min(sum, sum_up_to(splits[stage])), columns)
     }
 
@@ -90,7 +185,15 @@ inline fn Sieve.reach(edit self, sum: Size, columns: [u32]) -> Bool {
 }
 
 inline fn grow_to(edit half: Half, sum: Size, columns: [u32]) -> Bool {
+  proved require half.is_for(columns) and half.ceiling <= columns.size and sum <= half.max_sum()
+  claim half.is_for(columns) and half.sums <= max(old half.sums, sum + 1)
+  claim half.max_sum() == (old half).max_sum()
+  claim if result { half.sums > sum }
+
   while half.sums <= sum {
+    invariant half.is_for(columns) and half.sums <= max(old half.sums, sum + 1)
+    decreases sum + 1 - half.sums
+
     if not half.grow(columns) { return false }
   }
 
@@ -100,49 +203,138 @@ inline fn grow_to(edit half: Half, sum: Size, columns: [u32]) -> Bool {
 // This is the hot loop of a long search. `highs` ends with a vector's worth of hashes that aren't
 // in the group, and one of those may raise a false alarm.
 inline fn may_match(lows: [u16], highs: [u16], wanted: u16) -> Bool {
+  claim result or none_match(lows, highs, lows.size, wanted)
+
   var least = [u16.max_value(); lanes]
-  for low in lows {
+  for done, low in lows {
+    invariant least.has(0) or none_match(lows, highs, done, wanted)
+
     needed = low ^ wanted
     var at: Size = 0
     while at + lanes < highs.size {
+      invariant at <= highs.size
+      invariant least.has(0)
+        or none_match(lows, highs, done, wanted) and every index in 0..at { highs[index] != needed }
+
+      spec before = least
       for k in 0..lanes { least[k] = min(least[k], highs[at + k] ^ needed) }
+      prove every k in 0..lanes { least[k] == min(before[k], highs[at + k] ^ needed) }
+      prove least.has(0) or not before.has(0)
+      prove every index in at..at + lanes { least[index - at] == 0 or highs[index] != needed }
       at += lanes
     }
   }
 
-  masks.bitmask_x32(k => least[k] == 0) != 0
+  zeros = masks.bitmask_x32(k => least[k] == 0)
+  prove every k in 0..lanes {
+    if least[k] == 0 { zeros != 0 }
+  } by {
+    prove has_bit(zeros, k)
+  }
+
+  zeros != 0
 }
 
-// Finds the patterns from these two groups that cancel the whole syndrome, and notes them.
+// Finds the patterns of this sum, with these low ranks' sum, that cancel the whole syndrome, and
+// notes them.
 simd fn Sieve.check_matches(
   self,
   low_sum: Size,
-  high_sum: Size,
+  sum: Size,
   syndrome: u32,
   columns: [u32],
   edit sifted: Sifted,
 ) {
-  (low_start, low_end) = @low.group(low_sum)
-  (start, end) = @high.group(high_sum)
-  for low in low_start..low_end {
-    needed = @low.hashes[low] ^ u16.wrap(syndrome)
-    for at in start..end by lanes {
-      row = @high.hashes[at..at + lanes]
-      var matches = u64(masks.bitmask_x32(k => row[k] == needed))
-      while matches != 0 and at + masks.first_set_bit(matches) < end {
-        var ranks = Ranks(), left = syndrome
-        @low.push_ranks(low_sum, low, edit ranks)
-        @high.push_ranks(high_sum, at + masks.first_set_bit(matches), edit ranks)
-        for rank in ranks.all() { left ^= columns[rank - 1] }
-        if left == 0 {
-          sifted = if sifted is :all_miss(_) { :only(ranks) } else { :undecided }
-          if sifted is :undecided { return }
-        }
+  require low_sum <= sum <= halves.top_sum
+  proved require @has_reached(sum, columns) and low_sum < @low.sums and is_sound(sifted, sum, @bits)
+  claim is_sound(sifted, sum, @bits) and follows(sifted, old sifted)
+  claim sifted is :undecided or @covers_groups(sifted, low_sum, sum, syndrome, columns)
 
-        matches = masks.clear_first_set_bit(matches)
-      }
+  proof halves.group_bounds(@low, low_sum)
+  (low_start, low_end) = @low.group(low_sum)
+  for low in low_start..low_end {
+    invariant is_sound(sifted, sum, @bits) and follows(sifted, old sifted)
+    invariant every done in low_start..low {
+      @covers_row(sifted, low_sum, done, sum, @high.start_of(sum - low_sum + 1), syndrome, columns)
     }
+
+    @check_low_set(low_sum, low, sum, syndrome, columns, edit sifted)
+    if sifted is :undecided { return }
   }
 }
 
-fn sum_up_to(rank: Size) -> Size { rank * (rank + 1) / 2 }
+// Does that for one low set, whose hash is at `low`.
+inline fn Sieve.check_low_set(
+  self,
+  low_sum: Size,
+  low: Size,
+  sum: Size,
+  syndrome: u32,
+  columns: [u32],
+  edit sifted: Sifted,
+) {
+  proved require @has_reached(sum, columns)
+    and @has_low_set(low_sum, low, sum)
+    and is_sound(sifted, sum, @bits)
+  claim is_sound(sifted, sum, @bits) and follows(sifted, old sifted)
+  claim @covers_row(sifted, low_sum, low, sum, @high.start_of(sum - low_sum + 1), syndrome, columns)
+
+  proof halves.group_bounds(@low, low_sum)
+  proof halves.group_bounds(@high, sum - low_sum)
+  (start, end) = @high.group(sum - low_sum)
+  needed = @low.hashes[low] ^ u16.wrap(syndrome)
+  prove every high in start..end {
+    @high.hashes[high] == needed or effect(@joined(low_sum, low, sum, high), columns) != syndrome
+  } by {
+    joined_pattern(self, low_sum, low, sum, high, syndrome, columns)
+  }
+
+  var at = start
+  while at < end {
+    invariant start <= at and is_sound(sifted, sum, @bits) and follows(sifted, old sifted)
+    invariant @covers_row(sifted, low_sum, low, sum, min(at, end), syndrome, columns)
+
+    row = @high.hashes[at..at + lanes]
+    var matches = u64(masks.bitmask_x32(k => row[k] == needed))
+    spec var from = 0
+    while matches != 0 and at + masks.first_set_bit(matches) < end {
+      invariant 0 <= from <= lanes and is_sound(sifted, sum, @bits) and follows(sifted, old sifted)
+      invariant every k in 0..64 {
+        has_bit(matches, k) == (from <= k < lanes and @high.hashes[at + k] == needed)
+      }
+
+      invariant @covers_row(sifted, low_sum, low, sum, min(at + from, end), syndrome, columns)
+      decreases lanes - from
+
+      high = at + masks.first_set_bit(matches)
+      prove every index in at + from..high { @high.hashes[index] != needed } by {
+        prove not has_bit(matches, index - at)
+      }
+
+      proof joined_pattern(self, low_sum, low, sum, high, syndrome, columns)
+      var ranks = Ranks()
+      @low.push_ranks(low_sum, low, edit ranks)
+      @high.push_ranks(sum - low_sum, high, edit ranks)
+      prove ranks.all() == @joined(low_sum, low, sum, high)
+      if patterns.with_flips(0, ranks.all(), columns) == syndrome {
+        sifted = if sifted is :all_miss(_) { :only(ranks) } else { :undecided }
+        if sifted is :undecided { return }
+      }
+
+      matches = masks.clear_first_set_bit(matches)
+      spec from = high - at + 1
+    }
+
+    prove every index in at + from..min(at + lanes, end) { @high.hashes[index] != needed } by {
+      prove not has_bit(matches, index - at)
+    }
+
+    at += lanes
+  }
+}
+
+fn sum_up_to(rank: Size) -> Size {
+  require rank <= last_split
+
+  rank * (rank + 1) / 2
+}
