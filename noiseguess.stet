@@ -166,7 +166,7 @@ inline fn Decoder.try_listed(
 
   bits = message.size
   if bits > guess.max_bits { return none }
-  var guesser = Guesser(message), guesses: Size = 1
+  var guesser = Guesser(message, confidences), guesses: Size = 1
   var batch = [false; listed.block_patterns * guess.max_bits]
   for sum in 1..=min(bits, listed.top_sum) {
     guesser.set_rank(@ranking.rank_next(confidences), sum)

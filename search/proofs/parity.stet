@@ -43,6 +43,32 @@ proof fn column_changed(bits: [Bool], columns: [u32], at: Int, mask: u32, count:
   }
 }
 
+proof fn bit_changed(bits: [Bool], columns: [u32], at: Int, count: Int) {
+  require 0 <= at < columns.size, 0 <= count <= columns.size, bits.size == columns.size
+
+  spec changed = bits.with_item_at(at, not bits[at])
+  claim xor_where(changed, columns, count)
+    == xor_where(bits, columns, count) ^ (if at < count { columns[at] } else { 0 })
+
+  if count > 0 {
+    bit_changed(bits, columns, at, count - 1)
+    unfold xor_where(changed, columns, count)
+    unfold xor_where(bits, columns, count)
+    xor_commutes(xor_where(bits, columns, count - 1), columns[at], columns[count - 1])
+    cases bits[count - 1], at == count - 1, at < count
+  }
+}
+
+pub proof fn flip_adds_column(checks: ParityChecks, message: [Bool], at: Int) {
+  require 0 <= at < message.size, message.size == checks.bits
+  claim first_failed(checks, message.with_item_at(at, not message[at]))
+    == first_failed(checks, message) ^ first_columns(checks)[at]
+
+  columns = checks.first.columns
+  bit_changed(message, columns, at, message.size)
+  xor_commutes(checks.first.odd, columns[at], xor_where(message, columns, message.size))
+}
+
 proof fn xor_of_slice(bits: [Bool], columns: [u32], from: Int, to: Int, count: Int) {
   require 0 <= from <= to <= bits.size, bits.size == columns.size, 0 <= count <= to - from
   claim xor_where(bits[from..to], columns[from..to], count)

@@ -1,0 +1,210 @@
+// Defines the message that each guess tests. Only claims use this, so none of it is built.
+
+import ./effects { effect }
+import ./order { first_turn, is_set, pattern, pattern_count }
+import ./parity { ParityChecks }
+import ./ranking { by_trust, rank_of }
+
+// The guess whose turn this is, counting from 0.
+pub spec fn guess_at(received: [Bool], confidences: [F32], turn: Int) -> List<Bool> {
+  opaque
+
+  claim result.size == received.size
+
+  flipped(received, confidences, pattern(turn, received.size))
+}
+
+// The message, with each bit flipped that has one of these ranks.
+pub spec fn flipped(message: [Bool], confidences: [F32], ranks: [Int]) -> List<Bool> {
+  opaque
+
+  claim result.size == message.size
+  claim every at in 0..message.size {
+    result[at] == (message[at] != ranks.has(rank_of(confidences, at)))
+  }
+
+  range_list(0, message.size)
+    .map(at => (message.get(at) else false) != ranks.has(rank_of(confidences, at)))
+}
+
+// How many bits differ.
+pub spec fn distance(a: [Bool], b: [Bool]) -> Int {
+  opaque
+
+  range_list(0, a.size).count(at => a.get(at) != b.get(at))
+}
+
+// The ranks, up to `top`, of the bits that differ.
+pub spec fn ranks_between(a: [Bool], b: [Bool], confidences: [F32], top: Int) -> List<Int> {
+  claim is_set(result, 1, top)
+
+  if top <= 0 { return [] }
+  position = by_trust(confidences).get(top - 1) else 0
+  lower = ranks_between(a, b, confidences, top - 1)
+  if a.get(position) != b.get(position) { lower + [top] } else { lower }
+}
+
+// The turn on which a message is guessed.
+pub spec fn turn_of(message: [Bool], received: [Bool], confidences: [F32]) -> Int {
+  order.turn_of(ranks_between(received, message, confidences, received.size), received.size)
+}
+
+// Every message of the right length is guessed on some turn.
+pub proof fn is_guessed(message: [Bool], received: [Bool], confidences: [F32]) {
+  require message.size == received.size, confidences.size == received.size
+
+  spec turn = turn_of(message, received, confidences)
+  claim 0 <= turn < pattern_count(received.size)
+    and guess_at(received, confidences, turn) == message
+
+  ranks = ranks_between(received, message, confidences, received.size)
+  order.has_a_turn(ranks, received.size)
+  ranking.ranks_and_positions(confidences)
+  prove every at in 0..message.size {
+    flipped(received, confidences, ranks)[at] == message[at]
+  } by {
+    has_differing_rank(received, message, confidences, received.size, rank_of(confidences, at))
+  }
+
+  unfold guess_at(received, confidences, turn)
+}
+
+// No message is guessed on two turns.
+pub proof fn is_guessed_once(turn: Int, received: [Bool], confidences: [F32]) {
+  require 0 <= turn < pattern_count(received.size), confidences.size == received.size
+
+  spec guess = guess_at(received, confidences, turn)
+  claim turn_of(guess, received, confidences) == turn
+  claim ranks_between(received, guess, confidences, received.size) == pattern(turn, received.size)
+
+  bits = received.size
+  ranks = pattern(turn, bits)
+  found = ranks_between(received, guess, confidences, bits)
+  unfold guess_at(received, confidences, turn)
+  ranking.ranks_and_positions(confidences)
+  prove every rank in 1..bits + 1 { found.has(rank) == ranks.has(rank) } by {
+    has_differing_rank(received, guess, confidences, bits, rank)
+    prove rank_of(confidences, by_trust(confidences)[rank - 1]) == rank
+  }
+
+  same_members(found, ranks, 1, bits)
+  order.pattern_has_turn(turn, bits)
+}
+
+proof fn has_differing_rank(a: [Bool], b: [Bool], confidences: [F32], top: Int, rank: Int) {
+  require 1 <= rank <= top <= confidences.size
+
+  spec position = by_trust(confidences)[rank - 1]
+  claim ranks_between(a, b, confidences, top).has(rank) == (a.get(position) != b.get(position))
+
+  if rank < top { has_differing_rank(a, b, confidences, top - 1, rank) }
+}
+
+proof fn same_members(a: [Int], b: [Int], low: Int, top: Int) {
+  require is_set(a, low, top), is_set(b, low, top)
+  require every rank in low..top + 1 { a.has(rank) == b.has(rank) }
+  claim a == b
+
+  if a.size > 0 { prove b.has(a[0]) }
+  if b.size > 0 { prove a.has(b[0]) }
+  if a.size > 0 {
+    prove a[0] == b[0] and a == [a[0]] + a[1..] and b == [b[0]] + b[1..]
+    same_members(a[1..], b[1..], a[0] + 1, top)
+  }
+}
+
+pub proof fn flips_one_more(message: [Bool], confidences: [F32], ranks: [Int], rank: Int) {
+  require confidences.size == message.size, 1 <= rank <= message.size, not ranks.has(rank)
+
+  spec before = flipped(message, confidences, ranks)
+  spec position = by_trust(confidences)[rank - 1]
+  claim before[position] == message[position]
+  claim flipped(message, confidences, ranks + [rank])
+    == before.with_item_at(position, not before[position])
+
+  ranking.ranks_and_positions(confidences)
+}
+
+pub proof fn first_guess(received: [Bool], confidences: [F32]) {
+  claim guess_at(received, confidences, 0) == received and distance(received, received) == 0
+  claim first_turn(1, received.size) == 1
+
+  order.first_pattern(received.size)
+  unfold guess_at(received, confidences, 0)
+  unfold distance(received, received)
+}
+
+pub proof fn flips_are_counted(message: [Bool], confidences: [F32], ranks: [Int]) {
+  require confidences.size == message.size, is_set(ranks, 1, message.size)
+
+  spec after = flipped(message, confidences, ranks)
+  claim distance(message, after) == ranks.size
+
+  unfold distance(message, after)
+  if ranks.size == 0 {
+    prove after == message
+  } else {
+    (lower, rank) = (ranks[..ranks.size - 1], ranks[ranks.size - 1])
+    before = flipped(message, confidences, lower)
+    prove ranks == lower + [rank]
+    flips_are_counted(message, confidences, lower)
+    flips_one_more(message, confidences, lower, rank)
+    unfold distance(message, before)
+    count_differs_at(
+      range_list(0, message.size),
+      by_trust(confidences)[rank - 1],
+      at => message.get(at) != before.get(at),
+      at => message.get(at) != after.get(at),
+    )
+  }
+}
+
+// These are the checks' columns for the ranks up to `top`.
+pub spec fn are_columns(
+  columns: [u32],
+  checks: ParityChecks,
+  confidences: [F32],
+  top: Int,
+) -> Bool {
+  top <= columns.size
+    and top <= confidences.size
+    and confidences.size == checks.bits
+    and every at in 0..top {
+      columns[at] == parity.first_columns(checks)[by_trust(confidences)[at]]
+    }
+}
+
+// A pattern's effect is what flipping its bits does to the syndrome.
+pub proof fn syndrome_of_flipped(
+  message: [Bool],
+  confidences: [F32],
+  ranks: [Int],
+  checks: ParityChecks,
+  columns: [u32],
+  top: Int,
+) {
+  require are_columns(columns, checks, confidences, top), is_set(ranks, 1, top)
+  require message.size == checks.bits
+  claim parity.first_failed(checks, flipped(message, confidences, ranks))
+    == parity.first_failed(checks, message) ^ effect(ranks, columns)
+
+  if ranks.size == 0 {
+    prove flipped(message, confidences, ranks) == message
+  } else {
+    (lower, rank) = (ranks[..ranks.size - 1], ranks[ranks.size - 1])
+    prove ranks == lower + [rank]
+    syndrome_of_flipped(message, confidences, lower, checks, columns, top)
+    flips_one_more(message, confidences, lower, rank)
+    parity.flip_adds_column(
+      checks,
+      flipped(message, confidences, lower),
+      by_trust(confidences)[rank - 1],
+    )
+    prove effect(ranks, columns) == effect(lower, columns) ^ columns[rank - 1]
+    effects.xor_laws(
+      parity.first_failed(checks, message),
+      effect(lower, columns),
+      columns[rank - 1],
+    )
+  }
+}
