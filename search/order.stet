@@ -31,6 +31,13 @@ pub spec fn pattern_count(bits: Int) -> Int {
   if bits <= 0 { 1 } else { 2 * pattern_count(bits - 1) }
 }
 
+pub proof fn count_is_a_power(bits: Int) {
+  require bits >= 0
+  claim pattern_count(bits) == 2.power(bits)
+
+  if bits > 0 { count_is_a_power(bits - 1) }
+}
+
 // No pattern comes twice, and no higher sum comes before a lower.
 pub proof fn turns_are_in_order(earlier: Int, later: Int, bits: Int) {
   require 0 <= earlier < later < pattern_count(bits), bits >= 0

@@ -41,6 +41,17 @@ pub proof fn is_on_its_turn(patterns: Patterns) {
   order.set_bounds(patterns.ranks(), 1, bits)
 }
 
+// Each sum has a pattern, up to that of all the ranks.
+pub proof fn sum_has_a_turn(sum: Int, bits: Int) {
+  require bits >= 0, 0 <= sum <= greatest(bits, bits)
+  claim order.first_turn(sum, bits) < order.pattern_count(bits)
+
+  order.least_and_greatest(bits, 1, bits)
+  first_set_is_first(greatest(bits, bits), bits, 1, bits)
+  order.turn_bounds(first_set(greatest(bits, bits), bits, 1, bits), bits)
+  order.first_turn_grows(sum, greatest(bits, bits), bits)
+}
+
 pub spec fn Patterns.max_bits(self) -> Int { @parts.size }
 
 // This allocates all the room that a message of up to `max_bits` bits can need.

@@ -59,7 +59,7 @@ pub spec fn Ranking.max_bits(self) -> Int { @keys.size }
 pub spec fn Ranking.is_for(self, confidences: [F32]) -> Bool {
   opaque
 
-  claim if result { @ranked <= confidences.size }
+  claim if result { @ranked <= confidences.size == @bits }
 
   @has_positions(confidences) and @has_keys(confidences, @ranked)
 }

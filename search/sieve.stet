@@ -27,6 +27,19 @@ const high_capacity = 32_768
 // too large for the sieve.
 pub type Sifted = all_miss(patterns: Size) | only(Ranks) | undecided
 
+// No pattern is counted twice or left out, and none that cancels the syndrome is passed over.
+pub spec fn is_verdict(sifted: Sifted, sum: Int, bits: Int, syndrome: u32, columns: [u32]) -> Bool {
+  start = first_turn(sum, bits)
+  match sifted {
+    :all_miss(count) => start + count == first_turn(sum + 1, bits)
+      and patterns.all_miss(start, start + count, bits, syndrome, columns)
+    :only(ranks) => is_set(ranks.all(), 1, bits)
+      and ranks.all().sum() == sum
+      and patterns.all_miss(start, order.turn_of(ranks.all(), bits), bits, syndrome, columns)
+    :undecided => true
+  }
+}
+
 // `stage` is an index into `splits`, and is past the end once they've all been used.
 pub type Sieve { low: Half, high: Half, pub readonly bits: Size = 0, stage: Size = 0 }
   claim @low.max_sum() == low_sums - 1 and @high.max_sum() == halves.top_sum
@@ -55,30 +68,7 @@ pub fn Sieve.restart(edit self, bits: Size) {
 pub fn Sieve.sift(edit self, sum: Size, syndrome: u32, columns: [u32]) -> Sifted {
   proved require @is_for(columns, sum) and @bits <= columns.size
   claim @is_for(columns, sum)
-
-  // No pattern is counted twice or left out, and none that cancels the syndrome is passed over.
-  claim if result is :all_miss(count) {
-    count == sets(sum, 1, @bits)
-      and patterns.all_miss(
-        first_turn(sum, @bits),
-        first_turn(sum + 1, @bits),
-        @bits,
-        syndrome,
-        columns,
-      )
-  }
-
-  claim if result is :only(ranks) {
-    is_set(ranks.all(), 1, @bits)
-      and ranks.all().sum() == sum
-      and patterns.all_miss(
-        first_turn(sum, @bits),
-        order.turn_of(ranks.all(), @bits),
-        @bits,
-        syndrome,
-        columns,
-      )
-  }
+  claim is_verdict(result, sum, @bits, syndrome, columns)
 
   scan = @scan(sum, syndrome, columns) else return :undecided
   var sifted = Sifted.all_miss(scan.patterns)

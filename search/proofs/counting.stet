@@ -197,3 +197,18 @@ pub proof fn last_sum(sum: Int, bits: Int) {
   least_and_greatest(bits, 1, bits)
   if sum > greatest(bits, bits) { many_sets_below(sum, bits, 1, bits) }
 }
+
+// The 2^57 sets of the lowest 57 ranks all have sums of 1,653 or less.
+pub proof fn sum_is_small(sum: Int, bits: Int) {
+  require bits >= 0, sum <= greatest(bits, bits), first_turn(sum, bits) <= 1 << 56
+  claim sum <= 1_653
+
+  least_formula(57, 1)
+  if bits < 57 {
+    greatest_formula(bits, bits)
+    prove bits * bits <= 56 * 56
+  } else if sum > 1_653 {
+    many_sets_below(sum, 57, 1, bits)
+    count_is_a_power(57)
+  }
+}

@@ -1,0 +1,264 @@
+// What each stage of a search hands on to the next, and why a miss is never a valid message.
+//
+// A code with no parity checks is treated as one whose columns and syndromes are all 0.
+
+part of noiseguess
+
+spec fn fits(checks: ParityChecks?, message: [Bool]) -> Bool {
+  if checks is some(code) { message.size == code.bits } else { true }
+}
+
+spec fn passes(checks: ParityChecks?, message: [Bool]) -> Bool {
+  if checks is some(code) { code.passes(message) } else { true }
+}
+
+spec fn is_syndrome(syndrome: u32, checks: ParityChecks?, message: [Bool]) -> Bool {
+  fits(checks, message)
+    and syndrome == if checks is some(code) { parity.first_failed(code, message) } else { 0 }
+}
+
+spec fn are_columns(columns: [u32], checks: ParityChecks?, confidences: [F32], top: Int) -> Bool {
+  if checks is some(code) { return messages.are_columns(columns, code, confidences, top) }
+  top <= columns.size and every at in 0..top { columns[at] == 0 }
+}
+
+spec fn are_syndromes(
+  syndromes: [u32],
+  count: Int,
+  checks: ParityChecks,
+  received: [Bool],
+  confidences: [F32],
+) -> Bool {
+  count <= syndromes.size and every turn in 0..count {
+    syndromes[turn] == parity.first_failed(checks, guess_at(received, confidences, turn))
+  }
+}
+
+// Parity checks save some calls of the test. Without them, each guess takes one.
+spec fn are_counted(calls: Int, guesses: Int, checks: ParityChecks?) -> Bool {
+  if checks is none { calls == guesses } else { calls <= guesses }
+}
+
+spec fn is_guess(
+  attempt: [Bool],
+  turn: Int,
+  received: [Bool],
+  confidences: [F32],
+  budget: Int,
+) -> Bool {
+  turn < min(budget, pattern_count(received.size))
+    and attempt == guess_at(received, confidences, turn)
+}
+
+spec fn Decoder.is_ranking(self, received: [Bool], confidences: [F32]) -> Bool {
+  received.size == confidences.size <= @max_bits and @ranking.is_for(confidences)
+}
+
+// The listed patterns either end the search, or leave it at the start of a sum.
+spec fn Decoder.stops_or_goes_on(
+  self,
+  outcome: Outcome?,
+  message: [Bool],
+  received: [Bool],
+  confidences: [F32],
+  budget: Int,
+) -> Bool {
+  if outcome is some(ending) {
+    return is_true_report(ending, message, received, confidences, budget)
+  }
+
+  message == received
+    and @is_ranking(received, confidences)
+    and @ranking.ranked <= listed.top_sum
+    and first_turn(@ranking.ranked + 1, received.size) <= budget
+}
+
+spec fn Decoder.misses_so_far(self, outcome: Outcome?, bits: Int, budget: Int) -> Int {
+  if outcome is some(ending) {
+    misses(ending, bits, budget)
+  } else {
+    first_turn(@ranking.ranked + 1, bits)
+  }
+}
+
+// The decoder has the ranks and the columns that the patterns up to this sum need.
+spec fn Decoder.is_searching(
+  self,
+  received: [Bool],
+  confidences: [F32],
+  checks: ParityChecks?,
+  sum: Int,
+) -> Bool {
+  @is_ranking(received, confidences)
+    and @ranking.ranked == min(sum, received.size)
+    and are_columns(@columns, checks, confidences, @ranking.ranked)
+    and @patterns.top_rank == received.size
+    and if @sieve is some(built) {
+      built.bits == received.size and built.is_for(@columns, sum)
+    } else {
+      true
+    }
+}
+
+spec fn can_flip(ranks: [Int], message: [Bool], given: Ranking, confidences: [F32]) -> Bool {
+  confidences.size == message.size
+    and given.is_for(confidences)
+    and order.is_set(ranks, 1, given.ranked)
+}
+
+proof fn flips_next(message: [Bool], ranks: [Int], done: Int, given: Ranking, confidences: [F32]) {
+  require can_flip(ranks, message, given, confidences), 0 <= done < ranks.size
+
+  spec before = flipped(message, confidences, ranks[..done])
+  spec position = given.position_of(ranks[done])
+  claim position < message.size
+    and flipped(message, confidences, ranks[..done + 1])
+      == before.with_item_at(position, not before[position])
+
+  ranking.position_is_true(given, confidences, ranks[done])
+  messages.flips_one_more(message, confidences, ranks[..done], ranks[done])
+  prove ranks[..done + 1] == ranks[..done] + [ranks[done]]
+}
+
+// The list has this sum's patterns for a message of this many bits.
+proof fn is_listed(sum: Int, bits: Int) {
+  require 1 <= sum <= min(bits, listed.top_sum)
+  claim first_turn(sum, listed.top_sum) == first_turn(sum, bits) >= 1
+  claim first_turn(sum + 1, listed.top_sum) == first_turn(sum + 1, bits)
+  claim first_turn(sum, bits)
+    <= first_turn(sum + 1, bits)
+    <= min(pattern_count(bits), first_turn(listed.top_sum + 1, listed.top_sum))
+
+  order.same_first_turn(sum, bits, listed.top_sum)
+  order.same_first_turn(sum + 1, bits, listed.top_sum)
+  order.first_pattern(bits)
+  order.first_turn_grows(1, sum, bits)
+  order.first_turn_grows(sum + 1, listed.top_sum + 1, listed.top_sum)
+  order.last_sum(sum + 1, bits)
+}
+
+proof fn listed_guess(received: [Bool], confidences: [F32], turn: Int, sum: Int) {
+  require sum <= min(received.size, listed.top_sum), 0 <= turn < first_turn(sum + 1, listed.top_sum)
+  require confidences.size == received.size
+
+  spec ranks = pattern(turn, listed.top_sum)
+  claim order.is_set(ranks, 1, sum)
+  claim guess_at(received, confidences, turn) == flipped(received, confidences, ranks)
+  claim distance(received, guess_at(received, confidences, turn)) == ranks.size
+
+  order.same_pattern(turn, sum, listed.top_sum, received.size)
+  messages.flips_are_counted(received, confidences, ranks)
+  unfold guess_at(received, confidences, turn)
+}
+
+proof fn extends_syndrome(
+  extension: listed.Extension,
+  turn: Int,
+  sum: Int,
+  columns: [u32],
+  checks: ParityChecks,
+  received: [Bool],
+  confidences: [F32],
+) {
+  require sum <= min(received.size, listed.top_sum), 0 < turn < first_turn(sum + 1, listed.top_sum)
+  require listed.is_extension(extension, turn), confidences.size == received.size
+  require messages.are_columns(columns, checks, confidences, sum)
+  claim extension.rank <= sum
+    and parity.first_failed(checks, guess_at(received, confidences, turn))
+      == parity.first_failed(checks, guess_at(received, confidences, extension.parent))
+        ^ columns[extension.rank - 1]
+
+  (ranks, rest) = (pattern(turn, listed.top_sum), pattern(extension.parent, listed.top_sum))
+  listed_guess(received, confidences, turn, sum)
+  listed_guess(received, confidences, extension.parent, sum)
+  prove ranks[0] == extension.rank
+  messages.syndrome_of_flipped(received, confidences, ranks, checks, columns, sum)
+  messages.syndrome_of_flipped(received, confidences, rest, checks, columns, sum)
+  effects.effect_of_both([Int(extension.rank)], rest, columns)
+  effects.effect_of_one(extension.rank, columns)
+  effects.xor_laws(
+    parity.first_failed(checks, received),
+    columns[extension.rank - 1],
+    effect(rest, columns),
+  )
+}
+
+proof fn has_patterns(sum: Int, bits: Int) {
+  require bits >= 0, 0 <= sum <= order.greatest(bits, bits), first_turn(sum, bits) <= 1 << 56
+  claim sum + 1 < patterns.max_sum
+  claim first_turn(sum, bits) < pattern_count(bits)
+    and first_turn(sum + 1, bits) <= pattern_count(bits)
+
+  order.sum_is_small(sum, bits)
+  patterns.sum_has_a_turn(sum, bits)
+  order.last_sum(sum + 1, bits)
+}
+
+proof fn no_effect(ranks: [Int], columns: [u32], top: Int) {
+  require order.is_set(ranks, 1, top), top <= columns.size, every at in 0..top { columns[at] == 0 }
+  claim effect(ranks, columns) == 0
+
+  if ranks.size > 0 { no_effect(ranks[..ranks.size - 1], columns, top) }
+}
+
+// A guess passes the first checks just if its pattern cancels the syndrome.
+proof fn effect_decides(
+  turn: Int,
+  sum: Int,
+  columns: [u32],
+  checks: ParityChecks?,
+  syndrome: u32,
+  received: [Bool],
+  confidences: [F32],
+) {
+  spec top = min(sum, received.size)
+  spec ranks = pattern(turn, received.size)
+  spec guess = guess_at(received, confidences, turn)
+
+  require first_turn(sum, received.size) <= turn < first_turn(sum + 1, received.size)
+  require confidences.size == received.size, is_syndrome(syndrome, checks, received)
+  require are_columns(columns, checks, confidences, top)
+
+  claim order.is_set(ranks, 1, top) and guess == flipped(received, confidences, ranks)
+  claim distance(received, guess) == ranks.size
+  claim is_syndrome(syndrome ^ effect(ranks, columns), checks, guess)
+  claim (syndrome ^ effect(ranks, columns) == 0) == (effect(ranks, columns) == syndrome)
+
+  order.sum_of_turn(turn, sum, received.size)
+  order.set_bounds(ranks, 1, received.size)
+  unfold guess_at(received, confidences, turn)
+  messages.flips_are_counted(received, confidences, ranks)
+  effects.xor_laws(syndrome, effect(ranks, columns), 0)
+  if checks is some(code) {
+    messages.syndrome_of_flipped(received, confidences, ranks, code, columns, top)
+  } else {
+    no_effect(ranks, columns, top)
+  }
+}
+
+// So a miss fails the checks, and with no checks there are no misses.
+proof fn misses_fail(
+  from: Int,
+  to: Int,
+  sum: Int,
+  columns: [u32],
+  checks: ParityChecks?,
+  syndrome: u32,
+  received: [Bool],
+  confidences: [F32],
+) {
+  require first_turn(sum, received.size) <= from, to <= first_turn(sum + 1, received.size)
+  require confidences.size == received.size, is_syndrome(syndrome, checks, received)
+  require are_columns(columns, checks, confidences, min(sum, received.size))
+  require patterns.all_miss(from, to, received.size, syndrome, columns)
+  claim every turn in from..to { not passes(checks, guess_at(received, confidences, turn)) }
+  claim checks is not none or to <= from
+
+  prove every turn in from..to { not passes(checks, guess_at(received, confidences, turn)) } by {
+    effect_decides(turn, sum, columns, checks, syndrome, received, confidences)
+  }
+
+  if from < to {
+    effect_decides(from, sum, columns, checks, syndrome, received, confidences)
+  }
+}
