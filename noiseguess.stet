@@ -71,8 +71,10 @@ pub type Decoder {
   sieve: Sieve?,  // Only a search that gets past the short list needs one.
   columns: List<u32>,  // How each ranked bit changes the syndrome, from rank 1 upward.
   syndromes: [u32; listed.short_count] = [0; listed.short_count],  // What each guess leaves of it.
-} where columns.size == max_bits
-  claim @ranking.max_bits() == @max_bits and @patterns.max_bits() == @max_bits
+}
+  where columns.size == max_bits
+    and ranking.max_bits() == max_bits
+    and patterns.max_bits() == max_bits
 
 // Makes a decoder for messages of up to `max_bits` bits. Its methods never allocate.
 pub fn Decoder.new(max_bits: Size) -> Decoder {
@@ -383,7 +385,7 @@ inline fn Decoder.check_listed(
 
       extension = listed.extension_at(guesses)
       proof extends_syndrome(extension, guesses, sum, @columns, checks, received, confidences)
-      left = @syndromes[extension.parent] ^ @columns[extension.rank - 1]
+      left = @syndromes[extension.parent] ^ column_of(extension.rank, @columns)
       @syndromes[guesses] = left
       if left == 0 {
         proof listed_guess(received, confidences, guesses, sum)
@@ -405,6 +407,13 @@ inline fn Decoder.check_listed(
   none
 }
 
+// A claim can only show that an index is safe in a function that doesn't take the code's test.
+inline fn column_of(rank: Int, columns: [u32]) -> u32 {
+  proved require 1 <= rank <= columns.size
+
+  columns[rank - 1]
+}
+
 // Goes on from the listed patterns, a sum at a time. If the code has parity checks, `syndrome` is
 // the message's, and a pattern is only tested if its columns cancel that. The others are known to
 // be invalid, so they use up a guess without touching the message.
@@ -419,6 +428,7 @@ simd fn Decoder.search(
 ) -> Outcome {
   spec received = old message
   spec start = first_turn(old @ranking.ranked + 1, received.size)
+  require message.size <= @max_bits
   proved require @stops_or_goes_on(none, received, received, confidences, budget)
   proved require is_syndrome(syndrome, checks, received)
   proved require are_columns(@columns, checks, confidences, @ranking.ranked)
@@ -446,11 +456,12 @@ simd fn Decoder.search(
   if edit @sieve is some(built) { built.restart(bits) }
 
   // Each sum that's been tried so far took one more rank.
-  var sum = @ranking.ranked + 1, guesses: Int = listed.start_of(sum)
-  proof order.same_first_turn(sum, bits, listed.top_sum)
-  while @patterns.has_sum(sum) {
+  first_sum = @ranking.ranked + 1
+  var guesses: Int = listed.start_of(first_sum)
+  proof order.same_first_turn(first_sum, bits, listed.top_sum)
+  for sum in first_sum..patterns.max_sum {
     invariant message == received
-      and 1 <= sum <= patterns.max_sum
+      and sum < patterns.max_sum
       and guesses == first_turn(sum, bits) <= budget
     invariant @is_searching(received, confidences, checks, sum - 1)
     invariant are_counted(start + ask.calls.size, guesses, checks)
@@ -459,7 +470,8 @@ simd fn Decoder.search(
         and is_valid(guess_at(received, confidences, turn)))
     }
 
-    decreases patterns.max_sum - sum
+    proof order.last_sum(sum, bits)
+    if not @patterns.has_sum(sum) { break }
 
     proof has_patterns(sum, bits)
     if guesses >= budget { return :gave_up(:out_of_budget) }
@@ -478,7 +490,6 @@ simd fn Decoder.search(
       )
       guesses += count
       if guesses > budget { return :gave_up(:out_of_budget) }
-      sum += 1
       continue
     }
 
@@ -542,11 +553,8 @@ simd fn Decoder.search(
       @patterns.advance()
       proof patterns.is_on_its_turn(@patterns)
     }
-
-    sum += 1
   }
 
-  proof order.last_sum(sum, bits)
   :gave_up(:no_valid_message)
 }
 

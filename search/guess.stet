@@ -44,7 +44,8 @@ pub inline fn Guesser.new(message: [Bool], _confidences: [F32]) -> Guesser {
 }
 
 pub inline fn Guesser.set_rank(edit self, position: Size, rank: Int) {
-  require position < max_bits, 1 <= rank <= listed.top_sum
+  require 1 <= rank <= listed.top_sum
+  proved require position < max_bits
   claim every message: List<Bool> {
     every confidences: List<F32> {
       if (old self).is_for(message, confidences, rank - 1)

@@ -26,7 +26,7 @@ pub data Extension { parent: u16 where it < short_count, rank: u8 where 1 <= it 
 
 // Returns the turn of the first pattern with this sum.
 pub inline fn start_of(sum: Size) -> Size {
-  require sum <= top_sum + 1
+  proved require sum <= top_sum + 1
   claim result == first_turn(sum, top_sum) and result < 1 << 16
   claim if sum <= short_sum + 1 { result <= short_count }
 
@@ -195,6 +195,7 @@ inline fn list_patterns(edit all: List<List<Int>>) -> Starts {
       invariant if cursor.sum != sum { all.size == first_turn(sum + 1, top_sum) }
 
       proof patterns.is_on_its_turn(cursor)
+      proof is_not_last(cursor)
       all.push(copy cursor.ranks())
       cursor.advance()
       proof patterns.is_on_its_turn(cursor)
@@ -208,6 +209,14 @@ inline fn list_patterns(edit all: List<List<Int>>) -> Starts {
   }
 
   Starts { turns }
+}
+
+proof fn is_not_last(cursor: Patterns) {
+  require cursor.top_rank == top_sum, cursor.sum <= top_sum
+  claim not cursor.is_last()
+
+  patterns.is_on_its_turn(cursor)
+  patterns.has_few_parts(cursor.ranks(), top_sum)
 }
 
 inline fn list_extensions(all: [List<Int>]) -> Short {

@@ -208,7 +208,7 @@ pub inline fn quick_syndrome(checks: ParityChecks, message: [Bool]) -> u32 {
 
 // Returns the bits of the quick syndrome that change when this position is flipped.
 pub inline fn quick_column(checks: ParityChecks, position: Size) -> u32 {
-  require position < checks.bits
+  proved require position < checks.bits
   claim result == first_columns(checks)[position]
 
   checks.first.columns[position]

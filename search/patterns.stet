@@ -52,7 +52,7 @@ pub proof fn sum_has_a_turn(sum: Int, bits: Int) {
   order.first_turn_grows(sum, greatest(bits, bits), bits)
 }
 
-pub spec fn Patterns.max_bits(self) -> Int { @parts.size }
+pub fn Patterns.max_bits(self) -> Size { @parts.size }
 
 // This allocates all the room that a message of up to `max_bits` bits can need.
 pub fn Patterns.new(max_bits: Size) -> Patterns {
@@ -82,7 +82,7 @@ pub fn Patterns.has_sum(self, sum: Size) -> Bool {
 
 // Goes to the first pattern with this sum.
 pub fn Patterns.start_sum(edit self, sum: Size) {
-  require @has_sum(sum), sum <= max_sum
+  proved require @has_sum(sum) and sum <= max_sum
   claim @sum == sum and @turn() == order.first_turn(sum, @top_rank)
 
   // No part is above the top rank, so a large sum can't be made of just a few.
@@ -156,8 +156,7 @@ pub fn Patterns.is_last(self) -> Bool {
 
 // Moves to the next pattern.
 pub fn Patterns.advance(edit self) {
-  require not @is_last()
-  proved require @sum < max_sum
+  proved require not @is_last() and @sum < max_sum
   claim @turn() == (old self).turn() + 1 and old @sum <= @sum <= old @sum + 1
   claim never allocates
 
@@ -208,7 +207,8 @@ pub fn Patterns.syndrome_after(self, syndrome: u32, columns: [u32]) -> u32 {
 pub fn Patterns.skip_misses(edit self, syndrome: u32, columns: [u32], limit: Size) -> Size {
   proved require @top_rank <= columns.size
   spec start = (old self).turn()
-  claim result <= limit and @turn() == start + result
+  claim result <= limit
+  claim @turn() == start + result
   claim all_miss(start, start + result, @top_rank, syndrome, columns)
 
   if @count < 3 { return 0 }

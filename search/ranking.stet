@@ -49,11 +49,11 @@ pub type Ranking {
   positions: List<Size>,
   rough_keys: [u32; rough_count] = [0; rough_count],
   next_rough_key: u32? = none,  // The least that has no rank, or none if the exact keys are in use.
-  bits: Size = 0,
+  pub readonly bits: Size = 0,
   pub readonly ranked: Size = 0,
 } where ranked <= bits <= keys.size and positions.size == keys.size
 
-pub spec fn Ranking.max_bits(self) -> Int { @keys.size }
+pub fn Ranking.max_bits(self) -> Size { @keys.size }
 
 // The ranks that have been given so far are the true ones for these confidences.
 pub spec fn Ranking.is_for(self, confidences: [F32]) -> Bool {
