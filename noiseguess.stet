@@ -14,18 +14,18 @@ pub module
 
 part proofs/decoder
 
-must not panic
+must only panic explicitly
 
 import masks
-import ./search/effects { effect }
-import ./search/guess { Guesser }
-import ./search/listed
-import ./search/messages { distance, flipped, guess_at }
-import ./search/order { first_turn, pattern, pattern_count }
-import ./search/parity
-import ./search/patterns { Patterns }
-import ./search/ranking { Ranking }
-import ./search/sieve { Sieve, Sifted }
+import ./effects { effect }
+import ./guess { Guesser }
+import ./listed
+import ./messages { distance, flipped, guess_at }
+import ./order { first_turn, pattern, pattern_count }
+import ./parity
+import ./patterns { Patterns }
+import ./ranking { Ranking }
+import ./sieve { Sieve, Sifted }
 
 pub type ParityCheck = parity.ParityCheck
 pub type ParityChecks = parity.ParityChecks

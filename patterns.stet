@@ -81,7 +81,7 @@ pub fn Patterns.has_sum(self, sum: Size) -> Bool {
 }
 
 // Goes to the first pattern with this sum.
-pub fn Patterns.start_sum(edit self, sum: Size) {
+internal fn Patterns.start_sum(edit self, sum: Size) {
   proved require @has_sum(sum) and sum <= max_sum
   claim @sum == sum and @turn() == order.first_turn(sum, @top_rank)
 
@@ -101,7 +101,7 @@ pub fn Patterns.start_sum(edit self, sum: Size) {
 
 // Goes from the first pattern of a sum straight to another of that sum, and returns how many it
 // passed. It stays where it is if they can't be counted from the table, which knows no top rank.
-pub fn Patterns.jump_to(edit self, ranks: [Int]) -> Size {
+internal fn Patterns.jump_to(edit self, ranks: [Int]) -> Size {
   proved require @turn() == order.first_turn(@sum, @top_rank)
   proved require is_set(ranks, 1, @top_rank) and ranks.sum() == @sum
   claim @turn() == (old self).turn() + result <= order.turn_of(ranks, @top_rank)
@@ -155,7 +155,7 @@ pub fn Patterns.is_last(self) -> Bool {
 }
 
 // Moves to the next pattern.
-pub fn Patterns.advance(edit self) {
+internal fn Patterns.advance(edit self) {
   proved require not @is_last() and @sum < max_sum
   claim @turn() == (old self).turn() + 1 and old @sum <= @sum <= old @sum + 1
   claim never allocates
@@ -193,7 +193,7 @@ pub fn Patterns.advance(edit self) {
 
 // Returns what's left of the syndrome once this pattern's bits are flipped. `columns` has each
 // rank's effect on it, from rank 1 upward.
-pub fn Patterns.syndrome_after(self, syndrome: u32, columns: [u32]) -> u32 {
+internal fn Patterns.syndrome_after(self, syndrome: u32, columns: [u32]) -> u32 {
   proved require @top_rank <= columns.size
   claim result == syndrome ^ effect(@ranks(), columns)
 
@@ -204,7 +204,7 @@ pub fn Patterns.syndrome_after(self, syndrome: u32, columns: [u32]) -> u32 {
 //
 // This is the hot loop of a long search. It only moves the last three parts, which stay in
 // registers, so it also stops where `advance` would have to change an earlier one.
-pub fn Patterns.skip_misses(edit self, syndrome: u32, columns: [u32], limit: Size) -> Size {
+internal fn Patterns.skip_misses(edit self, syndrome: u32, columns: [u32], limit: Size) -> Size {
   proved require @top_rank <= columns.size
   spec start = (old self).turn()
   claim result <= limit
@@ -251,7 +251,7 @@ pub spec fn all_miss(from: Int, to: Int, bits: Int, syndrome: u32, columns: [u32
   every turn in from..to { effect(order.pattern(turn, bits), columns) != syndrome }
 }
 
-pub fn with_flips(syndrome: u32, ranks: [Int], columns: [u32]) -> u32 {
+internal fn with_flips(syndrome: u32, ranks: [Int], columns: [u32]) -> u32 {
   proved require every rank in ranks { 1 <= rank <= columns.size }
   claim result == syndrome ^ effect(ranks, columns)
 

@@ -89,7 +89,7 @@ pub inline fn Ranking.restart(edit self, confidences: [F32]) {
 
 // Gives the next rank to the least trusted bit that has none, and returns that bit's position. In
 // a tie, the earlier bit gets the lower rank. The confidences are those that `restart` was given.
-pub inline fn Ranking.rank_next(edit self, confidences: [F32]) -> Size {
+internal inline fn Ranking.rank_next(edit self, confidences: [F32]) -> Size {
   require @ranked < @bits
   proved require @is_for(confidences) and @ranked < confidences.size
   claim @is_for(confidences) and @ranked == old @ranked + 1

@@ -207,7 +207,7 @@ pub inline fn quick_syndrome(checks: ParityChecks, message: [Bool]) -> u32 {
 }
 
 // Returns the bits of the quick syndrome that change when this position is flipped.
-pub inline fn quick_column(checks: ParityChecks, position: Size) -> u32 {
+internal inline fn quick_column(checks: ParityChecks, position: Size) -> u32 {
   proved require position < checks.bits
   claim result == first_columns(checks)[position]
 
@@ -215,7 +215,7 @@ pub inline fn quick_column(checks: ParityChecks, position: Size) -> u32 {
 }
 
 // Returns true if the message passes the checks that the quick syndrome leaves out.
-pub inline fn passes_later(checks: ParityChecks, message: [Bool]) -> Bool {
+internal inline fn passes_later(checks: ParityChecks, message: [Bool]) -> Bool {
   proved require message.size == checks.bits
   claim result == all_later_pass(checks, message)
 

@@ -108,7 +108,7 @@ pub inline fn Half.group(self, sum: Size) -> (Size, Size) {
 
 // Adds the next sum's group, or returns false if there's no room for it. `columns` has each rank's
 // effect on the syndrome, from rank 1 upward.
-pub inline fn Half.grow(edit self, columns: [u32]) -> Bool {
+internal inline fn Half.grow(edit self, columns: [u32]) -> Bool {
   require @sums < @above.size
   proved require @is_for(columns) and @ceiling <= columns.size
   claim @is_for(columns) and @sums == old @sums + Int(result)
@@ -158,7 +158,7 @@ pub inline fn Half.grow(edit self, columns: [u32]) -> Bool {
 }
 
 // Adds the ranks of the set whose hash is at `index`, in ascending order.
-pub fn Half.push_ranks(self, sum: Size, index: Size, edit ranks: Ranks) {
+internal fn Half.push_ranks(self, sum: Size, index: Size, edit ranks: Ranks) {
   require sum < @sums
   proved require @has_layout() and @start_of(sum) <= index < @start_of(sum + 1)
   proved require ranks.all().size + @ranks_at(sum, index).size <= max_ranks

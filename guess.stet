@@ -28,7 +28,7 @@ pub spec fn Guesser.is_for(self, message: [Bool], confidences: [F32], top: Int) 
   }
 }
 
-pub inline fn Guesser.new(message: [Bool], _confidences: [F32]) -> Guesser {
+internal inline fn Guesser.new(message: [Bool], _confidences: [F32]) -> Guesser {
   require message.size <= max_bits
   proved require _confidences.size == message.size
   claim result.is_for(message, _confidences, 0)
@@ -43,7 +43,7 @@ pub inline fn Guesser.new(message: [Bool], _confidences: [F32]) -> Guesser {
   Guesser { ranks: [0; max_bits], received }
 }
 
-pub inline fn Guesser.set_rank(edit self, position: Size, rank: Int) {
+internal inline fn Guesser.set_rank(edit self, position: Size, rank: Int) {
   require 1 <= rank <= listed.top_sum
   proved require position < max_bits
   claim every message: List<Bool> {
@@ -67,7 +67,7 @@ pub inline fn Guesser.set_rank(edit self, position: Size, rank: Int) {
 }
 
 // Writes the block's first `count` guesses. Each rank in those has to have been set.
-pub inline fn Guesser.write(self, block: Size, count: Size, edit batch: Batch) {
+internal inline fn Guesser.write(self, block: Size, count: Size, edit batch: Batch) {
   require count <= listed.block_patterns
   proved require listed.is_block(block)
   claim @has_written(listed.block_bytes(block), count, batch)
@@ -150,7 +150,7 @@ pub proof fn row_is_guess(
 }
 
 // Returns how many bits one of a block's patterns flips.
-pub inline fn count_flips(block: Size, row: Size) -> Size {
+internal inline fn count_flips(block: Size, row: Size) -> Size {
   require row < listed.block_patterns
   proved require listed.is_block(block)
   claim every first: Size {

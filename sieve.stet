@@ -65,7 +65,7 @@ pub fn Sieve.restart(edit self, bits: Size) {
 }
 
 // `columns` has each rank's effect on the syndrome, from rank 1 up to the sum or the last rank.
-pub fn Sieve.sift(edit self, sum: Size, syndrome: u32, columns: [u32]) -> Sifted {
+internal fn Sieve.sift(edit self, sum: Size, syndrome: u32, columns: [u32]) -> Sifted {
   proved require @is_for(columns, sum) and @bits <= columns.size
   claim @is_for(columns, sum)
   claim is_verdict(result, sum, @bits, syndrome, columns)
