@@ -118,7 +118,7 @@ proof fn lanes_added(
     lanes_added(before, after, bits, columns, first, k)
     added = if bits[k] { columns[k] } else { 0 }
     ignored = if k < first { added } else { 0 }
-    prove after[k] == before[k] ^ added ^ ignored
+    prove after[k] == before[k] ^ added ^ ignored by { cases bits[k], k < first }
     prove xor_all(after, count) == xor_all(after, k) ^ after[k]
     prove xor_all(before, count) == xor_all(before, k) ^ before[k]
     prove xor_where(bits, columns, count) == xor_where(bits, columns, k) ^ added

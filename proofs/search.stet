@@ -12,9 +12,12 @@ spec fn passes(checks: ParityChecks?, message: [Bool]) -> Bool {
   if checks is some(code) { code.passes(message) } else { true }
 }
 
+spec fn syndrome_of(checks: ParityChecks?, message: [Bool]) -> u32 {
+  if checks is some(code) { parity.first_failed(code, message) } else { 0 }
+}
+
 spec fn is_syndrome(syndrome: u32, checks: ParityChecks?, message: [Bool]) -> Bool {
-  fits(checks, message)
-    and syndrome == if checks is some(code) { parity.first_failed(code, message) } else { 0 }
+  fits(checks, message) and syndrome == syndrome_of(checks, message)
 }
 
 spec fn are_columns(columns: [u32], checks: ParityChecks?, confidences: [F32], top: Int) -> Bool {
@@ -39,15 +42,40 @@ spec fn are_counted(calls: Int, guesses: Int, checks: ParityChecks?) -> Bool {
   if checks is none { calls == guesses } else { calls <= guesses }
 }
 
-spec fn is_guess(
+// With no checks, this call of the test is for the guess whose turn it is.
+spec fn may_ask(
   attempt: [Bool],
-  turn: Int,
+  calls: Int,
   received: [Bool],
   confidences: [F32],
+  checks: ParityChecks?,
   budget: Int,
 ) -> Bool {
-  turn < min(budget, pattern_count(received.size))
-    and attempt == guess_at(received, confidences, turn)
+  calls < budget
+    and if checks is some(code) {
+      code.passes(attempt)
+    } else {
+      calls < pattern_count(received.size) and attempt == guess_at(received, confidences, calls)
+    }
+}
+
+// None of the guesses with these turns passes both the checks and the test.
+spec fn are_invalid(
+  from: Int,
+  to: Int,
+  received: [Bool],
+  confidences: [F32],
+  checks: ParityChecks?,
+  is_valid: fn([Bool]) -> Bool,
+) -> Bool {
+  every turn in from..to {
+    not (passes(checks, guess_at(received, confidences, turn))
+      and is_valid(guess_at(received, confidences, turn)))
+  }
+}
+
+spec fn misses_or(guesses: Int, outcome: Outcome?, bits: Int, budget: Int) -> Int {
+  if outcome is some(ending) { misses(ending, bits, budget) } else { guesses }
 }
 
 spec fn Decoder.is_ranking(self, received: [Bool], confidences: [F32]) -> Bool {
@@ -207,16 +235,16 @@ proof fn effect_decides(
   sum: Int,
   columns: [u32],
   checks: ParityChecks?,
-  syndrome: u32,
   received: [Bool],
   confidences: [F32],
 ) {
+  spec syndrome = syndrome_of(checks, received)
   spec top = min(sum, received.size)
   spec ranks = pattern(turn, received.size)
   spec guess = guess_at(received, confidences, turn)
 
   require first_turn(sum, received.size) <= turn < first_turn(sum + 1, received.size)
-  require confidences.size == received.size, is_syndrome(syndrome, checks, received)
+  require confidences.size == received.size, fits(checks, received)
   require are_columns(columns, checks, confidences, top)
 
   claim order.is_set(ranks, 1, top) and guess == flipped(received, confidences, ranks)
@@ -243,22 +271,24 @@ proof fn misses_fail(
   sum: Int,
   columns: [u32],
   checks: ParityChecks?,
-  syndrome: u32,
   received: [Bool],
   confidences: [F32],
 ) {
+  spec syndrome = syndrome_of(checks, received)
+
   require first_turn(sum, received.size) <= from, to <= first_turn(sum + 1, received.size)
-  require confidences.size == received.size, is_syndrome(syndrome, checks, received)
+  require confidences.size == received.size, fits(checks, received)
   require are_columns(columns, checks, confidences, min(sum, received.size))
   require patterns.all_miss(from, to, received.size, syndrome, columns)
+
   claim every turn in from..to { not passes(checks, guess_at(received, confidences, turn)) }
   claim checks is not none or to <= from
 
   prove every turn in from..to { not passes(checks, guess_at(received, confidences, turn)) } by {
-    effect_decides(turn, sum, columns, checks, syndrome, received, confidences)
+    effect_decides(turn, sum, columns, checks, received, confidences)
   }
 
   if from < to {
-    effect_decides(from, sum, columns, checks, syndrome, received, confidences)
+    effect_decides(from, sum, columns, checks, received, confidences)
   }
 }

@@ -1,0 +1,434 @@
+// The stages of a search. The first patterns come from a list, and the rest a sum at a time.
+
+part of noiseguess
+
+// Every call of the code's test has to go through here, or the claims that count them won't see it.
+inline fn ask(attempt: [Bool], is_valid: fn([Bool]) -> Bool) -> Bool { is_valid(attempt) }
+
+// Tests the listed patterns after the empty one, and returns none if the search has to go further.
+inline fn Decoder.try_listed(
+  edit self,
+  edit message: [Bool],
+  confidences: [F32],
+  budget: Size,
+  is_valid: fn([Bool]) -> Bool,
+) -> Outcome? {
+  spec received = old message
+  proved require @is_ranking(received, confidences) and @ranking.ranked == 0 and budget >= 1
+  claim if result is some(:found(_)) { is_valid(message) }
+  claim @stops_or_goes_on(result, message, received, confidences, budget)
+  claim are_invalid(
+    1,
+    @misses_so_far(result, received.size, budget),
+    received,
+    confidences,
+    none,
+    is_valid,
+  )
+
+  claim before ask(attempt, _) {
+    may_ask(attempt, 1 + ask.calls.size, received, confidences, none, budget)
+  }
+
+  claim 1 + ask.calls.size
+    == @misses_so_far(result, received.size, budget) + Int(result is some(:found(_)))
+
+  bits = message.size
+  proof messages.first_guess(message, confidences)
+  if bits > guess.max_bits { return none }
+  var guesser = Guesser(message, confidences), guesses: Size = 1
+  var batch = [false; listed.block_patterns * guess.max_bits]
+  for sum in 1..min(bits, listed.top_sum) + 1 {
+    invariant message == received
+      and @is_ranking(received, confidences)
+      and @ranking.ranked == sum - 1
+    invariant guesser.is_for(received, confidences, sum - 1)
+    invariant guesses == first_turn(sum, bits) <= budget and 1 + ask.calls.size == guesses
+    invariant are_invalid(1, guesses, received, confidences, none, is_valid)
+
+    proof is_listed(sum, bits)
+    guesser.set_rank(@ranking.rank_next(confidences), sum)
+    prove guesser.is_for(received, confidences, sum)
+    end = listed.start_of(sum + 1)
+    var block = listed.first_block(sum)
+    spec (first_block, first_guess) = (block, guesses)
+    while guesses < min(end, budget) {
+      invariant message == received
+        and first_guess <= guesses <= min(end, budget)
+        and 1 + ask.calls.size == guesses
+      invariant guesses
+        == min(first_guess + listed.block_patterns * (block - first_block), min(end, budget))
+      invariant are_invalid(1, guesses, received, confidences, none, is_valid)
+
+      prove listed.is_block(block) and listed.holds_patterns(listed.block_bytes(block), guesses)
+      count = min(min(end, budget) - guesses, listed.block_patterns)
+      guesser.write(block, count, edit batch)
+      for row in 0..count {
+        invariant message == received and 1 + ask.calls.size == guesses + row
+        invariant are_invalid(1, guesses + row, received, confidences, none, is_valid)
+
+        proof guess.row_is_guess(
+          guesser,
+          received,
+          confidences,
+          sum,
+          listed.block_bytes(block),
+          batch,
+          count,
+          guesses,
+          row,
+        )
+        attempt = batch.chunk(row, guess.max_bits)[..bits]
+        prove attempt == guess_at(received, confidences, guesses + row)
+        if ask(attempt, is_valid) {
+          message.copy_from(attempt)
+          flips = guess.count_flips(block, row)
+          proof listed_guess(received, confidences, guesses + row, sum)
+          return Outcome.found(Repair { flips, guesses: guesses + row + 1 })
+        }
+      }
+
+      guesses += count
+      block += 1
+    }
+
+    if guesses < end { return Outcome.gave_up(:out_of_budget) }
+  }
+
+  none
+}
+
+// Puts the first few listed patterns after the empty one through the parity checks, and returns
+// none if the search has to go further.
+inline fn Decoder.check_listed(
+  edit self,
+  edit message: [Bool],
+  confidences: [F32],
+  budget: Size,
+  checks: ParityChecks,
+  syndrome: u32,
+  is_valid: fn([Bool]) -> Bool,
+) -> Outcome? {
+  spec received = old message
+  proved require @is_ranking(received, confidences) and @ranking.ranked == 0 and budget >= 1
+  proved require is_syndrome(syndrome, checks, received)
+  claim if result is some(:found(_)) { is_valid(message) }
+  claim if result is some(:found(_)) { checks.passes(message) }
+  claim @stops_or_goes_on(result, message, received, confidences, budget)
+  claim if result is none { are_columns(@columns, checks, confidences, @ranking.ranked) }
+  claim are_invalid(
+    1,
+    @misses_so_far(result, received.size, budget),
+    received,
+    confidences,
+    checks,
+    is_valid,
+  )
+
+  claim before ask(attempt, _) {
+    may_ask(attempt, 1 + ask.calls.size, received, confidences, checks, budget)
+  }
+
+  claim if result is none {
+    ask.calls.size < @misses_so_far(result, received.size, budget)
+  }
+
+  proof messages.first_guess(message, confidences)
+  @syndromes[0] = syndrome
+  var guesses: Size = 1
+  for sum in 1..min(message.size, listed.short_sum) + 1 {
+    invariant message == received
+      and @is_ranking(received, confidences)
+      and @ranking.ranked == sum - 1
+    invariant are_columns(@columns, checks, confidences, sum - 1)
+    invariant guesses == first_turn(sum, received.size) <= budget and ask.calls.size < guesses
+    invariant are_syndromes(@syndromes, guesses, checks, received, confidences)
+    invariant are_invalid(1, guesses, received, confidences, checks, is_valid)
+
+    proof is_listed(sum, received.size)
+    @columns[sum - 1] = parity.quick_column(checks, @ranking.rank_next(confidences))
+    end = listed.start_of(sum + 1)
+    while guesses < min(end, budget) {
+      invariant message == received
+        and 1 <= guesses <= min(end, budget)
+        and ask.calls.size < guesses
+      invariant are_syndromes(@syndromes, guesses, checks, received, confidences)
+      invariant are_invalid(1, guesses, received, confidences, checks, is_valid)
+
+      extension = listed.extension_at(guesses)
+      proof extends_syndrome(extension, guesses, sum, @columns, checks, received, confidences)
+      left = @syndromes[extension.parent] ^ column_of(extension.rank, @columns)
+      @syndromes[guesses] = left
+      if left == 0 {
+        proof listed_guess(received, confidences, guesses, sum)
+        flips = flip_listed(edit message, guesses, @ranking, confidences)
+        if parity.passes_later(checks, message) and ask(message, is_valid) {
+          return Outcome.found(Repair { flips, guesses: guesses + 1 })
+        }
+
+        _ = flip_listed(edit message, guesses, @ranking, confidences)
+        prove message == received
+      }
+
+      guesses += 1
+    }
+
+    if guesses < end { return Outcome.gave_up(:out_of_budget) }
+  }
+
+  none
+}
+
+// A claim can only show that an index is safe in a function that doesn't take the code's test.
+inline fn column_of(rank: Int, columns: [u32]) -> u32 {
+  proved require 1 <= rank <= columns.size
+
+  columns[rank - 1]
+}
+
+// Goes on from the listed patterns, a sum at a time. If the code has parity checks, `syndrome` is
+// the message's, and a pattern is only tested if its columns cancel that. The others are known to
+// be invalid, so they use up a guess without touching the message.
+simd fn Decoder.search(
+  edit self,
+  edit message: [Bool],
+  confidences: [F32],
+  budget: Size,
+  checks: read ParityChecks?,
+  syndrome: u32,
+  is_valid: fn([Bool]) -> Bool,
+) -> Outcome {
+  spec received = old message
+  spec start = first_turn(old @ranking.ranked + 1, received.size)
+  require message.size <= @max_bits
+  proved require @stops_or_goes_on(none, received, received, confidences, budget)
+  proved require is_syndrome(syndrome, checks, received)
+  proved require are_columns(@columns, checks, confidences, @ranking.ranked)
+  claim if result is :found(_) { is_valid(message) }
+  claim if result is :found(_) { passes(checks, message) }
+  claim is_true_report(result, message, received, confidences, budget)
+  claim are_invalid(
+    start,
+    misses(result, received.size, budget),
+    received,
+    confidences,
+    checks,
+    is_valid,
+  )
+
+  claim before ask(attempt, _) {
+    may_ask(attempt, start + ask.calls.size, received, confidences, checks, budget)
+  }
+
+  claim if checks is none {
+    start + ask.calls.size == guesses_made(result, received.size, budget)
+  }
+
+  bits = message.size
+  @patterns.restart(bits)
+  if edit @sieve is some(built) { built.restart(bits) }
+
+  // Each sum that's been tried so far took one more rank.
+  first_sum = @ranking.ranked + 1
+  var guesses: Int = listed.start_of(first_sum)
+  proof order.same_first_turn(first_sum, bits, listed.top_sum)
+  for sum in first_sum..patterns.max_sum {
+    invariant message == received and sum < patterns.max_sum
+    invariant guesses == first_turn(sum, bits) <= budget
+    invariant @is_searching(received, confidences, checks, sum - 1)
+    invariant are_counted(start + ask.calls.size, guesses, checks)
+    invariant are_invalid(start, guesses, received, confidences, checks, is_valid)
+
+    proof order.last_sum(sum, bits)
+    if not @patterns.has_sum(sum) { break }
+
+    proof has_patterns(sum, bits)
+    if guesses >= budget { return :gave_up(:out_of_budget) }
+
+    sifted = @begin_sum(sum, message, confidences, checks, syndrome)
+    if sifted is :all_miss(count) {
+      proof misses_fail(guesses, guesses + count, sum, @columns, checks, received, confidences)
+      guesses += count
+      if guesses > budget { return :gave_up(:out_of_budget) }
+      continue
+    }
+
+    @patterns.start_sum(sum)
+    if sifted is :only(ranks) {
+      skipped = @patterns.jump_to(ranks.all())
+      proof patterns.is_on_its_turn(@patterns)
+      proof misses_fail(guesses, guesses + skipped, sum, @columns, checks, received, confidences)
+      guesses += skipped
+    }
+
+    ending =
+      @finish_sum(edit message, confidences, budget, checks, syndrome, edit guesses, is_valid)
+    if ending is some(outcome) { return outcome }
+  }
+
+  :gave_up(:no_valid_message)
+}
+
+// Tries the rest of the current sum's patterns, and returns none if the search has to go further.
+inline fn Decoder.finish_sum(
+  edit self,
+  edit message: [Bool],
+  confidences: [F32],
+  budget: Size,
+  checks: read ParityChecks?,
+  syndrome: u32,
+  edit guesses: Int,
+  is_valid: fn([Bool]) -> Bool,
+) -> Outcome? {
+  spec received = old message
+  spec start = old guesses
+  proved require @is_searching(received, confidences, checks, @patterns.sum)
+  proved require is_syndrome(syndrome, checks, received) and @patterns.sum < patterns.max_sum
+  proved require guesses == @patterns.turn() and (checks is not none or guesses <= budget)
+  claim if result is some(:found(_)) { is_valid(message) }
+  claim if result is some(:found(_)) { passes(checks, message) }
+  claim if result is some(outcome) {
+    is_true_report(outcome, message, received, confidences, budget)
+  } else {
+    message == received
+      and @is_searching(received, confidences, checks, old @patterns.sum)
+      and guesses == first_turn(old @patterns.sum + 1, received.size) <= budget
+  }
+
+  claim are_invalid(
+    start,
+    misses_or(guesses, result, received.size, budget),
+    received,
+    confidences,
+    checks,
+    is_valid,
+  )
+  claim before ask(attempt, _) {
+    may_ask(attempt, start + ask.calls.size, received, confidences, checks, budget)
+  }
+
+  claim checks is none or result is not none or start + ask.calls.size <= guesses
+  claim if checks is none {
+    start + ask.calls.size
+      == misses_or(guesses, result, received.size, budget) + Int(result is some(:found(_)))
+  }
+
+  sum = @patterns.sum
+  while @patterns.sum == sum {
+    invariant message == received and @patterns.top_rank == received.size
+    invariant guesses == @patterns.turn() and (checks is not none or guesses <= budget)
+    invariant @patterns.sum == sum or guesses == first_turn(sum + 1, received.size) <= budget
+    invariant are_counted(start + ask.calls.size, guesses, checks)
+    invariant are_invalid(start, guesses, received, confidences, checks, is_valid)
+    decreases max(budget - guesses, 0)
+
+    proof patterns.is_on_its_turn(@patterns)
+    if guesses >= budget { return Outcome.gave_up(:out_of_budget) }
+
+    // The pattern that this stops at is a guess too, so the budget has to have room for it.
+    skipped = @patterns.skip_misses(syndrome, @columns, budget - guesses - 1)
+    proof patterns.is_on_its_turn(@patterns)
+    proof misses_fail(guesses, guesses + skipped, sum, @columns, checks, received, confidences)
+    proof effect_decides(guesses + skipped, sum, @columns, checks, received, confidences)
+    guesses += skipped + 1
+    if @patterns.syndrome_after(syndrome, @columns) == 0 {
+      flip(edit message, @patterns.ranks(), @ranking, confidences)
+      prove message == guess_at(received, confidences, guesses - 1)
+      if passes_later(checks, message) and ask(message, is_valid) {
+        return Outcome.found(Repair { flips: @patterns.ranks().size, guesses })
+      }
+
+      flip(edit message, @patterns.ranks(), @ranking, confidences)
+      prove message == received
+    }
+
+    if @patterns.is_last() { break }
+    @patterns.advance()
+    proof patterns.is_on_its_turn(@patterns)
+  }
+
+  none
+}
+
+// Ranks one more bit if this sum needs it, and has the sieve go through the sum's patterns.
+inline fn Decoder.begin_sum(
+  edit self,
+  sum: Size,
+  message: [Bool],
+  confidences: [F32],
+  checks: read ParityChecks?,
+  syndrome: u32,
+) -> Sifted {
+  proved require sum >= 1 and @is_searching(message, confidences, checks, sum - 1)
+  claim @is_searching(message, confidences, checks, sum)
+  claim sieve.is_verdict(result, sum, message.size, syndrome, @columns)
+  claim checks is not none or result is :undecided
+
+  // A pattern's ranks are never above its sum.
+  if sum <= message.size {
+    position = @ranking.rank_next(confidences)
+    @columns[sum - 1] = if checks is some(code) { parity.quick_column(code, position) } else { 0 }
+  }
+
+  proof if @sieve is some(built) {
+    sieve.later_columns_are_unused(built, old @columns, @columns, sum - 1)
+  }
+
+  if checks is not none and edit @sieve is some(built) {
+    return built.sift(sum, syndrome, @columns)
+  }
+
+  :undecided
+}
+
+inline fn passes_later(checks: read ParityChecks?, message: [Bool]) -> Bool {
+  proved require fits(checks, message)
+
+  if checks is some(code) { parity.passes_later(code, message) } else { true }
+}
+
+// Flips the bits of a pattern from the short list, and returns how many there are.
+inline fn flip_listed(
+  edit message: [Bool],
+  turn: Size,
+  ranking: Ranking,
+  _confidences: [F32],
+) -> Size {
+  spec ranks = pattern(turn, listed.top_sum)
+  require turn < listed.short_count
+  proved require can_flip(ranks, message, ranking, _confidences)
+  claim message == flipped(old message, _confidences, ranks) and result == ranks.size
+
+  var at = turn, flips: Size = 0
+  while at != 0 {
+    invariant at < listed.short_count and flips + at <= turn and flips <= ranks.size
+    invariant pattern(at, listed.top_sum) == ranks[flips..]
+    invariant message == flipped(old message, _confidences, ranks[..flips])
+    decreases at
+
+    extension = listed.extension_at(at)
+    prove extension.rank == ranks[flips]
+    proof flips_next(old message, ranks, flips, ranking, _confidences)
+    position = ranking.position_of(extension.rank)
+    message[position] = not message[position]
+    flips += 1
+    at = extension.parent
+  }
+
+  proof order.first_pattern(listed.top_sum)
+  prove ranks[..flips] == ranks
+  flips
+}
+
+fn flip(edit message: [Bool], ranks: [Int], ranking: Ranking, _confidences: [F32]) {
+  proved require can_flip(ranks, message, ranking, _confidences)
+  claim message == flipped(old message, _confidences, ranks)
+
+  for done, rank in ranks {
+    invariant message == flipped(old message, _confidences, ranks[..done])
+
+    proof flips_next(old message, ranks, done, ranking, _confidences)
+    position = ranking.position_of(rank)
+    message[position] = not message[position]
+  }
+}
