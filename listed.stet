@@ -54,7 +54,6 @@ internal inline fn block_at(index: Size) -> [u8] {
 // The empty pattern, whose turn is 0, extends no other.
 pub inline fn extension_at(turn: Size) -> Extension {
   require turn < short_count
-  claim turn == 0 or result.parent < turn
   claim if turn > 0 { is_extension(result, turn) }
 
   listing.short.extensions[turn]

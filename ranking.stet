@@ -18,7 +18,7 @@ pub spec fn by_trust(confidences: [F32]) -> List<Int> {
   claim result.size == confidences.size
   claim every position in result { 0 <= position < confidences.size }
 
-  range_list(0, confidences.size).sorted_by(position => exact_key(confidences, position))
+  sorted_positions(confidences, confidences.size)
 }
 
 // Each bit has a rank, and of two bits, the less trusted has the lower one, or in a tie the

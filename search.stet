@@ -399,25 +399,28 @@ inline fn flip_listed(
   proved require can_flip(ranks, message, ranking, _confidences)
   claim message == flipped(old message, _confidences, ranks) and result == ranks.size
 
-  var at = turn, flips: Size = 0
-  while at != 0 {
-    invariant at < listed.short_count and flips + at <= turn and flips <= ranks.size
+  // Each parent has an earlier turn, so this gets back to the empty pattern.
+  var at = turn
+  for flips in 0..turn + 1 {
+    invariant flips + at <= turn and flips <= ranks.size
     invariant pattern(at, listed.top_sum) == ranks[flips..]
     invariant message == flipped(old message, _confidences, ranks[..flips])
-    decreases at
+
+    if at == 0 {
+      proof order.first_pattern(listed.top_sum)
+      prove ranks[..flips] == ranks
+      return flips
+    }
 
     extension = listed.extension_at(at)
     prove extension.rank == ranks[flips]
     proof flips_next(old message, ranks, flips, ranking, _confidences)
     position = ranking.position_of(extension.rank)
     message[position] = not message[position]
-    flips += 1
     at = extension.parent
   }
 
-  proof order.first_pattern(listed.top_sum)
-  prove ranks[..flips] == ranks
-  flips
+  never
 }
 
 fn flip(edit message: [Bool], ranks: [Int], ranking: Ranking, _confidences: [F32]) {

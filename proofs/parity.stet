@@ -118,7 +118,9 @@ proof fn lanes_added(
     lanes_added(before, after, bits, columns, first, k)
     added = if bits[k] { columns[k] } else { 0 }
     ignored = if k < first { added } else { 0 }
-    prove after[k] == before[k] ^ added ^ ignored by { cases bits[k], k < first }
+    xor_cancels(before[k], added)
+    prove after[k] == if k < first { before[k] } else { before[k] ^ added }
+    prove after[k] == before[k] ^ added ^ ignored
     prove xor_all(after, count) == xor_all(after, k) ^ after[k]
     prove xor_all(before, count) == xor_all(before, k) ^ before[k]
     prove xor_where(bits, columns, count) == xor_where(bits, columns, k) ^ added
@@ -141,6 +143,8 @@ proof fn lanes_added(
 proof fn xor_commutes(a: u32, b: u32, c: u32) {
   claim (a ^ b) ^ c == (a ^ c) ^ b, a ^ (c ^ b) == (a ^ c) ^ b
 }
+
+proof fn xor_cancels(a: u32, b: u32) { claim (a ^ b) ^ b == a, (a ^ b) ^ 0 == a ^ b, a ^ 0 == a }
 
 proof fn xor_regroups(a: u32, b: u32, c: u32, x: u32, y: u32, z: u32) {
   claim (a ^ b ^ c) ^ (x ^ y ^ z) == (a ^ x) ^ (b ^ y) ^ (c ^ z)

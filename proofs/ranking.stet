@@ -19,6 +19,39 @@ spec fn is_less_trusted(confidences: [F32], a: Int, b: Int) -> Bool {
     or exact_key(confidences, a) == exact_key(confidences, b) and a < b
 }
 
+// An insertion sort. std's sorts are ordinary code, and would limit the size of every proof's
+// lists.
+spec fn sorted_positions(confidences: [F32], count: Int) -> List<Int> {
+  claim result.size == max(count, 0) and every position in result { 0 <= position < count }
+
+  if count <= 0 { return [] }
+  others = sorted_positions(confidences, count - 1)
+  at = place_among(others, confidences, count - 1)
+  others[..at] + [count - 1] + others[at..]
+}
+
+spec fn place_among(others: [Int], confidences: [F32], position: Int) -> Int {
+  claim 0 <= result <= others.size
+  claim every at in result..others.size { is_less_trusted(confidences, position, others[at]) }
+  claim result == 0 or not is_less_trusted(confidences, position, others[result - 1])
+
+  if others.size == 0 or not is_less_trusted(confidences, position, others[others.size - 1]) {
+    return others.size
+  }
+
+  place_among(others[..others.size - 1], confidences, position)
+}
+
+proof fn positions_are_sorted(confidences: [F32], count: Int) {
+  spec positions = sorted_positions(confidences, count)
+  claim every position in 0..count { positions.has(position) }
+  claim every j in 0..positions.size {
+    every i in 0..j { is_less_trusted(confidences, positions[i], positions[j]) }
+  }
+
+  if count > 0 { positions_are_sorted(confidences, count - 1) }
+}
+
 proof fn is_sorted_by_key(confidences: [F32]) {
   spec positions = by_trust(confidences)
   claim every position in 0..confidences.size { positions.has(position) }
@@ -27,6 +60,7 @@ proof fn is_sorted_by_key(confidences: [F32]) {
   }
 
   unfold by_trust(confidences)
+  positions_are_sorted(confidences, confidences.size)
 }
 
 // The least trusted bit has rank 1.
