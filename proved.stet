@@ -1,0 +1,118 @@
+// Proves the decoder's claims for every code, and says what they add up to for its user.
+//
+// A function that takes a test is only proved for the tests that are passed to it. Nothing is known
+// about this port but that it answers the same way each time, so it stands for all of them.
+
+import ./messages { guess_at }
+import ./noiseguess { Decoder, InputError, Outcome, ParityCheck, ParityChecks }
+import ./order
+
+pub port Code {
+  accepts(message: [Bool]) pure -> Bool
+}
+
+pub fn decode_any_code(
+  edit decoder: Decoder,
+  edit message: [Bool],
+  confidences: [F32],
+  budget: Size,
+) -> Outcome fails InputError uses Code {
+  spec received = old message
+  claim never panics
+  claim if succeeds and result is :found(_) { Code.accepts(message) }
+
+  // No valid message was passed over for one whose flipped ranks add up to more.
+  claim if succeeds and result is :found(_) {
+    every other: List<Bool> {
+      if other.size == received.size and Code.accepts(other) {
+        rank_sum(message, received, confidences) <= rank_sum(other, received, confidences)
+      }
+    }
+  }
+
+  // It never says that there's no valid message when there is one.
+  claim if succeeds and result is :gave_up(:no_valid_message) {
+    every other: List<Bool> { other.size != received.size or not Code.accepts(other) }
+  }
+
+  // It never blames a budget that had room for every message.
+  claim if succeeds and result is :gave_up(:out_of_budget) { budget < 2.power(received.size) }
+
+  outcome = decoder.decode(edit message, confidences, budget, guess => Code.accepts(guess))
+  proof order.count_is_a_power(message.size)
+  spec missed = noiseguess.misses(outcome, message.size, budget)
+  prove every other: List<Bool> {
+    if other.size == received.size and Code.accepts(other) {
+      missed <= messages.turn_of(other, received, confidences) < order.pattern_count(received.size)
+        and rank_sum(guess_at(received, confidences, missed), received, confidences)
+          <= rank_sum(other, received, confidences)
+    }
+  } by {
+    messages.is_guessed(other, received, confidences)
+    later_sums_are_no_lower(
+      missed,
+      messages.turn_of(other, received, confidences),
+      received,
+      confidences,
+    )
+  }
+
+  outcome
+}
+
+// Whatever state two decoders were left in, parity checks give the same answer as a test of them.
+pub fn checks_change_nothing(
+  edit one: Decoder,
+  edit another: Decoder,
+  received: [Bool],
+  confidences: [F32],
+  budget: Size,
+  checks: ParityChecks,
+) -> Bool fails InputError uses Code {
+  claim never panics
+  claim if succeeds { result }
+
+  var quick = copy received, slow = copy received
+  by_checks =
+    one.decode_linear(edit quick, confidences, budget, checks, guess => Code.accepts(guess))
+  by_test = another.decode(
+    edit slow,
+    confidences,
+    budget,
+    guess => checks.accepts(guess) and Code.accepts(guess),
+  )
+  by_checks == by_test and quick == slow
+}
+
+// A message that's found meets each check as it was listed.
+pub fn decode_listed_checks(
+  edit decoder: Decoder,
+  edit message: [Bool],
+  confidences: [F32],
+  budget: Size,
+  listed: [ParityCheck],
+) -> Outcome {
+  claim if succeeds and result is :found(_) {
+    every check in listed {
+      check.positions.count(at => message.get(at) else false) % 2 == Int(check.is_odd)
+    }
+  }
+
+  decoder.decode_linear(edit message, confidences, budget, ParityChecks(message.size, listed))
+}
+
+// The sum of the ranks of the bits that were flipped.
+pub spec fn rank_sum(message: [Bool], received: [Bool], confidences: [F32]) -> Int {
+  messages.ranks_between(received, message, confidences, received.size).sum()
+}
+
+proof fn later_sums_are_no_lower(earlier: Int, later: Int, received: [Bool], confidences: [F32]) {
+  require 0 <= earlier <= later < order.pattern_count(received.size),
+    confidences.size == received.size
+  claim rank_sum(guess_at(received, confidences, earlier), received, confidences)
+    <= rank_sum(guess_at(received, confidences, later), received, confidences)
+
+  messages.is_guessed_once(earlier, received, confidences)
+  messages.is_guessed_once(later, received, confidences)
+  if earlier < later { order.turns_are_in_order(earlier, later, received.size) }
+}
