@@ -35,11 +35,20 @@ type Verdict = intact | repaired | wrong | gave_up
 
 // Returns a tally for each wheel, in the order of `Wheel.all`. The wheels take turns to send.
 pub fn simulate_drive(settings: Settings) -> List<Tally> {
+  claim if succeeds {
+    result.size == Wheel.all.size and total_sent(result) == settings.messages
+  }
+
   if settings.messages >= long_drive { return drive_with_tapes(settings, tape_stretches) }
 
   var drive = Drive(settings), player = Player(settings.seed)
   blank = Tape(0)
-  for _ in 0..settings.messages { drive.take_turn(edit player, blank) }
+  for turn in 0..settings.messages {
+    invariant drive.turn == turn
+
+    drive.take_turn(edit player, blank)
+  }
+
   drive.tallies
 }
 
@@ -51,9 +60,16 @@ const tape_stretches = 12
 
 // The receiver hears the noise from one tape while other cores record the next.
 fn drive_with_tapes(settings: Settings, stretches: Size) -> List<Tally> {
+  claim if succeeds {
+    result.size == Wheel.all.size and total_sent(result) == settings.messages
+  }
+
   var drive = Drive(settings), player = Player(settings.seed), start = copy player.rng
   var playing = Tape(stretches), recording = Tape(stretches)
   while drive.turn < settings.messages {
+    invariant drive.turn <= settings.messages == drive.settings.messages
+    decreases settings.messages - drive.turn
+
     // The first tape is blank. Any other that the player isn't on is recorded again too.
     if not player.load(playing) {
       start = copy player.rng
@@ -86,8 +102,16 @@ type Drive {
   normals: [F32; max_bits] = [0.0; max_bits],
   confidences: [F32; max_bits] = [0.0; max_bits],
 }
+  // Each message that has been sent is counted once.
+  claim @tallies.size == Wheel.all.size and total_sent(@tallies) == @turn
+
+spec fn total_sent(tallies: [Tally]) -> Int {
+  tallies.sum(tally => tally.intact + tally.repaired + tally.wrong + tally.gave_up)
+}
 
 fn Drive.new(settings: Settings) -> Drive {
+  claim result.turn == 0 and result.settings.messages == settings.messages
+
   checks =
     Wheel.all.map(wheel => if settings.uses_checks { wheel.code.parity_checks() } else { none })
   tallies = List.filled(Wheel.all.size, Tally {})
@@ -96,7 +120,11 @@ fn Drive.new(settings: Settings) -> Drive {
 
 // Takes turns until the tape or the drive ends.
 fn Drive.hear(edit self, edit player: Player, tape: Tape) {
-  for _ in @turn..@settings.messages {
+  claim if succeeds and old @turn < @settings.messages { old @turn < @turn <= @settings.messages }
+
+  for turn in @turn..@settings.messages {
+    invariant @turn == turn or old @turn > @settings.messages
+
     @take_turn(edit player, tape)
     if player.is_past(tape) { return }
   }
@@ -104,6 +132,18 @@ fn Drive.hear(edit self, edit player: Player, tape: Tape) {
 
 // Sends the next wheel's message, decodes it and counts what became of it.
 simd fn Drive.take_turn(edit self, edit player: Player, tape: Tape) {
+  spec index = old @turn % Wheel.all.size
+  spec length = Wheel.all[index].code.bits()
+  spec before = (old @tallies)[index]
+  claim if succeeds { @turn == old @turn + 1 }
+  claim every other in 0..@tallies.size {
+    other == index or @tallies[other] == (old @tallies)[other]
+  }
+
+  claim if succeeds {
+    is_counted(before, @tallies[index], @heard[..length] == @sent[..length])
+  }
+
   wheel = Wheel.all[@turn % Wheel.all.size]
   code = wheel.code
   bits = code.bits()
@@ -123,6 +163,14 @@ simd fn Drive.take_turn(edit self, edit player: Player, tape: Tape) {
   tally.record(judge(outcome, @sent[..bits], heard))
   if outcome is :found(_) { tally.last_pressure = pressure_in(heard) }
   @turn += 1
+}
+
+// One count has gone up by one. It's only a success if the receiver has just the bits that were
+// sent, and it's only `wrong` if it doesn't.
+spec fn is_counted(before: Tally, after: Tally, is_as_sent: Bool) -> Bool {
+  successes = after.intact + after.repaired - before.intact - before.repaired
+  added = (successes, after.wrong - before.wrong, after.gave_up - before.gave_up)
+  added == (0, 0, 1) or added == if is_as_sent { (1, 0, 0) } else { (0, 1, 0) }
 }
 
 // The data is the sensor's id in 32 bits, a count in 16, the pressure in 16, and then a byte each
@@ -174,6 +222,11 @@ fn judge(outcome: Outcome, sent: [Bool], decoded: [Bool]) -> Verdict {
 }
 
 fn Tally.record(edit self, verdict: Verdict) {
+  claim @intact == old @intact + Int(verdict is :intact)
+  claim @repaired == old @repaired + Int(verdict is :repaired)
+  claim @wrong == old @wrong + Int(verdict is :wrong)
+  claim @gave_up == old @gave_up + Int(verdict is :gave_up)
+
   match verdict {
     :intact => @intact += 1
     :repaired => @repaired += 1
