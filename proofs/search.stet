@@ -59,7 +59,8 @@ spec fn may_ask(
     }
 }
 
-// None of the guesses with these turns passes both the checks and the test.
+// None of the guesses with these turns passes both the checks and the test. Saying that the test
+// returned lets a caller use this even if the test would panic on other messages.
 spec fn are_invalid(
   from: Int,
   to: Int,
@@ -69,8 +70,8 @@ spec fn are_invalid(
   is_valid: fn([Bool]) -> Bool,
 ) -> Bool {
   every turn in from..to {
-    not (passes(checks, guess_at(received, confidences, turn))
-      and is_valid(guess_at(received, confidences, turn)))
+    attempt = guess_at(received, confidences, turn)
+    not passes(checks, attempt) or ask(attempt, is_valid) returns _ and not is_valid(attempt)
   }
 }
 
