@@ -1,4 +1,6 @@
 // The stages of a search. The first patterns come from a list, and the rest a sum at a time.
+//
+// A parameter named `_confidences` is only there for its function's claims.
 
 part of noiseguess
 

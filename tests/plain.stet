@@ -59,6 +59,8 @@ pub fn count_patterns(bits: Size, top_sum: Size) -> Size {
 
 // Returns every way to make `sum` from distinct parts of at most `top`, each in ascending order.
 fn partitions(sum: Int, top: Int) -> List<List<Int>> {
+  decreases top
+
   if sum == 0 { return [[]] }
   if sum > top * (top + 1) / 2 { return [] }
   var found = List<List<Int>>()
