@@ -62,7 +62,7 @@ internal inline fn Guesser.set_rank(edit self, position: Size, rank: Int) {
       @ranks[at] == if at < k and at == position { rank } else { (old @ranks)[at] }
     }
 
-    @ranks[k] = if u8(k) == u8(position) { u8(rank) } else { @ranks[k] }
+    @ranks[k] = if u8(k) == u8.wrap(position) { u8(rank) } else { @ranks[k] }
   }
 }
 

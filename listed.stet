@@ -25,7 +25,7 @@ pub const short_count = 371
 pub data Extension { parent: u16 where it < short_count, rank: u8 where 1 <= it <= short_sum }
 
 // Returns the turn of the first pattern with this sum.
-internal inline fn start_of(sum: Size) -> Size {
+internal fn start_of(sum: Size) -> Size {
   proved require sum <= top_sum + 1
   claim result == first_turn(sum, top_sum) and result < 1 << 16
   claim if sum <= short_sum + 1 { result <= short_count }
@@ -44,7 +44,7 @@ pub inline fn first_block(sum: Size) -> Size {
 }
 
 // Returns 64 bytes, which begin with those of the block.
-internal inline fn block_at(index: Size) -> [u8] {
+internal fn block_at(index: Size) -> [u8] {
   proved require is_block(index)
   claim result.size == 64 and result == block_bytes(index)
 

@@ -37,8 +37,7 @@ pub spec fn ParityCheck.is_well_formed(self, bits: Int) -> Bool {
 type Bank { columns: List<u32>, odd: u32 = 0 }
 
 pub type ParityChecks { pub readonly bits: Size, first: Bank, later: List<Bank> }
-  where first.columns.size == bits
-  claim every bank in @later { bank.columns.size == @bits }
+  where first.columns.size == bits and later.all(bank => bank.columns.size == bits)
 
 // Prepares the checks of a code whose messages have this many bits. There can be any number.
 pub fn ParityChecks.new(bits: Size, checks: [ParityCheck]) -> ParityChecks fails CheckError {
@@ -207,7 +206,7 @@ pub inline fn quick_syndrome(checks: ParityChecks, message: [Bool]) -> u32 {
 }
 
 // Returns the bits of the quick syndrome that change when this position is flipped.
-internal inline fn quick_column(checks: ParityChecks, position: Size) -> u32 {
+internal fn quick_column(checks: ParityChecks, position: Size) -> u32 {
   proved require position < checks.bits
   claim result == first_columns(checks)[position]
 
@@ -215,10 +214,10 @@ internal inline fn quick_column(checks: ParityChecks, position: Size) -> u32 {
 }
 
 // Returns true if the message passes the checks that the quick syndrome leaves out.
-internal inline fn passes_later(checks: ParityChecks, message: [Bool]) -> Bool {
-  proved require message.size == checks.bits
-  claim result == all_later_pass(checks, message)
+pub inline fn passes_later(checks: ParityChecks, message: [Bool]) -> Bool {
+  claim result == (message.size == checks.bits and all_later_pass(checks, message))
 
+  if message.size != checks.bits { return false }
   for bank in checks.later {
     if bank.syndrome(message) != 0 { return false }
   }

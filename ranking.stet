@@ -148,7 +148,6 @@ inline fn Ranking.take_exact(edit self, _confidences: [F32]) -> Size {
 
 // Floats with no sign are in the same order as their bits. `abs` is for -0, which ties with 0.
 simd fn Ranking.use_exact_keys(edit self, confidences: [F32]) {
-  require confidences.size == @bits
   proved require @has_positions(confidences)
   claim @next_rough_key is none and @has_keys(confidences, @ranked)
 

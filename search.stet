@@ -1,6 +1,10 @@
 // The stages of a search. The first patterns come from a list, and the rest a sum at a time.
 //
 // A parameter named `_confidences` is only there for its function's claims.
+//
+// A function that takes the code's test is built again in each program that imports this package.
+// No guard in it, or in an `inline` helper of it, may need a claim to prove it, or that program's
+// release could be refused. slow/importer.sh checks that.
 
 part of noiseguess
 
@@ -181,8 +185,7 @@ inline fn Decoder.check_listed(
   none
 }
 
-// A claim can only show that an index is safe in a function that doesn't take the code's test.
-inline fn column_of(rank: Int, columns: [u32]) -> u32 {
+fn column_of(rank: Int, columns: [u32]) -> u32 {
   proved require 1 <= rank <= columns.size
 
   columns[rank - 1]
@@ -353,7 +356,7 @@ inline fn Decoder.finish_sum(
 }
 
 // Ranks one more bit if this sum needs it, and has the sieve go through the sum's patterns.
-inline fn Decoder.begin_sum(
+simd fn Decoder.begin_sum(
   edit self,
   sum: Size,
   message: [Bool],
@@ -384,18 +387,11 @@ inline fn Decoder.begin_sum(
 }
 
 inline fn passes_later(checks: read ParityChecks?, message: [Bool]) -> Bool {
-  proved require fits(checks, message)
-
   if checks is some(code) { parity.passes_later(code, message) } else { true }
 }
 
 // Flips the bits of a pattern from the short list, and returns how many there are.
-inline fn flip_listed(
-  edit message: [Bool],
-  turn: Size,
-  ranking: Ranking,
-  _confidences: [F32],
-) -> Size {
+fn flip_listed(edit message: [Bool], turn: Size, ranking: Ranking, _confidences: [F32]) -> Size {
   spec ranks = pattern(turn, listed.top_sum)
   require turn < listed.short_count
   proved require can_flip(ranks, message, ranking, _confidences)

@@ -1,0 +1,39 @@
+#!/bin/sh
+# Adds the package to a new program, as a user would, and releases that. Its test of a message edits
+# a variable, prints and may panic, so none of the package's claims about a test cover it.
+#
+# It takes about a minute, so the gate leaves it out. Run it from the project's top.
+set -eu
+
+package=$(pwd)
+folder=$(mktemp -d)
+trap 'rm -rf "$folder"' EXIT
+cd "$folder"
+
+stet new . tool empty > /dev/null
+rm -f src/main.tests
+stet add "$package" radio/noiseguess > added.txt 2>&1
+if grep -E 'guard|panic|terminate' added.txt; then exit 1; fi
+
+cat > src/main.stet <<'END'
+import radio/noiseguess { Decoder, ParityCheck, ParityChecks }
+
+fn main() {
+  var decoder = Decoder(3), bits = [true, false, false], calls = 0
+  confidences: [F32; 3] = [3.0, 2.0, 1.0]
+  _ = decoder.decode(edit bits, confidences, 9, guess => {
+    Console.print("{guess[calls]}")
+    calls += 1
+    calls == 2
+  })
+
+  checks = ParityChecks(3, [ParityCheck { positions: [0, 1] }])
+  _ = decoder.decode_linear(edit bits, confidences, 9, checks, guess => guess[calls])
+  Console.print("{bits}")
+}
+END
+
+stet release
+test "$(out/main)" = "true
+false
+[true, true, true]"
