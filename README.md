@@ -103,22 +103,52 @@ bench/main.stet times 100-bit messages with 40 checks:
   package also adds 150 KB of listed patterns to your program.
 
 ## What's proved
-For the codes that the demo and the benchmarks pass in:
-- When `decode` reports a message as found, it passes the code's test. When `decode_linear` does, it
-  passes the further rule, if you gave one. That it passes the parity checks is only tested.
-- The reported number of guesses is within the budget.
-- `decode` and `decode_linear` allocate nothing. Your own test might.
-- The simulation's verdict on a message is a success exactly when it was found and equals the one
-  sent, and is `wrong` exactly when it was found and doesn't. Adding up the verdicts is only tested.
+These hold for messages of every length, for every budget, and for any test whose answer depends
+only on the message. They're proved of the tuned code itself, with its lists, rough keys and sieve.
+
+- **A message that's found passes the code's test.** One from `decode_linear` passes its checks and
+  your further rule, and `ParityChecks.accepts` is true just when each check that you listed holds.
+- **The ranks follow the confidences,** from the least trusted bit, and a tie goes to the earlier.
+- **The order has every pattern once,** by sum, then by number of flips, then by lowest ranks.
+- **`decode` calls your test on each guess of that order in turn,** and on nothing else. It stops at
+  the first that's valid, and never makes more calls than the budget.
+- **`decode_linear` gives the same outcome and message** as `decode` does with a test of its checks.
+  It only asks your further rule about guesses that pass them, and no more often than the budget.
+- **A repair's `guesses` and `flips` are right,** and no valid message has a lower sum of ranks.
+- **Giving up is true.** `out_of_budget` means that the whole budget went on invalid guesses, and
+  that some patterns are left. `no_valid_message` means that no message of that length is valid.
+- **The bits are left as they arrived** on giving up or refusing.
+- **A call is refused just when its arguments are bad,** and so is a list of checks.
+- **Decoding ends, never panics and allocates nothing,** unless your own test is to blame.
+- **The simulation counts each message once,** under its own wheel. It's only counted as a success
+  if the receiver has just the bits that were sent, and as `wrong` if one was found that differs.
+
+The claims are in noiseguess.stet and proved.stet, and they go by the definitions in order.stet,
+messages.stet, ranking.stet and parity.stet. The lemmas in proofs/ don't have to be read.
+
+### Where the proofs stop
+- **A test that keeps state or uses a port** isn't covered by the claims about which messages are
+  valid. Stet also proves a function separately for each test that it's given. proved.stet gives it
+  one that it knows nothing about, but to use a claim in your own proofs, put one on your function.
+- **Calls of your test** are counted at the helper `ask`. Every call goes through that today, but
+  only the tests would notice one that went around it.
+- **Running out of memory** in `Decoder.new` or `ParityChecks.new` isn't ruled out.
+- **The listed patterns** are worked out when the program is built, which stops if they don't fit.
+
+Some indexes and sums are still checked at run time, though in the package they're proved never to
+fail. Those in the demo and the benchmarks aren't all proved.
 
 ## What's only tested
-- Every pattern is tried once, with none skipped and no higher sum before a lower. The tests compare
-  the guesses with those of a plain decoder, and go through all 4 million patterns of 22 bits.
-- The ranking, stopping at the first valid message, using the whole budget and no more, and leaving
-  the bits as they were after giving up.
-- A message that `decode_linear` finds passes `ParityChecks.accepts`, and that agrees with the checks
-  that you listed.
-- Parity checks give the same outcome as a test of those checks, with budgets of up to 33 million.
-- The demo's codes and its drive give the same results as plain versions that go a bit at a time.
+- Which error a refusal gives, and its wording.
+- That `decode_linear` asks your further rule about each guess once, and in order.
+- That the sieve saves time. One that always left a sum undecided would keep every claim.
+- The demo's codes, its noise and its table. The codes and the drive are compared with plain
+  versions that go a bit at a time. That the drive ends, and that it tells `intact` from `repaired`
+  and shows the right pressure, are only tested too.
 
-Indexes and arithmetic that aren't proved safe are checked at run time.
+The tests also check what's proved, on the built program and against a plain decoder that shares no
+code with it. They compare each of the first 100,000 guesses at lengths from 20 to 129 bits, plant
+repairs over ten million guesses deep, and go through all 4 million patterns of 22 bits.
+
+`stet prove --thorough` takes several minutes. After changing the search, run slow/importer.sh too,
+which sees that another program can still add the package and be released without those proofs.
