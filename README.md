@@ -107,7 +107,8 @@ These hold for messages of every length, for every budget, and for any test whos
 only on the message. They're proved of the tuned code itself, with its lists, rough keys and sieve.
 
 - **A message that's found passes the code's test.** One from `decode_linear` passes its checks and
-  your further rule, and `ParityChecks.accepts` is true just when each check that you listed holds.
+  your further rule, and `ParityChecks.accepts` is true of a message of the code's length just when
+  each check that you listed holds.
 - **The ranks follow the confidences,** from the least trusted bit, and a tie goes to the earlier.
 - **The order has every pattern once,** by sum, then by number of flips, then by lowest ranks.
 - **`decode` calls your test on each guess of that order in turn,** and on nothing else. It stops at

@@ -22,19 +22,9 @@ pub proof fn effect_of_both(a: [Int], b: [Int], columns: [u32]) {
   if b.size > 0 {
     rest = b[..b.size - 1]
     effect_of_both(a, rest, columns)
-    prove (a + b)[..a.size + b.size - 1] == a + rest
     added = columns.get(b[b.size - 1] - 1) else 0
-    prove effect(a + b, columns) == effect(a + rest, columns) ^ added
-    prove effect(b, columns) == effect(rest, columns) ^ added
     xor_laws(effect(a, columns), effect(rest, columns), added)
   }
-}
-
-pub proof fn same_effect(ranks: [Int], a: [u32], b: [u32], top: Int) {
-  require agree_up_to(a, b, top), every rank in ranks { rank <= top }
-  claim effect(ranks, a) == effect(ranks, b)
-
-  if ranks.size > 0 { same_effect(ranks[..ranks.size - 1], a, b, top) }
 }
 
 pub proof fn xor_laws(a: u32, b: u32, c: u32) {

@@ -39,7 +39,6 @@ internal inline fn Guesser.new(message: [Bool], _confidences: [F32]) -> Guesser 
     received[k] = if padded[k] { 0xff } else { 0 }
   }
 
-  proof ranking.ranks_and_positions(_confidences)
   Guesser { ranks: [0; max_bits], received }
 }
 
@@ -58,10 +57,6 @@ internal inline fn Guesser.set_rank(edit self, position: Size, rank: Int) {
   }
 
   for k in 0..max_bits {
-    invariant every at in 0..max_bits {
-      @ranks[at] == if at < k and at == position { rank } else { (old @ranks)[at] }
-    }
-
     @ranks[k] = if u8(k) == u8.wrap(position) { u8(rank) } else { @ranks[k] }
   }
 }
@@ -76,26 +71,11 @@ internal inline fn Guesser.write(self, block: Size, count: Size, edit batch: Bat
   bytes = listed.block_at(block)
   var by_rank = [u8(0); 64], guessed = [u8(0); max_bits]
   for k in 0..64 { by_rank[k] = bytes[k] }
-  for k in 0..max_bits {
-    invariant every at in 0..k { guessed[at] == bytes[Int(@ranks[at] & 63)] ^ @received[at] }
-
-    guessed[k] = by_rank[Int(@ranks[k] & 63)] ^ @received[k]
-  }
+  for k in 0..max_bits { guessed[k] = by_rank[Int(@ranks[k] & 63)] ^ @received[k] }
 
   for row in 0..count {
-    invariant every at in 0..row * max_bits {
-      batch[at] == has_bit(guessed[at % max_bits], at / max_bits)
-    }
-
     bit = u8(1) << row
-    for k in 0..max_bits {
-      invariant every at in 0..row * max_bits + k {
-        batch[at] == has_bit(guessed[at % max_bits], at / max_bits)
-      }
-
-      proof tests_bit(guessed[k], row)
-      batch[row * max_bits + k] = (guessed[k] & bit) != 0
-    }
+    for k in 0..max_bits { batch[row * max_bits + k] = (guessed[k] & bit) != 0 }
   }
 }
 
@@ -104,12 +84,6 @@ pub spec fn Guesser.has_written(self, bytes: [u8], count: Int, batch: [Bool]) ->
     batch[at]
       == has_bit(bytes[Int(@ranks[at % max_bits] & 63)] ^ @received[at % max_bits], at / max_bits)
   }
-}
-
-proof fn tests_bit(byte: u8, row: Int) {
-  require 0 <= row < 8
-  claim ((byte & (u8(1) <<% row)) != 0) == has_bit(byte, row)
-  claim has_bit(byte ^ 0xff, row) != has_bit(byte, row)
 }
 
 // A row of the batch is the guess whose turn it is.
@@ -132,21 +106,8 @@ pub proof fn row_is_guess(
   claim batch[row * max_bits..row * max_bits + message.size]
     == guess_at(message, confidences, first + row)
 
-  ranks = pattern(first + row, listed.top_sum)
   order.same_pattern(first + row, sum, listed.top_sum, message.size)
   order.first_turn_grows(sum + 1, listed.top_sum + 1, listed.top_sum)
-  ranking.ranks_and_positions(confidences)
-  unfold guess_at(message, confidences, first + row)
-  prove every at in 0..message.size {
-    batch[row * max_bits + at] == (message[at] != ranks.has(rank_of(confidences, at)))
-  } by {
-    rank = Int(guesser.ranks[at])
-    prove guesser.ranks[at] & 63 == rank
-    prove (row * max_bits + at) % max_bits == at and (row * max_bits + at) / max_bits == row
-    prove batch[row * max_bits + at] == has_bit(bytes[rank] ^ guesser.received[at], row)
-    prove has_bit(bytes[rank], row) == ranks.has(rank_of(confidences, at))
-    tests_bit(bytes[rank], row)
-  }
 }
 
 // Returns how many bits one of a block's patterns flips.
@@ -166,9 +127,6 @@ internal inline fn count_flips(block: Size, row: Size) -> Size {
   ranks = all & ((u64(2) << listed.top_sum) - 1)
   prove every k in 0..64 {
     has_bit(ranks, k) == (k <= listed.top_sum and has_bit(bytes[k], row))
-  } by {
-    tests_bit(bytes[k], row)
-    prove has_bit(ranks, k) == (k <= listed.top_sum and has_bit(all, k)) by bits
   }
 
   prove every first: Size {
@@ -188,9 +146,7 @@ proof fn ones_are_ranks(mask: u64, ranks: [Int]) {
   decreases ranks.size
   claim mask.count_ones() == ranks.size
 
-  if ranks.size == 0 {
-    if mask != 0 { prove has_bit(mask, masks.first_set_bit(mask)) }
-  } else {
+  if ranks.size > 0 {
     rest = masks.clear_first_set_bit(mask)
     prove has_bit(mask, ranks[0]) and ranks == [ranks[0]] + ranks[1..]
     prove masks.first_set_bit(mask) == ranks[0]

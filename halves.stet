@@ -130,10 +130,10 @@ internal inline fn Half.grow(edit self, columns: [u32]) -> Bool {
     spec low = max(lowest, @floor + 1)
 
     invariant end == start + sets(sum, low, @ceiling) and end <= capacity
-    invariant every index in 0..start { @hashes[index] == (old @hashes)[index] }
-    invariant every lower in 0..sum { @above[lower] == (old @above)[lower] }
-    invariant are_hashes(@hashes, start, end, sum, @floor + 1, @ceiling, columns)
     invariant is_row(@above[sum], sum, low - 1, @ceiling)
+
+    // The group so far has the sets whose ranks are all `low` or more.
+    invariant are_hashes(@hashes, start, end, sum, @floor + 1, @ceiling, columns)
 
     from = Int(@starts[sum - lowest])
     count = Int(@above[sum - lowest][lowest])
@@ -145,7 +145,6 @@ internal inline fn Half.grow(edit self, columns: [u32]) -> Bool {
 
     spec before = @hashes
     copy_run(edit @hashes, from, end, count, u16.wrap(columns[lowest - 1]))
-    prove are_hashes(before, from, from + count, sum - lowest, @floor + 1, @ceiling, columns)
     proof adds_run(before, @hashes, from, start, sum, lowest, @floor + 1, @ceiling, columns)
     end += count
     @above[sum][lowest - 1] = u16(end - start)
@@ -166,7 +165,6 @@ internal fn Half.push_ranks(self, sum: Size, index: Size, edit ranks: Ranks) {
 
   var left = Int(sum), place = index - Int(@starts[sum]), lowest = @floor + 1
   while left > 0 {
-    invariant 0 <= left <= sum and @floor < lowest <= @floor + 1 + row_size
     invariant 0 <= place < sets(left, lowest, @ceiling)
     invariant ranks.all() + set_at(left, place, lowest, @ceiling)
       == (old ranks).all() + @ranks_at(sum, index)
@@ -180,8 +178,6 @@ internal fn Half.push_ranks(self, sum: Size, index: Size, edit ranks: Ranks) {
 
     // A run keeps the order of the group that it was made from.
     before = Int(@above[left][lowest])
-    prove before == sets(left, lowest + 1, @ceiling)
-    proof unfold set_at(left, place, lowest, @ceiling)
     if place >= before {
       ranks.push(lowest)
       left -= lowest
@@ -202,7 +198,6 @@ inline fn copy_run(edit hashes: [u16], from: Size, to: Size, count: Size, column
 
   var done = 0
   loop {
-    invariant 0 <= done <= count
     invariant every index in 0..to { hashes[index] == (old hashes)[index] }
     invariant every index in to..to + done {
       hashes[index] == (old hashes)[index - to + from] ^ column

@@ -113,8 +113,6 @@ proof fn blocks_are_listed(sum: Size) {
       )
   } by {
     holds_block(listing.blocks, sum, block)
-    unfold is_block(block)
-    unfold block_bytes(block)
   }
 }
 
@@ -123,11 +121,6 @@ proof fn holds_block(blocks: Blocks, sum: Size, block: Int) {
 
   spec nth = block - blocks.firsts[sum]
   claim holds_patterns(window(blocks.bytes, block), first_turn(sum, top_sum) + block_patterns * nth)
-
-  prove holds_patterns(
-    window(blocks.bytes, blocks.firsts[sum] + nth),
-    first_turn(sum, top_sum) + block_patterns * nth,
-  )
 }
 
 spec fn window(bytes: [u8], index: Int) -> [u8] {
@@ -189,7 +182,6 @@ inline fn list_patterns(edit all: List<List<Int>>) -> Starts {
     invariant every done in 0..sum + 1 { turns[done] == first_turn(done, top_sum) }
 
     cursor.start_sum(sum)
-    proof patterns.is_on_its_turn(cursor)
     while cursor.sum == sum {
       invariant cursor.top_rank == top_sum and is_in_order(all) and all.size == cursor.turn()
       invariant if cursor.sum != sum { all.size == first_turn(sum + 1, top_sum) }
@@ -215,7 +207,6 @@ proof fn is_not_last(cursor: Patterns) {
   require cursor.top_rank == top_sum, cursor.sum <= top_sum
   claim not cursor.is_last()
 
-  patterns.is_on_its_turn(cursor)
   patterns.has_few_parts(cursor.ranks(), top_sum)
 }
 
@@ -229,7 +220,6 @@ inline fn list_extensions(all: [List<Int>]) -> Short {
     ranks = all[turn]
     parent = all[..turn].find(ranks[1..]) else panic("a pattern with a lower sum comes earlier")
     extensions[turn] = Extension { parent: u16(parent), rank: u8(ranks[0]) }
-    prove ranks == [ranks[0]] + ranks[1..]
   }
 
   Short { extensions }

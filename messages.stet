@@ -65,8 +65,6 @@ pub proof fn is_guessed(message: [Bool], received: [Bool], confidences: [F32]) {
   } by {
     has_differing_rank(received, message, confidences, received.size, rank_of(confidences, at))
   }
-
-  unfold guess_at(received, confidences, turn)
 }
 
 // No message is guessed on two turns.
@@ -80,11 +78,9 @@ pub proof fn is_guessed_once(turn: Int, received: [Bool], confidences: [F32]) {
   bits = received.size
   ranks = pattern(turn, bits)
   found = ranks_between(received, guess, confidences, bits)
-  unfold guess_at(received, confidences, turn)
   ranking.ranks_and_positions(confidences)
   prove every rank in 1..bits + 1 { found.has(rank) == ranks.has(rank) } by {
     has_differing_rank(received, guess, confidences, bits, rank)
-    prove rank_of(confidences, by_trust(confidences)[rank - 1]) == rank
   }
 
   same_members(found, ranks, 1, bits)
@@ -107,10 +103,7 @@ proof fn same_members(a: [Int], b: [Int], low: Int, top: Int) {
 
   if a.size > 0 { prove b.has(a[0]) }
   if b.size > 0 { prove a.has(b[0]) }
-  if a.size > 0 {
-    prove a[0] == b[0] and a == [a[0]] + a[1..] and b == [b[0]] + b[1..]
-    same_members(a[1..], b[1..], a[0] + 1, top)
-  }
+  if a.size > 0 { same_members(a[1..], b[1..], a[0] + 1, top) }
 }
 
 pub proof fn flips_one_more(message: [Bool], confidences: [F32], ranks: [Int], rank: Int) {
@@ -130,8 +123,6 @@ pub proof fn first_guess(received: [Bool], confidences: [F32]) {
   claim first_turn(1, received.size) == 1
 
   order.first_pattern(received.size)
-  unfold guess_at(received, confidences, 0)
-  unfold distance(received, received)
 }
 
 pub proof fn flips_are_counted(message: [Bool], confidences: [F32], ranks: [Int]) {
@@ -140,16 +131,11 @@ pub proof fn flips_are_counted(message: [Bool], confidences: [F32], ranks: [Int]
   spec after = flipped(message, confidences, ranks)
   claim distance(message, after) == ranks.size
 
-  unfold distance(message, after)
-  if ranks.size == 0 {
-    prove after == message
-  } else {
+  if ranks.size > 0 {
     (lower, rank) = (ranks[..ranks.size - 1], ranks[ranks.size - 1])
     before = flipped(message, confidences, lower)
-    prove ranks == lower + [rank]
     flips_are_counted(message, confidences, lower)
     flips_one_more(message, confidences, lower, rank)
-    unfold distance(message, before)
     count_differs_at(
       range_list(0, message.size),
       by_trust(confidences)[rank - 1],
@@ -192,7 +178,6 @@ pub proof fn syndrome_of_flipped(
     prove flipped(message, confidences, ranks) == message
   } else {
     (lower, rank) = (ranks[..ranks.size - 1], ranks[ranks.size - 1])
-    prove ranks == lower + [rank]
     syndrome_of_flipped(message, confidences, lower, checks, columns, top)
     flips_one_more(message, confidences, lower, rank)
     parity.flip_adds_column(
@@ -200,7 +185,6 @@ pub proof fn syndrome_of_flipped(
       flipped(message, confidences, lower),
       by_trust(confidences)[rank - 1],
     )
-    prove effect(ranks, columns) == effect(lower, columns) ^ columns[rank - 1]
     effects.xor_laws(
       parity.first_failed(checks, message),
       effect(lower, columns),

@@ -261,7 +261,6 @@ inline fn are_all_in_range(confidences: [F32]) -> Bool {
 
   var good = in_range_mask(confidences, confidences.size - 16), at: Size = 0
   while at + 16 < confidences.size {
-    invariant at < confidences.size
     invariant if good == 0xffff {
       every index in 0..confidences.size {
         if index < at or index >= confidences.size - 16 { confidences[index] >= 0.0 }
@@ -282,6 +281,5 @@ inline fn in_range_mask(confidences: [F32], at: Size) -> u16 {
   }
 
   mask = masks.bitmask_x16(k => confidences[at + k] >= 0.0)
-  prove every index in at..at + 16 { has_bit(mask, index - at) == (confidences[index] >= 0.0) }
   mask
 }

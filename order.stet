@@ -45,7 +45,6 @@ pub proof fn turns_are_in_order(earlier: Int, later: Int, bits: Int) {
   claim pattern(earlier, bits) != pattern(later, bits)
 
   pattern_has_turn(earlier, bits)
-  pattern_has_turn(later, bits)
   compare_turns(pattern(earlier, bits), pattern(later, bits), bits)
 }
 

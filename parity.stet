@@ -53,7 +53,6 @@ pub fn ParityChecks.new(bits: Size, checks: [ParityCheck]) -> ParityChecks fails
   var seen_in = List.filled(bits, -1)
   for index, check in checks {
     invariant every earlier in checks[..index] { earlier.is_well_formed(bits) }
-    invariant seen_in.size == bits and every seen in seen_in { seen < index }
 
     check_positions(check, index, edit seen_in)
   }
@@ -67,8 +66,6 @@ pub fn ParityChecks.new(bits: Size, checks: [ParityCheck]) -> ParityChecks fails
   }
 
   for index, check in checks {
-    invariant banks.size == max(1, checks.size.ceil_div(32))
-    invariant every bank in banks { bank.columns.size == bits }
     invariant every message: List<Bool> {
       if message.size == bits {
         has_room_from(banks, index, message)
@@ -77,7 +74,6 @@ pub fn ParityChecks.new(bits: Size, checks: [ParityCheck]) -> ParityChecks fails
     }
 
     add_check(edit banks, check, index)
-    prove checks[..index + 1] == checks[..index] + [check]
   }
 
   first = banks.remove(0)
@@ -94,16 +90,7 @@ fn check_positions(check: ParityCheck, index: Size, edit seen_in: [Int]) fails C
   claim succeeds == check.is_well_formed(seen_in.size)
   claim every seen in seen_in { seen <= index }
 
-  for done, position in check.positions {
-    invariant every at, seen in seen_in {
-      seen <= index and (seen == index) == any i in 0..done { check.positions[i] == at }
-    }
-
-    invariant every j in 0..done {
-      check.positions[j] < seen_in.size
-        and every i in 0..j { check.positions[i] != check.positions[j] }
-    }
-
+  for position in check.positions {
     if position >= seen_in.size { fail :outside_message(index, position) }
 
     // A repeat could be meant to count once or to cancel out, and those are different codes.
@@ -138,7 +125,6 @@ fn add_check(edit banks: [Bank], check: ParityCheck, index: Size) {
   } by {
     before = (old banks)[index / 32].failed(message)
     fresh_bit(before, if index < 32 { mix } else { 0 }, index % 32)
-    cases check.holds(message)
   }
 }
 
@@ -232,11 +218,7 @@ inline fn Bank.syndrome(self, message: [Bool]) -> u32 {
 
   var failed = @odd
   if message.size < 16 {
-    for i, column in @columns {
-      invariant failed == @odd ^ xor_where(message, @columns, i)
-
-      failed ^= column * u32(Int(message[i]))
-    }
+    for i, column in @columns { failed ^= column * u32(Int(message[i])) }
 
     return failed
   }
@@ -246,12 +228,10 @@ inline fn Bank.syndrome(self, message: [Bool]) -> u32 {
   last = message.size - 16
   spec whole = message.size - message.size % 16
   spec tail = xor_where(message, @columns, message.size) ^ xor_where(message, @columns, whole)
-  proof xor_of_zeros(lanes, 16)
   add_columns(edit lanes, message[last..], @columns[last..], u32(16 - message.size % 16))
   proof xor_of_slice(message, @columns, last, message.size, 16)
   proof xor_of_slice(message, @columns, last, message.size, 16 - message.size % 16)
   while at + 16 <= message.size {
-    invariant at % 16 == 0 and at <= message.size
     invariant xor_all(lanes, 16) == tail ^ xor_where(message, @columns, at)
 
     add_columns(edit lanes, message[at..at + 16], @columns[at..at + 16], 0)

@@ -38,7 +38,6 @@ pub proof fn is_on_its_turn(patterns: Patterns) {
 
   order.has_a_turn(patterns.ranks(), bits)
   order.turn_bounds(patterns.ranks(), bits)
-  order.set_bounds(patterns.ranks(), 1, bits)
 }
 
 // Each sum has a pattern, up to that of all the ranks.
@@ -46,10 +45,8 @@ pub proof fn sum_has_a_turn(sum: Int, bits: Int) {
   require bits >= 0, 0 <= sum <= greatest(bits, bits)
   claim order.first_turn(sum, bits) < order.pattern_count(bits)
 
-  order.least_and_greatest(bits, 1, bits)
   first_set_is_first(greatest(bits, bits), bits, 1, bits)
   order.turn_bounds(first_set(greatest(bits, bits), bits, 1, bits), bits)
-  order.first_turn_grows(sum, greatest(bits, bits), bits)
 }
 
 pub fn Patterns.max_bits(self) -> Size { @parts.size }
@@ -69,7 +66,6 @@ pub fn Patterns.restart(edit self, bits: Size) {
   @count = 0
   @sum = 0
   @top_rank = bits
-  proof order.no_ways(0, 1, 1, bits)
 }
 
 // Each sum has some pattern, up to that of all the ranks.
@@ -166,7 +162,6 @@ internal fn Patterns.advance(edit self) {
   // Raise the last part that can go up by one, and share what's left among those after it.
   var tail_sum = 0
   for at in reverse 0..@count {
-    invariant @parts == old @parts
     invariant tail_sum == ranks[at..].sum() and followers(ranks[at..], @top_rank) == 0
 
     proof tries_raising(ranks, at, @top_rank)
@@ -181,7 +176,6 @@ internal fn Patterns.advance(edit self) {
   }
 
   proof order.greatest_grows(@count, @count + 1, @top_rank)
-  proof order.greatest_grows(@count + 1, @top_rank, @top_rank)
   if least_sum(@count + 1, 1) <= @sum {
     @count += 1
     spread(edit @parts[..@count], @sum, 1, @top_rank)
@@ -216,10 +210,11 @@ internal fn Patterns.skip_misses(edit self, syndrome: u32, columns: [u32], limit
   spec head = @parts[..at]
   wanted = with_flips(syndrome, @parts[..at], columns)
   var low = @parts[at], middle = @parts[at + 1], high = @parts[at + 2], skipped = 0
-  prove @ranks() == head + [low, middle, high]
   while skipped < limit and (columns[low - 1] ^ columns[middle - 1] ^ columns[high - 1]) != wanted {
     invariant 0 <= skipped <= limit and 1 <= low < middle < high <= min(@top_rank, max_sum)
     invariant is_at(head + [low, middle, high], start + skipped, @sum, @top_rank)
+
+    // Only misses have been passed.
     invariant all_miss(start, start + skipped, @top_rank, syndrome, columns)
 
     proof three_miss(head, low, middle, high, @top_rank, syndrome, columns)
@@ -242,7 +237,6 @@ internal fn Patterns.skip_misses(edit self, syndrome: u32, columns: [u32], limit
   @parts[at] = low
   @parts[at + 1] = middle
   @parts[at + 2] = high
-  prove @parts[..@count] == head + [low, middle, high]
   skipped
 }
 
@@ -257,10 +251,7 @@ internal fn with_flips(syndrome: u32, ranks: [Int], columns: [u32]) -> u32 {
 
   var left = syndrome
   for at, rank in ranks {
-    invariant left == syndrome ^ effect(ranks[..at], columns)
-
     prove effect(ranks[..at + 1], columns) == effect(ranks[..at], columns) ^ columns[rank - 1]
-    proof effects.xor_laws(syndrome, effect(ranks[..at], columns), columns[rank - 1])
     left ^= columns[rank - 1]
   }
 
@@ -282,15 +273,11 @@ fn spread(edit parts: [Int], sum: Int, low: Int, high: Int) {
       == first_set(sum, parts.size, low, high)
 
     proof rest_fits(left, parts.size - at, floor, high)
-    spec done = parts[..at]
     part = max(floor, left - greatest_sum(parts.size - at - 1, high))
     parts[at] = part
-    prove parts[..at + 1] == done + [part]
     left -= part
     floor = part + 1
   }
-
-  prove parts == first_set(sum, parts.size, low, high)
 }
 
 const max_counted_sum = 127
@@ -313,10 +300,6 @@ inline fn count_shares() -> Shares {
   var rows = [[u32(0); max_counted_sum + 1]; max_counted_parts + 1]
   rows[0][0] = 1
   for count in 1..max_counted_parts + 1 {
-    invariant every done in 0..count {
-      every extra in 0..=max_counted_sum { rows[done][extra] == shares(done, extra) }
-    }
-
     var row = rows[count - 1]
     for extra in count..max_counted_sum + 1 {
       invariant every at in 0..=max_counted_sum {
@@ -338,7 +321,6 @@ fn count_partitions(sum: Int, count: Int, low: Int) -> Int {
   require 0 <= sum <= max_counted_sum, 0 <= count <= max_counted_parts, 1 <= low <= max_sum
   claim result == shares(count, sum - least(count, low)) and result < 1 << 32
 
-  proof order.least_rises(count, low)
   extra = sum - least_sum(count, low)
   if extra < 0 { 0 } else { counted.rows[count][extra] }
 }

@@ -33,7 +33,6 @@ pub proof fn ranks_follow_trust(confidences: [F32], lower: Int, higher: Int) {
   claim confidences[a] < confidences[b] or confidences[a] == confidences[b] and a < b
 
   is_sorted_by_key(confidences)
-  keys_keep_order(confidences[a], confidences[b])
 }
 
 // This is above the exact key of any confidence, even an infinite one.
@@ -107,13 +106,6 @@ pub inline fn Ranking.position_of(self, rank: Int) -> Size {
   @positions[rank - 1]
 }
 
-pub proof fn position_is_true(ranking: Ranking, confidences: [F32], rank: Int) {
-  require ranking.is_for(confidences), 1 <= rank <= ranking.ranked
-  claim ranking.position_of(rank) == by_trust(confidences)[rank - 1]
-
-  unfold ranking.is_for(confidences)
-}
-
 // Returns the next position if the rough keys can tell it, and otherwise leaves the exact ones
 // ready.
 inline fn Ranking.take_rough(edit self, confidences: [F32]) -> Size? {
@@ -154,17 +146,9 @@ simd fn Ranking.use_exact_keys(edit self, confidences: [F32]) {
   proof ranks_and_positions(confidences)
   @next_rough_key = none
   edit keys = @keys[..confidences.size]
-  for i, confidence in confidences {
-    invariant every at in 0..i { keys[at] == exact_key(confidences, at) }
+  for i, confidence in confidences { keys[i] = confidence.abs().bits() }
 
-    keys[i] = confidence.abs().bits()
-  }
-
-  for done, position in @positions[..@ranked] {
-    invariant are_exact(keys, confidences, done)
-
-    keys[position] = already_ranked
-  }
+  for position in @positions[..@ranked] { keys[position] = already_ranked }
 }
 
 simd fn take_least(edit keys: [u32]) -> Size {
@@ -192,27 +176,21 @@ inline fn write_rough_keys(edit keys: [u32; rough_count], confidences: [F32]) ->
 
   var lanes = [u32.max_value(); 16]
   for row in 0..rough_count / 16 {
-    invariant every slot in 0..16 * row { keys[slot] == slot_key(confidences, slot) }
     invariant are_least_so_far(lanes, keys, 0, 16 * row)
 
     start = min(16 * row, confidences.size - 16)
     for k in 0..16 {
       invariant every slot in 0..16 * row + k { keys[slot] == slot_key(confidences, slot) }
-      invariant are_least_so_far(lanes, keys, 0, 16 * row + k)
 
-      spec (lanes_before, keys_before) = (lanes, keys)
       unsigned = confidences[start + k].bits() <<% 1  // This drops the sign of -0.
       key = (unsigned & ~position_mask) | (u32(start) + u32(k))
       proof rough_key_bits(confidences[start + k], u32(start + k))
-      prove key == slot_key(confidences, 16 * row + k)
       keys[16 * row + k] = key
       lanes[k] = min(lanes[k], key)
-      proof lane_lowered(lanes_before, keys_before, keys, 0, 16 * row + k)
     }
   }
 
   least = least_lane(lanes)
-  proof least_of_lanes(lanes, keys, 0, least)
   least
 }
 
@@ -226,16 +204,10 @@ inline fn least_after(keys: [u32; rough_count], previous: u32) -> u32 {
   for row in 0..rough_count / 16 {
     invariant are_least_so_far(lanes, keys, origin, 16 * row)
 
-    for k in 0..16 {
-      invariant are_least_so_far(lanes, keys, origin, 16 * row + k)
-
-      proof lane_lowered(lanes, keys, keys, origin, 16 * row + k)
-      lanes[k] = min(lanes[k], keys[16 * row + k] -% origin)
-    }
+    for k in 0..16 { lanes[k] = min(lanes[k], keys[16 * row + k] -% origin) }
   }
 
   least = least_lane(lanes)
-  proof least_of_lanes(lanes, keys, origin, least)
   least +% origin
 }
 
@@ -244,7 +216,6 @@ inline fn least_lane(lanes: [u32; 16]) -> u32 {
 
   var least = u32.max_value()
   for k in 0..16 {
-    invariant every at in 0..k { least <= lanes[at] }
     invariant if k == 0 { least == u32.max_value() } else { lanes.has(least) }
 
     least = min(least, lanes[k])

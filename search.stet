@@ -54,7 +54,6 @@ inline fn Decoder.try_listed(
 
     proof is_listed(sum, bits)
     guesser.set_rank(@ranking.rank_next(confidences), sum)
-    prove guesser.is_for(received, confidences, sum)
     end = listed.start_of(sum + 1)
     var block = listed.first_block(sum)
     spec (first_block, first_guess) = (block, guesses)
@@ -85,7 +84,6 @@ inline fn Decoder.try_listed(
           row,
         )
         attempt = batch.chunk(row, guess.max_bits)[..bits]
-        prove attempt == guess_at(received, confidences, guesses + row)
         if ask(attempt, is_valid) {
           message.copy_from(attempt)
           flips = guess.count_flips(block, row)
@@ -240,9 +238,11 @@ simd fn Decoder.search(
   for sum in first_sum..patterns.max_sum {
     invariant message == received and sum < patterns.max_sum
     invariant guesses == first_turn(sum, bits) <= budget
-    invariant @is_searching(received, confidences, checks, sum - 1)
     invariant are_counted(start + ask.calls.size, guesses, checks)
-    invariant are_invalid(start, guesses, received, confidences, checks, is_valid)
+
+    // The lower sums have their ranks and columns, and none of their guesses was valid.
+    invariant @is_searching(received, confidences, checks, sum - 1)
+      and are_invalid(start, guesses, received, confidences, checks, is_valid)
 
     proof order.last_sum(sum, bits)
     if not @patterns.has_sum(sum) { break }
@@ -322,8 +322,9 @@ inline fn Decoder.finish_sum(
   while @patterns.sum == sum {
     invariant message == received and @patterns.top_rank == received.size
     invariant guesses == @patterns.turn() and (checks is not none or guesses <= budget)
-    invariant @patterns.sum == sum or guesses == first_turn(sum + 1, received.size) <= budget
     invariant are_counted(start + ask.calls.size, guesses, checks)
+
+    // Each guess so far was tested and turned down, or was known to fail the checks.
     invariant are_invalid(start, guesses, received, confidences, checks, is_valid)
     decreases max(budget - guesses, 0)
 
@@ -426,8 +427,6 @@ fn flip(edit message: [Bool], ranks: [Int], ranking: Ranking, _confidences: [F32
   claim message == flipped(old message, _confidences, ranks)
 
   for done, rank in ranks {
-    invariant message == flipped(old message, _confidences, ranks[..done])
-
     proof flips_next(old message, ranks, done, ranking, _confidences)
     position = ranking.position_of(rank)
     message[position] = not message[position]

@@ -73,7 +73,6 @@ internal fn Sieve.sift(edit self, sum: Size, syndrome: u32, columns: [u32]) -> S
   scan = @scan(sum, syndrome, columns) else return :undecided
   var sifted = Sifted.all_miss(scan.patterns)
   for done, low_sum in scan.alarms[..scan.alarm_count] {
-    invariant is_sound(sifted, sum, @bits)
     invariant every at in 0..done {
       @covers_groups(sifted, scan.alarms[at], sum, syndrome, columns)
     }
@@ -118,21 +117,18 @@ simd fn Sieve.scan(edit self, sum: Size, syndrome: u32, columns: [u32]) -> Scan?
   var scan = Scan {}
   for low_sum in 0..min(sum + 1, @low.sums) {
     invariant scan.patterns == pairs(low_sum, sum, 1, @low.ceiling, @high.floor, @bits)
-    invariant scan.patterns <= low_sum << 32 and scan.alarm_count <= low_sum
+
+    // A low sum that raised no alarm has no pattern that cancels the syndrome.
     invariant @has_scanned(scan, low_sum, sum, syndrome, columns)
 
-    proof halves.group_bounds(@low, low_sum)
-    proof halves.group_bounds(@high, sum - low_sum)
     (low_start, low_end) = @low.group(low_sum)
     (start, end) = @high.group(sum - low_sum)
     proof product_is_small(low_end - low_start, end - start)
-    spec before = scan
     scan.patterns += (low_end - low_start) * (end - start)
     lows = @low.hashes[low_start..low_end]
     if may_match(lows, @high.hashes[start..end + lanes], u16.wrap(syndrome)) {
       scan.alarms[scan.alarm_count] = u8(low_sum)
       scan.alarm_count += 1
-      prove scan.alarms[..scan.alarm_count] == before.alarms[..before.alarm_count] + [u8(low_sum)]
     } else {
       proof no_alarm(self, low_sum, sum, syndrome, columns)
     }
@@ -164,7 +160,6 @@ inline fn Sieve.reach(edit self, sum: Size, columns: [u32]) -> Bool {
       and (stage == @stage or @stage >= splits.size and stage >= splits.size)
 
     if grow_to(edit @high, sum, columns) {
-      proof order.least_formula(@low.ceiling, 1)
       return grow_to(edit @low, min(sum, sum_up_to(splits[stage])), columns)
     }
 
@@ -181,7 +176,6 @@ inline fn grow_to(edit half: Half, sum: Size, columns: [u32]) -> Bool {
   claim if result { half.sums > sum }
 
   while half.sums <= sum {
-    invariant half.is_for(columns) and half.sums <= max(old half.sums, sum + 1)
     decreases sum + 1 - half.sums
 
     if not half.grow(columns) { return false }
@@ -197,30 +191,18 @@ inline fn may_match(lows: [u16], highs: [u16], wanted: u16) -> Bool {
 
   var least = [u16.max_value(); lanes]
   for done, low in lows {
-    invariant least.has(0) or none_match(lows, highs, done, wanted)
-
     needed = low ^ wanted
     var at: Size = 0
     while at + lanes < highs.size {
-      invariant at <= highs.size
       invariant least.has(0)
         or none_match(lows, highs, done, wanted) and every index in 0..at { highs[index] != needed }
 
-      spec before = least
       for k in 0..lanes { least[k] = min(least[k], highs[at + k] ^ needed) }
-      prove every k in 0..lanes { least[k] == min(before[k], highs[at + k] ^ needed) }
-      prove least.has(0) or not before.has(0)
-      prove every index in at..at + lanes { least[index - at] == 0 or highs[index] != needed }
       at += lanes
     }
   }
 
   zeros = masks.bitmask_x32(k => least[k] == 0)
-  prove every k in 0..lanes {
-    if least[k] == 0 { zeros != 0 }
-  } by {
-    prove has_bit(zeros, k)
-  }
 
   zeros != 0
 }
@@ -240,10 +222,8 @@ simd fn Sieve.check_matches(
   claim is_sound(sifted, sum, @bits) and follows(sifted, old sifted)
   claim sifted is :undecided or @covers_groups(sifted, low_sum, sum, syndrome, columns)
 
-  proof halves.group_bounds(@low, low_sum)
   (low_start, low_end) = @low.group(low_sum)
   for low in low_start..low_end {
-    invariant is_sound(sifted, sum, @bits) and follows(sifted, old sifted)
     invariant every done in low_start..low {
       @covers_row(sifted, low_sum, done, sum, @high.start_of(sum - low_sum + 1), syndrome, columns)
     }
@@ -269,8 +249,6 @@ inline fn Sieve.check_low_set(
   claim is_sound(sifted, sum, @bits) and follows(sifted, old sifted)
   claim @covers_row(sifted, low_sum, low, sum, @high.start_of(sum - low_sum + 1), syndrome, columns)
 
-  proof halves.group_bounds(@low, low_sum)
-  proof halves.group_bounds(@high, sum - low_sum)
   (start, end) = @high.group(sum - low_sum)
   needed = @low.hashes[low] ^ u16.wrap(syndrome)
   prove every high in start..end {
@@ -281,9 +259,6 @@ inline fn Sieve.check_low_set(
 
   var at = start
   while at < end {
-    invariant start <= at and is_sound(sifted, sum, @bits) and follows(sifted, old sifted)
-    invariant @covers_row(sifted, low_sum, low, sum, min(at, end), syndrome, columns)
-
     row = @high.hashes[at..at + lanes]
     var matches = u64(masks.bitmask_x32(k => row[k] == needed))
     spec var from = 0
@@ -297,9 +272,7 @@ inline fn Sieve.check_low_set(
       decreases lanes - from
 
       high = at + masks.first_set_bit(matches)
-      prove every index in at + from..high { @high.hashes[index] != needed } by {
-        prove not has_bit(matches, index - at)
-      }
+      prove every index in at + from..high { @high.hashes[index] != needed }
 
       proof joined_pattern(self, low_sum, low, sum, high, syndrome, columns)
       var ranks = Ranks()
@@ -313,10 +286,6 @@ inline fn Sieve.check_low_set(
 
       matches = masks.clear_first_set_bit(matches)
       spec from = high - at + 1
-    }
-
-    prove every index in at + from..min(at + lanes, end) { @high.hashes[index] != needed } by {
-      prove not has_bit(matches, index - at)
     }
 
     at += lanes

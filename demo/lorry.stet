@@ -67,7 +67,6 @@ fn drive_with_tapes(settings: Settings, stretches: Size) -> List<Tally> {
   var drive = Drive(settings), player = Player(settings.seed), start = copy player.rng
   var playing = Tape(stretches), recording = Tape(stretches)
   while drive.turn < settings.messages {
-    invariant drive.turn <= settings.messages == drive.settings.messages
     decreases settings.messages - drive.turn
 
     // The first tape is blank. Any other that the player isn't on is recorded again too.

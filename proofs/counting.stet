@@ -68,7 +68,6 @@ pub proof fn no_ways(sum: Int, count: Int, low: Int, top: Int) {
   claim ways(sum, count, low, top) == 0
 
   if count > 0 and low <= top {
-    least_rises(count, low)
     no_ways(sum - low, count - 1, low + 1, top)
     no_ways(sum, count, low + 1, top)
   }
@@ -129,7 +128,6 @@ pub proof fn fewer_are_all(sum: Int, count: Int, low: Int, top: Int) {
 
   fewer_splits(sum, count, low, top)
   if count > 0 and low <= top {
-    least_rises(count, low)
     fewer_are_all(sum - low, count - 1, low + 1, top)
     fewer_are_all(sum, count, low + 1, top)
   }
@@ -194,7 +192,6 @@ pub proof fn last_sum(sum: Int, bits: Int) {
   claim if sum > greatest(bits, bits) { first_turn(sum, bits) == pattern_count(bits) }
 
   few_sets_below(sum, 1, bits)
-  least_and_greatest(bits, 1, bits)
   if sum > greatest(bits, bits) { many_sets_below(sum, bits, 1, bits) }
 }
 
@@ -203,12 +200,9 @@ pub proof fn sum_is_small(sum: Int, bits: Int) {
   require bits >= 0, sum <= greatest(bits, bits), first_turn(sum, bits) <= 1 << 56
   claim sum <= 1_653
 
-  least_formula(57, 1)
   if bits < 57 {
     greatest_formula(bits, bits)
-    prove bits * bits <= 56 * 56
   } else if sum > 1_653 {
     many_sets_below(sum, 57, 1, bits)
-    count_is_a_power(57)
   }
 }

@@ -43,11 +43,9 @@ proof fn set_has_place(ranks: [Int], low: Int, top: Int) {
   claim 0 <= place_of(ranks, low, top) < sets(ranks.sum(), low, top)
   claim set_at(ranks.sum(), place_of(ranks, low, top), low, top) == ranks
 
-  if ranks.size > 0 { order.split_first(ranks, low, top) }
   if low <= top {
     if ranks.get(0) == low {
       set_has_place(ranks[1..], low + 1, top)
-      prove ranks == [low] + ranks[1..]
     } else {
       set_has_place(ranks, low + 1, top)
     }
@@ -66,14 +64,6 @@ proof fn higher_come_first(sum: Int, place: Int, low: Int, higher: Int, top: Int
   if low < higher { higher_come_first(sum, place, low + 1, higher, top) }
 }
 
-proof fn too_high(sum: Int, low: Int, top: Int) {
-  require 1 <= sum < low
-  decreases top + 1 - low
-  claim sets(sum, low, top) == 0
-
-  if low <= top { too_high(sum, low + 1, top) }
-}
-
 // Two ranks that are `low` or more would add up to too much.
 proof fn only_one_rank(sum: Int, low: Int, top: Int) {
   require sum >= 1, low >= 1, 2 * low >= sum or low > top
@@ -83,7 +73,6 @@ proof fn only_one_rank(sum: Int, low: Int, top: Int) {
 
   if low <= top {
     only_one_rank(sum, low + 1, top)
-    if sum > low { too_high(sum - low, low + 1, top) }
     if sum == low { set_has_sum(0, 0, low + 1, top) }
   }
 }
@@ -120,11 +109,6 @@ pub spec fn Half.has_layout(self) -> Bool {
   }
 }
 
-pub proof fn hashes_add(a: u32, b: u32) {
-  claim u16.wrap(a ^ b) == u16.wrap(a) ^ u16.wrap(b), u16.wrap(a ^ b) == u16.wrap(b) ^ u16.wrap(a)
-  claim u16.wrap(b) == u16.wrap(a) ^ u16.wrap(a ^ b)
-}
-
 // A group starts with the set of one rank, if that's in range.
 proof fn starts_group(half: Half, columns: [u32], lowest: Int) {
   spec (sum, floor, top) = (half.sums, half.floor, half.ceiling)
@@ -146,11 +130,7 @@ proof fn starts_group(half: Half, columns: [u32], lowest: Int) {
     only_one_rank(sum, rank + 1, top)
   }
 
-  if floor < sum <= top {
-    higher_come_first(sum, 0, floor + 1, low, top)
-    effects.effect_of_one(sum, columns)
-    unfold hash_at(sum, 0, floor + 1, top, columns)
-  }
+  if floor < sum <= top { higher_come_first(sum, 0, floor + 1, low, top) }
 }
 
 // The sets whose lowest rank is `lowest` are made from the start of an earlier group.
@@ -164,7 +144,6 @@ proof fn source_run(half: Half, columns: [u32], lowest: Int) {
   claim sets(half.sums, lowest, half.ceiling) == sets(half.sums, lowest + 1, half.ceiling) + count
   claim are_hashes(half.hashes, from, from + count, rest, half.floor + 1, half.ceiling, columns)
 
-  unfold half.is_for(columns)
   higher_come_first(rest, 0, half.floor + 1, lowest + 1, half.ceiling)
 }
 
@@ -179,12 +158,8 @@ proof fn hash_with_lowest(sum: Int, place: Int, lowest: Int, low: Int, top: Int,
   rest = set_at(sum - lowest, place, lowest + 1, top)
   higher_come_first(sum - lowest, place, low, lowest + 1, top)
   higher_come_first(sum, at, low, lowest, top)
-  prove set_at(sum, at, lowest, top) == [lowest] + rest
   effects.effect_of_both([lowest], rest, columns)
   effects.effect_of_one(lowest, columns)
-  hashes_add(columns[lowest - 1], effect(rest, columns))
-  unfold hash_at(sum, at, low, top, columns)
-  unfold hash_at(sum - lowest, place, low, top, columns)
 }
 
 proof fn adds_run(
@@ -215,7 +190,6 @@ proof fn adds_run(
     after[index] == hash_at(sum, index - start, low, top, columns)
   } by {
     hash_with_lowest(sum, index - end, lowest, low, top, columns)
-    prove before[index - end + from] == hash_at(sum - lowest, index - end, low, top, columns)
   }
 }
 
@@ -235,9 +209,6 @@ spec fn has_groups_of(after: Half, before: Half) -> Bool {
 proof fn keeps_groups(before: Half, after: Half, columns: [u32]) {
   require before.is_for(columns), has_groups_of(after, before), after.sums == before.sums
   claim after.is_for(columns)
-
-  unfold before.is_for(columns)
-  unfold after.is_for(columns)
 }
 
 proof fn adds_group(before: Half, after: Half, columns: [u32]) {
@@ -259,15 +230,6 @@ proof fn adds_group(before: Half, after: Half, columns: [u32]) {
   )
 
   claim after.is_for(columns)
-
-  unfold before.is_for(columns)
-  unfold after.is_for(columns)
-}
-
-pub proof fn group_bounds(half: Half, sum: Int) {
-  require half.has_layout(), 0 <= sum < half.sums
-  claim half.start_of(sum + 1) == half.start_of(sum) + sets(sum, half.floor + 1, half.ceiling)
-  claim 0 <= half.start_of(sum) and half.start_of(sum + 1) + lanes <= half.hashes.size
 }
 
 pub proof fn set_of_index(half: Half, sum: Int, index: Int, columns: [u32]) {
@@ -279,9 +241,7 @@ pub proof fn set_of_index(half: Half, sum: Int, index: Int, columns: [u32]) {
   claim is_set(ranks, half.floor + 1, half.ceiling) and ranks.sum() == sum
   claim half.hashes.get(index) == u16.wrap(effect(ranks, columns))
 
-  unfold half.is_for(columns)
   set_has_sum(sum, index - half.start_of(sum), half.floor + 1, half.ceiling)
-  unfold hash_at(sum, index - half.start_of(sum), half.floor + 1, half.ceiling, columns)
 }
 
 pub spec fn Half.index_of(self, ranks: [Int]) -> Int {
@@ -297,7 +257,6 @@ pub proof fn index_of_set(half: Half, ranks: [Int]) {
   claim half.ranks_at(ranks.sum(), half.index_of(ranks)) == ranks
 
   set_has_place(ranks, half.floor + 1, half.ceiling)
-  group_bounds(half, ranks.sum())
 }
 
 // The groups only depend on the columns of the ranks that their sums can have.
@@ -305,8 +264,6 @@ pub proof fn later_columns_are_unused(half: Half, before: [u32], after: [u32], t
   require half.is_for(before), effects.agree_up_to(before, after, top), half.sums <= top + 1
   claim half.is_for(after)
 
-  unfold half.is_for(before)
-  unfold half.is_for(after)
   prove every sum in 0..half.sums {
     every place in 0..sets(sum, half.floor + 1, half.ceiling) {
       hash_at(sum, place, half.floor + 1, half.ceiling, before)
@@ -322,8 +279,4 @@ proof fn same_hash(sum: Int, place: Int, low: Int, top: Int, a: [u32], b: [u32])
   claim hash_at(sum, place, low, top, a) == hash_at(sum, place, low, top, b)
 
   set_has_sum(sum, place, low, top)
-  order.set_bounds(set_at(sum, place, low, top), low, top)
-  effects.same_effect(set_at(sum, place, low, top), a, b, sum)
-  unfold hash_at(sum, place, low, top, a)
-  unfold hash_at(sum, place, low, top, b)
 }

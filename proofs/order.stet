@@ -10,35 +10,20 @@ pub spec fn followers(ranks: [Int], top: Int) -> Int {
   ways(ranks.sum(), ranks.size, ranks[0] + 1, top) + followers(ranks[1..], top)
 }
 
-pub proof fn split_first(ranks: [Int], low: Int, top: Int) {
-  require ranks.size > 0
-  claim is_set(ranks, low, top)
-    == (low <= ranks[0] <= top and is_set(ranks[1..], ranks[0] + 1, top))
-  claim ranks.sum() == ranks[0] + ranks[1..].sum()
-}
-
 pub proof fn set_bounds(ranks: [Int], low: Int, top: Int) {
   require is_set(ranks, low, top), low >= 1
   claim ranks.size <= max(top - low + 1, 0)
   claim ranks.size <= ranks.sum() <= greatest(ranks.size, top)
   claim every rank in ranks { rank <= ranks.sum() }
 
-  if ranks.size > 0 {
-    split_first(ranks, low, top)
-    set_bounds(ranks[1..], ranks[0] + 1, top)
-  }
+  if ranks.size > 0 { set_bounds(ranks[1..], ranks[0] + 1, top) }
 }
 
 pub proof fn followers_bounds(ranks: [Int], low: Int, top: Int) {
   require is_set(ranks, low, top)
   claim followers(ranks, top) < ways(ranks.sum(), ranks.size, low, top)
 
-  if ranks.size > 0 {
-    split_first(ranks, low, top)
-    followers_bounds(ranks[1..], ranks[0] + 1, top)
-    ways_fall(ranks.sum(), ranks.size, low, ranks[0], top)
-    unfold ways(ranks.sum(), ranks.size, ranks[0], top)
-  }
+  if ranks.size > 0 { followers_bounds(ranks[1..], ranks[0] + 1, top) }
 }
 
 pub proof fn turn_bounds(ranks: [Int], bits: Int) {
@@ -50,7 +35,6 @@ pub proof fn turn_bounds(ranks: [Int], bits: Int) {
 
   set_bounds(ranks, 1, bits)
   followers_bounds(ranks, 1, bits)
-  greatest_grows(ranks.size, bits, bits)
   fewer_grows(ranks.sum(), ranks.size + 1, bits + 1, bits)
   fewer_are_all(ranks.sum(), bits + 1, 1, bits)
   last_sum(ranks.sum() + 1, bits)
@@ -62,11 +46,8 @@ proof fn compare_followers(a: [Int], b: [Int], low: Int, top: Int) {
   claim if followers(a, top) > followers(b, top) { starts_lower(a, b) }
 
   if a.size > 0 {
-    split_first(a, low, top)
-    split_first(b, low, top)
     if a[0] == b[0] {
       compare_followers(a[1..], b[1..], a[0] + 1, top)
-      prove a == [a[0]] + a[1..] and b == [b[0]] + b[1..]
     } else {
       if a[0] < b[0] {
         followers_bounds(b, a[0] + 1, top)
@@ -88,7 +69,6 @@ proof fn compare_turns(a: [Int], b: [Int], bits: Int) {
   if a.sum() > b.sum() { first_turn_grows(b.sum() + 1, a.sum(), bits) }
   if a.sum() == b.sum() {
     if a.size < b.size { fewer_grows(a.sum(), a.size + 1, b.size, bits) }
-    if a.size > b.size { fewer_grows(a.sum(), b.size + 1, a.size, bits) }
     if a.size == b.size { compare_followers(a, b, 1, bits) }
   }
 }
@@ -141,7 +121,6 @@ proof fn set_has_place(place: Int, sum: Int, count: Int, low: Int, top: Int) {
     with_low = ways(sum - low, count - 1, low + 1, top)
     if place < with_low {
       set_has_place(place, sum - low, count - 1, low + 1, top)
-      prove ranks[1..] == set_of_size(place, sum - low, count - 1, low + 1, top)
     } else {
       set_has_place(place - with_low, sum, count, low + 1, top)
     }
@@ -158,7 +137,6 @@ pub proof fn pattern_has_turn(turn: Int, bits: Int) {
   fewer_are_all(sum, bits + 1, 1, bits)
   count = count_at(place, sum, bits, bits)
   set_has_place(place - fewer(sum, count, 1, bits), sum, count, 1, bits)
-  unfold pattern(turn, bits)
 }
 
 // Each sum's patterns have a run of turns to themselves.
@@ -184,11 +162,6 @@ proof fn same_ways(sum: Int, count: Int, low: Int, top: Int, other_top: Int) {
     same_ways(sum - low, count - 1, low + 1, top, other_top)
     same_ways(sum, count, low + 1, top, other_top)
   }
-
-  if count > 0 and low > top {
-    least_rises(count - 1, low + 1)
-    no_ways(sum, count, low, other_top)
-  }
 }
 
 proof fn same_fewer(sum: Int, count: Int, top: Int, other_top: Int) {
@@ -206,7 +179,6 @@ proof fn same_followers(ranks: [Int], top: Int, other_top: Int) {
   claim followers(ranks, top) == followers(ranks, other_top)
 
   if ranks.size > 0 {
-    split_first(ranks, 1, top)
     same_followers(ranks[1..], top, other_top)
     same_ways(ranks.sum(), ranks.size, ranks[0] + 1, top, other_top)
   }
@@ -235,9 +207,7 @@ pub proof fn same_pattern(turn: Int, sum: Int, bits: Int, other_bits: Int) {
   (shorter, longer) = (min(bits, other_bits), max(bits, other_bits))
   last_sum(sum + 1, bits)
   pattern_has_turn(turn, bits)
-  turn_bounds(ranks, bits)
   if ranks.sum() > sum { first_turn_grows(sum + 1, ranks.sum(), bits) }
-  set_bounds(ranks, 1, bits)
   same_first_turn(ranks.sum(), bits, other_bits)
   same_fewer(ranks.sum(), ranks.size + 1, shorter, longer)
   same_followers(ranks, shorter, longer)
@@ -249,5 +219,4 @@ pub proof fn first_pattern(bits: Int) {
   claim pattern(0, bits).size == 0 and first_turn(1, bits) == 1
 
   sum_of_turn(0, 0, bits)
-  set_bounds(pattern(0, bits), 1, bits)
 }

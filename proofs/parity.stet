@@ -52,7 +52,6 @@ proof fn bit_changed(bits: [Bool], columns: [u32], at: Int, count: Int) {
 
   if count > 0 {
     bit_changed(bits, columns, at, count - 1)
-    unfold xor_where(changed, columns, count)
     unfold xor_where(bits, columns, count)
     xor_commutes(xor_where(bits, columns, count - 1), columns[at], columns[count - 1])
     cases bits[count - 1], at == count - 1, at < count
@@ -66,7 +65,6 @@ pub proof fn flip_adds_column(checks: ParityChecks, message: [Bool], at: Int) {
 
   columns = checks.first.columns
   bit_changed(message, columns, at, message.size)
-  xor_commutes(checks.first.odd, columns[at], xor_where(message, columns, message.size))
 }
 
 proof fn xor_of_slice(bits: [Bool], columns: [u32], from: Int, to: Int, count: Int) {
@@ -77,21 +75,13 @@ proof fn xor_of_slice(bits: [Bool], columns: [u32], from: Int, to: Int, count: I
   if count > 0 {
     xor_of_slice(bits, columns, from, to, count - 1)
     added = if bits[from + count - 1] { columns[from + count - 1] } else { 0 }
-    so_far = xor_where(bits, columns, from + count - 1)
     prove xor_where(bits[from..to], columns[from..to], count)
       == xor_where(bits[from..to], columns[from..to], count - 1) ^ added
-    prove xor_where(bits, columns, from + count) == so_far ^ added
-    xor_commutes(so_far, xor_where(bits, columns, from), added)
   }
 }
 
 spec fn xor_all(words: [u32], count: Int) -> u32 {
   if count <= 0 or count > words.size { 0 } else { xor_all(words, count - 1) ^ words[count - 1] }
-}
-
-proof fn xor_of_zeros(words: [u32], count: Int) {
-  require every word in words { word == 0 }
-  claim xor_all(words, count) == 0
 }
 
 proof fn lanes_added(
@@ -119,15 +109,9 @@ proof fn lanes_added(
     added = if bits[k] { columns[k] } else { 0 }
     ignored = if k < first { added } else { 0 }
     xor_cancels(before[k], added)
-    prove after[k] == if k < first { before[k] } else { before[k] ^ added }
-    prove after[k] == before[k] ^ added ^ ignored
-    prove xor_all(after, count) == xor_all(after, k) ^ after[k]
-    prove xor_all(before, count) == xor_all(before, k) ^ before[k]
     prove xor_where(bits, columns, count) == xor_where(bits, columns, k) ^ added
     prove xor_where(bits, columns, min(first, count))
-        == xor_where(bits, columns, min(first, k)) ^ ignored by {
-      cases k < first
-    }
+      == xor_where(bits, columns, min(first, k)) ^ ignored
 
     xor_regroups(
       xor_all(before, k),

@@ -21,9 +21,6 @@ proof fn rest_fits(sum: Int, count: Int, low: Int, top: Int) {
   claim part <= top and part <= sum and count <= sum and greatest(count - 1, top) >= 0
 
   order.least_and_greatest(count, low, top)
-  order.least_and_greatest(count - 1, part + 1, top)
-  order.least_rises(count, low)
-  order.least_rises(count - 1, part + 1)
 }
 
 // Below the first part, no set can reach the sum.
@@ -48,12 +45,8 @@ proof fn first_set_is_first(sum: Int, count: Int, low: Int, top: Int) {
 
   if count > 0 {
     part = max(low, sum - greatest(count - 1, top))
-    rest_fits(sum, count, low, top)
     first_set_is_first(sum - part, count - 1, part + 1, top)
-    prove ranks[1..] == first_set(sum - part, count - 1, part + 1, top)
-    order.split_first(ranks, low, top)
     none_start_lower(sum, count, low, part, top)
-    unfold order.ways(sum, count, part, top)
   }
 }
 
@@ -63,14 +56,6 @@ proof fn needs_more_parts(sum: Int, count: Int, top: Int) {
 
   order.no_ways(sum, count, 1, top)
   order.least_and_greatest(count, 2, top)
-  order.least_rises(count + 1, 1)
-}
-
-proof fn tail_is_set(ranks: [Int], at: Int, top: Int) {
-  require is_set(ranks, 1, top), 0 <= at < ranks.size
-  claim is_set(ranks[at..], ranks[at], top) and ranks[at..].sum() <= ranks.sum()
-
-  order.set_bounds(ranks[..at], 1, top)
 }
 
 proof fn tries_raising(ranks: [Int], at: Int, top: Int) {
@@ -82,9 +67,7 @@ proof fn tries_raising(ranks: [Int], at: Int, top: Int) {
   claim followers(tail, top) == order.ways(tail.sum(), tail.size, ranks[at] + 1, top)
   claim if least(tail.size, ranks[at] + 1) > tail.sum() { followers(tail, top) == 0 }
 
-  tail_is_set(ranks, at, top)
   order.set_bounds(tail, ranks[at], top)
-  prove tail[1..] == ranks[at + 1..]
   if least(tail.size, ranks[at] + 1) > tail.sum() {
     order.no_ways(tail.sum(), tail.size, ranks[at] + 1, top)
   }
@@ -94,10 +77,7 @@ proof fn same_head(head: [Int], a: [Int], b: [Int], top: Int) {
   require a.size == b.size, a.sum() == b.sum()
   claim followers(head + a, top) - followers(a, top) == followers(head + b, top) - followers(b, top)
 
-  if head.size > 0 {
-    same_head(head[1..], a, b, top)
-    prove (head + a)[1..] == head[1..] + a and (head + b)[1..] == head[1..] + b
-  }
+  if head.size > 0 { same_head(head[1..], a, b, top) }
 }
 
 spec fn is_at(ranks: [Int], turn: Int, sum: Int, top: Int) -> Bool {
@@ -111,8 +91,6 @@ proof fn new_tail(ranks: [Int], at: Int, tail: [Int], top: Int) {
   require followers(tail, top) == followers(ranks[at..], top) - 1
   claim is_at(ranks[..at] + tail, order.turn_of(ranks, top) + 1, ranks.sum(), top)
 
-  prove ranks == ranks[..at] + ranks[at..]
-
   same_head(ranks[..at], ranks[at..], tail, top)
 }
 
@@ -121,8 +99,6 @@ proof fn has_every_rank(ranks: [Int], low: Int, top: Int) {
   claim followers(ranks, top) == 0 and ranks.sum() == greatest(ranks.size, top)
 
   if ranks.size > 0 {
-    order.split_first(ranks, low, top)
-    order.set_bounds(ranks[1..], ranks[0] + 1, top)
     has_every_rank(ranks[1..], ranks[0] + 1, top)
     order.no_ways(ranks.sum(), ranks.size, ranks[0] + 1, top)
   }
@@ -138,7 +114,6 @@ proof fn is_last_turn(ranks: [Int], bits: Int) {
     order.fewer_are_all(ranks.sum(), bits + 1, 1, bits)
     order.last_sum(ranks.sum() + 1, bits)
   } else {
-    order.least_and_greatest(bits, 1, bits)
     first_set_is_first(greatest(bits, bits), bits, 1, bits)
     order.turn_bounds(first_set(greatest(bits, bits), bits, 1, bits), bits)
     order.turn_bounds(ranks, bits)
@@ -153,9 +128,6 @@ proof fn followers_of_three(low: Int, middle: Int, high: Int, top: Int) {
       + order.ways(middle + high, 2, middle + 1, top)
 
   order.no_ways(high, 1, high + 1, top)
-  prove followers([high], top) == 0
-  prove [middle, high][1..] == [high] and [low, middle, high][1..] == [middle, high]
-  prove followers([middle, high], top) == order.ways(middle + high, 2, middle + 1, top)
 }
 
 proof fn moves_last_two(head: [Int], low: Int, middle: Int, high: Int, top: Int) {
@@ -166,13 +138,7 @@ proof fn moves_last_two(head: [Int], low: Int, middle: Int, high: Int, top: Int)
   claim is_at(head + [low, middle + 1, high - 1], order.turn_of(ranks, top) + 1, ranks.sum(), top)
 
   followers_of_three(low, middle, high, top)
-  followers_of_three(low, middle + 1, high - 1, top)
-  prove first_set(high - 1, 1, middle + 2, top) == [high - 1]
   first_set_is_first(high - 1, 1, middle + 2, top)
-  order.no_ways(high - 1, 1, high, top)
-  prove order.ways(high - 1, 1, middle + 2, top) == 1
-  unfold order.ways(middle + high, 2, middle + 1, top)
-  prove ranks[..head.size] == head and ranks[head.size..] == [low, middle, high]
   new_tail(ranks, head.size, [low, middle + 1, high - 1], top)
 }
 
@@ -188,18 +154,13 @@ proof fn moves_last_three(head: [Int], low: Int, middle: Int, high: Int, top: In
   claim low + 1 < next < rest - next <= min(top, ranks.sum())
 
   followers_of_three(low, middle, high, top)
-  order.least_formula(2, middle + 1)
   order.least_formula(2, low + 2)
   order.greatest_formula(2, top)
   order.no_ways(middle + high, 2, middle + 1, top)
-  prove first_set(rest - next, 1, next + 1, top) == [rest - next]
   prove first_set(rest, 2, low + 2, top) == [next, rest - next]
-  prove first_set(low + middle + high, 3, low + 1, top) == [low + 1, next, rest - next]
   first_set_is_first(low + middle + high, 3, low + 1, top)
   prove ranks[..head.size] == head and ranks[head.size..] == [low, middle, high]
   new_tail(ranks, head.size, [low + 1, next, rest - next], top)
-  order.set_bounds(head + [low + 1, next, rest - next], 1, top)
-  prove (head + [low + 1, next, rest - next])[head.size + 2] == rest - next
 }
 
 proof fn three_miss(
@@ -222,10 +183,6 @@ proof fn three_miss(
   order.has_a_turn(ranks, top)
   effects.effect_of_both(head, [low, middle, high], columns)
   effects.effect_of_one(low, columns)
-  prove [low, middle][..1] == [low] and [low, middle, high][..2] == [low, middle]
-  prove effect([low, middle], columns) == columns[low - 1] ^ columns[middle - 1]
-  prove effect([low, middle, high], columns)
-    == columns[low - 1] ^ columns[middle - 1] ^ columns[high - 1]
   effects.xor_laws(effect(head, columns), effect([low, middle, high], columns), syndrome)
 }
 
@@ -244,9 +201,7 @@ proof fn is_counted(sum: Int, count: Int, low: Int, top: Int) {
   decreases top + 1 - low
   claim order.ways(sum, count, low, top) == shares(count, sum - least(count, low))
 
-  order.least_rises(count, low)
   if count > 0 {
-    order.least_rises(count - 1, low + 1)
     if low <= top {
       is_counted(sum - low, count - 1, low + 1, top)
       is_counted(sum, count, low + 1, top)
@@ -277,10 +232,6 @@ proof fn passes_lower_parts(ranks: [Int], low: Int, top: Int) {
       + order.ways(sum - ranks[0], ranks.size - 1, ranks[0] + 1, top)
       - followers(ranks[1..], top)
 
-  order.split_first(ranks, low, top)
-  order.set_bounds(ranks, low, top)
   is_counted(sum, ranks.size, low, top)
   is_counted(sum, ranks.size, ranks[0], top)
-  order.ways_fall(sum, ranks.size, low, ranks[0], top)
-  unfold order.ways(sum, ranks.size, ranks[0], top)
 }

@@ -8,12 +8,6 @@ spec fn exact_key(confidences: [F32], position: Int) -> u32 {
   (confidences.get(position) else 0.0).abs().bits()
 }
 
-proof fn keys_keep_order(a: F32, b: F32) {
-  require a >= 0.0, b >= 0.0
-  claim (a < b) == (a.abs().bits() < b.abs().bits())
-  claim (a == b) == (a.abs().bits() == b.abs().bits())
-}
-
 spec fn is_less_trusted(confidences: [F32], a: Int, b: Int) -> Bool {
   exact_key(confidences, a) < exact_key(confidences, b)
     or exact_key(confidences, a) == exact_key(confidences, b) and a < b
@@ -59,7 +53,6 @@ proof fn is_sorted_by_key(confidences: [F32]) {
     every i in 0..j { is_less_trusted(confidences, positions[i], positions[j]) }
   }
 
-  unfold by_trust(confidences)
   positions_are_sorted(confidences, confidences.size)
 }
 
@@ -80,12 +73,6 @@ pub proof fn ranks_and_positions(confidences: [F32]) {
   claim every at in 0..positions.size { rank_of(confidences, positions[at]) == at + 1 }
 
   is_sorted_by_key(confidences)
-  prove every position in 0..positions.size {
-    1 <= rank_of(confidences, position) <= positions.size
-      and positions[rank_of(confidences, position) - 1] == position
-  } by {
-    unfold rank_of(confidences, position)
-  }
 }
 
 proof fn compare_ranks(confidences: [F32], a: Int, b: Int) {
@@ -93,7 +80,6 @@ proof fn compare_ranks(confidences: [F32], a: Int, b: Int) {
   claim (rank_of(confidences, a) < rank_of(confidences, b)) == is_less_trusted(confidences, a, b)
 
   is_sorted_by_key(confidences)
-  ranks_and_positions(confidences)
 }
 
 spec fn Ranking.has_positions(self, confidences: [F32]) -> Bool {
@@ -148,9 +134,6 @@ proof fn rough_key_bits(confidence: F32, position: u32) {
   require position < rough_count
   claim ((confidence.bits() <<% 1) & ~position_mask) | position
     == Int(confidence.abs().bits()) / 64 * rough_count + position
-
-  prove confidence.bits() <<% 1 == confidence.abs().bits() <<% 1
-    and confidence.abs().bits() < 0x8000_0000
 }
 
 spec fn slot_position(slot: Int, bits: Int) -> Int { min(slot - slot % 16, bits - 16) + slot % 16 }
@@ -192,11 +175,6 @@ proof fn least_rough_key(confidences: [F32], keys: [u32], least: u32, origin: u3
   row = position - position % 16
   slot = row + position - min(row, confidences.size - 16)
   prove slot_position(slot, confidences.size) == position
-  prove keys[slot] == rough_key(confidences, position)
-  prove least -% origin <= keys[slot] -% origin
-  found = keys.find(least) else 0
-  prove least == rough_key(confidences, slot_position(found, confidences.size))
-  prove least % rough_count == slot_position(found, confidences.size)
 }
 
 proof fn starts_rough(confidences: [F32], keys: [u32], least: u32) {
@@ -204,7 +182,6 @@ proof fn starts_rough(confidences: [F32], keys: [u32], least: u32) {
   claim is_next(least, confidences, 0)
 
   ranks_and_positions(confidences)
-  least_rough_key(confidences, keys, least, 0, 0)
   prove every at in 0..confidences.size { least <= rough_key(confidences, at) } by {
     least_rough_key(confidences, keys, least, 0, at)
   }
@@ -225,19 +202,15 @@ proof fn rough_is_next(confidences: [F32], keys: [u32], ranked: Int, key: u32, f
   claim ranked + 1 == confidences.size or is_next(following, confidences, ranked + 1)
 
   upper_bits_differ(following, key)
-  upper_bits_differ(key, following)
   ranks_and_positions(confidences)
   next = by_trust(confidences)[ranked]
   compare_ranks(confidences, next, key % rough_count)
   least_rough_key(confidences, keys, following, key +% 1, next)
-  prove rough_key(confidences, next) >= key
   prove rough_key(confidences, next) / rough_count <= key / rough_count
-  prove rough_key(confidences, next) == key
   if ranked + 1 < confidences.size {
     after = by_trust(confidences)[ranked + 1]
     least_rough_key(confidences, keys, following, key +% 1, after)
     prove rough_key(confidences, after) > key
-    prove following > key
     prove every at in 0..confidences.size {
       (rank_of(confidences, at) <= ranked + 1) == (rough_key(confidences, at) < following)
     } by {
@@ -255,25 +228,4 @@ spec fn are_least_so_far(lanes: [u32], keys: [u32], origin: u32, count: Int) -> 
     and every k in 0..16 {
       lanes[k] == u32.max_value() or any slot in 0..count { lanes[k] == keys[slot] -% origin }
     }
-}
-
-proof fn lane_lowered(lanes: [u32], before: [u32], keys: [u32], origin: u32, slot: Int) {
-  require are_least_so_far(lanes, before, origin, slot), 0 <= slot < keys.size
-  require every at in 0..slot { keys[at] == before[at] }
-  claim are_least_so_far(
-    lanes.with_item_at(slot % 16, min(lanes[slot % 16], keys[slot] -% origin)),
-    keys,
-    origin,
-    slot + 1,
-  )
-}
-
-proof fn least_of_lanes(lanes: [u32], keys: [u32], origin: u32, least: u32) {
-  require are_least_so_far(lanes, keys, origin, rough_count), keys.size == rough_count
-  require lanes.has(least), every lane in lanes { least <= lane }
-  claim is_least(least +% origin, keys, origin)
-
-  prove every slot in 0..rough_count { least <= keys[slot] -% origin }
-
-  if least == u32.max_value() { prove keys[0] == least +% origin }
 }

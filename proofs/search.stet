@@ -144,9 +144,7 @@ proof fn flips_next(message: [Bool], ranks: [Int], done: Int, given: Ranking, co
     and flipped(message, confidences, ranks[..done + 1])
       == before.with_item_at(position, not before[position])
 
-  ranking.position_is_true(given, confidences, ranks[done])
   messages.flips_one_more(message, confidences, ranks[..done], ranks[done])
-  prove ranks[..done + 1] == ranks[..done] + [ranks[done]]
 }
 
 // The list has this sum's patterns for a message of this many bits.
@@ -177,7 +175,6 @@ proof fn listed_guess(received: [Bool], confidences: [F32], turn: Int, sum: Int)
 
   order.same_pattern(turn, sum, listed.top_sum, received.size)
   messages.flips_are_counted(received, confidences, ranks)
-  unfold guess_at(received, confidences, turn)
 }
 
 proof fn extends_syndrome(
@@ -200,7 +197,6 @@ proof fn extends_syndrome(
   (ranks, rest) = (pattern(turn, listed.top_sum), pattern(extension.parent, listed.top_sum))
   listed_guess(received, confidences, turn, sum)
   listed_guess(received, confidences, extension.parent, sum)
-  prove ranks[0] == extension.rank
   messages.syndrome_of_flipped(received, confidences, ranks, checks, columns, sum)
   messages.syndrome_of_flipped(received, confidences, rest, checks, columns, sum)
   effects.effect_of_both([Int(extension.rank)], rest, columns)
@@ -254,10 +250,7 @@ proof fn effect_decides(
   claim (syndrome ^ effect(ranks, columns) == 0) == (effect(ranks, columns) == syndrome)
 
   order.sum_of_turn(turn, sum, received.size)
-  order.set_bounds(ranks, 1, received.size)
-  unfold guess_at(received, confidences, turn)
   messages.flips_are_counted(received, confidences, ranks)
-  effects.xor_laws(syndrome, effect(ranks, columns), 0)
   if checks is some(code) {
     messages.syndrome_of_flipped(received, confidences, ranks, code, columns, top)
   } else {
@@ -287,9 +280,5 @@ proof fn misses_fail(
 
   prove every turn in from..to { not passes(checks, guess_at(received, confidences, turn)) } by {
     effect_decides(turn, sum, columns, checks, received, confidences)
-  }
-
-  if from < to {
-    effect_decides(from, sum, columns, checks, received, confidences)
   }
 }

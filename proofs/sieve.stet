@@ -54,13 +54,7 @@ proof fn pairs_split(limit: Int, sum: Int, low: Int, ceiling: Int, split: Int, b
         + pairs(limit, sum, low + 1, ceiling, split, bits)
     }
 
-  if limit > 0 {
-    pairs_split(limit - 1, sum, low, ceiling, split, bits)
-    unfold sets(limit - 1, low, ceiling)
-    unfold pairs(limit, sum, low, ceiling, split, bits)
-    unfold pairs(limit, sum, low + 1, ceiling, split, bits)
-    unfold pairs(limit - low, sum - low, low + 1, ceiling, split, bits)
-  }
+  if limit > 0 { pairs_split(limit - 1, sum, low, ceiling, split, bits) }
 }
 
 proof fn pairs_are_all(limit: Int, sum: Int, low: Int, ceiling: Int, split: Int, bits: Int) {
@@ -112,11 +106,9 @@ proof fn joined_pattern(
     and sieve.high.hashes.get(high) is some(b)
     and (b == a ^ u16.wrap(syndrome) or effect(ranks, columns) != syndrome)
 
-  unfold sieve.joined(low_sum, low, sum, high)
   halves.set_of_index(sieve.low, low_sum, low, columns)
   halves.set_of_index(sieve.high, sum - low_sum, high, columns)
   effects.effect_of_both(lows, highs, columns)
-  halves.hashes_add(effect(lows, columns), effect(highs, columns))
   patterns.has_few_parts(ranks, sieve.bits)
 }
 
@@ -226,7 +218,6 @@ proof fn no_alarm(sieve: Sieve, low_sum: Int, sum: Int, syndrome: u32, columns: 
     }
   } by {
     joined_pattern(sieve, low_sum, low, sum, high, syndrome, columns)
-    prove highs[high - start] != lows[low - low_start] ^ u16.wrap(syndrome)
   }
 }
 
@@ -256,14 +247,10 @@ proof fn covers_pattern(sieve: Sieve, sifted: Sifted, ranks: [Int], syndrome: u3
   order.set_bounds(lows, 1, ceiling)
   order.set_bounds(highs, sieve.high.floor + 1, sieve.bits)
   order.greatest_grows(lows.size, ceiling, ceiling)
-  order.least_and_greatest(ceiling, 1, ceiling)
   halves.index_of_set(sieve.low, lows)
   halves.index_of_set(sieve.high, highs)
   (low, high) = (sieve.low.index_of(lows), sieve.high.index_of(highs))
-  prove sieve.covers_groups(sifted, lows.sum(), sum, syndrome, columns)
-  prove sieve.joined(lows.sum(), low, sum, high) == ranks by {
-    unfold sieve.joined(lows.sum(), low, sum, high)
-  }
+  prove sieve.joined(lows.sum(), low, sum, high) == ranks
 }
 
 proof fn covers_the_sum(sieve: Sieve, sifted: Sifted, sum: Int, syndrome: u32, columns: [u32]) {
