@@ -36,6 +36,7 @@ pub spec fn ParityCheck.is_well_formed(self, bits: Int) -> Bool {
 // it covers.
 type Bank { columns: List<u32>, odd: u32 = 0 }
 
+// The sizes are a `where` and not a claim, so that `passes_later`'s guards need no claims.
 pub type ParityChecks { pub readonly bits: Size, first: Bank, later: List<Bank> }
   where first.columns.size == bits and later.all(bank => bank.columns.size == bits)
 
