@@ -140,7 +140,7 @@ simd fn Drive.take_turn(edit self, edit player: Player, tape: Tape) {
   }
 
   claim if succeeds {
-    is_counted(before, @tallies[index], @heard[..length] == @sent[..length])
+    is_counted(before, @tallies[index], has_given_up(), @heard[..length] == @sent[..length])
   }
 
   wheel = Wheel.all[@turn % Wheel.all.size]
@@ -164,12 +164,16 @@ simd fn Drive.take_turn(edit self, edit player: Player, tape: Tape) {
   @turn += 1
 }
 
-// One count has gone up by one. It's only a success if the receiver has just the bits that were
-// sent, and it's only `wrong` if it doesn't.
-spec fn is_counted(before: Tally, after: Tally, is_as_sent: Bool) -> Bool {
+spec fn has_given_up() -> Bool {
+  Decoder.decode returned :gave_up(_) or Decoder.decode_linear returned :gave_up(_)
+}
+
+// One count has gone up by one. If the decoder found a message, that's a success if the receiver
+// has just the bits that were sent, and `wrong` if it doesn't.
+spec fn is_counted(before: Tally, after: Tally, gave_up: Bool, is_as_sent: Bool) -> Bool {
   successes = after.intact + after.repaired - before.intact - before.repaired
   added = (successes, after.wrong - before.wrong, after.gave_up - before.gave_up)
-  added == (0, 0, 1) or added == if is_as_sent { (1, 0, 0) } else { (0, 1, 0) }
+  added == if gave_up { (0, 0, 1) } else if is_as_sent { (1, 0, 0) } else { (0, 1, 0) }
 }
 
 // The data is the sensor's id in 32 bits, a count in 16, the pressure in 16, and then a byte each
