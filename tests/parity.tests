@@ -161,6 +161,27 @@ test "a further rule is asked about each word that passes the checks, in order" 
   expect asked == plain.guesses(received, confidences, 128).filter(word => checks.accepts(word))
 }
 
+// No claim covers a rule with a memory, or sees a call that goes around `ask`. The first word that
+// passes the check arrives intact, the next ones are in the short list, and the last is past it.
+test "a further rule that says yes only once is asked about each word once, and is believed" {
+  bits = each(10, 24)
+  wanted = each(1, 2, 9, 400)
+  listed = [ParityCheck { positions: [0, 2] }]
+  received = List.filled(bits, false)
+  confidences = List.filled_by(bits, at => F32(at))
+  words = plain.guesses(received, confidences, 1_000).filter(word => plain.passes(listed, word))
+
+  var decoder = Decoder(bits), message = copy received, asked = List<List<Bool>>()
+  checks = ParityChecks(bits, listed)
+  outcome = decoder.decode_linear(edit message, confidences, 1_000, checks, word => {
+    asked.push(copy word)
+    asked.size == wanted
+  })
+
+  expect outcome is :found(_) and message == words[wanted - 1]
+  expect asked == words[..wanted]
+}
+
 test "a message of the wrong length for its code is refused" {
   var decoder = Decoder(7), bits = bits_of("00")
   expect decoder.decode_linear(
