@@ -41,7 +41,7 @@ pub spec fn is_verdict(sifted: Sifted, sum: Int, bits: Int, syndrome: u32, colum
 }
 
 // `stage` is an index into `splits`, and is past the end once they've all been used.
-pub type Sieve { low: Half, high: Half, pub readonly bits: Size = 0, stage: Size = 0 }
+pub type Sieve { low: Half, high: Half, pub readonly bits: Size = 0, pub readonly stage: Size = 0 }
   claim @low.max_sum() == low_sums - 1 and @high.max_sum() == halves.top_sum
 
 // The groups that have been built are right for these columns, and none has a sum above `top`.
