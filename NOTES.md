@@ -6,6 +6,9 @@
   budget of 1 only checks a message, and a budget of 0 always gives up.
 - **Which goes first among patterns with the same sum?** The spec leaves it open. Here the one with
   fewer flips does, since it's usually the likelier, and then the one whose lowest ranks are lower.
+- **Does a program that imports this have to be able to say `must not panic`?** The spec doesn't ask
+  for it. Today it can't, though it can prove `claim never panics` of its own call. Allowing it would
+  mean reworking about 60 guards in the tuned code, so that no claim is needed to prove them.
 
 ## Rules that must always hold
 1. A message that I'm given passes my code's test.

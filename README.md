@@ -133,6 +133,9 @@ messages.stet, ranking.stet and parity.stet. The lemmas in proofs/ don't have to
   one that it knows nothing about, but to use a claim in your own proofs, put one on your function.
 - **Calls of your test** are counted at the helper `ask`. Every call goes through that today, but
   only the tests would notice one that went around it.
+- **A program that says `must not panic` can't be released** if that line covers a call of the
+  decoder, since Stet doesn't use the package's claims for it. Say `must only panic explicitly`, and
+  put `claim never panics` on your function that decodes, as slow/importer.sh does.
 - **Running out of memory** in `Decoder.new` or `ParityChecks.new` isn't ruled out.
 - **The listed patterns** are worked out when the program is built, which stops if they don't fit.
 

@@ -1,8 +1,9 @@
 #!/bin/sh
 # Adds the package to a new program, as a user would, and releases that. Its test of a message edits
-# a variable, prints and may panic, so none of the package's claims about a test cover it.
+# a variable, prints and may panic, so none of the package's claims about a test cover it. Then it
+# releases one that has claims of its own, as README suggests.
 #
-# It takes about a minute, so the gate leaves it out. Run it from the project's top.
+# It takes a minute or two, so the gate leaves it out. Run it from the project's top.
 set -eu
 
 package=$(pwd)
@@ -37,3 +38,34 @@ stet release
 test "$(out/main)" = "true
 false
 [true, true, true]"
+
+cat > src/main.stet <<'END'
+must only panic explicitly
+
+import radio/noiseguess { Decoder, Outcome, ParityCheck, ParityChecks }
+
+fn has_two_set(message: [Bool]) -> Bool { message.count(bit => bit) == 2 }
+
+fn repair(edit decoder: Decoder, edit bits: [Bool], checks: ParityChecks?) -> Outcome {
+  claim if succeeds and result is :found(_) { has_two_set(bits) }
+  claim never panics
+  claim never allocates
+
+  confidences: [F32; 3] = [3.0, 2.0, 1.0]
+  if checks is some(code) {
+    decoder.decode_linear(edit bits, confidences, 9, code, has_two_set)
+  } else {
+    decoder.decode(edit bits, confidences, 9, has_two_set)
+  }
+}
+
+fn main() {
+  var decoder = Decoder(3), bits = [true, false, false]
+  _ = repair(edit decoder, edit bits, none)
+  _ = repair(edit decoder, edit bits, ParityChecks(3, [ParityCheck { positions: [0, 1] }]))
+  Console.print("{bits}")
+}
+END
+
+stet release
+test "$(out/main)" = "[true, true, false]"
