@@ -98,9 +98,12 @@ bench/main.stet times 100-bit messages with 40 checks:
 - **`decode`** is quickest for the first 24,000 guesses at a message of up to 128 bits. Most of that
   time is your test's, so it pays to read many bits at once, as demo/codes.stet does.
 - **`decode_linear`** compares 32 patterns' syndromes at a time, for the first 9 million guesses or
-  so. After that, or once the ranks add up to over 127, a guess takes a few nanoseconds.
+  so. After that, or once the ranks add up to over 127, a guess takes a few nanoseconds. Going
+  through every pattern of a message of about 20 bits takes 10 to 40 ns a guess.
 - **A decoder** for more than 20 bits holds about 100 KB, and takes 2 µs to make, so keep one. The
   package also adds 150 KB of listed patterns to your program.
+- **Parity checks** take a bit of memory for each check and each bit of the message, however sparse
+  they are. That's tiny for a short code, but about 260 MB for 32,400 checks on 64,800 bits.
 
 ## What's proved
 These hold for messages of every length, for every budget, and for any test whose answer depends
@@ -121,8 +124,9 @@ only on the message. They're proved of the tuned code itself, with its lists, ro
 - **The bits are left as they arrived** on giving up or refusing.
 - **A call is refused just when its arguments are bad,** and so is a list of checks.
 - **Decoding ends, never panics and allocates nothing,** unless your own test is to blame.
-- **The simulation counts each message once,** under its own wheel. It's only counted as a success
-  if the receiver has just the bits that were sent, and as `wrong` if one was found that differs.
+- **The simulation counts each message once,** under its own wheel. It's counted as `gave up` just
+  when the decoder did. Otherwise it's a success if the receiver has just the bits that were sent,
+  and `wrong` if it doesn't.
 
 The claims are in noiseguess.stet and proved.stet, and they go by the definitions in order.stet,
 messages.stet, ranking.stet and parity.stet. The lemmas in proofs/ don't have to be read.
@@ -145,7 +149,8 @@ fail. Those in the demo and the benchmarks aren't all proved.
 ## What's only tested
 - Which error a refusal gives, and its wording.
 - That `decode_linear` asks your further rule about each guess once, and in order.
-- That the sieve saves time. One that always left a sum undecided would keep every claim.
+- That a long search uses the sieve, and that the sieve decides a sum when it can. Only the
+  benchmarks show that this saves time.
 - The demo's codes, its noise and its table. The codes and the drive are compared with plain
   versions that go a bit at a time. That the drive ends, and that it tells `intact` from `repaired`
   and shows the right pressure, are only tested too.
