@@ -1,14 +1,7 @@
 # Notes
 
 ## Open questions
-- **Does testing the bits as they arrived use up a guess?** The spec doesn't say. Here it does, as
-  the pattern that flips nothing, so the budget is an exact limit on calls of the code's test. A
-  budget of 1 only checks a message, and a budget of 0 always gives up.
-- **Which goes first among patterns with the same sum?** The spec leaves it open. Here the one with
-  fewer flips does, since it's usually the likelier, and then the one whose lowest ranks are lower.
-- **Does a program that imports this have to be able to say `must not panic`?** The spec doesn't ask
-  for it. Today it can't, though it can prove `claim never panics` of its own call. Allowing it would
-  mean reworking about 60 guards in the tuned code, so that no claim is needed to prove them.
+None.
 
 ## Rules that must always hold
 1. A message that I'm given passes my code's test.
@@ -19,11 +12,25 @@
 5. Guessing allocates nothing.
 6. Parity checks only make it quicker: I get the same answer as from a test of those checks.
 7. The simulation never counts a valid but wrong message as a success.
+8. A message that I'm given from a roster names a candidate, has all of that sender's known bits,
+   and passes that sender's code.
+9. Up to my budget, each candidate's every guess is tried once, with none skipped and no higher
+   score before a lower. Rules 3 to 6 hold with a roster too.
 
 ## Other rules
+- The first guess counts against the budget, so a budget of 0 always gives up.
 - Of two bits with the same confidence, the earlier one gets the lower rank. -0 ties with 0, and an
   infinite confidence is allowed. Such a bit can still be flipped, since only its rank counts.
 - If the budget runs out on the very last pattern, the reason given is `no_valid_message`.
 - A message that's longer than the decoder's `max_bits` is refused.
 - A parity check that names a bit twice, or one past the message's end, is refused.
+- A roster with several faults is refused for its first bad sender.
+- A roster may list the same sender twice, or one that's too long for a decoder, and a tolerance may
+  be more than the number of known bits.
+- A roster's one test can't be left out, or a sender with no checks would silently accept anything.
+  It's asked about senders that have checks too, once a guess passes those.
+- Bad confidences and overlong frames are refused before the roster is looked at. After that, a
+  frame with no candidate is `unknown_sender`, even with a budget of 0.
+- With `--roster`, a message counts under the wheel that sent it, and is a success only if both the
+  sender and the bits are right. Its pressure shows on the wheel that the decoder named.
 - In the demo, `--noise` is from 0 to 100, and the same seed gives the same counts.
