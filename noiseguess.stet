@@ -25,11 +25,16 @@ import ./order { first_turn, pattern, pattern_count }
 import ./parity
 import ./patterns { Patterns }
 import ./ranking { Ranking }
+import ./rosters
 import ./sieve { Sieve, Sifted }
 
 pub type ParityCheck = parity.ParityCheck
 pub type ParityChecks = parity.ParityChecks
 pub type CheckError = parity.CheckError
+pub type KnownBit = rosters.KnownBit
+pub type Sender = rosters.Sender
+pub type Roster = rosters.Roster
+pub type RosterError = rosters.RosterError
 
 pub type Outcome = found(Repair) | gave_up(GiveUp)
 

@@ -1,0 +1,104 @@
+// The senders that a receiver knows, and what it knows of each one's messages.
+
+must not panic
+
+import ./parity { ParityChecks }
+
+// A bit that's the same in all of a sender's messages, such as one of its id's.
+pub data KnownBit { position: Size, value: Bool }
+
+pub data Sender {
+  bits: Size,  // The length of its messages.
+  known: List<KnownBit>,
+  tolerance: Size,               // How many of the known bits may arrive different.
+  checks: ParityChecks? = none,  // With none, only the test decides what's valid.
+}
+
+// `sender` is a place in the list of senders.
+pub type RosterError =
+  | outside_message(sender: Size, position: Size)
+  | repeated_position(sender: Size, position: Size)
+  | wrong_length_for_code(sender: Size, bits: Size, code_bits: Size)
+
+RosterError is Shown {
+  fn text(self) -> Text {
+    match self {
+      :outside_message(sender, position) =>
+        "sender {sender} has known bit {position}, which is past the end"
+      :repeated_position(sender, position) => "sender {sender} has known bit {position} twice"
+      :wrong_length_for_code(sender, bits, code_bits) =>
+        "sender {sender} has {bits} bits, but its checks are for {code_bits}"
+    }
+  }
+}
+
+// Each known position is in the message, none comes twice, and any checks are for its length.
+pub spec fn Sender.is_well_formed(self) -> Bool {
+  (@checks?.bits else @bits) == @bits and every j in 0..@known.size {
+    @known[j].position < @bits and every i in 0..j { @known[i].position != @known[j].position }
+  }
+}
+
+// A sender as a roster keeps it. `known` has an item for each bit of its messages, and a bit that
+// isn't known is called free.
+pub type Member {
+  pub readonly known: List<Bool?>,
+  pub readonly free_bits: Size,
+  pub readonly tolerance: Size,
+  pub readonly checks: ParityChecks?,
+}
+  claim @free_bits == @known.count(value => value is none)
+  claim if @checks is some(code) { code.bits == @known.size }
+
+// It has the sender's length, tolerance and checks, and just the known bits that were listed.
+pub spec fn Member.stands_for(self, sender: Sender) -> Bool {
+  @known.size == sender.bits
+    and @tolerance == sender.tolerance
+    and identical(@checks, sender.checks)
+    and has_just(@known, sender.known)
+}
+
+spec fn has_just(known: [Bool?], listed: [KnownBit]) -> Bool {
+  (every bit in listed {
+    bit.position < known.size and known[bit.position] == bit.value
+  })
+    and every at in 0..known.size {
+      known[at] is none or any bit in listed { bit.position == at }
+    }
+}
+
+// Decoding doesn't change a roster, so any number of decoders can share one.
+pub type Roster { internal readonly members: List<Member> }
+
+// There can be any number of senders, or none.
+pub fn Roster.new(senders: [Sender]) -> Roster fails RosterError {
+  claim succeeds == every sender in senders { sender.is_well_formed() }
+  claim if succeeds {
+    result.members.size == senders.size
+      and every place, sender in senders { result.members[place].stands_for(sender) }
+  }
+
+  var members = List<Member>()
+  for place, sender in senders { members.push(Member(sender, place)) }
+
+  Roster { members }
+}
+
+fn Member.new(sender: Sender, place: Size) -> Member fails RosterError {
+  claim succeeds == sender.is_well_formed()
+  claim if succeeds { result.stands_for(sender) }
+
+  var known = List.filled<Bool?>(sender.bits, none)
+  for bit in sender.known {
+    if bit.position >= known.size { fail :outside_message(place, bit.position) }
+    if known[bit.position] is not none { fail :repeated_position(place, bit.position) }
+    known[bit.position] = bit.value
+  }
+
+  if sender.checks is some(code) and code.bits != sender.bits {
+    fail :wrong_length_for_code(place, sender.bits, code.bits)
+  }
+
+  free_bits = known.count(value => value is none)
+  Member { known, free_bits, tolerance: sender.tolerance, checks: sender.checks }
+}
