@@ -3,28 +3,33 @@
 import ./effects { effect }
 import ./order { first_turn, is_set, pattern, pattern_count }
 import ./parity { ParityChecks }
-import ./ranking { by_trust, rank_of }
+import ./ranking { are_positions, by_trust, rank_among, rank_of }
 
 // The guess whose turn this is, counting from 0.
 pub spec fn guess_at(received: [Bool], confidences: [F32], turn: Int) -> List<Bool> {
+  guess_among(received, by_trust(confidences), turn)
+}
+
+// The same, if only the bits at these positions may be flipped. They go from rank 1 upward.
+pub spec fn guess_among(start: [Bool], positions: [Int], turn: Int) -> List<Bool> {
   opaque
 
-  claim result.size == received.size
+  claim result.size == start.size
 
-  flipped(received, confidences, pattern(turn, received.size))
+  flipped(start, positions, pattern(turn, positions.size))
 }
 
 // The message, with each bit flipped that has one of these ranks.
-pub spec fn flipped(message: [Bool], confidences: [F32], ranks: [Int]) -> List<Bool> {
+pub spec fn flipped(message: [Bool], positions: [Int], ranks: [Int]) -> List<Bool> {
   opaque
 
   claim result.size == message.size
   claim every at in 0..message.size {
-    result[at] == (message[at] != ranks.has(rank_of(confidences, at)))
+    result[at] == (message[at] != ranks.has(rank_among(positions, at)))
   }
 
   range_list(0, message.size)
-    .map(at => (message.get(at) else false) != ranks.has(rank_of(confidences, at)))
+    .map(at => (message.get(at) else false) != ranks.has(rank_among(positions, at)))
 }
 
 // How many bits differ.
@@ -61,7 +66,7 @@ pub proof fn is_guessed(message: [Bool], received: [Bool], confidences: [F32]) {
   order.has_a_turn(ranks, received.size)
   ranking.ranks_and_positions(confidences)
   prove every at in 0..message.size {
-    flipped(received, confidences, ranks)[at] == message[at]
+    flipped(received, by_trust(confidences), ranks)[at] == message[at]
   } by {
     has_differing_rank(received, message, confidences, received.size, rank_of(confidences, at))
   }
@@ -106,16 +111,16 @@ proof fn same_members(a: [Int], b: [Int], low: Int, top: Int) {
   if a.size > 0 { same_members(a[1..], b[1..], a[0] + 1, top) }
 }
 
-pub proof fn flips_one_more(message: [Bool], confidences: [F32], ranks: [Int], rank: Int) {
-  require confidences.size == message.size, 1 <= rank <= message.size, not ranks.has(rank)
+pub proof fn flips_one_more(message: [Bool], positions: [Int], ranks: [Int], rank: Int) {
+  require are_positions(positions, message.size), 1 <= rank <= positions.size, not ranks.has(rank)
 
-  spec before = flipped(message, confidences, ranks)
-  spec position = by_trust(confidences)[rank - 1]
-  claim before[position] == message[position]
-  claim flipped(message, confidences, ranks + [rank])
+  spec before = flipped(message, positions, ranks)
+  spec position = positions[rank - 1]
+  claim 0 <= position < message.size and before[position] == message[position]
+  claim flipped(message, positions, ranks + [rank])
     == before.with_item_at(position, not before[position])
 
-  ranking.ranks_and_positions(confidences)
+  ranking.ranks_among(positions, message.size)
 }
 
 pub proof fn first_guess(received: [Bool], confidences: [F32]) {
@@ -125,20 +130,20 @@ pub proof fn first_guess(received: [Bool], confidences: [F32]) {
   order.first_pattern(received.size)
 }
 
-pub proof fn flips_are_counted(message: [Bool], confidences: [F32], ranks: [Int]) {
-  require confidences.size == message.size, is_set(ranks, 1, message.size)
+pub proof fn flips_are_counted(message: [Bool], positions: [Int], ranks: [Int]) {
+  require are_positions(positions, message.size), is_set(ranks, 1, positions.size)
 
-  spec after = flipped(message, confidences, ranks)
+  spec after = flipped(message, positions, ranks)
   claim distance(message, after) == ranks.size
 
   if ranks.size > 0 {
     (lower, rank) = (ranks[..ranks.size - 1], ranks[ranks.size - 1])
-    before = flipped(message, confidences, lower)
-    flips_are_counted(message, confidences, lower)
-    flips_one_more(message, confidences, lower, rank)
+    before = flipped(message, positions, lower)
+    flips_are_counted(message, positions, lower)
+    flips_one_more(message, positions, lower, rank)
     count_differs_at(
       range_list(0, message.size),
-      by_trust(confidences)[rank - 1],
+      positions[rank - 1],
       at => message.get(at) != before.get(at),
       at => message.get(at) != after.get(at),
     )
@@ -146,45 +151,33 @@ pub proof fn flips_are_counted(message: [Bool], confidences: [F32], ranks: [Int]
 }
 
 // These are the checks' columns for the ranks up to `top`.
-pub spec fn are_columns(
-  columns: [u32],
-  checks: ParityChecks,
-  confidences: [F32],
-  top: Int,
-) -> Bool {
-  top <= columns.size
-    and top <= confidences.size
-    and confidences.size == checks.bits
-    and every at in 0..top {
-      columns[at] == parity.first_columns(checks)[by_trust(confidences)[at]]
-    }
+pub spec fn are_columns(columns: [u32], checks: ParityChecks, positions: [Int], top: Int) -> Bool {
+  top <= columns.size and top <= positions.size and every at in 0..top {
+    parity.first_columns(checks).get(positions[at]) == columns[at]
+  }
 }
 
 // A pattern's effect is what flipping its bits does to the syndrome.
 pub proof fn syndrome_of_flipped(
   message: [Bool],
-  confidences: [F32],
+  positions: [Int],
   ranks: [Int],
   checks: ParityChecks,
   columns: [u32],
   top: Int,
 ) {
-  require are_columns(columns, checks, confidences, top), is_set(ranks, 1, top)
-  require message.size == checks.bits
-  claim parity.first_failed(checks, flipped(message, confidences, ranks))
+  require are_columns(columns, checks, positions, top), is_set(ranks, 1, top)
+  require message.size == checks.bits, are_positions(positions, message.size)
+  claim parity.first_failed(checks, flipped(message, positions, ranks))
     == parity.first_failed(checks, message) ^ effect(ranks, columns)
 
   if ranks.size == 0 {
-    prove flipped(message, confidences, ranks) == message
+    prove flipped(message, positions, ranks) == message
   } else {
     (lower, rank) = (ranks[..ranks.size - 1], ranks[ranks.size - 1])
-    syndrome_of_flipped(message, confidences, lower, checks, columns, top)
-    flips_one_more(message, confidences, lower, rank)
-    parity.flip_adds_column(
-      checks,
-      flipped(message, confidences, lower),
-      by_trust(confidences)[rank - 1],
-    )
+    syndrome_of_flipped(message, positions, lower, checks, columns, top)
+    flips_one_more(message, positions, lower, rank)
+    parity.flip_adds_column(checks, flipped(message, positions, lower), positions[rank - 1])
     effects.xor_laws(
       parity.first_failed(checks, message),
       effect(lower, columns),

@@ -20,11 +20,11 @@ import masks
 import ./effects { effect }
 import ./guess { Guesser }
 import ./listed
-import ./messages { distance, flipped, guess_at }
+import ./messages { distance, flipped, guess_among, guess_at }
 import ./order { first_turn, pattern, pattern_count }
 import ./parity
 import ./patterns { Patterns }
-import ./ranking { Ranking }
+import ./ranking { Ranking, are_positions, by_trust }
 import ./rosters
 import ./sieve { Sieve, Sifted }
 
@@ -221,12 +221,23 @@ pub spec fn is_true_report(
   confidences: [F32],
   budget: Int,
 ) -> Bool {
+  is_report_among(outcome, message, received, by_trust(confidences), budget)
+}
+
+// The same, if only the bits at these positions may be flipped.
+spec fn is_report_among(
+  outcome: Outcome,
+  message: [Bool],
+  received: [Bool],
+  positions: [Int],
+  budget: Int,
+) -> Bool {
   match outcome {
-    :found(repair) => 1 <= repair.guesses <= min(budget, pattern_count(received.size))
-      and message == guess_at(received, confidences, repair.guesses - 1)
+    :found(repair) => 1 <= repair.guesses <= min(budget, pattern_count(positions.size))
+      and message == guess_among(received, positions, repair.guesses - 1)
       and repair.flips == distance(received, message)
     :gave_up(reason) =>
-      message == received and (reason is :out_of_budget) == (budget < pattern_count(received.size))
+      message == received and (reason is :out_of_budget) == (budget < pattern_count(positions.size))
   }
 }
 

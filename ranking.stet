@@ -100,11 +100,8 @@ internal inline fn Ranking.rank_next(edit self, confidences: [F32]) -> Size {
   position
 }
 
-pub inline fn Ranking.position_of(self, rank: Int) -> Size {
-  require 1 <= rank <= @ranked
-
-  @positions[rank - 1]
-}
+// The positions of the bits that have a rank, from rank 1 upward.
+pub inline fn Ranking.so_far(self) -> [Size] { @positions[..@ranked] }
 
 // Returns the next position if the rough keys can tell it, and otherwise leaves the exact ones
 // ready.

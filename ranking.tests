@@ -3,7 +3,7 @@ import random
 fn rank_all(edit ranking: Ranking, confidences: [F32]) -> List<Size> {
   ranking.restart(confidences)
   for _ in confidences { _ = ranking.rank_next(confidences) }
-  List.filled_by(confidences.size, i => ranking.position_of(i + 1))
+  List.filled_by(confidences.size, i => ranking.so_far()[i])
 }
 
 test "ties go to the earlier bit, and extreme confidences keep their order" {

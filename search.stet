@@ -1,6 +1,7 @@
 // The stages of a search. The first patterns come from a list, and the rest a sum at a time.
 //
-// A parameter named `_confidences` is only there for its function's claims.
+// `positions` lists the bits that may be flipped, from rank 1 upward. It's only there for the
+// claims, and the code has just the first few, as `ranked`.
 //
 // A function that takes the code's test is built again in each program that imports this package.
 // No guard in it, or in an `inline` helper of it, may need a claim to prove it, or that program's
@@ -20,6 +21,7 @@ inline fn Decoder.try_listed(
   is_valid: fn([Bool]) -> Bool,
 ) -> Outcome? {
   spec received = old message
+  spec positions = by_trust(confidences)
   proved require @is_ranking(received, confidences) and @ranking.ranked == 0 and budget >= 1
   claim if result is some(:found(_)) { is_valid(message) }
   claim @stops_or_goes_on(result, message, received, confidences, budget)
@@ -27,13 +29,13 @@ inline fn Decoder.try_listed(
     1,
     @misses_so_far(result, received.size, budget),
     received,
-    confidences,
+    positions,
     none,
     is_valid,
   )
 
   claim before ask(attempt, _) {
-    may_ask(attempt, 1 + ask.calls.size, received, confidences, none, budget)
+    may_ask(attempt, 1 + ask.calls.size, received, positions, none, budget)
   }
 
   claim 1 + ask.calls.size
@@ -41,6 +43,7 @@ inline fn Decoder.try_listed(
 
   bits = message.size
   proof messages.first_guess(message, confidences)
+  proof ranking.ranks_each_once(confidences)
   if bits > guess.max_bits { return none }
   var guesser = Guesser(message, confidences), guesses: Size = 1
   var batch = [false; listed.block_patterns * guess.max_bits]
@@ -50,7 +53,7 @@ inline fn Decoder.try_listed(
       and @ranking.ranked == sum - 1
     invariant guesser.is_for(received, confidences, sum - 1)
     invariant guesses == first_turn(sum, bits) <= budget and 1 + ask.calls.size == guesses
-    invariant are_invalid(1, guesses, received, confidences, none, is_valid)
+    invariant are_invalid(1, guesses, received, positions, none, is_valid)
 
     proof is_listed(sum, bits)
     guesser.set_rank(@ranking.rank_next(confidences), sum)
@@ -63,14 +66,14 @@ inline fn Decoder.try_listed(
         and 1 + ask.calls.size == guesses
       invariant guesses
         == min(first_guess + listed.block_patterns * (block - first_block), min(end, budget))
-      invariant are_invalid(1, guesses, received, confidences, none, is_valid)
+      invariant are_invalid(1, guesses, received, positions, none, is_valid)
 
       prove listed.is_block(block) and listed.holds_patterns(listed.block_bytes(block), guesses)
       count = min(min(end, budget) - guesses, listed.block_patterns)
       guesser.write(block, count, edit batch)
       for row in 0..count {
         invariant message == received and 1 + ask.calls.size == guesses + row
-        invariant are_invalid(1, guesses + row, received, confidences, none, is_valid)
+        invariant are_invalid(1, guesses + row, received, positions, none, is_valid)
 
         proof guess.row_is_guess(
           guesser,
@@ -87,7 +90,7 @@ inline fn Decoder.try_listed(
         if ask(attempt, is_valid) {
           message.copy_from(attempt)
           flips = guess.count_flips(block, row)
-          proof listed_guess(received, confidences, guesses + row, sum)
+          proof listed_guess(received, positions, guesses + row, sum)
           return Outcome.found(Repair { flips, guesses: guesses + row + 1 })
         }
       }
@@ -114,23 +117,24 @@ inline fn Decoder.check_listed(
   is_valid: fn([Bool]) -> Bool,
 ) -> Outcome? {
   spec received = old message
+  spec positions = by_trust(confidences)
   proved require @is_ranking(received, confidences) and @ranking.ranked == 0 and budget >= 1
   proved require is_syndrome(syndrome, checks, received)
   claim if result is some(:found(_)) { is_valid(message) }
   claim if result is some(:found(_)) { checks.passes(message) }
   claim @stops_or_goes_on(result, message, received, confidences, budget)
-  claim if result is none { are_columns(@columns, checks, confidences, @ranking.ranked) }
+  claim if result is none { are_columns(@columns, checks, positions, @ranking.ranked) }
   claim are_invalid(
     1,
     @misses_so_far(result, received.size, budget),
     received,
-    confidences,
+    positions,
     checks,
     is_valid,
   )
 
   claim before ask(attempt, _) {
-    may_ask(attempt, 1 + ask.calls.size, received, confidences, checks, budget)
+    may_ask(attempt, 1 + ask.calls.size, received, positions, checks, budget)
   }
 
   claim if result is none {
@@ -138,16 +142,17 @@ inline fn Decoder.check_listed(
   }
 
   proof messages.first_guess(message, confidences)
+  proof ranking.ranks_each_once(confidences)
   @syndromes[0] = syndrome
   var guesses: Size = 1
   for sum in 1..min(message.size, listed.short_sum) + 1 {
     invariant message == received
       and @is_ranking(received, confidences)
       and @ranking.ranked == sum - 1
-    invariant are_columns(@columns, checks, confidences, sum - 1)
+    invariant are_columns(@columns, checks, positions, sum - 1)
     invariant guesses == first_turn(sum, received.size) <= budget and ask.calls.size < guesses
-    invariant are_syndromes(@syndromes, guesses, checks, received, confidences)
-    invariant are_invalid(1, guesses, received, confidences, checks, is_valid)
+    invariant are_syndromes(@syndromes, guesses, checks, received, positions)
+    invariant are_invalid(1, guesses, received, positions, checks, is_valid)
 
     proof is_listed(sum, received.size)
     @columns[sum - 1] = parity.quick_column(checks, @ranking.rank_next(confidences))
@@ -156,21 +161,22 @@ inline fn Decoder.check_listed(
       invariant message == received
         and 1 <= guesses <= min(end, budget)
         and ask.calls.size < guesses
-      invariant are_syndromes(@syndromes, guesses, checks, received, confidences)
-      invariant are_invalid(1, guesses, received, confidences, checks, is_valid)
+      invariant are_syndromes(@syndromes, guesses, checks, received, positions)
+      invariant are_invalid(1, guesses, received, positions, checks, is_valid)
 
       extension = listed.extension_at(guesses)
-      proof extends_syndrome(extension, guesses, sum, @columns, checks, received, confidences)
+      proof extends_syndrome(extension, guesses, sum, @columns, checks, received, positions)
       left = @syndromes[extension.parent] ^ column_of(extension.rank, @columns)
       @syndromes[guesses] = left
       if left == 0 {
-        proof listed_guess(received, confidences, guesses, sum)
-        flips = flip_listed(edit message, guesses, @ranking, confidences)
+        proof listed_guess(received, positions, guesses, sum)
+        proof has_ranked(@ranking, confidences)
+        flips = flip_listed(edit message, guesses, @ranking.so_far(), proof_only(positions))
         if parity.passes_later(checks, message) and ask(message, is_valid) {
           return Outcome.found(Repair { flips, guesses: guesses + 1 })
         }
 
-        _ = flip_listed(edit message, guesses, @ranking, confidences)
+        _ = flip_listed(edit message, guesses, @ranking.so_far(), proof_only(positions))
         prove message == received
       }
 
@@ -202,11 +208,12 @@ simd fn Decoder.search(
   is_valid: fn([Bool]) -> Bool,
 ) -> Outcome {
   spec received = old message
+  spec positions = by_trust(confidences)
   spec start = first_turn(old @ranking.ranked + 1, received.size)
   require message.size <= @max_bits
   proved require @stops_or_goes_on(none, received, received, confidences, budget)
   proved require is_syndrome(syndrome, checks, received)
-  proved require are_columns(@columns, checks, confidences, @ranking.ranked)
+  proved require are_columns(@columns, checks, positions, @ranking.ranked)
   claim if result is :found(_) { is_valid(message) }
   claim if result is :found(_) { passes(checks, message) }
   claim is_true_report(result, message, received, confidences, budget)
@@ -214,13 +221,13 @@ simd fn Decoder.search(
     start,
     misses(result, received.size, budget),
     received,
-    confidences,
+    positions,
     checks,
     is_valid,
   )
 
   claim before ask(attempt, _) {
-    may_ask(attempt, start + ask.calls.size, received, confidences, checks, budget)
+    may_ask(attempt, start + ask.calls.size, received, positions, checks, budget)
   }
 
   claim if checks is none {
@@ -242,7 +249,7 @@ simd fn Decoder.search(
 
     // The lower sums have their ranks and columns, and none of their guesses was valid.
     invariant @is_searching(received, confidences, checks, sum - 1)
-      and are_invalid(start, guesses, received, confidences, checks, is_valid)
+      and are_invalid(start, guesses, received, positions, checks, is_valid)
 
     proof order.last_sum(sum, bits)
     if not @patterns.has_sum(sum) { break }
@@ -252,7 +259,7 @@ simd fn Decoder.search(
 
     sifted = @begin_sum(sum, message, confidences, checks, syndrome)
     if sifted is :all_miss(count) {
-      proof misses_fail(guesses, guesses + count, sum, @columns, checks, received, confidences)
+      proof misses_fail(guesses, guesses + count, sum, @columns, checks, received, positions)
       guesses += count
       if guesses > budget { return :gave_up(:out_of_budget) }
       continue
@@ -262,12 +269,23 @@ simd fn Decoder.search(
     if sifted is :only(ranks) {
       skipped = @patterns.jump_to(ranks.all())
       proof patterns.is_on_its_turn(@patterns)
-      proof misses_fail(guesses, guesses + skipped, sum, @columns, checks, received, confidences)
+      proof misses_fail(guesses, guesses + skipped, sum, @columns, checks, received, positions)
       guesses += skipped
     }
 
-    ending =
-      @finish_sum(edit message, confidences, budget, checks, syndrome, edit guesses, is_valid)
+    proof has_ranked(@ranking, confidences)
+    ending = finish_sum(
+      edit @patterns,
+      edit message,
+      @ranking.so_far(),
+      proof_only(positions),
+      @columns,
+      budget,
+      checks,
+      syndrome,
+      edit guesses,
+      is_valid,
+    )
     if ending is some(outcome) { return outcome }
   }
 
@@ -275,10 +293,13 @@ simd fn Decoder.search(
 }
 
 // Tries the rest of the current sum's patterns, and returns none if the search has to go further.
-inline fn Decoder.finish_sum(
-  edit self,
+// `ranked` and `columns` have the position and the column of each rank that this sum needs.
+inline fn finish_sum(
+  edit cursor: Patterns,
   edit message: [Bool],
-  confidences: [F32],
+  ranked: [Size],
+  positions: ProofOnly<List<Int>>,
+  columns: [u32],
   budget: Size,
   checks: read ParityChecks?,
   syndrome: u32,
@@ -287,70 +308,72 @@ inline fn Decoder.finish_sum(
 ) -> Outcome? {
   spec received = old message
   spec start = old guesses
-  proved require @is_searching(received, confidences, checks, @patterns.sum)
-  proved require is_syndrome(syndrome, checks, received) and @patterns.sum < patterns.max_sum
-  proved require guesses == @patterns.turn() and (checks is not none or guesses <= budget)
+  spec bits = positions.size
+  proved require are_ranked(ranked, positions, received.size)
+    and ranked.size == min(cursor.sum, bits)
+  proved require are_columns(columns, checks, positions, ranked.size)
+  proved require cursor.top_rank == bits <= columns.size
+  proved require is_syndrome(syndrome, checks, received) and cursor.sum < patterns.max_sum
+  proved require guesses == cursor.turn() and (checks is not none or guesses <= budget)
   claim if result is some(:found(_)) { is_valid(message) }
   claim if result is some(:found(_)) { passes(checks, message) }
   claim if result is some(outcome) {
-    is_true_report(outcome, message, received, confidences, budget)
+    is_report_among(outcome, message, received, positions, budget)
   } else {
-    message == received
-      and @is_searching(received, confidences, checks, old @patterns.sum)
-      and guesses == first_turn(old @patterns.sum + 1, received.size) <= budget
+    message == received and guesses == first_turn(old cursor.sum + 1, bits) <= budget
   }
 
   claim are_invalid(
     start,
-    misses_or(guesses, result, received.size, budget),
+    misses_or(guesses, result, bits, budget),
     received,
-    confidences,
+    positions,
     checks,
     is_valid,
   )
   claim before ask(attempt, _) {
-    may_ask(attempt, start + ask.calls.size, received, confidences, checks, budget)
+    may_ask(attempt, start + ask.calls.size, received, positions, checks, budget)
   }
 
   claim checks is none or result is not none or start + ask.calls.size <= guesses
   claim if checks is none {
     start + ask.calls.size
-      == misses_or(guesses, result, received.size, budget) + Int(result is some(:found(_)))
+      == misses_or(guesses, result, bits, budget) + Int(result is some(:found(_)))
   }
 
-  sum = @patterns.sum
-  while @patterns.sum == sum {
-    invariant message == received and @patterns.top_rank == received.size
-    invariant guesses == @patterns.turn() and (checks is not none or guesses <= budget)
+  sum = cursor.sum
+  while cursor.sum == sum {
+    invariant message == received and cursor.top_rank == bits
+    invariant guesses == cursor.turn() and (checks is not none or guesses <= budget)
     invariant are_counted(start + ask.calls.size, guesses, checks)
 
     // Each guess so far was tested and turned down, or was known to fail the checks.
-    invariant are_invalid(start, guesses, received, confidences, checks, is_valid)
+    invariant are_invalid(start, guesses, received, positions, checks, is_valid)
     decreases max(budget - guesses, 0)
 
-    proof patterns.is_on_its_turn(@patterns)
+    proof patterns.is_on_its_turn(cursor)
     if guesses >= budget { return Outcome.gave_up(:out_of_budget) }
 
     // The pattern that this stops at is a guess too, so the budget has to have room for it.
-    skipped = @patterns.skip_misses(syndrome, @columns, budget - guesses - 1)
-    proof patterns.is_on_its_turn(@patterns)
-    proof misses_fail(guesses, guesses + skipped, sum, @columns, checks, received, confidences)
-    proof effect_decides(guesses + skipped, sum, @columns, checks, received, confidences)
+    skipped = cursor.skip_misses(syndrome, columns, budget - guesses - 1)
+    proof patterns.is_on_its_turn(cursor)
+    proof misses_fail(guesses, guesses + skipped, sum, columns, checks, received, positions)
+    proof effect_decides(guesses + skipped, sum, columns, checks, received, positions)
     guesses += skipped + 1
-    if @patterns.syndrome_after(syndrome, @columns) == 0 {
-      flip(edit message, @patterns.ranks(), @ranking, confidences)
-      prove message == guess_at(received, confidences, guesses - 1)
+    if cursor.syndrome_after(syndrome, columns) == 0 {
+      flip(edit message, cursor.ranks(), ranked, positions)
+      prove message == guess_among(received, positions, guesses - 1)
       if passes_later(checks, message) and ask(message, is_valid) {
-        return Outcome.found(Repair { flips: @patterns.ranks().size, guesses })
+        return Outcome.found(Repair { flips: cursor.ranks().size, guesses })
       }
 
-      flip(edit message, @patterns.ranks(), @ranking, confidences)
+      flip(edit message, cursor.ranks(), ranked, positions)
       prove message == received
     }
 
-    if @patterns.is_last() { break }
-    @patterns.advance()
-    proof patterns.is_on_its_turn(@patterns)
+    if cursor.is_last() { break }
+    cursor.advance()
+    proof patterns.is_on_its_turn(cursor)
   }
 
   none
@@ -392,18 +415,23 @@ inline fn passes_later(checks: read ParityChecks?, message: [Bool]) -> Bool {
 }
 
 // Flips the bits of a pattern from the short list, and returns how many there are.
-fn flip_listed(edit message: [Bool], turn: Size, ranking: Ranking, _confidences: [F32]) -> Size {
+fn flip_listed(
+  edit message: [Bool],
+  turn: Size,
+  ranked: [Size],
+  _positions: ProofOnly<List<Int>>,
+) -> Size {
   spec ranks = pattern(turn, listed.top_sum)
   require turn < listed.short_count
-  proved require can_flip(ranks, message, ranking, _confidences)
-  claim message == flipped(old message, _confidences, ranks) and result == ranks.size
+  proved require can_flip(ranks, message, ranked, _positions)
+  claim message == flipped(old message, _positions, ranks) and result == ranks.size
 
   // Each parent has an earlier turn, so this gets back to the empty pattern.
   var at = turn
   for flips in 0..turn + 1 {
     invariant flips + at <= turn and flips <= ranks.size
     invariant pattern(at, listed.top_sum) == ranks[flips..]
-    invariant message == flipped(old message, _confidences, ranks[..flips])
+    invariant message == flipped(old message, _positions, ranks[..flips])
 
     if at == 0 {
       proof order.first_pattern(listed.top_sum)
@@ -413,8 +441,8 @@ fn flip_listed(edit message: [Bool], turn: Size, ranking: Ranking, _confidences:
 
     extension = listed.extension_at(at)
     prove extension.rank == ranks[flips]
-    proof flips_next(old message, ranks, flips, ranking, _confidences)
-    position = ranking.position_of(extension.rank)
+    proof flips_next(old message, ranks, flips, ranked, _positions)
+    position = ranked[extension.rank - 1]
     message[position] = not message[position]
     at = extension.parent
   }
@@ -422,13 +450,13 @@ fn flip_listed(edit message: [Bool], turn: Size, ranking: Ranking, _confidences:
   never
 }
 
-fn flip(edit message: [Bool], ranks: [Int], ranking: Ranking, _confidences: [F32]) {
-  proved require can_flip(ranks, message, ranking, _confidences)
-  claim message == flipped(old message, _confidences, ranks)
+fn flip(edit message: [Bool], ranks: [Int], ranked: [Size], _positions: ProofOnly<List<Int>>) {
+  proved require can_flip(ranks, message, ranked, _positions)
+  claim message == flipped(old message, _positions, ranks)
 
   for done, rank in ranks {
-    proof flips_next(old message, ranks, done, ranking, _confidences)
-    position = ranking.position_of(rank)
+    proof flips_next(old message, ranks, done, ranked, _positions)
+    position = ranked[rank - 1]
     message[position] = not message[position]
   }
 }

@@ -58,9 +58,41 @@ proof fn is_sorted_by_key(confidences: [F32]) {
 
 // The least trusted bit has rank 1.
 pub spec fn rank_of(confidences: [F32], position: Int) -> Int {
+  rank_among(by_trust(confidences), position)
+}
+
+// The first of these positions has rank 1, and one that isn't among them has 0.
+pub spec fn rank_among(positions: [Int], position: Int) -> Int {
   opaque
 
-  (by_trust(confidences).find(position) else -1) + 1
+  (positions.find(position) else -1) + 1
+}
+
+// Each is a bit of the message, and none comes twice.
+pub spec fn are_positions(positions: [Int], bits: Int) -> Bool {
+  opaque
+
+  every j in 0..positions.size {
+    0 <= positions[j] < bits and every i in 0..j { positions[i] != positions[j] }
+  }
+}
+
+pub proof fn ranks_among(positions: [Int], bits: Int) {
+  require are_positions(positions, bits)
+  claim every position in 0..bits {
+    rank = rank_among(positions, position)
+    rank == 0 or 1 <= rank <= positions.size and positions[rank - 1] == position
+  }
+
+  claim every at in 0..positions.size {
+    0 <= positions[at] < bits and rank_among(positions, positions[at]) == at + 1
+  }
+}
+
+pub proof fn ranks_each_once(confidences: [F32]) {
+  claim are_positions(by_trust(confidences), confidences.size)
+
+  is_sorted_by_key(confidences)
 }
 
 pub proof fn ranks_and_positions(confidences: [F32]) {

@@ -20,8 +20,8 @@ spec fn is_syndrome(syndrome: u32, checks: ParityChecks?, message: [Bool]) -> Bo
   fits(checks, message) and syndrome == syndrome_of(checks, message)
 }
 
-spec fn are_columns(columns: [u32], checks: ParityChecks?, confidences: [F32], top: Int) -> Bool {
-  if checks is some(code) { return messages.are_columns(columns, code, confidences, top) }
+spec fn are_columns(columns: [u32], checks: ParityChecks?, positions: [Int], top: Int) -> Bool {
+  if checks is some(code) { return messages.are_columns(columns, code, positions, top) }
   top <= columns.size and every at in 0..top { columns[at] == 0 }
 }
 
@@ -30,10 +30,10 @@ spec fn are_syndromes(
   count: Int,
   checks: ParityChecks,
   received: [Bool],
-  confidences: [F32],
+  positions: [Int],
 ) -> Bool {
   count <= syndromes.size and every turn in 0..count {
-    syndromes[turn] == parity.first_failed(checks, guess_at(received, confidences, turn))
+    syndromes[turn] == parity.first_failed(checks, guess_among(received, positions, turn))
   }
 }
 
@@ -47,7 +47,7 @@ spec fn may_ask(
   attempt: [Bool],
   calls: Int,
   received: [Bool],
-  confidences: [F32],
+  positions: [Int],
   checks: ParityChecks?,
   budget: Int,
 ) -> Bool {
@@ -55,7 +55,7 @@ spec fn may_ask(
     and if checks is some(code) {
       code.passes(attempt)
     } else {
-      calls < pattern_count(received.size) and attempt == guess_at(received, confidences, calls)
+      calls < pattern_count(positions.size) and attempt == guess_among(received, positions, calls)
     }
 }
 
@@ -65,12 +65,12 @@ spec fn are_invalid(
   from: Int,
   to: Int,
   received: [Bool],
-  confidences: [F32],
+  positions: [Int],
   checks: ParityChecks?,
   is_valid: fn([Bool]) -> Bool,
 ) -> Bool {
   every turn in from..to {
-    attempt = guess_at(received, confidences, turn)
+    attempt = guess_among(received, positions, turn)
     not passes(checks, attempt) or ask(attempt, is_valid) returns _ and not is_valid(attempt)
   }
 }
@@ -120,7 +120,7 @@ spec fn Decoder.is_searching(
 ) -> Bool {
   @is_ranking(received, confidences)
     and @ranking.ranked == min(sum, received.size)
-    and are_columns(@columns, checks, confidences, @ranking.ranked)
+    and are_columns(@columns, checks, by_trust(confidences), @ranking.ranked)
     and @patterns.top_rank == received.size
     and if @sieve is some(built) {
       built.bits == received.size and built.is_for(@columns, sum)
@@ -129,22 +129,34 @@ spec fn Decoder.is_searching(
     }
 }
 
-spec fn can_flip(ranks: [Int], message: [Bool], given: Ranking, confidences: [F32]) -> Bool {
-  confidences.size == message.size
-    and given.is_for(confidences)
-    and order.is_set(ranks, 1, given.ranked)
+// `ranked` has the first few of these positions.
+spec fn are_ranked(ranked: [Size], positions: [Int], bits: Int) -> Bool {
+  are_positions(positions, bits)
+    and ranked.size <= positions.size
+    and every at in 0..ranked.size { ranked[at] == positions[at] }
 }
 
-proof fn flips_next(message: [Bool], ranks: [Int], done: Int, given: Ranking, confidences: [F32]) {
-  require can_flip(ranks, message, given, confidences), 0 <= done < ranks.size
+proof fn has_ranked(given: Ranking, confidences: [F32]) {
+  require given.is_for(confidences)
+  claim are_ranked(given.so_far(), by_trust(confidences), confidences.size)
 
-  spec before = flipped(message, confidences, ranks[..done])
-  spec position = given.position_of(ranks[done])
+  ranking.ranks_each_once(confidences)
+}
+
+spec fn can_flip(ranks: [Int], message: [Bool], ranked: [Size], positions: [Int]) -> Bool {
+  are_ranked(ranked, positions, message.size) and order.is_set(ranks, 1, ranked.size)
+}
+
+proof fn flips_next(message: [Bool], ranks: [Int], done: Int, ranked: [Size], positions: [Int]) {
+  require can_flip(ranks, message, ranked, positions), 0 <= done < ranks.size
+
+  spec before = flipped(message, positions, ranks[..done])
+  spec position = ranked[ranks[done] - 1]
   claim position < message.size
-    and flipped(message, confidences, ranks[..done + 1])
+    and flipped(message, positions, ranks[..done + 1])
       == before.with_item_at(position, not before[position])
 
-  messages.flips_one_more(message, confidences, ranks[..done], ranks[done])
+  messages.flips_one_more(message, positions, ranks[..done], ranks[done])
 }
 
 // The list has this sum's patterns for a message of this many bits.
@@ -164,17 +176,18 @@ proof fn is_listed(sum: Int, bits: Int) {
   order.last_sum(sum + 1, bits)
 }
 
-proof fn listed_guess(received: [Bool], confidences: [F32], turn: Int, sum: Int) {
-  require sum <= min(received.size, listed.top_sum), 0 <= turn < first_turn(sum + 1, listed.top_sum)
-  require confidences.size == received.size
+proof fn listed_guess(received: [Bool], positions: [Int], turn: Int, sum: Int) {
+  require sum <= min(positions.size, listed.top_sum),
+    0 <= turn < first_turn(sum + 1, listed.top_sum)
+  require are_positions(positions, received.size)
 
   spec ranks = pattern(turn, listed.top_sum)
   claim order.is_set(ranks, 1, sum)
-  claim guess_at(received, confidences, turn) == flipped(received, confidences, ranks)
-  claim distance(received, guess_at(received, confidences, turn)) == ranks.size
+  claim guess_among(received, positions, turn) == flipped(received, positions, ranks)
+  claim distance(received, guess_among(received, positions, turn)) == ranks.size
 
-  order.same_pattern(turn, sum, listed.top_sum, received.size)
-  messages.flips_are_counted(received, confidences, ranks)
+  order.same_pattern(turn, sum, listed.top_sum, positions.size)
+  messages.flips_are_counted(received, positions, ranks)
 }
 
 proof fn extends_syndrome(
@@ -184,21 +197,21 @@ proof fn extends_syndrome(
   columns: [u32],
   checks: ParityChecks,
   received: [Bool],
-  confidences: [F32],
+  positions: [Int],
 ) {
-  require sum <= min(received.size, listed.top_sum), 0 < turn < first_turn(sum + 1, listed.top_sum)
-  require listed.is_extension(extension, turn), confidences.size == received.size
-  require messages.are_columns(columns, checks, confidences, sum)
+  require sum <= min(positions.size, listed.top_sum), 0 < turn < first_turn(sum + 1, listed.top_sum)
+  require listed.is_extension(extension, turn), are_positions(positions, received.size)
+  require messages.are_columns(columns, checks, positions, sum)
   claim extension.rank <= sum
-    and parity.first_failed(checks, guess_at(received, confidences, turn))
-      == parity.first_failed(checks, guess_at(received, confidences, extension.parent))
+    and parity.first_failed(checks, guess_among(received, positions, turn))
+      == parity.first_failed(checks, guess_among(received, positions, extension.parent))
         ^ columns[extension.rank - 1]
 
   (ranks, rest) = (pattern(turn, listed.top_sum), pattern(extension.parent, listed.top_sum))
-  listed_guess(received, confidences, turn, sum)
-  listed_guess(received, confidences, extension.parent, sum)
-  messages.syndrome_of_flipped(received, confidences, ranks, checks, columns, sum)
-  messages.syndrome_of_flipped(received, confidences, rest, checks, columns, sum)
+  listed_guess(received, positions, turn, sum)
+  listed_guess(received, positions, extension.parent, sum)
+  messages.syndrome_of_flipped(received, positions, ranks, checks, columns, sum)
+  messages.syndrome_of_flipped(received, positions, rest, checks, columns, sum)
   effects.effect_of_both([Int(extension.rank)], rest, columns)
   effects.effect_of_one(extension.rank, columns)
   effects.xor_laws(
@@ -233,26 +246,26 @@ proof fn effect_decides(
   columns: [u32],
   checks: ParityChecks?,
   received: [Bool],
-  confidences: [F32],
+  positions: [Int],
 ) {
   spec syndrome = syndrome_of(checks, received)
-  spec top = min(sum, received.size)
-  spec ranks = pattern(turn, received.size)
-  spec guess = guess_at(received, confidences, turn)
+  spec top = min(sum, positions.size)
+  spec ranks = pattern(turn, positions.size)
+  spec guess = guess_among(received, positions, turn)
 
-  require first_turn(sum, received.size) <= turn < first_turn(sum + 1, received.size)
-  require confidences.size == received.size, fits(checks, received)
-  require are_columns(columns, checks, confidences, top)
+  require first_turn(sum, positions.size) <= turn < first_turn(sum + 1, positions.size)
+  require are_positions(positions, received.size), fits(checks, received)
+  require are_columns(columns, checks, positions, top)
 
-  claim order.is_set(ranks, 1, top) and guess == flipped(received, confidences, ranks)
+  claim order.is_set(ranks, 1, top) and guess == flipped(received, positions, ranks)
   claim distance(received, guess) == ranks.size
   claim is_syndrome(syndrome ^ effect(ranks, columns), checks, guess)
   claim (syndrome ^ effect(ranks, columns) == 0) == (effect(ranks, columns) == syndrome)
 
-  order.sum_of_turn(turn, sum, received.size)
-  messages.flips_are_counted(received, confidences, ranks)
+  order.sum_of_turn(turn, sum, positions.size)
+  messages.flips_are_counted(received, positions, ranks)
   if checks is some(code) {
-    messages.syndrome_of_flipped(received, confidences, ranks, code, columns, top)
+    messages.syndrome_of_flipped(received, positions, ranks, code, columns, top)
   } else {
     no_effect(ranks, columns, top)
   }
@@ -266,19 +279,19 @@ proof fn misses_fail(
   columns: [u32],
   checks: ParityChecks?,
   received: [Bool],
-  confidences: [F32],
+  positions: [Int],
 ) {
   spec syndrome = syndrome_of(checks, received)
 
-  require first_turn(sum, received.size) <= from, to <= first_turn(sum + 1, received.size)
-  require confidences.size == received.size, fits(checks, received)
-  require are_columns(columns, checks, confidences, min(sum, received.size))
-  require patterns.all_miss(from, to, received.size, syndrome, columns)
+  require first_turn(sum, positions.size) <= from, to <= first_turn(sum + 1, positions.size)
+  require are_positions(positions, received.size), fits(checks, received)
+  require are_columns(columns, checks, positions, min(sum, positions.size))
+  require patterns.all_miss(from, to, positions.size, syndrome, columns)
 
-  claim every turn in from..to { not passes(checks, guess_at(received, confidences, turn)) }
+  claim every turn in from..to { not passes(checks, guess_among(received, positions, turn)) }
   claim checks is not none or to <= from
 
-  prove every turn in from..to { not passes(checks, guess_at(received, confidences, turn)) } by {
-    effect_decides(turn, sum, columns, checks, received, confidences)
+  prove every turn in from..to { not passes(checks, guess_among(received, positions, turn)) } by {
+    effect_decides(turn, sum, columns, checks, received, positions)
   }
 }
