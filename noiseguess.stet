@@ -12,7 +12,7 @@
 
 pub module
 
-part search, proofs/search
+part search, scores, proofs/search
 
 must only panic explicitly
 
@@ -25,7 +25,7 @@ import ./order { first_turn, pattern, pattern_count }
 import ./parity
 import ./patterns { Patterns }
 import ./ranking { Ranking, are_positions, by_trust }
-import ./rosters
+import ./rosters { Member, Score, no_score }
 import ./sieve { Sieve, Sifted }
 
 pub type ParityCheck = parity.ParityCheck
@@ -46,6 +46,18 @@ pub data Repair {
 
 // `no_valid_message` means that every pattern was tried, so a larger budget wouldn't help.
 pub type GiveUp = out_of_budget | no_valid_message
+
+// A roster has its own outcomes, so that a `match` on the others needs no case that can't happen.
+pub type RosterOutcome = found(RosterRepair) | gave_up(RosterGiveUp)
+
+pub data RosterRepair {
+  sender: Size,   // Its place in the roster, from 0.
+  flips: Size,    // How many bits were changed, including known ones.
+  guesses: Size,  // This counts every candidate's.
+}
+
+// `unknown_sender` means that no sender was a candidate, so nothing was guessed.
+pub type RosterGiveUp = out_of_budget | no_valid_message | unknown_sender
 
 // What's wrong with a call's arguments. Noise is never a failure.
 pub type InputError =
@@ -76,8 +88,12 @@ pub type Decoder {
   sieve: Sieve?,  // Only a search that gets past the short list needs one.
   columns: List<u32>,  // How each ranked bit changes the syndrome, from rank 1 upward.
   syndromes: [u32; listed.short_count] = [0; listed.short_count],  // What each guess leaves of it.
+  attempt: List<Bool>,  // A roster's guesses are made here, so that the frame stays as it arrived.
+  free_positions: List<Size>,  // Where a sender's free bits are, from rank 1 upward.
 }
   where columns.size == max_bits
+    and attempt.size == max_bits
+    and free_positions.size == max_bits
     and ranking.max_bits() == max_bits
     and patterns.max_bits() == max_bits
 
@@ -91,6 +107,8 @@ pub fn Decoder.new(max_bits: Size) -> Decoder {
     patterns: Patterns(max_bits),
     sieve: if max_bits > listed.short_sum { Sieve() } else { none },
     columns: List.filled(max_bits, u32(0)),
+    attempt: List.filled(max_bits, false),
+    free_positions: List.filled(max_bits, 0),
   }
 }
 
@@ -201,6 +219,31 @@ pub simd fn Decoder.decode_linear(
   }
 
   @search(edit message, confidences, budget, checks, syndrome, is_valid)
+}
+
+// Works out who sent a frame as it repairs it. A sender is a candidate if it has the frame's
+// length, and no more of its known bits differ than it tolerates. All the candidates' guesses share
+// one order and one budget. If it gives up or fails, the message is left as it was.
+//
+// `is_valid` is given a sender's place in the roster, and a guess that passes any checks that the
+// sender has. If those are its whole code, return true.
+pub simd fn Decoder.decode_roster(
+  edit self,
+  edit message: [Bool],
+  confidences: [F32],
+  budget: Size,
+  roster: Roster,
+  is_valid: fn(Size, [Bool]) -> Bool,
+) -> RosterOutcome fails InputError {
+  claim never allocates
+
+  check_input(message.size, confidences, @max_bits)
+  members = roster.members
+  first =
+    members.find_where(member => member.is_candidate(message)) else return :gave_up(:unknown_sender)
+  last = members.find_last_where(member => member.is_candidate(message)) else never
+  @ranking.restart(confidences)
+  @search_scores(edit message, confidences, budget, members, first, last + 1, is_valid)
 }
 
 // The test for a code that has no rule but its parity checks.

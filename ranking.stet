@@ -103,6 +103,18 @@ internal inline fn Ranking.rank_next(edit self, confidences: [F32]) -> Size {
 // The positions of the bits that have a rank, from rank 1 upward.
 pub inline fn Ranking.so_far(self) -> [Size] { @positions[..@ranked] }
 
+// Returns one bit's rank in a single pass, however high it is.
+internal simd fn count_rank(confidences: [F32], position: Size) -> Size {
+  proved require position < confidences.size
+
+  key = confidences[position].abs().bits()
+  var rank = 1
+  for confidence in confidences[..position] { rank += Int(confidence.abs().bits() <= key) }
+  for confidence in confidences[position..] { rank += Int(confidence.abs().bits() < key) }
+
+  rank
+}
+
 // Returns the next position if the rough keys can tell it, and otherwise leaves the exact ones
 // ready.
 inline fn Ranking.take_rough(edit self, confidences: [F32]) -> Size? {

@@ -3,6 +3,7 @@
 must not panic
 
 import ./parity { ParityChecks }
+import ./ranking { by_trust }
 
 // A bit that's the same in all of a sender's messages, such as one of its id's.
 pub data KnownBit { position: Size, value: Bool }
@@ -101,4 +102,46 @@ fn Member.new(sender: Sender, place: Size) -> Member fails RosterError {
 
   free_bits = known.count(value => value is none)
   Member { known, free_bits, tolerance: sender.tolerance, checks: sender.checks }
+}
+
+// A handicap plus a pattern's sum. For a long enough frame, that wouldn't fit in an Int.
+pub type Score = i128
+
+// This is above every score.
+pub const no_score = i128.max_value()
+
+// The positions of a sender's free bits, from the least trusted upward.
+pub spec fn Member.free_by_trust(self, confidences: [F32]) -> List<Int> {
+  by_trust(confidences).filter(at => 0 <= at < @known.size and @known[at] is none)
+}
+
+// Returns true if the frame has this sender's length, and few enough of its known bits differ.
+internal simd fn Member.is_candidate(self, frame: [Bool]) -> Bool {
+  if frame.size != @known.size { return false }
+  var differing = 0
+  for at, value in @known { differing += Int(value == (not frame[at])) }
+
+  differing <= @tolerance
+}
+
+// The sum of the ranks of the known bits that arrived different.
+internal simd fn Member.handicap(self, frame: [Bool], confidences: [F32]) -> Score {
+  proved require frame.size == @known.size and confidences.size == frame.size
+
+  var sum: Score = 0
+  for at, value in @known {
+    if value == (not frame[at]) { sum += ranking.count_rank(confidences, at) }
+  }
+
+  sum
+}
+
+// The sum of the last pattern, which flips every free bit.
+internal fn Member.top_sum(self) -> Score { i128(@free_bits) * i128(@free_bits + 1) / 2 }
+
+// Writes the first guess, which is the frame with its known bits put right.
+internal simd fn Member.write_first_guess(self, frame: [Bool], edit attempt: [Bool]) {
+  proved require frame.size == @known.size and attempt.size == frame.size
+
+  for at, value in @known { attempt[at] = value else frame[at] }
 }

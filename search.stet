@@ -396,7 +396,7 @@ simd fn Decoder.begin_sum(
   // A pattern's ranks are never above its sum.
   if sum <= message.size {
     position = @ranking.rank_next(confidences)
-    @columns[sum - 1] = if checks is some(code) { parity.quick_column(code, position) } else { 0 }
+    @columns[sum - 1] = column_at(checks, position)
   }
 
   proof if @sieve is some(built) {
@@ -408,6 +408,12 @@ simd fn Decoder.begin_sum(
   }
 
   :undecided
+}
+
+fn column_at(checks: read ParityChecks?, position: Size) -> u32 {
+  proved require if checks is some(code) { position < code.bits }
+
+  if checks is some(code) { parity.quick_column(code, position) } else { 0 }
 }
 
 inline fn passes_later(checks: read ParityChecks?, message: [Bool]) -> Bool {

@@ -1,4 +1,7 @@
-import noiseguess { KnownBit, ParityChecks, Roster, RosterError, Sender }
+import noiseguess {
+  Decoder, InputError, KnownBit, ParityCheck, ParityChecks, Roster, RosterError, RosterOutcome,
+  RosterRepair, Sender,
+}
 import ./plain { bits_of }
 
 // A sender of five bits, with a tolerance of 1, whose messages are known to begin with these.
@@ -28,4 +31,114 @@ test "a roster's refusal says what was wrong" {
   expect "{RosterError.repeated_position(1, 0)}" == "sender 1 has known bit 0 twice"
   expect "{RosterError.wrong_length_for_code(1, 5, 7)}"
     == "sender 1 has 5 bits, but its checks are for 7"
+}
+
+// What a call did. Each of `asked` is a guess and its sender's name, as in "01100 B".
+data Decoded { outcome: RosterOutcome, bits: Text, asked: List<Text> }
+
+// How A's even number of ones is judged, or else that nobody's message is ever valid.
+type Codes = by_test | by_check | always_no
+
+fn text_of(bits: [Bool]) -> Text { bits.map(bit => "{Int(bit)}").join("") }
+
+// `names` lists the roster. A's messages begin 00, and B's begin 01 and have exactly three ones.
+fn hear(names: Str, frame: Str, confidences: [F32], budget: Size, codes: Codes) -> Decoded {
+  var a = begins("00")
+  if codes is :by_check {
+    a.checks = ParityChecks(5, [ParityCheck { positions: [0, 1, 2, 3, 4] }])
+  }
+
+  roster = Roster(names.bytes.map(name => if name == 'A' { a } else { begins("01") }))
+
+  var decoder = Decoder(5), bits = bits_of(frame), asked = List<Text>()
+  outcome = decoder.decode_roster(edit bits, confidences, budget, roster, (sender, guess) => {
+    asked.push("{text_of(guess)} {Char(names[sender])}")
+    ones = guess.count(bit => bit)
+    codes is not :always_no
+      and if names[sender] == 'A' { codes is :by_check or ones % 2 == 0 } else { ones == 3 }
+  })
+
+  Decoded { outcome, bits: text_of(bits), asked }
+}
+
+test "the candidates' guesses go by score, and share one budget" {
+  codes = each(Codes.by_test, Codes.by_check)
+  decoded = hear("AB", "01100", [5.0, 1.0, 2.0, 3.0, 4.0], each(4, 100), codes)
+  expect decoded.outcome == :found(RosterRepair { sender: 0, flips: 2, guesses: 4 })
+  expect decoded.bits == "00000"
+  expect decoded.asked.join(", ")
+    == if codes is :by_test {
+      "01100 B, 00100 A, 01000 B, 00000 A"
+    } else {
+      "01100 B, 01000 B, 00000 A"
+    }
+
+  short = hear("AB", "01100", [5.0, 1.0, 2.0, 3.0, 4.0], 3, codes)
+  expect short.outcome == :gave_up(:out_of_budget) and short.bits == "01100"
+}
+
+test "of two guesses with the same score, the earlier sender's goes first" {
+  codes = each(Codes.by_test, Codes.by_check)
+  decoded = hear("BA", "01100", [5.0, 1.0, 2.0, 3.0, 4.0], 100, codes)
+  expect decoded.outcome == :found(RosterRepair { sender: 0, flips: 1, guesses: 4 })
+  expect decoded.bits == "01110"
+  expect decoded.asked.join(", ")
+    == if codes is :by_test {
+      "01100 B, 01000 B, 00100 A, 01110 B"
+    } else {
+      "01100 B, 01000 B, 01110 B"
+    }
+}
+
+test "a sender past its tolerance gets no guesses, and giving up puts no known bit right" {
+  codes = each(Codes.by_test, Codes.by_check)
+  decoded = hear("AB", "10100", [1.0; 5], 100, codes)
+  expect decoded.outcome == :found(RosterRepair { sender: 0, flips: 2, guesses: 2 })
+  expect decoded.bits == "00000"
+  expect decoded.asked.join(", ") == if codes is :by_test { "00100 A, 00000 A" } else { "00000 A" }
+
+  short = hear("AB", "10100", [1.0; 5], each(0, 1), codes)
+  expect short.outcome == :gave_up(:out_of_budget) and short.bits == "10100"
+}
+
+test "with no candidate the sender is unknown, whatever the budget, unless the call is refused" {
+  (names, frame) = each(("A", "11000"), ("AB", "0000"), ("", "00000"))
+  (budget, codes) = (each(0, 100), each(Codes.by_test, Codes.by_check))
+  var confidences = List.filled(frame.size, F32(1))
+  expect hear(names, frame, confidences, budget, codes)
+    == Decoded { outcome: :gave_up(:unknown_sender), bits: frame, asked: [] }
+
+  confidences[2] = each(F32(-1), F32.nan())
+  expect hear(names, frame, confidences, budget, codes) fails InputError.bad_confidence(2)
+  expect hear(names, "000", [1.0], budget, codes) fails InputError.wrong_confidence_count(3, 1)
+  expect hear(names, "000000", [1.0; 6], budget, codes) fails InputError.too_long(6, 5)
+}
+
+test "there's only no valid message once every candidate's every guess has been tried" {
+  all = "00100 A,00000 A,00110 A,01100 B,00101 A,00010 A,01000 B,00001 A,"
+    + "01110 B,00111 A,01101 B,01010 B,00011 A,01001 B,01111 B,01011 B"
+  budget = each(0..18)
+  decoded = hear("AB", "00100", [5.0, 2.0, 1.0, 3.0, 4.0], budget, :always_no)
+  expect decoded.outcome == :gave_up(if budget < 16 { :out_of_budget } else { :no_valid_message })
+  expect decoded.bits == "00100"
+  expect decoded.asked.join(",") == all.split(',').list().first_items(budget).join(",")
+}
+
+test "a sender whose bits are all known has exactly one guess" {
+  roster = Roster([begins("01101")])
+  var decoder = Decoder(5), bits = bits_of("01100")
+  expect decoder.decode_roster(edit bits, [1.0; 5], 1, roster, (_, _) => false)
+    == :gave_up(:no_valid_message)
+
+  expect decoder.decode_roster(edit bits, [1.0; 5], 1, roster, (_, _) => true)
+    == :found(RosterRepair { sender: 0, flips: 1, guesses: 1 })
+
+  expect bits == bits_of("01101")
+}
+
+test "a message that's guessed for two senders counts twice, even an empty one" {
+  silent = Sender { bits: 0, known: [], tolerance: 0 }
+  var decoder = Decoder(0), bits = bits_of("")
+  expect decoder.decode_roster(edit bits, [], 9, Roster([silent, silent]), (place, _) => place == 1)
+    == :found(RosterRepair { sender: 1, flips: 0, guesses: 2 })
 }
