@@ -1,6 +1,8 @@
 // Compares long searches with the plain decoder, at the lengths of real messages.
 
-import noiseguess { Decoder, ParityCheck, ParityChecks, Repair }
+import noiseguess {
+  Decoder, KnownBit, ParityCheck, ParityChecks, Repair, Roster, RosterRepair, Sender,
+}
 import random { Rng }
 import ../tests/plain
 
@@ -47,6 +49,56 @@ fn find_planted_repairs(edit decoder: Decoder, edit rng: Rng, bits: Size, sum: S
   }
 }
 
+// Each sender knows a different share of the bits, and up to two of those arrived different.
+fn compare_each_roster_guess(edit decoder: Decoder, edit rng: Rng, bits: Size) {
+  budget = 100_000
+  received = List.filled_by(bits, _ => rng.chance(0.5))
+  confidences = List.filled_by(bits, _ => F32(rng.float()))
+  least_trusted = plain.by_trust(confidences).first_items(12).map(at => Size(at))
+  var senders = List.filled_by(6, place => {
+    differing = List.filled_by(place % 3, _ => least_trusted[rng.below(12)])
+    known = List.filled_by<Size>(bits, at => at)
+      .filter(at => differing.has(at) or rng.below(6) < place)
+      .map(position => KnownBit { position, value: received[position] != differing.has(position) })
+    Sender { bits, known, tolerance: 2 }
+  })
+
+  expected = plain.roster_guesses(received, confidences, senders, budget)
+  var message = copy received, calls = 0
+  outcome = decoder.decode_roster(
+    edit message,
+    confidences,
+    budget,
+    Roster(senders),
+    (sender, guess) => {
+      check(sender == expected[calls].sender, "each guess is for the plain decoder's sender")
+      check(guess == expected[calls].message, "each guess for a roster is the plain decoder's")
+      calls += 1
+      false
+    },
+  )
+
+  check(calls == budget, "the candidates use the whole budget")
+  check(outcome == :gave_up(:out_of_budget) and message == received, "it gives up cleanly")
+
+  // Now each sender's checks pass only the last of those guesses, and only its sender's test does.
+  last = expected[budget - 1]
+  for edit sender in senders {
+    sender.checks = ParityChecks(bits, List.filled_by(bits, at => {
+      ParityCheck { positions: [at], is_odd: last.message[at] }
+    }))
+  }
+
+  flips = List.filled_by(bits, at => received[at] != last.message[at]).count(differs => differs)
+  check(
+    decoder.decode_roster(edit message, confidences, budget, Roster(senders), (sender, _) => {
+      sender == last.sender
+    }) == :found(RosterRepair { sender: last.sender, flips, guesses: budget }),
+    "parity checks count every candidate's guesses",
+  )
+  check(message == last.message, "the repair is the one that was planted")
+}
+
 fn main() {
   var rng = random.new(1), decoder = Decoder(130)
   for bits in [20, 47, 48, 49, 100, 128, 129] { compare_each_guess(edit decoder, edit rng, bits) }
@@ -57,4 +109,6 @@ fn main() {
 
   // A short message has no top ranks to jump by, and its sums go past the sieve's greatest.
   for sum in 1..=210 { find_planted_repairs(edit decoder, edit rng, 20, sum) }
+
+  for bits in [20, 100, 129] { compare_each_roster_guess(edit decoder, edit rng, bits) }
 }

@@ -1,6 +1,6 @@
 // A slow and obvious decoder, written from the spec, that shares no code with the real one.
 
-import noiseguess { ParityCheck }
+import noiseguess { ParityCheck, Sender }
 
 // Reads bits from text such as "0110".
 pub fn bits_of(text: Str) -> List<Bool> { text.bytes.map(digit => digit == '1') }
@@ -22,6 +22,51 @@ pub fn guesses(received: [Bool], confidences: [F32], budget: Size) -> List<List<
   }
 
   messages
+}
+
+pub data Guess { sender: Size, message: List<Bool> }
+
+// A sender that may have sent the frame. `free` has its other bits, from the least trusted upward.
+type Candidate { sender: Size, handicap: Int, first_guess: List<Bool>, free: List<Int> }
+
+// Returns a roster's guesses, in order, up to the limit. With no candidate, there are none.
+pub fn roster_guesses(
+  received: [Bool],
+  confidences: [F32],
+  senders: [Sender],
+  limit: Size,
+) -> List<Guess> {
+  var candidates = List<Candidate>(), found = List<Guess>()
+  for place, sender in senders {
+    if as_candidate(sender, place, received, confidences) is some(one) { candidates.push(one) }
+  }
+
+  for score in 0..=received.size * (received.size + 1) {
+    for candidate in candidates {
+      if score < candidate.handicap { continue }
+      for ranks in patterns_of(score - candidate.handicap, candidate.free.size) {
+        if found.size == limit { return found }
+        message = flipped(candidate.first_guess, candidate.free, ranks)
+        found.push(Guess { sender: candidate.sender, message })
+      }
+    }
+  }
+
+  found
+}
+
+fn as_candidate(sender: Sender, place: Size, received: [Bool], confidences: [F32]) -> Candidate? {
+  if sender.bits != received.size { return none }
+  differing = sender.known.filter(bit => received[bit.position] != bit.value)
+  if differing.size > sender.tolerance { return none }
+
+  positions = by_trust(confidences)
+  handicap = differing.sum(bit => 1 + (positions.find(bit.position) else never))
+  free = positions.filter(at => not sender.known.any(bit => bit.position == at))
+  var first_guess = copy received
+  for bit in sender.known { first_guess[bit.position] = bit.value }
+
+  Candidate { sender: place, handicap, first_guess, free }
 }
 
 // Returns the bits' positions, from the least trusted upward.

@@ -2,7 +2,8 @@ import noiseguess {
   Decoder, InputError, KnownBit, ParityCheck, ParityChecks, Roster, RosterError, RosterOutcome,
   RosterRepair, Sender,
 }
-import ./plain { bits_of }
+import random { Rng }
+import ./plain { Guess, bits_of }
 
 // A sender of five bits, with a tolerance of 1, whose messages are known to begin with these.
 fn begins(start: Str) -> Sender {
@@ -141,4 +142,109 @@ test "a message that's guessed for two senders counts twice, even an empty one" 
   var decoder = Decoder(0), bits = bits_of("")
   expect decoder.decode_roster(edit bits, [], 9, Roster([silent, silent]), (place, _) => place == 1)
     == :found(RosterRepair { sender: 1, flips: 0, guesses: 2 })
+}
+
+fn random_bits(edit rng: Rng, bits: Size) -> List<Bool> {
+  List.filled_by(bits, _ => rng.chance(0.5))
+}
+
+// There are only a few values, so that ties are common.
+fn random_confidences(edit rng: Rng, bits: Size) -> List<F32> {
+  values: List<F32> = [-0.0, 0.0, 0.5, 1.0, 1.000001, 2.0, 3.0, F32.infinity()]
+  List.filled_by(bits, _ => values[rng.below(values.size)])
+}
+
+fn random_checks(edit rng: Rng, bits: Size, count: Size) -> List<ParityCheck> {
+  List.filled_by(count, _ => {
+    positions = List.filled_by<Size>(bits, at => at).filter(_ => rng.chance(0.5))
+    ParityCheck { positions, is_odd: rng.chance(0.5) }
+  })
+}
+
+// It usually has the frame's length, and knows anything from none of its bits to all of them.
+fn random_sender(edit rng: Rng, frame: [Bool]) -> Sender {
+  bits = if rng.chance(0.85) { frame.size } else { rng.below(frame.size + 3) }
+  var positions = List.filled_by<Size>(bits, at => at)
+  rng.shuffle(edit positions)
+  known = positions[..rng.below(bits + 1)].map(position => {
+    value = (frame.get(position) else false) != (rng.below(bits) < 2)
+    KnownBit { position, value }
+  })
+
+  Sender { bits, known, tolerance: rng.below(4) }
+}
+
+test "one decoder makes the plain one's guesses, and asks about those that pass" (seed: u16) {
+  var rng = random.new(seed), decoder = Decoder(130)
+  for bits in [rng.below(7), rng.below(7), each(9, 17, 130)] {
+    (frame, confidences) = (random_bits(edit rng, bits), random_confidences(edit rng, bits))
+    var senders = List.filled_by(rng.below(5), _ => random_sender(edit rng, frame))
+    listed = senders.map(sender => random_checks(edit rng, sender.bits, rng.below(3)))
+    for place, checks in listed {
+      if not checks.is_empty() {
+        senders[place].checks = ParityChecks(senders[place].bits, checks)
+      }
+    }
+
+    // The test says yes to one of the guesses that it's asked about, or to none.
+    (budget, refusals) = (rng.below(100), rng.below(40))
+    order = plain.roster_guesses(frame, confidences, senders, budget + 1)
+    passing = order.first_items(budget).filter(it => plain.passes(listed[it.sender], it.message))
+    var message = copy frame, asked = List<Guess>()
+    outcome = decoder.decode_roster(
+      edit message,
+      confidences,
+      budget,
+      Roster(senders),
+      (sender, guess) => {
+        asked.push(Guess { sender, message: copy guess })
+        asked.size > refusals
+      },
+    )
+
+    expect asked == passing.first_items(refusals + 1)
+    if passing.get(refusals) is some(valid) {
+      flips = List.filled_by(bits, at => frame[at] != valid.message[at]).count(differs => differs)
+      guesses = 1 + try order.find(valid)
+      expect outcome == :found(RosterRepair { sender: valid.sender, flips, guesses })
+      expect message == valid.message
+    } else {
+      :gave_up(reason) = outcome else panic("no guess is valid")
+      expect (reason is :unknown_sender) == order.is_empty()
+      expect (reason is :out_of_budget) == (order.size > budget)
+      expect message == frame
+    }
+  }
+}
+
+test "one sender with no known bits gets the answer of the calls without a roster" (seed: u16) {
+  var rng = random.new(seed), decoder = Decoder(130)
+  bits = each(0, 1, 5, 9, 24, 130)
+  (frame, confidences) = (random_bits(edit rng, bits), random_confidences(edit rng, bits))
+  checks = ParityChecks(bits, random_checks(edit rng, bits, rng.below(10)))
+  (budget, has_checks) = (rng.below(600), rng.chance(0.5))
+
+  var expected = copy frame, message = copy frame, sender = Sender { bits, known: [], tolerance: 0 }
+  if has_checks { sender.checks = checks }
+  outcome = decoder.decode_roster(
+    edit message,
+    confidences,
+    budget,
+    Roster([sender]),
+    (_, guess) => { has_checks or checks.accepts(guess) },
+  )
+
+  alone = if has_checks {
+    decoder.decode_linear(edit expected, confidences, budget, checks)
+  } else {
+    decoder.decode(edit expected, confidences, budget, guess => checks.accepts(guess))
+  }
+
+  expect message == expected
+  match alone {
+    :found(repair) => expect outcome
+      == :found(RosterRepair { sender: 0, flips: repair.flips, guesses: repair.guesses })
+    :gave_up(:out_of_budget) => expect outcome == :gave_up(:out_of_budget)
+    :gave_up(:no_valid_message) => expect outcome == :gave_up(:no_valid_message)
+  }
 }
