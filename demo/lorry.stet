@@ -1,7 +1,7 @@
 // Simulates a lorry's tyre sensors, the noisy air around them, and one receiver that hears them
 // all.
 
-import noiseguess { Decoder, Outcome, ParityChecks }
+import noiseguess { Decoder, KnownBit, Outcome, ParityChecks, Roster, RosterOutcome, Sender }
 import parallel
 import random { Rng }
 import ./codes { Code }
@@ -17,10 +17,19 @@ pub table Wheel | title: Str    | code: Code | distance: F32 | kilopascals: Int 
   rear_right    | "rear right"  | :residue   | 1.1           | 540
 }
 
+inline fn Wheel.id(self) -> u64 { 0x7e5_1000 + u64(Int(self)) }
+
 // The noise's standard deviation, where a bit is sent as +1 or -1. At 100, no signal is left.
 pub type Noise = F32 where 0.0 <= it <= 100.0
 
-pub data Settings { messages: Size, noise: Noise, budget: Size, seed: Int, uses_checks: Bool }
+pub data Settings {
+  messages: Size,
+  noise: Noise,
+  budget: Size,
+  seed: Int,
+  uses_checks: Bool,
+  uses_roster: Bool = false,  // With a roster, the receiver isn't told which wheel is sending.
+}
 
 // What became of one wheel's messages. Each is counted as exactly one of the first four.
 pub data Tally {
@@ -93,6 +102,7 @@ const max_bits = 104
 type Drive {
   settings: Settings,
   checks: List<ParityChecks?>,
+  roster: Roster?,
   decoder: Decoder,
   tallies: List<Tally>,
   turn: Size = 0,
@@ -113,8 +123,21 @@ fn Drive.new(settings: Settings) -> Drive {
 
   checks =
     Wheel.all.map(wheel => if settings.uses_checks { wheel.code.parity_checks() } else { none })
+  roster: Roster? = if settings.uses_roster { roster_of_wheels(checks) } else { none }
   tallies = List.filled(Wheel.all.size, Tally {})
-  Drive { settings, checks, decoder: Decoder(max_bits), tallies }
+  Drive { settings, checks, roster, decoder: Decoder(max_bits), tallies }
+}
+
+// Lists the wheels in order, each with its id known. `checks` has an item for each.
+fn roster_of_wheels(checks: [ParityChecks?]) -> Roster {
+  senders = Wheel.all.map(wheel => {
+    var id = [false; 32]
+    codes.write_number(edit id, wheel.id())
+    known = List.filled_by(id.size, position => KnownBit { position, value: id[position] })
+    Sender { bits: wheel.code.bits(), known, tolerance: 6, checks: checks[Int(wheel)] }
+  })
+
+  Roster(senders) catch e { panic("the wheels make a good roster, but {e}") }
 }
 
 // Takes turns until the tape or the drive ends.
@@ -136,11 +159,12 @@ simd fn Drive.take_turn(edit self, edit player: Player, tape: Tape) {
   spec before = (old @tallies)[index]
   claim if succeeds { @turn == old @turn + 1 }
   claim every other in 0..@tallies.size {
-    other == index or @tallies[other] == (old @tallies)[other]
+    other == index or is_untouched((old @tallies)[other], @tallies[other], has_named(other))
   }
 
   claim if succeeds {
-    is_counted(before, @tallies[index], has_given_up(), @heard[..length] == @sent[..length])
+    is_as_sent = @heard[..length] == @sent[..length] and not has_named_another(index)
+    is_counted(before, @tallies[index], has_given_up(), is_as_sent)
   }
 
   wheel = Wheel.all[@turn % Wheel.all.size]
@@ -152,24 +176,59 @@ simd fn Drive.take_turn(edit self, edit player: Player, tape: Tape) {
 
   edit heard = @heard[..bits]
   confidences = @confidences[..bits]
-  outcome = if @checks[Int(wheel)] is some(checks) {
-    @decoder.decode_linear(edit heard, confidences, @settings.budget, checks)
+  if @roster is some(roster) {
+    outcome = @decoder.decode_roster(
+      edit heard,
+      confidences,
+      @settings.budget,
+      roster,
+      (sender, guess) => {
+        @checks[sender] is not none or Wheel.all[sender].code.is_valid(guess)
+      },
+    )
+
+    @tallies[Int(wheel)].record(judge_named(outcome, wheel, @sent[..bits], heard))
+    if outcome is :found(repair) { @tallies[repair.sender].last_pressure = pressure_in(heard) }
   } else {
-    @decoder.decode(edit heard, confidences, @settings.budget, guess => code.is_valid(guess))
+    outcome = if @checks[Int(wheel)] is some(checks) {
+      @decoder.decode_linear(edit heard, confidences, @settings.budget, checks)
+    } else {
+      @decoder.decode(edit heard, confidences, @settings.budget, guess => code.is_valid(guess))
+    }
+
+    edit tally = @tallies[Int(wheel)]
+    tally.record(judge(outcome, @sent[..bits], heard))
+    if outcome is :found(_) { tally.last_pressure = pressure_in(heard) }
   }
 
-  edit tally = @tallies[Int(wheel)]
-  tally.record(judge(outcome, @sent[..bits], heard))
-  if outcome is :found(_) { tally.last_pressure = pressure_in(heard) }
   @turn += 1
 }
 
 spec fn has_given_up() -> Bool {
-  Decoder.decode returned :gave_up(_) or Decoder.decode_linear returned :gave_up(_)
+  Decoder.decode returned :gave_up(_)
+    or Decoder.decode_linear returned :gave_up(_)
+    or Decoder.decode_roster returned :gave_up(_)
+}
+
+spec fn has_named(index: Int) -> Bool {
+  any Decoder.decode_roster returned outcome {
+    outcome is :found(repair) and repair.sender == index
+  }
+}
+
+spec fn has_named_another(index: Int) -> Bool {
+  any Decoder.decode_roster returned outcome {
+    outcome is :found(repair) and repair.sender != index
+  }
+}
+
+// A wheel that didn't send keeps its counts, and its pressure too unless the decoder named it.
+spec fn is_untouched(before: Tally, after: Tally, is_named: Bool) -> Bool {
+  after == if is_named { Tally { ..before, last_pressure: after.last_pressure } } else { before }
 }
 
 // One count has gone up by one. If the decoder found a message, that's a success if the receiver
-// has just the bits that were sent, and `wrong` if it doesn't.
+// has the right wheel and just the bits that were sent, and `wrong` if it doesn't.
 spec fn is_counted(before: Tally, after: Tally, gave_up: Bool, is_as_sent: Bool) -> Bool {
   successes = after.intact + after.repaired - before.intact - before.repaired
   added = (successes, after.wrong - before.wrong, after.gave_up - before.gave_up)
@@ -179,13 +238,12 @@ spec fn is_counted(before: Tally, after: Tally, gave_up: Bool, is_as_sent: Bool)
 // The data is the sensor's id in 32 bits, a count in 16, the pressure in 16, and then a byte each
 // for the temperature and the battery.
 inline fn write_reading(edit message: [Bool], wheel: Wheel, sequence: Size, edit rng: Rng) {
-  id = 0x7e5_1000 + u64(Int(wheel))
   kilopascals = u16(wheel.kilopascals + rng.between(-4, 4))
   celsius = u8(rng.between(35, 60))
   battery_percent = u8(rng.between(88, 92))
 
   // The 80 bits are written as the last 64, and then the first 64.
-  first = (id << 32) | (u64(u16.wrap(sequence)) << 16) | u64(kilopascals)
+  first = (wheel.id() << 32) | (u64(u16.wrap(sequence)) << 16) | u64(kilopascals)
   last = (first <<% 16) | (u64(celsius) << 8) | u64(battery_percent)
   codes.write_64(edit message[16..80], last)
   codes.write_64(edit message[..64], first)
@@ -220,6 +278,19 @@ fn judge(outcome: Outcome, sent: [Bool], decoded: [Bool]) -> Verdict {
   match outcome {
     :gave_up(_) => :gave_up
     :found(_) if decoded != sent => :wrong
+    :found(repair) => if repair.flips == 0 { :intact } else { :repaired }
+  }
+}
+
+// The same, when the decoder had to name the wheel too.
+fn judge_named(outcome: RosterOutcome, wheel: Wheel, sent: [Bool], decoded: [Bool]) -> Verdict {
+  claim (result is :gave_up) == (outcome is :gave_up(_))
+  claim (result is :intact | :repaired)
+    == (outcome is :found(repair) and repair.sender == Int(wheel) and decoded == sent)
+
+  match outcome {
+    :gave_up(_) => :gave_up
+    :found(repair) if repair.sender != Int(wheel) or decoded != sent => :wrong
     :found(repair) => if repair.flips == 0 { :intact } else { :repaired }
   }
 }

@@ -1,4 +1,4 @@
-import noiseguess { Repair }
+import noiseguess { Repair, RosterRepair }
 
 const mild = Settings { messages: 300, noise: 0.4, budget: 300, seed: 1, uses_checks: true }
 
@@ -25,13 +25,30 @@ test "in pure noise, a weak code gives wrong messages and a strong one gives up"
 }
 
 test "parity checks don't change what becomes of any wheel's messages" (seed: u8) {
-  settings = Settings { ..mild, messages: 12, noise: 0.55, budget: 100, seed }
+  settings = Settings {
+    ..mild,
+    messages: 12,
+    noise: 0.55,
+    budget: 100,
+    seed,
+    uses_roster: each(false, true),
+  }
+
   expect simulate_drive(settings) == simulate_drive(Settings { ..settings, uses_checks: false })
+}
+
+fn plain_roster() -> Roster {
+  Roster(Wheel.all.map(wheel => {
+    id = (0x7e5_1000 + Int(wheel)).to_radix(2, 32)
+    known = List.filled_by(32, position => KnownBit { position, value: id[position] == '1' })
+    Sender { bits: wheel.code.bits(), known, tolerance: 6 }
+  }))
 }
 
 // The whole simulation a bit at a time, with every number drawn from the generator as it's needed.
 fn plain_drive(settings: Settings) -> List<Tally> {
   var decoder = Decoder(128), rng = random.new(settings.seed), tallies = List.filled(6, Tally {})
+  roster = plain_roster()
   for turn in 0..settings.messages {
     wheel = Wheel.all[turn % 6]
     var sent = List.filled(wheel.code.bits(), false)
@@ -46,6 +63,23 @@ fn plain_drive(settings: Settings) -> List<Tally> {
     levels = sent.map(bit => F32(2 * Int(bit) - 1) + noise * F32(rng.normal()))
     var heard = levels.map(level => level > 0.0)
     confidences = levels.map(level => level.abs())
+    if settings.uses_roster {
+      named = decoder.decode_roster(
+        edit heard,
+        confidences,
+        settings.budget,
+        roster,
+        (sender, m) => { Wheel.all[sender].code.is_valid(m) },
+      )
+
+      tallies[turn % 6].record(judge_named(named, wheel, sent, heard))
+      if named is :found(repair) {
+        tallies[repair.sender].last_pressure = codes.read_number(heard[48..64])
+      }
+
+      continue
+    }
+
     outcome = decoder.decode(edit heard, confidences, settings.budget, m => wheel.code.is_valid(m))
     tallies[turn % 6].record(judge(outcome, sent, heard))
     if outcome is :found(_) {
@@ -57,18 +91,50 @@ fn plain_drive(settings: Settings) -> List<Tally> {
 }
 
 test "a drive goes just as the plain simulation's does" (seed: Int) {
-  settings = Settings { ..mild, messages: 30, noise: 0.5, budget: 20, seed }
+  settings = Settings {
+    ..mild,
+    messages: 30,
+    noise: 0.5,
+    budget: 20,
+    seed,
+    uses_roster: each(false, true),
+  }
+
   expect simulate_drive(settings) == plain_drive(settings)
 }
 
 test "tapes of noise don't change a drive" {
-  settings = Settings { ..mild, messages: 200, budget: 10, seed: each(0, 1, -5) }
+  settings = Settings {
+    ..mild,
+    messages: 200,
+    budget: 10,
+    seed: each(0, 1, -5),
+    uses_roster: each(false, true),
+  }
+
   expect drive_with_tapes(settings, each(1, 2)) == plain_drive(settings)
 }
 
 test "a wrong message is counted as wrong, even if it arrived valid" {
   flips = each(0, 2)
   expect judge(:found(Repair { flips, guesses: 1 }), [true, true], [false, false]) == :wrong
+}
+
+test "the right bits are counted as wrong if the decoder named another wheel" {
+  outcome = RosterOutcome.found(RosterRepair { sender: 2, flips: each(0, 2), guesses: 1 })
+  expect judge_named(outcome, :drive_right, [true], [true]) == :wrong
+  expect judge_named(outcome, :drive_left, [true], [false]) == :wrong
+  expect judge_named(outcome, :drive_left, [true], [true]) is :intact | :repaired
+}
+
+// This roster takes anything of the first wheel's length to be from the second.
+test "a message counts under the wheel that sent it, and shows on the one that was named" {
+  var drive = Drive(Settings { ..mild, noise: 0.0, uses_roster: true }), player = Player(1)
+  anyone = Sender { bits: 88, known: [], tolerance: 0 }
+  drive.roster = Roster([Sender { ..anyone, bits: 0 }, anyone])
+  drive.take_turn(edit player, Tape(0))
+  expect drive.tallies[0] == Tally { wrong: 1 }
+  expect drive.tallies[1].sent() == 0 and 846 <= (try drive.tallies[1].last_pressure) <= 854
 }
 
 // A level crosses 0 when the noise is over 2 standard deviations, which it is 2.275% of the time.

@@ -11,15 +11,24 @@ data Options {
   budget: Size = 10_000,     // the most guesses for one message
   seed: Int = 1,             // the same seed gives the same drive
   no_checks: Bool,           // use each code's plain test, and not its parity checks
+  roster: Bool,              // don't tell the receiver which wheel sent each message
 }
 
 Options is cli.Cli {}
 
 fn main() -> u8 {
   options = cli.read<Options>("lorry") catch e { return cli.report(e) }
-  Options { messages, noise, budget, seed, no_checks } = options
-  tallies =
-    lorry.simulate_drive(Settings { messages, noise, budget, seed, uses_checks: not no_checks })
+  Options { messages, noise, budget, seed, no_checks, roster } = options
+  settings = Settings {
+    messages,
+    noise,
+    budget,
+    seed,
+    uses_checks: not no_checks,
+    uses_roster: roster,
+  }
+
+  tallies = lorry.simulate_drive(settings)
   Console.print(report(tallies).trim_end())
   0
 }

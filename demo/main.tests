@@ -26,6 +26,23 @@ test "the options reach the simulation" {
   expect code == 0 and text == report(lorry.simulate_drive(settings))
 }
 
+test "with a roster and no noise, every message is intact" {
+  (code, text) = run(["--roster", "--noise", "0", "--messages", "600"])
+  expect code == 0
+  for row in text.lines()[1..=6] { expect row.contains("100     100         0      0        0") }
+}
+
+test "the options reach a simulation with a roster" {
+  var arguments: List<Text> = [
+    "--messages=24", "--noise=0.6", "--budget=20", "--seed=9", "--roster",
+  ]
+  if each(false, true) { arguments.push("--no-checks") }
+  told = Settings { messages: 24, noise: 0.6, budget: 20, seed: 9, uses_checks: true }
+  (code, text) = run(arguments)
+  expect code == 0 and text == report(lorry.simulate_drive(Settings { ..told, uses_roster: true }))
+  expect text != report(lorry.simulate_drive(told))
+}
+
 test "a number that's out of range is refused" {
   expect run([each("--noise=-1", "--noise=nan", "--budget=-1", "--messages=-1")]) == (2, "")
 }
