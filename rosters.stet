@@ -40,31 +40,32 @@ pub spec fn Sender.is_well_formed(self) -> Bool {
   }
 }
 
-// A sender as a roster keeps it. `known` has an item for each bit of its messages, and a bit that
-// isn't known is called free.
+// A sender as a roster keeps it. The lists have an item for each bit of its messages, so that a
+// frame can be compared with them many bits at a time. A bit that isn't known is called free.
 pub type Member {
-  pub readonly known: List<Bool?>,
+  pub readonly is_known: List<Bool>,
+  pub readonly values: List<Bool>,
   pub readonly free_bits: Size,
   pub readonly tolerance: Size,
   pub readonly checks: ParityChecks?,
-}
-  claim @free_bits == @known.count(value => value is none)
-  claim if @checks is some(code) { code.bits == @known.size }
+} where values.size == is_known.size
+  claim @free_bits == @is_known.count(is_known => not is_known)
+  claim if @checks is some(code) { code.bits == @values.size }
 
 // It has the sender's length, tolerance and checks, and just the known bits that were listed.
 pub spec fn Member.stands_for(self, sender: Sender) -> Bool {
-  @known.size == sender.bits
+  @values.size == sender.bits
     and @tolerance == sender.tolerance
     and identical(@checks, sender.checks)
-    and has_just(@known, sender.known)
+    and has_just(@is_known, @values, sender.known)
 }
 
-spec fn has_just(known: [Bool?], listed: [KnownBit]) -> Bool {
+spec fn has_just(is_known: [Bool], values: [Bool], listed: [KnownBit]) -> Bool {
   (every bit in listed {
-    bit.position < known.size and known[bit.position] == bit.value
+    is_known.get(bit.position) == true and values.get(bit.position) == bit.value
   })
-    and every at in 0..known.size {
-      known[at] is none or any bit in listed { bit.position == at }
+    and every at in 0..is_known.size {
+      not is_known[at] or any bit in listed { bit.position == at }
     }
 }
 
@@ -89,19 +90,20 @@ fn Member.new(sender: Sender, place: Size) -> Member fails RosterError {
   claim succeeds == sender.is_well_formed()
   claim if succeeds { result.stands_for(sender) }
 
-  var known = List.filled<Bool?>(sender.bits, none)
+  var is_known = List.filled(sender.bits, false), values = List.filled(sender.bits, false)
   for bit in sender.known {
-    if bit.position >= known.size { fail :outside_message(place, bit.position) }
-    if known[bit.position] is not none { fail :repeated_position(place, bit.position) }
-    known[bit.position] = bit.value
+    if bit.position >= sender.bits { fail :outside_message(place, bit.position) }
+    if is_known[bit.position] { fail :repeated_position(place, bit.position) }
+    is_known[bit.position] = true
+    values[bit.position] = bit.value
   }
 
   if sender.checks is some(code) and code.bits != sender.bits {
     fail :wrong_length_for_code(place, sender.bits, code.bits)
   }
 
-  free_bits = known.count(value => value is none)
-  Member { known, free_bits, tolerance: sender.tolerance, checks: sender.checks }
+  free_bits = is_known.count(known => not known)
+  Member { is_known, values, free_bits, tolerance: sender.tolerance, checks: sender.checks }
 }
 
 // A handicap plus a pattern's sum. For a long enough frame, that wouldn't fit in an Int.
@@ -112,25 +114,31 @@ pub const no_score = i128.max_value()
 
 // The positions of a sender's free bits, from the least trusted upward.
 pub spec fn Member.free_by_trust(self, confidences: [F32]) -> List<Int> {
-  by_trust(confidences).filter(at => 0 <= at < @known.size and @known[at] is none)
+  by_trust(confidences).filter(at => @is_known.get(at) == false)
+}
+
+inline fn Member.differs(self, position: Size, bit: Bool) -> Bool {
+  require position < @values.size
+
+  @is_known[position] & (@values[position] != bit)
 }
 
 // Returns true if the frame has this sender's length, and few enough of its known bits differ.
 internal simd fn Member.is_candidate(self, frame: [Bool]) -> Bool {
-  if frame.size != @known.size { return false }
+  if frame.size != @values.size { return false }
   var differing = 0
-  for at, value in @known { differing += Int(value == (not frame[at])) }
+  for at, bit in frame { differing += Int(@differs(at, bit)) }
 
   differing <= @tolerance
 }
 
 // The sum of the ranks of the known bits that arrived different.
 internal simd fn Member.handicap(self, frame: [Bool], confidences: [F32]) -> Score {
-  proved require frame.size == @known.size and confidences.size == frame.size
+  require frame.size == @values.size and confidences.size == frame.size
 
   var sum: Score = 0
-  for at, value in @known {
-    if value == (not frame[at]) { sum += ranking.count_rank(confidences, at) }
+  for at, bit in frame {
+    if @differs(at, bit) { sum += ranking.count_rank(confidences, at) }
   }
 
   sum
@@ -141,7 +149,7 @@ internal fn Member.top_sum(self) -> Score { i128(@free_bits) * i128(@free_bits +
 
 // Writes the first guess, which is the frame with its known bits put right.
 internal simd fn Member.write_first_guess(self, frame: [Bool], edit attempt: [Bool]) {
-  proved require frame.size == @known.size and attempt.size == frame.size
+  require frame.size == @values.size and attempt.size == frame.size
 
-  for at, value in @known { attempt[at] = value else frame[at] }
+  for at, bit in frame { attempt[at] = bit != @differs(at, bit) }
 }

@@ -117,7 +117,7 @@ simd fn Decoder.rank_free_bits(edit self, member: Member, count: Size, confidenc
     if seen == @ranking.ranked { _ = @ranking.rank_next(confidences) }
     position = @ranking.so_far()[seen]
     seen += 1
-    if member.known[position] is not none { continue }
+    if member.is_known[position] { continue }
 
     @free_positions[found] = position
     @columns[found] = column_at(member.checks, position)

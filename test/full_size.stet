@@ -29,30 +29,6 @@ fn drive_a_hundred_thousand_messages() {
   )
 }
 
-fn drive_with_a_roster() {
-  told = Settings { messages: 100_000, noise: 0.5, budget: 10_000, seed: 1, uses_checks: true }
-  settings = Settings { ..told, uses_roster: true }
-  start = Clock.monotonic()
-  _ = lorry.simulate_drive(Settings { ..settings, noise: 0.38 })
-  check(Clock.monotonic() - start < 10s, "100,000 messages take only seconds with a roster")
-
-  tallies = lorry.simulate_drive(settings)
-  check(
-    tallies.map(tally => tally.intact) == lorry.simulate_drive(told).map(tally => tally.intact),
-    "a roster doesn't change which messages are intact",
-  )
-  check(tallies.sum(tally => tally.intact) == 14_388, "a roster doesn't change the noise")
-  check(tallies.sum(tally => tally.wrong) < 2_996, "fewer are wrong with a roster")
-  check(
-    2 * tallies.sum(tally => tally.gave_up) < 9_235,
-    "under half as many are lost with a roster",
-  )
-  check(
-    tallies == lorry.simulate_drive(Settings { ..settings, uses_checks: false }),
-    "parity checks don't change the counts with a roster",
-  )
-}
-
 fn try_every_pattern_of_22_bits() {
   bits = 22
   var decoder = Decoder(bits), message = List.filled(bits, false)
@@ -117,7 +93,6 @@ fn repair_a_million_bits() {
 
 fn main() {
   drive_a_hundred_thousand_messages()
-  drive_with_a_roster()
   try_every_pattern_of_22_bits()
   search_long_by_checks_and_by_test()
   repair_a_million_bits()

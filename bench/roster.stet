@@ -1,0 +1,57 @@
+// Times a search as the roster grows. Each sender has 100 bits, a known id in the first 32, and 40
+// random checks. The frames are the last sender's, with three doubtful bits flipped.
+
+import noiseguess { Decoder, KnownBit, ParityCheck, ParityChecks, Roster, Sender }
+import random { Rng }
+
+const bits = 100
+
+// Ids that count upward are so alike that most senders are candidates. Random ones seldom are.
+table Load | senders: Size | counts_up: Bool | frames: Size {
+  few      | 6             | true            | 20_000
+  alike    | 1_000         | true            | 200
+  unlike   | 10_000        | false           | 200
+}
+
+fn sender_of(sent: [Bool], edit rng: Rng) -> Sender {
+  checks = ParityChecks(bits, List.filled_by(40, _ => {
+    positions = List.filled_by<Size>(bits, at => at).filter(_ => rng.chance(0.5))
+    ParityCheck { is_odd: positions.count(at => sent[at]) % 2 == 1, positions }
+  }))
+
+  known = List.filled_by(32, position => KnownBit { position, value: sent[position] })
+  Sender { bits, known, tolerance: 6, checks }
+}
+
+fn time(load: Load) {
+  var rng = random.new(1), sent = List<Bool>(), senders = List<Sender>()
+  for place in 0..load.senders {
+    sent = List.filled_by(bits, at => {
+      if load.counts_up and at < 32 { (place >> at) % 2 == 1 } else { rng.chance(0.5) }
+    })
+
+    senders.push(sender_of(sent, edit rng))
+  }
+
+  roster = Roster(senders)
+  var decoder = Decoder(bits), taken = 0s, found = 0
+  for _ in 0..load.frames {
+    var frame = copy sent, confidences = List.filled_by(bits, _ => F32(rng.float()))
+    for _ in 0..3 {
+      at = rng.below(bits)
+      frame[at] = not sent[at]
+      confidences[at] = F32(0.08 * rng.float())
+    }
+
+    start = Clock.monotonic()
+    outcome = decoder.decode_roster(edit frame, confidences, 10_000, roster, (_, _) => true)
+    taken += Clock.monotonic() - start
+    found += Int(outcome is :found(_))
+  }
+
+  Console.print("{load.name}: {taken / load.frames} a frame, and {found} of {load.frames} found")
+}
+
+fn main() {
+  for load in Load.all { time(load) }
+}
