@@ -264,23 +264,12 @@ pub spec fn is_true_report(
   confidences: [F32],
   budget: Int,
 ) -> Bool {
-  is_report_among(outcome, message, received, by_trust(confidences), budget)
-}
-
-// The same, if only the bits at these positions may be flipped.
-spec fn is_report_among(
-  outcome: Outcome,
-  message: [Bool],
-  received: [Bool],
-  positions: [Int],
-  budget: Int,
-) -> Bool {
   match outcome {
-    :found(repair) => 1 <= repair.guesses <= min(budget, pattern_count(positions.size))
-      and message == guess_among(received, positions, repair.guesses - 1)
+    :found(repair) => 1 <= repair.guesses <= min(budget, pattern_count(received.size))
+      and message == guess_at(received, confidences, repair.guesses - 1)
       and repair.flips == distance(received, message)
     :gave_up(reason) =>
-      message == received and (reason is :out_of_budget) == (budget < pattern_count(positions.size))
+      message == received and (reason is :out_of_budget) == (budget < pattern_count(received.size))
   }
 }
 

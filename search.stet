@@ -307,62 +307,69 @@ inline fn finish_sum(
   is_valid: fn([Bool]) -> Bool,
 ) -> Outcome? {
   spec received = old message
-  spec start = old guesses
+  spec start = (old cursor).turn()
+  spec others = old guesses - start  // With a roster, these guesses were other senders'.
   spec bits = positions.size
+  spec end = first_turn(old cursor.sum + 1, bits)
   proved require are_ranked(ranked, positions, received.size)
     and ranked.size == min(cursor.sum, bits)
   proved require are_columns(columns, checks, positions, ranked.size)
   proved require cursor.top_rank == bits <= columns.size
   proved require is_syndrome(syndrome, checks, received) and cursor.sum < patterns.max_sum
-  proved require guesses == cursor.turn() and (checks is not none or guesses <= budget)
+  proved require guesses >= cursor.turn() and (checks is not none or guesses <= budget)
   claim if result is some(:found(_)) { is_valid(message) }
   claim if result is some(:found(_)) { passes(checks, message) }
-  claim if result is some(outcome) {
-    is_report_among(outcome, message, received, positions, budget)
+  claim if result is some(:found(repair)) {
+    old guesses < repair.guesses <= min(budget, others + end)
+      and message == guess_among(received, positions, repair.guesses - others - 1)
+      and repair.flips == distance(received, message)
   } else {
-    message == received and guesses == first_turn(old cursor.sum + 1, bits) <= budget
+    message == received
   }
 
+  claim if result is some(:gave_up(reason)) { reason is :out_of_budget and budget < others + end }
+  claim if result is none { guesses == others + end <= budget }
   claim are_invalid(
     start,
-    misses_or(guesses, result, bits, budget),
+    misses_or(guesses, result, budget) - others,
     received,
     positions,
     checks,
     is_valid,
   )
   claim before ask(attempt, _) {
-    may_ask(attempt, start + ask.calls.size, received, positions, checks, budget)
+    may_ask(attempt, start + ask.calls.size, received, positions, checks, budget - others)
   }
 
-  claim checks is none or result is not none or start + ask.calls.size <= guesses
+  claim checks is none or result is not none or old guesses + ask.calls.size <= guesses
   claim if checks is none {
-    start + ask.calls.size
-      == misses_or(guesses, result, bits, budget) + Int(result is some(:found(_)))
+    old guesses + ask.calls.size
+      == misses_or(guesses, result, budget) + Int(result is some(:found(_)))
   }
 
   sum = cursor.sum
   while cursor.sum == sum {
     invariant message == received and cursor.top_rank == bits
-    invariant guesses == cursor.turn() and (checks is not none or guesses <= budget)
-    invariant are_counted(start + ask.calls.size, guesses, checks)
+    invariant guesses == others + cursor.turn() and (checks is not none or guesses <= budget)
+    invariant are_counted(old guesses + ask.calls.size, guesses, checks)
 
     // Each guess so far was tested and turned down, or was known to fail the checks.
-    invariant are_invalid(start, guesses, received, positions, checks, is_valid)
+    invariant are_invalid(start, cursor.turn(), received, positions, checks, is_valid)
     decreases max(budget - guesses, 0)
 
     proof patterns.is_on_its_turn(cursor)
     if guesses >= budget { return Outcome.gave_up(:out_of_budget) }
 
     // The pattern that this stops at is a guess too, so the budget has to have room for it.
+    spec turn = cursor.turn()
     skipped = cursor.skip_misses(syndrome, columns, budget - guesses - 1)
     proof patterns.is_on_its_turn(cursor)
-    proof misses_fail(guesses, guesses + skipped, sum, columns, checks, received, positions)
-    proof effect_decides(guesses + skipped, sum, columns, checks, received, positions)
+    proof misses_fail(turn, turn + skipped, sum, columns, checks, received, positions)
+    proof effect_decides(turn + skipped, sum, columns, checks, received, positions)
     guesses += skipped + 1
     if cursor.syndrome_after(syndrome, columns) == 0 {
       flip(edit message, cursor.ranks(), ranked, positions)
-      prove message == guess_among(received, positions, guesses - 1)
+      prove message == guess_among(received, positions, turn + skipped)
       if passes_later(checks, message) and ask(message, is_valid) {
         return Outcome.found(Repair { flips: cursor.ranks().size, guesses })
       }
@@ -389,6 +396,7 @@ simd fn Decoder.begin_sum(
   syndrome: u32,
 ) -> Sifted {
   proved require sum >= 1 and @is_searching(message, confidences, checks, sum - 1)
+  proved require fits(checks, message)
   claim @is_searching(message, confidences, checks, sum)
   claim sieve.is_verdict(result, sum, message.size, syndrome, @columns)
   claim checks is not none or result is :undecided

@@ -75,8 +75,10 @@ spec fn are_invalid(
   }
 }
 
-spec fn misses_or(guesses: Int, outcome: Outcome?, bits: Int, budget: Int) -> Int {
-  if outcome is some(ending) { misses(ending, bits, budget) } else { guesses }
+// Partway through a search, only the budget can be a reason to give up.
+spec fn misses_or(guesses: Int, outcome: Outcome?, budget: Int) -> Int {
+  if outcome is some(:found(repair)) { return repair.guesses - 1 }
+  if outcome is none { guesses } else { budget }
 }
 
 spec fn Decoder.is_ranking(self, received: [Bool], confidences: [F32]) -> Bool {
@@ -201,7 +203,7 @@ proof fn extends_syndrome(
 ) {
   require sum <= min(positions.size, listed.top_sum), 0 < turn < first_turn(sum + 1, listed.top_sum)
   require listed.is_extension(extension, turn), are_positions(positions, received.size)
-  require messages.are_columns(columns, checks, positions, sum)
+  require messages.are_columns(columns, checks, positions, sum), received.size == checks.bits
   claim extension.rank <= sum
     and parity.first_failed(checks, guess_among(received, positions, turn))
       == parity.first_failed(checks, guess_among(received, positions, extension.parent))
