@@ -105,14 +105,25 @@ pub inline fn Ranking.so_far(self) -> [Size] { @positions[..@ranked] }
 
 // Returns one bit's rank in a single pass, however high it is.
 internal simd fn count_rank(confidences: [F32], position: Size) -> Size {
-  proved require position < confidences.size
+  require position < confidences.size
+  claim result == rank_of(confidences, position)
 
   key = confidences[position].abs().bits()
-  var rank = 1
-  for confidence in confidences[..position] { rank += Int(confidence.abs().bits() <= key) }
-  for confidence in confidences[position..] { rank += Int(confidence.abs().bits() < key) }
+  var below = 0
+  for at, confidence in confidences[..position] {
+    invariant below == count_below(confidences, position, at)
 
-  rank
+    below += Int(confidence.abs().bits() <= key)
+  }
+
+  for at, confidence in confidences[position..] {
+    invariant below == count_below(confidences, position, position + at)
+
+    below += Int(confidence.abs().bits() < key)
+  }
+
+  proof rank_is_a_count(confidences, position)
+  below + 1
 }
 
 // Returns the next position if the rough keys can tell it, and otherwise leaves the exact ones

@@ -1,9 +1,14 @@
 // The senders that a receiver knows, and what it knows of each one's messages.
 
+part proofs/rosters
+
 must not panic
 
+import ./lineups { Candidate }
+import ./messages { guess_among }
+import ./order
 import ./parity { ParityChecks }
-import ./ranking { by_trust }
+import ./ranking { are_positions, by_trust, rank_of }
 
 // A bit that's the same in all of a sender's messages, such as one of its id's.
 pub data KnownBit { position: Size, value: Bool }
@@ -48,7 +53,7 @@ pub type Member {
   pub readonly free_bits: Size,
   pub readonly tolerance: Size,
   pub readonly checks: ParityChecks?,
-} where values.size == is_known.size
+} where free_bits <= values.size == is_known.size
   claim @free_bits == @is_known.count(is_known => not is_known)
   claim if @checks is some(code) { code.bits == @values.size }
 
@@ -112,9 +117,81 @@ pub type Score = i128
 // This is above every score.
 pub const no_score = i128.max_value()
 
+// A known bit that arrived different.
+pub spec fn Member.differs_at(self, frame: [Bool], at: Int) -> Bool {
+  0 <= at < min(frame.size, @values.size) and @is_known[at] and frame[at] != @values[at]
+}
+
+// The message has this sender's length and all of its known bits.
+pub spec fn Member.agrees_with(self, message: [Bool]) -> Bool {
+  message.size == @values.size and every at in 0..message.size { not @differs_at(message, at) }
+}
+
+// The frame has this sender's length, and few enough of its known bits differ.
+pub spec fn Member.tolerates(self, frame: [Bool]) -> Bool {
+  frame.size == @values.size and @count_differing(frame, frame.size) <= @tolerance
+}
+
+// How many known bits differ, of those before `end`.
+spec fn Member.count_differing(self, frame: [Bool], end: Int) -> Int {
+  claim 0 <= result <= max(end, 0)
+
+  if end <= 0 {
+    0
+  } else {
+    @count_differing(frame, end - 1) + Int(@differs_at(frame, end - 1))
+  }
+}
+
+// The sum of those bits' ranks, among all of the frame's.
+spec fn Member.sum_differing(self, frame: [Bool], confidences: [F32], end: Int) -> Int {
+  claim result >= 0
+
+  if end <= 0 { return 0 }
+  earlier = @sum_differing(frame, confidences, end - 1)
+  if @differs_at(frame, end - 1) { earlier + rank_of(confidences, end - 1) } else { earlier }
+}
+
+pub spec fn Member.as_candidate(self, frame: [Bool], confidences: [F32]) -> Candidate? {
+  if not @tolerates(frame) { return none }
+  Candidate { handicap: @sum_differing(frame, confidences, frame.size), free_bits: @free_bits }
+}
+
+pub spec fn lineup_of(members: [Member], frame: [Bool], confidences: [F32]) -> List<Candidate?> {
+  opaque
+
+  claim result.size == members.size
+  claim every place in 0..members.size {
+    result[place] == members[place].as_candidate(frame, confidences)
+  }
+
+  members.map(member => member.as_candidate(frame, confidences))
+}
+
 // The positions of a sender's free bits, from the least trusted upward.
 pub spec fn Member.free_by_trust(self, confidences: [F32]) -> List<Int> {
-  by_trust(confidences).filter(at => @is_known.get(at) == false)
+  opaque
+
+  @free_among(by_trust(confidences))
+}
+
+pub spec fn Member.free_among(self, positions: [Int]) -> List<Int> {
+  positions.filter(at => @is_known.get(at) == false)
+}
+
+// The frame, with its known bits put right.
+pub spec fn Member.first_guess(self, frame: [Bool]) -> List<Bool> {
+  opaque
+
+  claim result.size == frame.size
+  claim every at in 0..frame.size { result[at] == (frame[at] != @differs_at(frame, at)) }
+
+  range_list(0, frame.size).map(at => (frame.get(at) else false) != @differs_at(frame, at))
+}
+
+// The guess whose turn this is, among this sender's own.
+pub spec fn Member.guess_at(self, frame: [Bool], confidences: [F32], own_turn: Int) -> List<Bool> {
+  guess_among(@first_guess(frame), @free_by_trust(confidences), own_turn)
 }
 
 inline fn Member.differs(self, position: Size, bit: Bool) -> Bool {
@@ -123,21 +200,31 @@ inline fn Member.differs(self, position: Size, bit: Bool) -> Bool {
   @is_known[position] & (@values[position] != bit)
 }
 
-// Returns true if the frame has this sender's length, and few enough of its known bits differ.
 internal simd fn Member.is_candidate(self, frame: [Bool]) -> Bool {
+  claim if result { frame.size == @values.size }
+  claim result == @tolerates(frame)
+
   if frame.size != @values.size { return false }
   var differing = 0
-  for at, bit in frame { differing += Int(@differs(at, bit)) }
+  for at, bit in frame {
+    invariant differing <= at
+    invariant differing == @count_differing(frame, at)
+
+    differing += Int(@differs(at, bit))
+  }
 
   differing <= @tolerance
 }
 
-// The sum of the ranks of the known bits that arrived different.
 internal simd fn Member.handicap(self, frame: [Bool], confidences: [F32]) -> Score {
   require frame.size == @values.size and confidences.size == frame.size
+  claim result == @sum_differing(frame, confidences, frame.size) and result <= 1 << 112
 
   var sum: Score = 0
   for at, bit in frame {
+    invariant 0 <= sum <= at << 56
+    invariant sum == @sum_differing(frame, confidences, at)
+
     if @differs(at, bit) { sum += ranking.count_rank(confidences, at) }
   }
 
@@ -145,11 +232,16 @@ internal simd fn Member.handicap(self, frame: [Bool], confidences: [F32]) -> Sco
 }
 
 // The sum of the last pattern, which flips every free bit.
-internal fn Member.top_sum(self) -> Score { i128(@free_bits) * i128(@free_bits + 1) / 2 }
+internal fn Member.top_sum(self) -> Score {
+  claim result == order.greatest(@free_bits, @free_bits) and 0 <= result <= 1 << 112
 
-// Writes the first guess, which is the frame with its known bits put right.
+  proof order.greatest_formula(@free_bits, @free_bits)
+  i128(@free_bits) * i128(@free_bits + 1) / 2
+}
+
 internal simd fn Member.write_first_guess(self, frame: [Bool], edit attempt: [Bool]) {
   require frame.size == @values.size and attempt.size == frame.size
+  claim attempt == @first_guess(frame)
 
   for at, bit in frame { attempt[at] = bit != @differs(at, bit) }
 }

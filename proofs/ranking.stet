@@ -65,6 +65,8 @@ pub spec fn rank_of(confidences: [F32], position: Int) -> Int {
 pub spec fn rank_among(positions: [Int], position: Int) -> Int {
   opaque
 
+  claim result >= 0
+
   (positions.find(position) else -1) + 1
 }
 
@@ -112,6 +114,38 @@ proof fn compare_ranks(confidences: [F32], a: Int, b: Int) {
   claim (rank_of(confidences, a) < rank_of(confidences, b)) == is_less_trusted(confidences, a, b)
 
   is_sorted_by_key(confidences)
+}
+
+pub proof fn counts_each_position(confidences: [F32], count: Int, is_counted: fn(Int) -> Bool) {
+  require count >= 0
+  claim sorted_positions(confidences, count).count(is_counted)
+    == range_list(0, count).count(is_counted)
+  claim if count == confidences.size {
+    by_trust(confidences).count(is_counted) == range_list(0, count).count(is_counted)
+  }
+
+  if count > 0 { counts_each_position(confidences, count - 1, is_counted) }
+}
+
+// How many of the bits before `end` are less trusted than this one.
+spec fn count_below(confidences: [F32], position: Int, end: Int) -> Int {
+  range_list(0, end).count(at => is_less_trusted(confidences, at, position))
+}
+
+proof fn rank_is_a_count(confidences: [F32], position: Int) {
+  require 0 <= position < confidences.size
+  claim rank_of(confidences, position) == count_below(confidences, position, confidences.size) + 1
+
+  ranks_and_positions(confidences)
+  is_sorted_by_key(confidences)
+  counts_each_position(
+    confidences,
+    confidences.size,
+    at => is_less_trusted(confidences, at, position),
+  )
+  (positions, below) = (by_trust(confidences), rank_of(confidences, position) - 1)
+  prove positions[..below].count(at => is_less_trusted(confidences, at, position)) == below
+  prove positions[below..].count(at => is_less_trusted(confidences, at, position)) == 0
 }
 
 spec fn Ranking.has_positions(self, confidences: [F32]) -> Bool {
