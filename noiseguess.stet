@@ -12,13 +12,14 @@
 
 pub module
 
-part search, scores, proofs/search
+part search, scores, proofs/search, proofs/scores
 
 must only panic explicitly
 
 import masks
 import ./effects { effect }
 import ./guess { Guesser }
+import ./lineups { all_wait, guess_count, has_none_in, own_below, run_start, waits }
 import ./listed
 import ./messages { distance, flipped, guess_among, guess_at }
 import ./order { first_turn, pattern, pattern_count }
@@ -27,6 +28,8 @@ import ./patterns { Patterns }
 import ./ranking { Ranking, are_positions, by_trust }
 import ./rosters { Member, Score, no_score }
 import ./sieve { Sieve, Sifted }
+
+pub type Candidate = lineups.Candidate
 
 pub type ParityCheck = parity.ParityCheck
 pub type ParityChecks = parity.ParityChecks
@@ -235,15 +238,45 @@ pub simd fn Decoder.decode_roster(
   roster: Roster,
   is_valid: fn(Size, [Bool]) -> Bool,
 ) -> RosterOutcome fails InputError {
+  spec received = old message
+  spec lineup = roster.lineup(received, confidences)
+  claim succeeds == is_usable(received, confidences, @max_bits)
+  claim if succeeds and result is :found(repair) {
+    may_ask_about(repair.sender, message, received, roster) and is_valid(repair.sender, message)
+  }
+
+  claim if fails or result is :gave_up(_) { message == received }
+  claim if succeeds {
+    (result is :gave_up(:unknown_sender))
+      == every member in roster.members { not member.tolerates(received) }
+  }
+
+  claim if succeeds {
+    is_roster_report(result, message, received, confidences, budget, roster)
+  }
+
+  // It stops at the first valid message, and only gives up if there's none within the budget.
+  claim if succeeds {
+    every turn in 0..roster_misses(result, guess_count(lineup, lineup.size), budget) {
+      place = roster.sender_on(received, confidences, turn)
+      attempt = roster.message_on(received, confidences, turn)
+      0 <= place < roster.members.size
+        and not (passes(roster.members[place].checks, attempt) and is_valid(place, attempt))
+    }
+  }
+
+  claim before ask_about(place, attempt, _) { may_ask_about(place, attempt, received, roster) }
   claim never allocates
+  claim terminates
 
   check_input(message.size, confidences, @max_bits)
-  members = roster.members
-  first =
-    members.find_where(member => member.is_candidate(message)) else return :gave_up(:unknown_sender)
-  last = members.find_last_where(member => member.is_candidate(message)) else never
+  (first, end) = roster.find_candidates(message) else {
+    proof lineups.has_no_guesses(lineup, lineup.size)
+    return :gave_up(:unknown_sender)
+  }
+
   @ranking.restart(confidences)
-  @search_scores(edit message, confidences, budget, members, first, last + 1, is_valid)
+  @search_scores(edit message, confidences, budget, roster, first, end, is_valid)
 }
 
 // The test for a code that has no rule but its parity checks.
@@ -280,6 +313,36 @@ pub spec fn misses(outcome: Outcome, bits: Int, budget: Int) -> Int {
 
 pub spec fn guesses_made(outcome: Outcome, bits: Int, budget: Int) -> Int {
   misses(outcome, bits, budget) + Int(outcome is :found(_))
+}
+
+// The place is a candidate's, and the message has its known bits and passes its checks.
+pub spec fn may_ask_about(place: Int, message: [Bool], received: [Bool], roster: Roster) -> Bool {
+  member = roster.members.get(place) else return false
+  member.tolerates(received) and member.agrees_with(message) and passes(member.checks, message)
+}
+
+// This is `is_true_report`, for all the candidates' guesses.
+pub spec fn is_roster_report(
+  outcome: RosterOutcome,
+  message: [Bool],
+  received: [Bool],
+  confidences: [F32],
+  budget: Int,
+  roster: Roster,
+) -> Bool {
+  count = guess_count(roster.lineup(received, confidences), roster.members.size)
+  match outcome {
+    :found(repair) => 1 <= repair.guesses <= min(budget, count)
+      and repair.sender == roster.sender_on(received, confidences, repair.guesses - 1)
+      and message == roster.message_on(received, confidences, repair.guesses - 1)
+      and repair.flips == distance(received, message)
+    :gave_up(reason) => message == received and (reason is :out_of_budget) == (budget < count)
+  }
+}
+
+// How many of `count` guesses were invalid.
+pub spec fn roster_misses(outcome: RosterOutcome, count: Int, budget: Int) -> Int {
+  if outcome is :found(repair) { repair.guesses - 1 } else { min(budget, count) }
 }
 
 // A negative confidence is refused because it's most likely a signed ratio, which would rank the

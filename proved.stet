@@ -4,11 +4,14 @@
 // about this port but that it answers the same way each time, so it stands for all of them.
 
 import ./messages { guess_at }
-import ./noiseguess { Decoder, InputError, Outcome, ParityCheck, ParityChecks }
+import ./noiseguess {
+  Decoder, InputError, Outcome, ParityCheck, ParityChecks, Roster, RosterOutcome,
+}
 import ./order
 
 pub port Code {
   accepts(message: [Bool]) pure -> Bool
+  accepts_from(sender: Size, message: [Bool]) pure -> Bool
 }
 
 pub fn decode_any_code(
@@ -99,6 +102,25 @@ pub fn decode_listed_checks(
   }
 
   decoder.decode_linear(edit message, confidences, budget, ParityChecks(message.size, listed))
+}
+
+pub fn decode_any_roster(
+  edit decoder: Decoder,
+  edit message: [Bool],
+  confidences: [F32],
+  budget: Size,
+  roster: Roster,
+) -> RosterOutcome fails InputError uses Code {
+  claim never panics
+  claim if succeeds and result is :found(repair) { Code.accepts_from(repair.sender, message) }
+
+  decoder.decode_roster(
+    edit message,
+    confidences,
+    budget,
+    roster,
+    (sender, guess) => Code.accepts_from(sender, guess),
+  )
 }
 
 // The sum of the ranks of the bits that were flipped.

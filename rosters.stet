@@ -4,7 +4,7 @@ part proofs/rosters
 
 must not panic
 
-import ./lineups { Candidate }
+import ./lineups { Candidate, guess_on }
 import ./messages { guess_among }
 import ./order
 import ./parity { ParityChecks }
@@ -157,17 +157,6 @@ pub spec fn Member.as_candidate(self, frame: [Bool], confidences: [F32]) -> Cand
   Candidate { handicap: @sum_differing(frame, confidences, frame.size), free_bits: @free_bits }
 }
 
-pub spec fn lineup_of(members: [Member], frame: [Bool], confidences: [F32]) -> List<Candidate?> {
-  opaque
-
-  claim result.size == members.size
-  claim every place in 0..members.size {
-    result[place] == members[place].as_candidate(frame, confidences)
-  }
-
-  members.map(member => member.as_candidate(frame, confidences))
-}
-
 // The positions of a sender's free bits, from the least trusted upward.
 pub spec fn Member.free_by_trust(self, confidences: [F32]) -> List<Int> {
   opaque
@@ -192,6 +181,45 @@ pub spec fn Member.first_guess(self, frame: [Bool]) -> List<Bool> {
 // The guess whose turn this is, among this sender's own.
 pub spec fn Member.guess_at(self, frame: [Bool], confidences: [F32], own_turn: Int) -> List<Bool> {
   guess_among(@first_guess(frame), @free_by_trust(confidences), own_turn)
+}
+
+pub spec fn Roster.lineup(self, frame: [Bool], confidences: [F32]) -> List<Candidate?> {
+  opaque
+
+  claim result.size == @members.size
+  claim every place in 0..@members.size {
+    result[place] == @members[place].as_candidate(frame, confidences)
+  }
+
+  @members.map(member => member.as_candidate(frame, confidences))
+}
+
+// Whose guess has this turn, among all the candidates'.
+pub spec fn Roster.sender_on(self, frame: [Bool], confidences: [F32], turn: Int) -> Int {
+  guess_on(@lineup(frame, confidences), turn).place
+}
+
+// The message that it tests.
+pub spec fn Roster.message_on(self, frame: [Bool], confidences: [F32], turn: Int) -> List<Bool> {
+  claim result.size == frame.size
+
+  guess = guess_on(@lineup(frame, confidences), turn)
+  member = @members.get(guess.place) else return frame
+  member.guess_at(frame, confidences, guess.own_turn)
+}
+
+// Returns the first candidate's place and the one after the last's, or none if there's no
+// candidate.
+internal simd fn Roster.find_candidates(self, frame: [Bool]) -> (Size, Size)? {
+  claim if result is some((first, end)) { first < end <= @members.size }
+  claim if result is some((first, _)) { @members[first].tolerates(frame) }
+  claim every place, member in @members {
+    if member.tolerates(frame) { result is some((first, end)) and first <= place < end }
+  }
+
+  first = try @members.find_where(member => member.is_candidate(frame))
+  last = @members.find_last_where(member => member.is_candidate(frame)) else never
+  (first, last + 1)
 }
 
 inline fn Member.differs(self, position: Size, bit: Bool) -> Bool {

@@ -19,30 +19,66 @@ simd fn Decoder.search_scores(
   edit message: [Bool],
   confidences: [F32],
   budget: Size,
-  members: [Member],
+  roster: Roster,
   first: Size,
   end: Size,
   is_valid: fn(Size, [Bool]) -> Bool,
 ) -> RosterOutcome {
+  spec received = old message
+  spec lineup = roster.lineup(received, confidences)
+  spec count = guess_count(lineup, lineup.size)
+  require message.size <= @max_bits, end <= roster.members.size
+  proved require @is_ranking(received, confidences) and first <= end
+  proved require has_none_in(lineup, 0, first) and has_none_in(lineup, end, lineup.size)
+  claim if result is :found(repair) { is_valid(repair.sender, message) }
+  claim is_search_report(result, message, received, confidences, budget, roster)
+  claim are_turned_down(
+    0,
+    roster_misses(result, count, budget),
+    received,
+    confidences,
+    roster,
+    is_valid,
+  )
+  claim before ask_about(place, attempt, _) { may_ask_about(place, attempt, received, roster) }
+
+  proof lineups.first_run(lineup)
   var score: Score = 0, guesses = 0
   while score < no_score {
+    invariant message == received and @is_ranking(received, confidences)
+    invariant score >= 0 and guesses == run_start(lineup, score, 0) <= budget
+    invariant score < no_score or guesses == count
+    invariant are_turned_down(0, guesses, received, confidences, roster, is_valid)
+    decreases no_score - score
+
+    proof lineups.passes_over(lineup, score, 0, first)
     var next = no_score
     for place in first..end {
-      member = members[place]
+      invariant message == received and @is_ranking(received, confidences)
+      invariant guesses == run_start(lineup, score, place) <= budget
+      invariant score < next and all_wait(lineup, place, score, next, no_score)
+      invariant are_turned_down(0, guesses, received, confidences, roster, is_valid)
+
+      proof lineups.run_length(lineup, score, place)
+      member = roster.members[place]
+      if not member.is_candidate(message) { continue }
+
       sum = sum_for(member, score, message, confidences, edit next) else continue
       ending =
-        @try_sum(edit message, confidences, budget, members, place, sum, edit guesses, is_valid)
+        @try_sum(edit message, confidences, budget, roster, place, sum, edit guesses, is_valid)
       if ending is some(outcome) { return outcome }
     }
 
+    proof lineups.passes_over(lineup, score, end, lineup.size)
+    proof lineups.skips_scores(lineup, score, next, no_score)
     score = next
   }
 
   :gave_up(:no_valid_message)
 }
 
-// Returns the sum of the patterns that give a sender this score, if it has any. If it has a higher
-// score that's below `next`, then `next` becomes the lowest of those.
+// Returns the sum of the patterns that give a candidate this score, if it has any. If it has a
+// higher score that's below `next`, then `next` becomes the lowest of those.
 fn sum_for(
   member: Member,
   score: Score,
@@ -50,11 +86,28 @@ fn sum_for(
   confidences: [F32],
   edit next: Score,
 ) -> Size? {
-  if not member.is_candidate(frame) { return none }
+  spec sender = member.as_candidate(frame, confidences)
+  proved require member.tolerates(frame) and confidences.size == frame.size
+  proved require own_below(sender, score) <= 1 << 56 and score < next
+  claim score < next <= old next and waits(sender, score, next, no_score)
+  claim if result is some(sum) {
+    sender is some(candidate)
+      and candidate.handicap + sum == score
+      and sum <= order.greatest(member.free_bits, member.free_bits)
+      and sum < patterns.max_sum
+  } else {
+    own_below(sender, score + 1) == own_below(sender, score)
+  }
+
   handicap = member.handicap(frame, confidences)
   last = handicap + member.top_sum()
   if score < last { next = min(next, max(score + 1, handicap)) }
-  if handicap <= score <= last { Int(score - handicap) } else { none }
+  proof order.last_sum(score - handicap, member.free_bits)
+  proof order.last_sum(score + 1 - handicap, member.free_bits)
+  if not (handicap <= score <= last) { return none }
+
+  proof has_patterns(score - handicap, member.free_bits)
+  Int(score - handicap)
 }
 
 // Tries one candidate's patterns of one sum, and returns none if the search has to go further.
@@ -63,16 +116,48 @@ inline fn Decoder.try_sum(
   edit message: [Bool],
   confidences: [F32],
   budget: Size,
-  members: [Member],
+  roster: Roster,
   place: Size,
   sum: Size,
   edit guesses: Int,
   is_valid: fn(Size, [Bool]) -> Bool,
 ) -> RosterOutcome? {
-  member = members[place]
+  spec received = old message
+  spec lineup = roster.lineup(received, confidences)
+  spec count = guess_count(lineup, lineup.size)
+  spec score = score_for(lineup, place, sum)
+  require place < roster.members.size
+    and message.size == roster.members[place].values.size <= @max_bits
+  proved require @is_ranking(received, confidences) and roster.members[place].tolerates(received)
+  proved require has_small_sum(roster.members[place], sum)
+  proved require guesses == run_start(lineup, score, place) <= budget
+  claim if result is some(:found(repair)) { is_valid(repair.sender, message) }
+  claim if result is some(outcome) {
+    is_search_report(outcome, message, received, confidences, budget, roster)
+  } else {
+    message == received
+      and @is_ranking(received, confidences)
+      and guesses == run_start(lineup, score, place + 1) <= budget
+  }
+
+  claim are_turned_down(
+    old guesses,
+    if result is some(outcome) { roster_misses(outcome, count, budget) } else { guesses },
+    received,
+    confidences,
+    roster,
+    is_valid,
+  )
+  claim before ask_about(asked, attempt, _) { may_ask_about(asked, attempt, received, roster) }
+
+  member = roster.members[place]
+  proof lineups.run_length(lineup, score, place)
+  proof lineups.run_bounds(lineup, score, place + 1)
+  proof rosters.has_free_bits(member, confidences)
   syndrome = @take_up(member, sum, message, confidences)
   edit attempt = @attempt[..message.size]
-  ending = try finish_sum(
+  spec start = guesses
+  ending = finish_sum(
     edit @patterns,
     edit attempt,
     @free_positions[..min(sum, member.free_bits)],
@@ -85,7 +170,21 @@ inline fn Decoder.try_sum(
     guessed => ask_about(place, guessed, is_valid),
   )
 
-  :found(repair) = ending else return RosterOutcome.gave_up(:out_of_budget)
+  spec missed = misses_or(guesses, ending, budget)
+  prove every turn in start..missed {
+    is_turned_down(turn, received, confidences, roster, is_valid)
+  } by {
+    lineups.guess_in_run(lineup, score, place, turn)
+  }
+
+  :found(repair) = (try ending) else return RosterOutcome.gave_up(:out_of_budget)
+  proof lineups.guess_in_run(lineup, score, place, repair.guesses - 1)
+  proof rosters.guess_agrees(
+    member,
+    received,
+    confidences,
+    lineups.guess_on(lineup, repair.guesses - 1).own_turn,
+  )
   flips = count_differences(message, attempt)
   message.copy_from(attempt)
   RosterOutcome.found(RosterRepair { sender: place, flips, guesses: repair.guesses })
@@ -99,11 +198,19 @@ simd fn Decoder.take_up(
   frame: [Bool],
   confidences: [F32],
 ) -> u32 {
-  @patterns.restart(member.free_bits)
-  @patterns.start_sum(sum)
+  proved require @is_ranking(frame, confidences) and frame.size == member.values.size
+  proved require has_small_sum(member, sum)
+  claim @is_ranking(frame, confidences)
+  claim @has_free_ranks(member, min(sum, member.free_bits), confidences)
+  claim @patterns.top_rank == member.free_bits and @patterns.sum == sum
+  claim @patterns.turn() == first_turn(sum, member.free_bits)
+  claim @attempt[..frame.size] == member.first_guess(frame)
+  claim is_syndrome(result, member.checks, member.first_guess(frame))
 
   // A pattern's ranks are never above its sum.
   @rank_free_bits(member, min(sum, member.free_bits), confidences)
+  @patterns.restart(member.free_bits)
+  @patterns.start_sum(sum)
   edit attempt = @attempt[..frame.size]
   member.write_first_guess(frame, edit attempt)
   if member.checks is some(code) { parity.quick_syndrome(code, attempt) } else { 0 }
@@ -112,9 +219,22 @@ simd fn Decoder.take_up(
 // Finds the positions and columns of a sender's least trusted free bits. They're in the same order
 // as among all the frame's bits, so one ranking serves every candidate.
 simd fn Decoder.rank_free_bits(edit self, member: Member, count: Size, confidences: [F32]) {
+  spec positions = by_trust(confidences)
+  proved require @is_ranking(member.values, confidences) and count <= member.free_bits
+  claim @ranking.is_for(confidences) and @has_free_ranks(member, count, confidences)
+
+  proof rosters.has_free_bits(member, confidences)
   var found: Size = 0, seen: Size = 0
   while found < count {
+    invariant @ranking.is_for(confidences) and seen <= @ranking.ranked and found <= count
+    invariant found == member.free_among(positions[..seen]).size
+    invariant @has_free_ranks(member, found, confidences)
+    decreases confidences.size - seen
+
+    prove positions[..positions.size] == positions
+    proof rosters.takes_next(member, positions, seen)
     if seen == @ranking.ranked { _ = @ranking.rank_next(confidences) }
+    proof has_ranked(@ranking, confidences)
     position = @ranking.so_far()[seen]
     seen += 1
     if member.is_known[position] { continue }
@@ -126,10 +246,15 @@ simd fn Decoder.rank_free_bits(edit self, member: Member, count: Size, confidenc
 }
 
 simd fn count_differences(a: [Bool], b: [Bool]) -> Size {
-  proved require a.size == b.size
+  require a.size == b.size
+  claim result == distance(a, b)
 
   var count = 0
-  for at, bit in a { count += Int(bit != b[at]) }
+  for at, bit in a {
+    invariant count == range_list(0, at).count(i => a.get(i) != b.get(i))
+
+    count += Int(bit != b[at])
+  }
 
   count
 }

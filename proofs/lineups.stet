@@ -208,3 +208,62 @@ pub proof fn guess_in_run(lineup: [Candidate?], score: Int, place: Int, turn: In
     order.last_sum(score + 1 - one.handicap, one.free_bits)
   }
 }
+
+pub proof fn first_run(lineup: [Candidate?]) { claim run_start(lineup, 0, 0) == 0 }
+
+// None of the senders with these places is a candidate.
+pub spec fn has_none_in(lineup: [Candidate?], from: Int, to: Int) -> Bool {
+  every place in from..to { candidate_at(lineup, place) is none }
+}
+
+pub proof fn passes_over(lineup: [Candidate?], score: Int, from: Int, to: Int) {
+  require 0 <= from <= to <= lineup.size, has_none_in(lineup, from, to)
+  decreases to - from
+  claim run_start(lineup, score, from) == run_start(lineup, score, to)
+
+  if from < to {
+    passes_over(lineup, score, from, to - 1)
+    run_length(lineup, score, to - 1)
+  }
+}
+
+pub proof fn has_no_guesses(lineup: [Candidate?], count: Int) {
+  require has_none_in(lineup, 0, count)
+  claim guess_count(lineup, count) == 0
+
+  if count > 0 { has_no_guesses(lineup, count - 1) }
+}
+
+// The sender has no score between `score` and `next`, and none after if `next` is at the limit.
+pub spec fn waits(sender: Candidate?, score: Int, next: Int, limit: Int) -> Bool {
+  candidate = sender else return true
+  last_score(sender) <= score or next <= max(score + 1, candidate.handicap) and next < limit
+}
+
+pub spec fn all_wait(lineup: [Candidate?], count: Int, score: Int, next: Int, limit: Int) -> Bool {
+  every place in 0..count { waits(candidate_at(lineup, place), score, next, limit) }
+}
+
+pub proof fn skips_scores(lineup: [Candidate?], score: Int, next: Int, limit: Int) {
+  require 0 <= score < next, all_wait(lineup, lineup.size, score, next, limit)
+  claim run_start(lineup, next, 0) == run_start(lineup, score, lineup.size)
+  claim if next >= limit {
+    run_start(lineup, next, 0) == guess_count(lineup, lineup.size)
+  }
+
+  has_none_between(lineup, lineup.size, score, next, limit)
+  if next >= limit { ends_by(lineup, next, lineup.size) }
+}
+
+proof fn has_none_between(lineup: [Candidate?], count: Int, score: Int, next: Int, limit: Int) {
+  require score < next, all_wait(lineup, count, score, next, limit)
+  claim all_below(lineup, next, count) == all_below(lineup, score + 1, count)
+
+  if count > 0 {
+    has_none_between(lineup, count - 1, score, next, limit)
+    if candidate_at(lineup, count - 1) is some(one) {
+      order.last_sum(score + 1 - one.handicap, one.free_bits)
+      order.last_sum(next - one.handicap, one.free_bits)
+    }
+  }
+}

@@ -1,0 +1,66 @@
+// What each part of a roster's search hands on to the next.
+
+part of noiseguess
+
+// A search has some candidate, so it never says that the sender is unknown.
+spec fn is_search_report(
+  outcome: RosterOutcome,
+  message: [Bool],
+  received: [Bool],
+  confidences: [F32],
+  budget: Int,
+  roster: Roster,
+) -> Bool {
+  is_roster_report(outcome, message, received, confidences, budget, roster)
+    and outcome is not :gave_up(:unknown_sender)
+    and if outcome is :found(repair) {
+      may_ask_about(repair.sender, message, received, roster)
+    } else {
+      true
+    }
+}
+
+spec fn score_for(lineup: [Candidate?], place: Int, sum: Int) -> Int {
+  candidate = lineups.candidate_at(lineup, place) else return sum
+  candidate.handicap + sum
+}
+
+spec fn has_small_sum(member: Member, sum: Int) -> Bool {
+  sum <= order.greatest(member.free_bits, member.free_bits) and sum < patterns.max_sum
+}
+
+// The decoder has the positions and the columns of this sender's ranks up to `top`.
+spec fn Decoder.has_free_ranks(self, member: Member, top: Int, confidences: [F32]) -> Bool {
+  free = member.free_by_trust(confidences)
+  0 <= top <= min(@max_bits, free.size)
+    and (every at in 0..top { @free_positions[at] == free[at] })
+    and are_columns(@columns, member.checks, free, top)
+}
+
+// This is `are_invalid`, for a roster's turns.
+spec fn are_turned_down(
+  from: Int,
+  to: Int,
+  received: [Bool],
+  confidences: [F32],
+  roster: Roster,
+  is_valid: fn(Size, [Bool]) -> Bool,
+) -> Bool {
+  every turn in from..to {
+    is_turned_down(turn, received, confidences, roster, is_valid)
+  }
+}
+
+spec fn is_turned_down(
+  turn: Int,
+  received: [Bool],
+  confidences: [F32],
+  roster: Roster,
+  is_valid: fn(Size, [Bool]) -> Bool,
+) -> Bool {
+  place = roster.sender_on(received, confidences, turn)
+  attempt = roster.message_on(received, confidences, turn)
+  0 <= place < roster.members.size
+    and (not passes(roster.members[place].checks, attempt)
+      or ask_about(place, attempt, is_valid) returns _ and not is_valid(place, attempt))
+}
