@@ -3,7 +3,7 @@
 import ./effects { effect }
 import ./order { first_turn, is_set, pattern, pattern_count }
 import ./parity { ParityChecks }
-import ./ranking { are_positions, by_trust, rank_among, rank_of }
+import ./ranking { are_positions, by_trust, rank_among }
 
 // The guess whose turn this is, counting from 0.
 pub spec fn guess_at(received: [Bool], confidences: [F32], turn: Int) -> List<Bool> {
@@ -40,65 +40,66 @@ pub spec fn distance(a: [Bool], b: [Bool]) -> Int {
 }
 
 // The ranks, up to `top`, of the bits that differ.
-pub spec fn ranks_between(a: [Bool], b: [Bool], confidences: [F32], top: Int) -> List<Int> {
+pub spec fn ranks_between(a: [Bool], b: [Bool], positions: [Int], top: Int) -> List<Int> {
   claim is_set(result, 1, top)
 
   if top <= 0 { return [] }
-  position = by_trust(confidences).get(top - 1) else 0
-  lower = ranks_between(a, b, confidences, top - 1)
+  position = positions.get(top - 1) else 0
+  lower = ranks_between(a, b, positions, top - 1)
   if a.get(position) != b.get(position) { lower + [top] } else { lower }
 }
 
 // The turn on which a message is guessed.
-pub spec fn turn_of(message: [Bool], received: [Bool], confidences: [F32]) -> Int {
-  order.turn_of(ranks_between(received, message, confidences, received.size), received.size)
+pub spec fn turn_of(message: [Bool], start: [Bool], positions: [Int]) -> Int {
+  order.turn_of(ranks_between(start, message, positions, positions.size), positions.size)
 }
 
-// Every message of the right length is guessed on some turn.
-pub proof fn is_guessed(message: [Bool], received: [Bool], confidences: [F32]) {
-  require message.size == received.size, confidences.size == received.size
+// Every message that differs only at these positions is guessed on some turn.
+pub proof fn is_guessed(message: [Bool], start: [Bool], positions: [Int]) {
+  require message.size == start.size, are_positions(positions, start.size)
+  require every at in 0..start.size { positions.has(at) or message[at] == start[at] }
 
-  spec turn = turn_of(message, received, confidences)
-  claim 0 <= turn < pattern_count(received.size)
-    and guess_at(received, confidences, turn) == message
+  spec turn = turn_of(message, start, positions)
+  claim 0 <= turn < pattern_count(positions.size) and guess_among(start, positions, turn) == message
 
-  ranks = ranks_between(received, message, confidences, received.size)
-  order.has_a_turn(ranks, received.size)
-  ranking.ranks_and_positions(confidences)
-  prove every at in 0..message.size {
-    flipped(received, by_trust(confidences), ranks)[at] == message[at]
-  } by {
-    has_differing_rank(received, message, confidences, received.size, rank_of(confidences, at))
+  ranks = ranks_between(start, message, positions, positions.size)
+  order.has_a_turn(ranks, positions.size)
+  ranking.ranks_among(positions, start.size)
+  prove every at in 0..message.size { flipped(start, positions, ranks)[at] == message[at] } by {
+    rank = rank_among(positions, at)
+    if rank > 0 {
+      has_differing_rank(start, message, positions, positions.size, rank)
+    }
   }
 }
 
 // No message is guessed on two turns.
-pub proof fn is_guessed_once(turn: Int, received: [Bool], confidences: [F32]) {
-  require 0 <= turn < pattern_count(received.size), confidences.size == received.size
+pub proof fn is_guessed_once(turn: Int, start: [Bool], positions: [Int]) {
+  require 0 <= turn < pattern_count(positions.size), are_positions(positions, start.size)
 
-  spec guess = guess_at(received, confidences, turn)
-  claim turn_of(guess, received, confidences) == turn
-  claim ranks_between(received, guess, confidences, received.size) == pattern(turn, received.size)
+  spec guess = guess_among(start, positions, turn)
+  claim turn_of(guess, start, positions) == turn
+  claim ranks_between(start, guess, positions, positions.size) == pattern(turn, positions.size)
 
-  bits = received.size
+  bits = positions.size
   ranks = pattern(turn, bits)
-  found = ranks_between(received, guess, confidences, bits)
-  ranking.ranks_and_positions(confidences)
+  found = ranks_between(start, guess, positions, bits)
+  ranking.ranks_among(positions, start.size)
   prove every rank in 1..bits + 1 { found.has(rank) == ranks.has(rank) } by {
-    has_differing_rank(received, guess, confidences, bits, rank)
+    has_differing_rank(start, guess, positions, bits, rank)
   }
 
   same_members(found, ranks, 1, bits)
   order.pattern_has_turn(turn, bits)
 }
 
-proof fn has_differing_rank(a: [Bool], b: [Bool], confidences: [F32], top: Int, rank: Int) {
-  require 1 <= rank <= top <= confidences.size
+proof fn has_differing_rank(a: [Bool], b: [Bool], positions: [Int], top: Int, rank: Int) {
+  require 1 <= rank <= top <= positions.size
 
-  spec position = by_trust(confidences)[rank - 1]
-  claim ranks_between(a, b, confidences, top).has(rank) == (a.get(position) != b.get(position))
+  spec position = positions[rank - 1]
+  claim ranks_between(a, b, positions, top).has(rank) == (a.get(position) != b.get(position))
 
-  if rank < top { has_differing_rank(a, b, confidences, top - 1, rank) }
+  if rank < top { has_differing_rank(a, b, positions, top - 1, rank) }
 }
 
 proof fn same_members(a: [Int], b: [Int], low: Int, top: Int) {

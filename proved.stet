@@ -3,11 +3,14 @@
 // A function that takes a test is only proved for the tests that are passed to it. Nothing is known
 // about this port but that it answers the same way each time, so it stands for all of them.
 
+import ./lineups
 import ./messages { guess_at }
 import ./noiseguess {
-  Decoder, InputError, Outcome, ParityCheck, ParityChecks, Roster, RosterOutcome,
+  Decoder, InputError, Outcome, ParityCheck, ParityChecks, Roster, RosterOutcome, Sender,
 }
 import ./order
+import ./ranking { by_trust }
+import ./rosters
 
 pub port Code {
   accepts(message: [Bool]) pure -> Bool
@@ -46,15 +49,18 @@ pub fn decode_any_code(
   spec missed = noiseguess.misses(outcome, message.size, budget)
   prove every other: List<Bool> {
     if other.size == received.size and Code.accepts(other) {
-      missed <= messages.turn_of(other, received, confidences) < order.pattern_count(received.size)
+      missed
+          <= messages.turn_of(other, received, by_trust(confidences))
+          < order.pattern_count(received.size)
         and rank_sum(guess_at(received, confidences, missed), received, confidences)
           <= rank_sum(other, received, confidences)
     }
   } by {
-    messages.is_guessed(other, received, confidences)
+    ranking.ranks_each_once(confidences)
+    messages.is_guessed(other, received, by_trust(confidences))
     later_sums_are_no_lower(
       missed,
-      messages.turn_of(other, received, confidences),
+      messages.turn_of(other, received, by_trust(confidences)),
       received,
       confidences,
     )
@@ -111,21 +117,99 @@ pub fn decode_any_roster(
   budget: Size,
   roster: Roster,
 ) -> RosterOutcome fails InputError uses Code {
+  spec received = old message
   claim never panics
-  claim if succeeds and result is :found(repair) { Code.accepts_from(repair.sender, message) }
+  claim if succeeds and result is :found(repair) {
+    is_sendable(roster, repair.sender, message, received)
+  }
 
-  decoder.decode_roster(
-    edit message,
-    confidences,
-    budget,
-    roster,
-    (sender, guess) => Code.accepts_from(sender, guess),
-  )
+  // No candidate's valid message was passed over for one with a higher score.
+  claim if succeeds and result is :found(repair) {
+    every place in 0..roster.members.size {
+      every other: List<Bool> {
+        if is_sendable(roster, place, other, received) {
+          roster.members[repair.sender].score_of(message, received, confidences)
+            <= roster.members[place].score_of(other, received, confidences)
+        }
+      }
+    }
+  }
+
+  // If any candidate has a valid message, then only the budget can keep it from finding one.
+  claim if succeeds and result is :gave_up(reason) and reason is not :out_of_budget {
+    every place in 0..roster.members.size {
+      every other: List<Bool> { not is_sendable(roster, place, other, received) }
+    }
+  }
+
+  outcome = decoder.decode_roster(edit message, confidences, budget, roster, (sender, guess) => {
+    Code.accepts_from(sender, guess)
+  })
+
+  spec lineup = roster.lineup(received, confidences)
+  spec count = lineups.guess_count(lineup, lineup.size)
+  spec missed = noiseguess.roster_misses(outcome, count, budget)
+  prove every place in 0..roster.members.size {
+    every other: List<Bool> {
+      if is_sendable(roster, place, other, received) {
+        missed <= roster.turn_of(place, other, received, confidences) < count
+          and roster.score_on(received, confidences, missed)
+            <= roster.members[place].score_of(other, received, confidences)
+      }
+    }
+  } by {
+    rosters.is_guessed(roster, place, other, received, confidences)
+    turn = roster.turn_of(place, other, received, confidences)
+    prove missed <= turn
+    rosters.later_scores_are_no_lower(roster, received, confidences, missed, turn)
+  }
+
+  outcome
+}
+
+// The sender is a candidate, and the message has its known bits and passes its whole code.
+spec fn is_sendable(roster: Roster, place: Int, message: [Bool], received: [Bool]) -> Bool {
+  noiseguess.may_ask_about(place, message, received, roster) and Code.accepts_from(place, message)
+}
+
+// A message that's found fits the sender that it names, as that sender was listed.
+pub fn decode_listed_senders(
+  edit decoder: Decoder,
+  edit message: [Bool],
+  confidences: [F32],
+  budget: Size,
+  senders: [Sender],
+) -> RosterOutcome uses Code {
+  spec received = old message
+  claim if succeeds and result is :found(repair) {
+    repair.sender < senders.size
+      and senders[repair.sender].is_candidate(received)
+      and (every bit in senders[repair.sender].known { message.get(bit.position) == bit.value })
+      and (senders[repair.sender].checks is none
+        or senders[repair.sender].checks is some(code) and code.passes(message))
+      and Code.accepts_from(repair.sender, message)
+  }
+
+  claim if succeeds {
+    (result is :gave_up(:unknown_sender))
+      == every sender in senders { not sender.is_candidate(received) }
+  }
+
+  roster = Roster(senders)
+  prove every place, sender in senders {
+    roster.members[place].tolerates(received) == sender.is_candidate(received)
+  } by {
+    rosters.is_candidate_as_listed(roster.members[place], sender, received)
+  }
+
+  decoder.decode_roster(edit message, confidences, budget, roster, (sender, guess) => {
+    Code.accepts_from(sender, guess)
+  })
 }
 
 // The sum of the ranks of the bits that were flipped.
 pub spec fn rank_sum(message: [Bool], received: [Bool], confidences: [F32]) -> Int {
-  messages.ranks_between(received, message, confidences, received.size).sum()
+  messages.ranks_between(received, message, by_trust(confidences), received.size).sum()
 }
 
 proof fn later_sums_are_no_lower(earlier: Int, later: Int, received: [Bool], confidences: [F32]) {
@@ -134,7 +218,8 @@ proof fn later_sums_are_no_lower(earlier: Int, later: Int, received: [Bool], con
   claim rank_sum(guess_at(received, confidences, earlier), received, confidences)
     <= rank_sum(guess_at(received, confidences, later), received, confidences)
 
-  messages.is_guessed_once(earlier, received, confidences)
-  messages.is_guessed_once(later, received, confidences)
+  ranking.ranks_each_once(confidences)
+  messages.is_guessed_once(earlier, received, by_trust(confidences))
+  messages.is_guessed_once(later, received, by_trust(confidences))
   if earlier < later { order.turns_are_in_order(earlier, later, received.size) }
 }

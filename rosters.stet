@@ -45,6 +45,11 @@ pub spec fn Sender.is_well_formed(self) -> Bool {
   }
 }
 
+// It has the frame's length, and few enough of its known bits arrived different.
+pub spec fn Sender.is_candidate(self, frame: [Bool]) -> Bool {
+  @bits == frame.size and @known.count(bit => frame.get(bit.position) != bit.value) <= @tolerance
+}
+
 // A sender as a roster keeps it. The lists have an item for each bit of its messages, so that a
 // frame can be compared with them many bits at a time. A bit that isn't known is called free.
 pub type Member {
@@ -181,6 +186,13 @@ pub spec fn Member.first_guess(self, frame: [Bool]) -> List<Bool> {
 // The guess whose turn this is, among this sender's own.
 pub spec fn Member.guess_at(self, frame: [Bool], confidences: [F32], own_turn: Int) -> List<Bool> {
   guess_among(@first_guess(frame), @free_by_trust(confidences), own_turn)
+}
+
+// The handicap, plus the ranks among the free bits of those that were flipped.
+pub spec fn Member.score_of(self, message: [Bool], frame: [Bool], confidences: [F32]) -> Int {
+  free = @free_by_trust(confidences)
+  @sum_differing(frame, confidences, frame.size)
+    + messages.ranks_between(@first_guess(frame), message, free, free.size).sum()
 }
 
 pub spec fn Roster.lineup(self, frame: [Bool], confidences: [F32]) -> List<Candidate?> {

@@ -93,6 +93,7 @@ pub proof fn ranks_among(positions: [Int], bits: Int) {
 
 pub proof fn ranks_each_once(confidences: [F32]) {
   claim are_positions(by_trust(confidences), confidences.size)
+  claim every position in 0..confidences.size { by_trust(confidences).has(position) }
 
   is_sorted_by_key(confidences)
 }

@@ -62,3 +62,108 @@ pub proof fn guess_agrees(member: Member, frame: [Bool], confidences: [F32], own
   has_free_bits(member, confidences)
   ranking.ranks_among(member.free_by_trust(confidences), frame.size)
 }
+
+pub proof fn is_candidate_as_listed(member: Member, sender: Sender, frame: [Bool]) {
+  require member.stands_for(sender), sender.is_well_formed()
+  claim member.tolerates(frame) == sender.is_candidate(frame)
+
+  if frame.size == sender.bits { counts_listed(member, sender, frame, frame.size) }
+}
+
+proof fn counts_listed(member: Member, sender: Sender, frame: [Bool], end: Int) {
+  require member.stands_for(sender), sender.is_well_formed(), 0 <= end <= frame.size == sender.bits
+  claim member.count_differing(frame, end)
+    == sender.known.count(bit => bit.position < end and frame.get(bit.position) != bit.value)
+
+  if end > 0 {
+    counts_listed(member, sender, frame, end - 1)
+    if sender.known.find_where(bit => bit.position == end - 1) is some(index) {
+      count_differs_at(
+        sender.known,
+        index,
+        bit => bit.position < end - 1 and frame.get(bit.position) != bit.value,
+        bit => bit.position < end and frame.get(bit.position) != bit.value,
+      )
+    }
+  }
+}
+
+// The turn on which a message is guessed for this sender.
+pub spec fn Roster.turn_of(
+  self,
+  place: Int,
+  message: [Bool],
+  frame: [Bool],
+  confidences: [F32],
+) -> Int {
+  member = @members.get(place) else return 0
+  own_turn = messages.turn_of(message, member.first_guess(frame), member.free_by_trust(confidences))
+  lineups.turn_of(@lineup(frame, confidences), lineups.Guess { place, own_turn })
+}
+
+pub spec fn Roster.score_on(self, frame: [Bool], confidences: [F32], turn: Int) -> Int {
+  member = @members.get(@sender_on(frame, confidences, turn)) else return 0
+  member.score_of(@message_on(frame, confidences, turn), frame, confidences)
+}
+
+// Every message with a candidate's known bits is guessed for it on some turn.
+pub proof fn is_guessed(
+  roster: Roster,
+  place: Int,
+  message: [Bool],
+  frame: [Bool],
+  confidences: [F32],
+) {
+  require 0 <= place < roster.members.size, confidences.size == frame.size
+  require roster.members[place].tolerates(frame), roster.members[place].agrees_with(message)
+
+  spec turn = roster.turn_of(place, message, frame, confidences)
+  claim 0 <= turn < lineups.guess_count(roster.lineup(frame, confidences), roster.members.size)
+  claim roster.sender_on(frame, confidences, turn) == place
+  claim roster.message_on(frame, confidences, turn) == message
+
+  member = roster.members[place]
+  (start, free) = (member.first_guess(frame), member.free_by_trust(confidences))
+  has_free_bits(member, confidences)
+  messages.is_guessed(message, start, free)
+  own_turn = messages.turn_of(message, start, free)
+  lineups.has_a_turn(roster.lineup(frame, confidences), lineups.Guess { place, own_turn })
+}
+
+pub proof fn later_scores_are_no_lower(
+  roster: Roster,
+  frame: [Bool],
+  confidences: [F32],
+  earlier: Int,
+  later: Int,
+) {
+  spec lineup = roster.lineup(frame, confidences)
+
+  require 0 <= earlier <= later < lineups.guess_count(lineup, lineup.size),
+    confidences.size == frame.size
+
+  claim roster.score_on(frame, confidences, earlier) <= roster.score_on(frame, confidences, later)
+
+  if earlier < later {
+    lineups.turns_are_in_order(lineup, earlier, later)
+    has_its_score(roster, frame, confidences, earlier)
+    has_its_score(roster, frame, confidences, later)
+  }
+}
+
+proof fn has_its_score(roster: Roster, frame: [Bool], confidences: [F32], turn: Int) {
+  spec lineup = roster.lineup(frame, confidences)
+  spec guess = guess_on(lineup, turn)
+
+  require lineups.is_guess(lineup, guess), confidences.size == frame.size
+
+  claim roster.score_on(frame, confidences, turn) == lineups.score_of(lineup, guess)
+
+  member = roster.members[guess.place]
+  has_free_bits(member, confidences)
+  messages.is_guessed_once(
+    guess.own_turn,
+    member.first_guess(frame),
+    member.free_by_trust(confidences),
+  )
+}
