@@ -172,6 +172,40 @@ spec fn is_sendable(roster: Roster, place: Int, message: [Bool], received: [Bool
   noiseguess.may_ask_about(place, message, received, roster) and Code.accepts_from(place, message)
 }
 
+// A roster with checks gives the same answer as one that leaves them to its test.
+pub fn roster_checks_change_nothing(
+  edit one: Decoder,
+  edit another: Decoder,
+  received: [Bool],
+  confidences: [F32],
+  budget: Size,
+  checked: Roster,
+  unchecked: Roster,
+) -> Bool fails InputError uses Code {
+  claim never panics
+  claim if succeeds and unchecked.is_without_checks(checked) { result }
+
+  var quick = copy received, slow = copy received
+  by_checks = one.decode_roster(edit quick, confidences, budget, checked, (sender, guess) => {
+    Code.accepts_from(sender, guess)
+  })
+
+  by_test = another.decode_roster(edit slow, confidences, budget, unchecked, (sender, guess) => {
+    passes_checks(checked, sender, guess) and Code.accepts_from(sender, guess)
+  })
+
+  proof if unchecked.is_without_checks(checked) {
+    rosters.has_same_guesses(unchecked, checked, received, confidences)
+  }
+
+  by_checks == by_test and quick == slow
+}
+
+fn passes_checks(roster: Roster, place: Size, message: [Bool]) -> Bool {
+  member = roster.members.get(place) else return false
+  if member.checks is some(code) { code.accepts(message) } else { true }
+}
+
 // A message that's found fits the sender that it names, as that sender was listed.
 pub fn decode_listed_senders(
   edit decoder: Decoder,

@@ -82,6 +82,17 @@ spec fn has_just(is_known: [Bool], values: [Bool], listed: [KnownBit]) -> Bool {
 // Decoding doesn't change a roster, so any number of decoders can share one.
 pub type Roster { internal readonly members: List<Member> }
 
+// It has the other's senders, but none of them has parity checks.
+pub spec fn Roster.is_without_checks(self, other: Roster) -> Bool {
+  @members.size == other.members.size and every place, member in @members {
+    member.checks is none and member.is_like(other.members[place])
+  }
+}
+
+spec fn Member.is_like(self, other: Member) -> Bool {
+  @is_known == other.is_known and @values == other.values and @tolerance == other.tolerance
+}
+
 // There can be any number of senders, or none.
 pub fn Roster.new(senders: [Sender]) -> Roster fails RosterError {
   claim succeeds == every sender in senders { sender.is_well_formed() }

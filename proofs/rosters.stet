@@ -167,3 +167,31 @@ proof fn has_its_score(roster: Roster, frame: [Bool], confidences: [F32], turn: 
     member.free_by_trust(confidences),
   )
 }
+
+pub proof fn has_same_guesses(a: Roster, b: Roster, frame: [Bool], confidences: [F32]) {
+  require a.is_without_checks(b)
+  claim a.lineup(frame, confidences) == b.lineup(frame, confidences)
+  claim every place, member in a.members {
+    guesses_alike(member, b.members[place], frame, confidences)
+  }
+
+  prove every place, member in a.members {
+    guesses_alike(member, b.members[place], frame, confidences)
+  } by {
+    differs_alike(member, b.members[place], frame, confidences, frame.size)
+  }
+}
+
+pub spec fn guesses_alike(a: Member, b: Member, frame: [Bool], confidences: [F32]) -> Bool {
+  a.as_candidate(frame, confidences) == b.as_candidate(frame, confidences)
+    and a.first_guess(frame) == b.first_guess(frame)
+    and a.free_by_trust(confidences) == b.free_by_trust(confidences)
+}
+
+proof fn differs_alike(a: Member, b: Member, frame: [Bool], confidences: [F32], end: Int) {
+  require a.is_like(b)
+  claim a.count_differing(frame, end) == b.count_differing(frame, end)
+  claim a.sum_differing(frame, confidences, end) == b.sum_differing(frame, confidences, end)
+
+  if end > 0 { differs_alike(a, b, frame, confidences, end - 1) }
+}
