@@ -56,7 +56,8 @@ simd fn Decoder.search_scores(
     for place in first..end {
       invariant message == received and @is_ranking(received, confidences)
       invariant guesses == run_start(lineup, score, place) <= budget
-      invariant score < next and all_wait(lineup, place, score, next, no_score)
+      invariant score < next
+      invariant all_wait(lineup, place, score, next, no_score)
       invariant are_turned_down(0, guesses, received, confidences, roster, is_valid)
 
       proof lineups.run_length(lineup, score, place)
@@ -87,9 +88,11 @@ fn sum_for(
   edit next: Score,
 ) -> Size? {
   spec sender = member.as_candidate(frame, confidences)
+  require score < next
   proved require member.tolerates(frame) and confidences.size == frame.size
-  proved require own_below(sender, score) <= 1 << 56 and score < next
-  claim score < next <= old next and waits(sender, score, next, no_score)
+  proved require own_below(sender, score) <= 1 << 56
+  claim score < next <= old next
+  claim waits(sender, score, next, no_score)
   claim if result is some(sum) {
     sender is some(candidate)
       and candidate.handicap + sum == score

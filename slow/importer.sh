@@ -17,7 +17,7 @@ stet add "$package" radio/noiseguess > added.txt 2>&1
 if grep -E 'guard|panic|terminate' added.txt; then exit 1; fi
 
 cat > src/main.stet <<'END'
-import radio/noiseguess { Decoder, ParityCheck, ParityChecks }
+import radio/noiseguess { Decoder, KnownBit, ParityCheck, ParityChecks, Roster, Sender }
 
 fn main() {
   var decoder = Decoder(3), bits = [true, false, false], calls = 0
@@ -31,18 +31,30 @@ fn main() {
   checks = ParityChecks(3, [ParityCheck { positions: [0, 1] }])
   _ = decoder.decode_linear(edit bits, confidences, 9, checks, guess => guess[calls])
   Console.print("{bits}")
+
+  known = [KnownBit { position: 0, value: false }]
+  roster = Roster([Sender { bits: 3, known, tolerance: 1, checks }])
+  _ = decoder.decode_roster(edit bits, confidences, 9, roster, (sender, guess) => {
+    Console.print("{sender}")
+    calls -= 1
+    not guess[calls]
+  })
+
+  Console.print("{bits}")
 }
 END
 
 stet release
 test "$(out/main)" = "true
 false
-[true, true, true]"
+[true, true, true]
+0
+[false, false, true]"
 
 cat > src/main.stet <<'END'
 must only panic explicitly
 
-import radio/noiseguess { Decoder, Outcome, ParityCheck, ParityChecks }
+import radio/noiseguess { Decoder, Outcome, ParityCheck, ParityChecks, Roster, RosterOutcome, Sender }
 
 fn has_two_set(message: [Bool]) -> Bool { message.count(bit => bit) == 2 }
 
@@ -59,10 +71,20 @@ fn repair(edit decoder: Decoder, edit bits: [Bool], checks: ParityChecks?) -> Ou
   }
 }
 
+fn identify(edit decoder: Decoder, edit bits: [Bool], roster: Roster) -> RosterOutcome {
+  claim if succeeds and result is :found(_) { has_two_set(bits) }
+  claim never panics
+  claim never allocates
+
+  confidences: [F32; 3] = [3.0, 2.0, 1.0]
+  decoder.decode_roster(edit bits, confidences, 9, roster, (_, guess) => has_two_set(guess))
+}
+
 fn main() {
   var decoder = Decoder(3), bits = [true, false, false]
   _ = repair(edit decoder, edit bits, none)
   _ = repair(edit decoder, edit bits, ParityChecks(3, [ParityCheck { positions: [0, 1] }]))
+  _ = identify(edit decoder, edit bits, Roster([Sender { bits: 3, known: [], tolerance: 0 }]))
   Console.print("{bits}")
 }
 END
