@@ -54,7 +54,6 @@ pub proof fn turns_are_in_order(lineup: [Candidate?], earlier: Int, later: Int) 
   (score, later_score) = (score_on(lineup, earlier), score_on(lineup, later))
   (place, later_place) = (place_on(lineup, earlier), place_on(lineup, later))
   is_in_a_run(lineup, earlier)
-  is_in_a_run(lineup, later)
   guess_in_run(lineup, score, place, earlier)
   guess_in_run(lineup, later_score, later_place, later)
   runs_are_in_order(lineup, later_score, later_place, score, place)
@@ -69,7 +68,6 @@ pub proof fn has_a_turn(lineup: [Candidate?], guess: Guess) {
   if candidate_at(lineup, guess.place) is some(candidate) {
     order.pattern_has_turn(guess.own_turn, candidate.free_bits)
     order.turn_bounds(pattern(guess.own_turn, candidate.free_bits), candidate.free_bits)
-    run_length(lineup, score_of(lineup, guess), guess.place)
     guess_in_run(lineup, score_of(lineup, guess), guess.place, turn_of(lineup, guess))
   }
 }

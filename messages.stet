@@ -64,7 +64,6 @@ pub proof fn is_guessed(message: [Bool], start: [Bool], positions: [Int]) {
 
   ranks = ranks_between(start, message, positions, positions.size)
   order.has_a_turn(ranks, positions.size)
-  ranking.ranks_among(positions, start.size)
   prove every at in 0..message.size { flipped(start, positions, ranks)[at] == message[at] } by {
     rank = rank_among(positions, at)
     if rank > 0 {
@@ -120,8 +119,6 @@ pub proof fn flips_one_more(message: [Bool], positions: [Int], ranks: [Int], ran
   claim 0 <= position < message.size and before[position] == message[position]
   claim flipped(message, positions, ranks + [rank])
     == before.with_item_at(position, not before[position])
-
-  ranking.ranks_among(positions, message.size)
 }
 
 pub proof fn first_guess(received: [Bool], confidences: [F32]) {

@@ -160,7 +160,6 @@ pub fn decode_any_roster(
   } by {
     rosters.is_guessed(roster, place, other, received, confidences)
     turn = roster.turn_of(place, other, received, confidences)
-    prove missed <= turn
     rosters.later_scores_are_no_lower(roster, received, confidences, missed, turn)
   }
 

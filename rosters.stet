@@ -257,12 +257,7 @@ internal simd fn Member.is_candidate(self, frame: [Bool]) -> Bool {
 
   if frame.size != @values.size { return false }
   var differing = 0
-  for at, bit in frame {
-    invariant differing <= at
-    invariant differing == @count_differing(frame, at)
-
-    differing += Int(@differs(at, bit))
-  }
+  for at, bit in frame { differing += Int(@differs(at, bit)) }
 
   differing <= @tolerance
 }
@@ -274,7 +269,6 @@ internal simd fn Member.handicap(self, frame: [Bool], confidences: [F32]) -> Sco
   var sum: Score = 0
   for at, bit in frame {
     invariant 0 <= sum <= at << 56
-    invariant sum == @sum_differing(frame, confidences, at)
 
     if @differs(at, bit) { sum += ranking.count_rank(confidences, at) }
   }

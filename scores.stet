@@ -106,7 +106,6 @@ fn sum_for(
   last = handicap + member.top_sum()
   if score < last { next = min(next, max(score + 1, handicap)) }
   proof order.last_sum(score - handicap, member.free_bits)
-  proof order.last_sum(score + 1 - handicap, member.free_bits)
   if not (handicap <= score <= last) { return none }
 
   proof has_patterns(score - handicap, member.free_bits)
@@ -229,12 +228,11 @@ simd fn Decoder.rank_free_bits(edit self, member: Member, count: Size, confidenc
   proof rosters.has_free_bits(member, confidences)
   var found: Size = 0, seen: Size = 0
   while found < count {
-    invariant @ranking.is_for(confidences) and seen <= @ranking.ranked and found <= count
+    // Each free bit among those seen has its position and its column.
     invariant found == member.free_among(positions[..seen]).size
     invariant @has_free_ranks(member, found, confidences)
     decreases confidences.size - seen
 
-    prove positions[..positions.size] == positions
     proof rosters.takes_next(member, positions, seen)
     if seen == @ranking.ranked { _ = @ranking.rank_next(confidences) }
     proof has_ranked(@ranking, confidences)
@@ -253,11 +251,7 @@ simd fn count_differences(a: [Bool], b: [Bool]) -> Size {
   claim result == distance(a, b)
 
   var count = 0
-  for at, bit in a {
-    invariant count == range_list(0, at).count(i => a.get(i) != b.get(i))
-
-    count += Int(bit != b[at])
-  }
+  for at, bit in a { count += Int(bit != b[at]) }
 
   count
 }

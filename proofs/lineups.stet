@@ -90,17 +90,9 @@ proof fn all_below_grows(lineup: [Candidate?], score: Int, higher: Int, count: I
   if count > 0 {
     all_below_grows(lineup, score, higher, count - 1)
     if candidate_at(lineup, count - 1) is some(one) {
-      order.first_turn_grows(score - one.handicap, higher - one.handicap, one.free_bits)
       order.last_sum(higher - one.handicap, one.free_bits)
     }
   }
-}
-
-proof fn has_own_share(lineup: [Candidate?], score: Int, place: Int, count: Int) {
-  require 0 <= place < count
-  claim own_below(candidate_at(lineup, place), score) <= all_below(lineup, score, count)
-
-  if place < count - 1 { has_own_share(lineup, score, place, count - 1) }
 }
 
 pub proof fn run_length(lineup: [Candidate?], score: Int, place: Int) {
@@ -111,9 +103,6 @@ pub proof fn run_length(lineup: [Candidate?], score: Int, place: Int) {
     == others_before(lineup, score, place) + own_below(sender, score + 1)
   claim others_before(lineup, score, place) >= 0
   claim own_below(sender, score) <= own_below(sender, score + 1)
-
-  has_own_share(lineup, score, place, lineup.size)
-  all_below_grows(lineup, score, score + 1, place)
 }
 
 proof fn run_start_grows(lineup: [Candidate?], score: Int, place: Int, later: Int) {
@@ -121,17 +110,13 @@ proof fn run_start_grows(lineup: [Candidate?], score: Int, place: Int, later: In
   decreases later - place
   claim run_start(lineup, score, place) <= run_start(lineup, score, later)
 
-  if place < later {
-    run_start_grows(lineup, score, place, later - 1)
-    run_length(lineup, score, later - 1)
-  }
+  if place < later { run_start_grows(lineup, score, place, later - 1) }
 }
 
 pub proof fn run_bounds(lineup: [Candidate?], score: Int, place: Int) {
   require 0 <= place <= lineup.size
   claim 0 <= run_start(lineup, score, place) <= guess_count(lineup, lineup.size)
 
-  is_within_score(lineup, score, place)
   all_below_grows(lineup, score + 1, score + 1, lineup.size)
 }
 
@@ -141,7 +126,6 @@ proof fn is_within_score(lineup: [Candidate?], score: Int, place: Int) {
     <= run_start(lineup, score, place)
     <= all_below(lineup, score + 1, lineup.size)
 
-  run_start_grows(lineup, score, 0, place)
   run_start_grows(lineup, score, place, lineup.size)
 }
 
@@ -159,10 +143,7 @@ proof fn runs_are_in_order(
 
   if score < later_score {
     is_within_score(lineup, score, place + 1)
-    is_within_score(lineup, later_score, later_place)
     all_below_grows(lineup, score + 1, later_score, lineup.size)
-  } else if place < later_place {
-    run_start_grows(lineup, score, place + 1, later_place)
   }
 }
 
@@ -184,8 +165,6 @@ proof fn is_in_a_run(lineup: [Candidate?], turn: Int) {
   claim is_in_run(lineup, score_on(lineup, turn), place_on(lineup, turn), turn)
 
   ends_by(lineup, top_score(lineup, lineup.size) + 1, lineup.size)
-  score = score_on(lineup, turn)
-  prove run_start(lineup, score, 0) <= turn < run_start(lineup, score, lineup.size)
 }
 
 // A run has its sender's patterns of one sum, in their own order.
@@ -197,12 +176,10 @@ pub proof fn guess_in_run(lineup: [Candidate?], score: Int, place: Int, turn: In
   claim guess.place == place and guess.own_turn == turn - others_before(lineup, score, place)
   claim is_guess(lineup, guess) and score_of(lineup, guess) == score
 
-  run_length(lineup, score, place)
   run_bounds(lineup, score, place + 1)
   is_in_a_run(lineup, turn)
   runs_are_in_order(lineup, score, place, score_on(lineup, turn), place_on(lineup, turn))
   runs_are_in_order(lineup, score_on(lineup, turn), place_on(lineup, turn), score, place)
-  prove score_on(lineup, turn) == score and place_on(lineup, turn) == place
   if candidate_at(lineup, place) is some(one) {
     order.sum_of_turn(guess.own_turn, score - one.handicap, one.free_bits)
     order.last_sum(score + 1 - one.handicap, one.free_bits)
@@ -221,10 +198,7 @@ pub proof fn passes_over(lineup: [Candidate?], score: Int, from: Int, to: Int) {
   decreases to - from
   claim run_start(lineup, score, from) == run_start(lineup, score, to)
 
-  if from < to {
-    passes_over(lineup, score, from, to - 1)
-    run_length(lineup, score, to - 1)
-  }
+  if from < to { passes_over(lineup, score, from, to - 1) }
 }
 
 pub proof fn has_no_guesses(lineup: [Candidate?], count: Int) {
@@ -263,7 +237,6 @@ proof fn has_none_between(lineup: [Candidate?], count: Int, score: Int, next: In
     has_none_between(lineup, count - 1, score, next, limit)
     if candidate_at(lineup, count - 1) is some(one) {
       order.last_sum(score + 1 - one.handicap, one.free_bits)
-      order.last_sum(next - one.handicap, one.free_bits)
     }
   }
 }

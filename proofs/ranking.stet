@@ -145,7 +145,6 @@ proof fn rank_is_a_count(confidences: [F32], position: Int) {
     at => is_less_trusted(confidences, at, position),
   )
   (positions, below) = (by_trust(confidences), rank_of(confidences, position) - 1)
-  prove positions[..below].count(at => is_less_trusted(confidences, at, position)) == below
   prove positions[below..].count(at => is_less_trusted(confidences, at, position)) == 0
 }
 

@@ -12,7 +12,6 @@ pub proof fn has_free_bits(member: Member, confidences: [F32]) {
 
   ranking.ranks_each_once(confidences)
   ranking.ranks_and_positions(confidences)
-  keeps_positions(member, by_trust(confidences), confidences.size)
   ranking.counts_each_position(
     confidences,
     confidences.size,
@@ -29,16 +28,6 @@ proof fn counts_free_bits(member: Member, end: Int) {
   if end > 0 { counts_free_bits(member, end - 1) }
 }
 
-proof fn keeps_positions(member: Member, positions: [Int], bits: Int) {
-  require are_positions(positions, bits)
-  claim are_positions(member.free_among(positions), bits)
-
-  if positions.size > 0 {
-    keeps_positions(member, positions[..positions.size - 1], bits)
-    takes_next(member, positions, positions.size - 1)
-  }
-}
-
 pub proof fn takes_next(member: Member, positions: [Int], seen: Int) {
   require 0 <= seen < positions.size
 
@@ -49,9 +38,6 @@ pub proof fn takes_next(member: Member, positions: [Int], seen: Int) {
   claim if is_free {
     member.free_among(positions).get(found.size) == positions[seen]
   }
-
-  prove positions[..seen + 1] == positions[..seen] + [positions[seen]]
-  prove positions == positions[..seen + 1] + positions[seen + 1..]
 }
 
 // No pattern flips a known bit.
@@ -75,17 +61,7 @@ proof fn counts_listed(member: Member, sender: Sender, frame: [Bool], end: Int) 
   claim member.count_differing(frame, end)
     == sender.known.count(bit => bit.position < end and frame.get(bit.position) != bit.value)
 
-  if end > 0 {
-    counts_listed(member, sender, frame, end - 1)
-    if sender.known.find_where(bit => bit.position == end - 1) is some(index) {
-      count_differs_at(
-        sender.known,
-        index,
-        bit => bit.position < end - 1 and frame.get(bit.position) != bit.value,
-        bit => bit.position < end and frame.get(bit.position) != bit.value,
-      )
-    }
-  }
+  if end > 0 { counts_listed(member, sender, frame, end - 1) }
 }
 
 // The turn on which a message is guessed for this sender.
@@ -147,7 +123,6 @@ pub proof fn later_scores_are_no_lower(
   if earlier < later {
     lineups.turns_are_in_order(lineup, earlier, later)
     has_its_score(roster, frame, confidences, earlier)
-    has_its_score(roster, frame, confidences, later)
   }
 }
 
@@ -174,24 +149,10 @@ pub proof fn has_same_guesses(a: Roster, b: Roster, frame: [Bool], confidences: 
   claim every place, member in a.members {
     guesses_alike(member, b.members[place], frame, confidences)
   }
-
-  prove every place, member in a.members {
-    guesses_alike(member, b.members[place], frame, confidences)
-  } by {
-    differs_alike(member, b.members[place], frame, confidences, frame.size)
-  }
 }
 
 pub spec fn guesses_alike(a: Member, b: Member, frame: [Bool], confidences: [F32]) -> Bool {
   a.as_candidate(frame, confidences) == b.as_candidate(frame, confidences)
     and a.first_guess(frame) == b.first_guess(frame)
     and a.free_by_trust(confidences) == b.free_by_trust(confidences)
-}
-
-proof fn differs_alike(a: Member, b: Member, frame: [Bool], confidences: [F32], end: Int) {
-  require a.is_like(b)
-  claim a.count_differing(frame, end) == b.count_differing(frame, end)
-  claim a.sum_differing(frame, confidences, end) == b.sum_differing(frame, confidences, end)
-
-  if end > 0 { differs_alike(a, b, frame, confidences, end - 1) }
 }
