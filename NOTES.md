@@ -31,6 +31,4 @@ None.
   It's asked about senders that have checks too, once a guess passes those.
 - Bad confidences and overlong frames are refused before the roster is looked at. After that, a
   frame with no candidate is `unknown_sender`, even with a budget of 0.
-- With `--roster`, a message counts under the wheel that sent it, and is a success only if both the
-  sender and the bits are right. Its pressure shows on the wheel that the decoder named.
 - In the demo, `--noise` is from 0 to 100, and the same seed gives the same counts.

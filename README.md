@@ -53,6 +53,69 @@ fn main() {
   of a CRC's do. demo/codes.stet works out a CRC's checks from its encoder. If a valid message has
   to meet another rule too, pass that test as `decode_linear`'s last argument.
 
+## A roster of senders
+If you know your sensors' ids, but not which one spoke, list them in a roster. The decoder then
+names the sender, and spends no guesses on ids that you don't have.
+
+```stet
+import radio/noiseguess { Decoder, KnownBit, ParityCheck, ParityChecks, Roster, Sender }
+
+fn id(first: Bool, second: Bool) -> List<KnownBit> {
+  [KnownBit { position: 0, value: first }, KnownBit { position: 1, value: second }]
+}
+
+// Sender 0's check is its whole code. Sender 1's messages have exactly three bits set.
+fn is_valid(sender: Size, message: [Bool]) -> Bool { sender == 0 or message.count(bit => bit) == 3 }
+
+fn main() {
+  even = ParityChecks(5, [ParityCheck { positions: [0, 1, 2, 3, 4] }])
+  roster = Roster([  // Make it once.
+    Sender { bits: 5, known: id(false, false), tolerance: 1, checks: even },
+    Sender { bits: 5, known: id(false, true), tolerance: 1 },
+  ])
+
+  var decoder = Decoder(max_bits: 128), bits = [false, true, true, false, false]
+  match decoder.decode_roster(edit bits, [5.0, 1.0, 2.0, 3.0, 4.0], 1_000, roster, is_valid) {
+    :found(repair) => Console.print("{bits} from sender {repair.sender} on guess {repair.guesses}")
+    :gave_up(reason) => Console.print("gave up: {reason.name}")
+  }
+}
+```
+```text
+[false, false, false, false, false] from sender 0 on guess 4
+```
+
+- **A candidate** is a sender that has the frame's length, and no more known bits that arrived
+  different than its tolerance. With no candidate, it gives up with `:unknown_sender`.
+- **A guess** puts a candidate's known bits right, and flips a pattern of its other bits, which are
+  ranked among themselves. Its score is the pattern's sum plus the candidate's handicap, which is
+  the sum of the ranks, in the whole frame, of the known bits that arrived different.
+- **All the candidates share one order and one budget.** The order is by score, then by place in the
+  roster, and then by pattern.
+- **Your test is told the sender's place,** from 0, and is only asked about guesses that pass that
+  sender's checks. If the checks are a sender's whole code, return true for it.
+- **A repair's `flips`** includes the known bits that were put right.
+- **A roster is refused** with a `RosterError` that names the sender, if a known position is
+  repeated or past the end, or if its checks are for another length.
+
+### Choosing a tolerance
+Too low a tolerance loses your own frames, which noise has hit in their known bits. Too high a one
+lets in a passing lorry's, which then use up the budget and may be "repaired" into a wrong message.
+So take the lowest that loses few enough of your own at your worst noise. For a 32-bit id:
+
+| Tolerance | Own frames lost, with 1% of bits wrong | With 5% wrong | Random ids let in, per sender |
+|-:|-:|-:|-:|
+| 0 | 1 in 4 | 4 in 5 | 1 in 4 billion |
+| 2 | 1 in 250 | 1 in 5 | 1 in 8 million |
+| 4 | 1 in 62,000 | 1 in 49 | 1 in 100,000 |
+| 6 | 1 in 37 million | 1 in 1,200 | 1 in 3,700 |
+| 8 | 1 in 44 billion | 1 in 52,000 | 1 in 290 |
+
+For `k` known bits, those are the chance that over that many of `k` bits are wrong, and the chance
+that at most that many of `k` coins come up heads. Strangers whose ids are close to yours, as serial
+numbers are, get in far more often, and so do those that share your other known bits, such as a
+header. Your own senders' ids can be close, since their handicaps and codes tell them apart.
+
 ## The lorry
 The demo simulates six tyre-pressure sensors, each with its own code, and one receiver. Gaussian
 noise is added to every bit, and more of it for the wheels that are further from the cab.
@@ -71,6 +134,16 @@ all                             100,000  64,805    35,090     82       23
 ```
 `wrong` counts messages that were valid, but weren't the ones sent. To see many more of those, run
 `tmp/lorry --noise 0.6 --messages 6000`. `--help` lists the other options.
+
+With `--roster`, the receiver isn't told the wheel. Its roster has the six wheels, each with its
+32-bit id known and a tolerance of 6. A message counts under the wheel that sent it, and is a
+success only if both the sender and the bits are right. Its pressure shows on the wheel that was
+named.
+
+| With `--noise 0.5` | intact | repaired | wrong | gave up |
+|-|-:|-:|-:|-:|
+| Told the wheel | 14,388 | 73,381 | 2,996 | 9,235 |
+| `--roster` | 14,388 | 82,052 | 1,651 | 1,909 |
 
 ## Speed
 bench/day.stet times a receiver's long day with those six sensors, and a budget of 10,000 guesses.
@@ -100,6 +173,13 @@ bench/main.stet times 100-bit messages with 40 checks:
 - **`decode_linear`** compares 32 patterns' syndromes at a time, for the first 9 million guesses or
   so. After that, or once the ranks add up to over 127, a guess takes a few nanoseconds. Going
   through every pattern of a message of about 20 bits takes 10 to 40 ns a guess.
+- **`decode_roster`** uses neither the listed patterns nor the sieve, so a guess takes a few
+  nanoseconds with checks, and about 30 without. The lorry's default drive takes 0.1 s with
+  `--roster`. It goes through the roster again for each score, so in bench/roster.stet a damaged
+  frame takes 12 µs with 6 senders, 2 ms with 1,000 whose ids are alike, and 1.4 ms with 10,000
+  whose ids are random. A known bit costs a pass over the frame if it's less trusted than a flipped
+  one, and a pass for each score if it differs. That only matters in a very long frame, such as a
+  million bits whose 100,000 least trusted are known, which takes 12 s.
 - **A decoder** for more than 20 bits holds about 100 KB, and takes 2 µs to make, so keep one. The
   package also adds 150 KB of listed patterns to your program.
 - **Parity checks** take a bit of memory for each check and each bit of the message, however sparse
@@ -121,43 +201,56 @@ only on the message. They're proved of the tuned code itself, with its lists, ro
 - **A repair's `guesses` and `flips` are right,** and no valid message has a lower sum of ranks.
 - **Giving up is true.** `out_of_budget` means that the whole budget went on invalid guesses, and
   that some patterns are left. `no_valid_message` means that no message of that length is valid.
+- **A message from a roster** names a candidate, has all of that sender's known bits, and passes its
+  checks and your test. The reason is `unknown_sender` just when there's no candidate.
+- **A roster's order has each candidate's every guess once,** by score, then by place, then by
+  pattern. `decode_roster` stops at the first that's valid, and its sender, `guesses` and `flips`
+  are right. No candidate has a valid message with a lower score. It's `out_of_budget` just when the
+  whole budget went on invalid guesses and some are left, and `no_valid_message` only if no
+  candidate has a valid message.
+- **A roster's checks change no answer,** compared with leaving them to its test. That test is only
+  asked about a candidate's messages that have its known bits and pass its checks.
 - **The bits are left as they arrived** on giving up or refusing.
-- **A call is refused just when its arguments are bad,** and so is a list of checks.
+- **A call is refused just when its arguments are bad,** and so is a list of checks or of senders.
 - **Decoding ends, never panics and allocates nothing,** unless your own test is to blame.
 - **The simulation counts each message once,** under its own wheel. It's counted as `gave up` just
   when the decoder did. Otherwise it's a success if the receiver has just the bits that were sent,
-  and `wrong` if it doesn't.
+  and no other wheel was named. If not, it's `wrong`.
 
 The claims are in noiseguess.stet and proved.stet, and they go by the definitions in order.stet,
-messages.stet, ranking.stet and parity.stet. The lemmas in proofs/ don't have to be read.
+messages.stet, ranking.stet, parity.stet, rosters.stet and lineups.stet. The lemmas in proofs/ don't
+have to be read.
 
 ### Where the proofs stop
 - **A test that keeps state or uses a port** isn't covered by the claims about which messages are
   valid. Stet also proves a function separately for each test that it's given. proved.stet gives it
   one that it knows nothing about, but to use a claim in your own proofs, put one on your function.
-- **Calls of your test** are counted at the helper `ask`. Every call goes through that today, but
-  only the tests would notice one that went around it.
+- **Calls of your test** are counted at the helpers `ask` and `ask_about`. Every call goes through
+  those today, but only the tests would notice one that went around them.
 - **A program that says `must not panic` can't be released** if that line covers a call of the
   decoder, since Stet doesn't use the package's claims for it. Say `must only panic explicitly`, and
   put `claim never panics` on your function that decodes, as slow/importer.sh does.
-- **Running out of memory** in `Decoder.new` or `ParityChecks.new` isn't ruled out.
+- **Running out of memory** in `Decoder.new`, `ParityChecks.new` or `Roster.new` isn't ruled out.
 - **The listed patterns** are worked out when the program is built, which stops if they don't fit.
 
 Some indexes and sums are still checked at run time, though in the package they're proved never to
 fail. Those in the demo and the benchmarks aren't all proved.
 
 ## What's only tested
-- Which error a refusal gives, and its wording.
+- Which error a refusal gives, which sender it names, and its wording.
 - That `decode_linear` asks your further rule about each guess once, and in order.
+- The same for `decode_roster` and your test, and that it asks about none past the budget.
+- That a roster of one sender with no known bits gives the answer of the calls without a roster.
 - That a long search uses the sieve, and that the sieve decides a sum when it can. Only the
   benchmarks show that this saves time.
-- The demo's codes, its noise and its table. The codes and the drive are compared with plain
-  versions that go a bit at a time. That the drive ends, and that it tells `intact` from `repaired`
-  and shows the right pressure, are only tested too.
+- The demo's codes, its roster, its noise and its table. The codes and the drive are compared with
+  plain versions that go a bit at a time. That the drive ends, and that it tells `intact` from
+  `repaired` and shows the right pressure, are only tested too.
 
 The tests also check what's proved, on the built program and against a plain decoder that shares no
 code with it. They compare each of the first 100,000 guesses at lengths from 20 to 129 bits, plant
-repairs over ten million guesses deep, and go through all 4 million patterns of 22 bits.
+repairs over ten million guesses deep, and go through all 4 million patterns of 22 bits. They
+compare the first 100,000 guesses for rosters of six senders too.
 
 `stet prove --thorough` takes several minutes. After changing the search, run slow/importer.sh too,
 which sees that another program can still add the package and be released without those proofs.
