@@ -1,7 +1,11 @@
 # Notes
 
 ## Open questions
-None.
+1. What if a sure bit is one of a candidate's known bits, and arrived different? No case has that.
+   Putting it right would change a sure bit, and leaving it would break rule 8, so that sender gets
+   no guesses. It still counts as a candidate, since the ticket doesn't change who is one. So if all
+   the candidates are like that, the reason is `no_valid_message`, even with a budget of 0. Would
+   you rather have `unknown_sender` there?
 
 ## Rules that must always hold
 1. A message that I'm given passes my code's test.
@@ -16,11 +20,16 @@ None.
    and passes that sender's code.
 9. Up to my budget, each candidate's every guess is tried once, with none skipped and no higher
    score before a lower. Rules 3 to 6 hold with a roster too.
+10. Every guess leaves my sure bits as they arrived. What would change one is no guess at all.
+11. With a sure level, up to my budget, every guess that's left is tried once, in the order that it
+    has without one.
+12. A level that's above every confidence gives the same answer as no level.
 
 ## Other rules
 - The first guess counts against the budget, so a budget of 0 always gives up.
 - Of two bits with the same confidence, the earlier one gets the lower rank. -0 ties with 0, and an
-  infinite confidence is allowed. Such a bit can still be flipped, since only its rank counts.
+  infinite confidence is allowed. Without a sure level, such a bit can still be flipped, since only
+  its rank counts.
 - If the budget runs out on the very last pattern, the reason given is `no_valid_message`.
 - A message that's longer than the decoder's `max_bits` is refused.
 - A parity check that names a bit twice, or one past the message's end, is refused.
@@ -31,4 +40,6 @@ None.
   It's asked about senders that have checks too, once a guess passes those.
 - Bad confidences and overlong frames are refused before the roster is looked at. After that, a
   frame with no candidate is `unknown_sender`, even with a budget of 0.
+- A negative or NaN level is refused as it's made, so before any fault in the frame. It has its own
+  error, since a new case of `InputError` would stop a `match` on that from building.
 - In the demo, `--noise` is from 0 to 100, and the same seed gives the same counts.
