@@ -19,6 +19,7 @@ must only panic explicitly
 import masks
 import ./effects { effect }
 import ./guess { Guesser }
+import ./levels
 import ./lineups { all_wait, guess_count, has_none_in, own_below, run_start, waits }
 import ./listed
 import ./messages { distance, flipped, guess_among, guess_at }
@@ -38,6 +39,8 @@ pub type KnownBit = rosters.KnownBit
 pub type Sender = rosters.Sender
 pub type Roster = rosters.Roster
 pub type RosterError = rosters.RosterError
+pub type SureLevel = levels.SureLevel
+pub type LevelError = levels.LevelError
 
 pub type Outcome = found(Repair) | gave_up(GiveUp)
 

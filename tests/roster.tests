@@ -1,6 +1,6 @@
 import noiseguess {
   Decoder, InputError, KnownBit, ParityCheck, ParityChecks, Roster, RosterError, RosterOutcome,
-  RosterRepair, Sender,
+  RosterRepair, Sender, SureLevel, LevelError,
 }
 import random { Rng }
 import ./plain { Guess, bits_of }
@@ -32,6 +32,13 @@ test "a roster's refusal says what was wrong" {
   expect "{RosterError.repeated_position(1, 0)}" == "sender 1 has known bit 0 twice"
   expect "{RosterError.wrong_length_for_code(1, 5, 7)}"
     == "sender 1 has 5 bits, but its checks are for 7"
+}
+
+test "a sure level is 0 or more, and its refusal says what was wrong" {
+  confidence = each(F32(-0.0), F32(0), F32(3.5), F32.infinity())
+  expect SureLevel(confidence).confidence == confidence
+  expect SureLevel(each(F32(-1), F32(-1e-45), -F32.infinity(), F32.nan())) fails LevelError { .. }
+  expect "{LevelError { confidence: -1.0 }}" == "the sure level -1 is negative or NaN"
 }
 
 // What a call did. Each of `asked` is a guess and its sender's name, as in "01100 B".
