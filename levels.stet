@@ -20,3 +20,20 @@ pub fn SureLevel.new(confidence: F32) -> SureLevel fails LevelError {
   if not (confidence >= 0.0) { fail LevelError { confidence } }
   SureLevel { confidence }
 }
+
+// With no level, no bit is sure.
+pub spec fn is_sure(confidences: [F32], at: Int, level: SureLevel?) -> Bool {
+  level is some(sure) and 0 <= at < confidences.size and confidences[at] >= sure.confidence
+}
+
+// The message has each of the frame's sure bits as it arrived.
+pub spec fn keeps_sure_bits(
+  message: [Bool],
+  frame: [Bool],
+  confidences: [F32],
+  level: SureLevel?,
+) -> Bool {
+  every at in 0..frame.size {
+    not is_sure(confidences, at, level) or message.get(at) == frame[at]
+  }
+}

@@ -19,7 +19,7 @@ must only panic explicitly
 import masks
 import ./effects { effect }
 import ./guess { Guesser }
-import ./levels
+import ./levels { keeps_sure_bits }
 import ./lineups { all_wait, guess_count, has_none_in, own_below, run_start, waits }
 import ./listed
 import ./messages { distance, flipped, guess_among, guess_at }
@@ -62,7 +62,8 @@ pub data RosterRepair {
   guesses: Size,  // This counts every candidate's.
 }
 
-// `unknown_sender` means that no sender was a candidate, so nothing was guessed.
+// `unknown_sender` means that no sender was a candidate, so nothing was guessed. With a sure level,
+// `no_valid_message` only speaks for the messages that keep the sure bits.
 pub type RosterGiveUp = out_of_budget | no_valid_message | unknown_sender
 
 // What's wrong with a call's arguments. Noise is never a failure.
@@ -233,6 +234,9 @@ pub simd fn Decoder.decode_linear(
 //
 // `is_valid` is given a sender's place in the roster, and a guess that passes any checks that the
 // sender has. If those are its whole code, return true.
+//
+// With a `level`, a bit whose confidence is that or more stays as it arrived. What would change one
+// is no guess, and costs none of the budget. The other guesses keep their scores and their order.
 pub simd fn Decoder.decode_roster(
   edit self,
   edit message: [Bool],
@@ -240,14 +244,16 @@ pub simd fn Decoder.decode_roster(
   budget: Size,
   roster: Roster,
   is_valid: fn(Size, [Bool]) -> Bool,
+  level: SureLevel? = none,
 ) -> RosterOutcome fails InputError {
   spec received = old message
-  spec lineup = roster.lineup(received, confidences)
+  spec lineup = roster.lineup_under(received, confidences, level)
   claim succeeds == is_usable(received, confidences, @max_bits)
   claim if succeeds and result is :found(repair) {
     may_ask_about(repair.sender, message, received, roster) and is_valid(repair.sender, message)
   }
 
+  claim keeps_sure_bits(message, received, confidences, level)
   claim if fails or result is :gave_up(_) { message == received }
   claim if succeeds {
     (result is :gave_up(:unknown_sender))
@@ -255,20 +261,21 @@ pub simd fn Decoder.decode_roster(
   }
 
   claim if succeeds {
-    is_roster_report(result, message, received, confidences, budget, roster)
+    is_report_under(result, message, received, confidences, budget, roster, level)
   }
 
   // It stops at the first valid message, and only gives up if there's none within the budget.
   claim if succeeds {
     every turn in 0..roster_misses(result, guess_count(lineup, lineup.size), budget) {
-      place = roster.sender_on(received, confidences, turn)
-      attempt = roster.message_on(received, confidences, turn)
+      place = roster.sender_under(received, confidences, turn, level)
+      attempt = roster.message_under(received, confidences, turn, level)
       0 <= place < roster.members.size
         and not (passes(roster.members[place].checks, attempt) and is_valid(place, attempt))
     }
   }
 
   claim before ask_about(place, attempt, _) { may_ask_about(place, attempt, received, roster) }
+  claim before ask_about(_, attempt, _) { keeps_sure_bits(attempt, received, confidences, level) }
   claim never allocates
   claim terminates
 
@@ -279,7 +286,7 @@ pub simd fn Decoder.decode_roster(
   }
 
   @ranking.restart(confidences)
-  @search_scores(edit message, confidences, budget, roster, first, end, is_valid)
+  @search_scores(edit message, confidences, budget, roster, level, first, end, is_valid)
 }
 
 // The test for a code that has no rule but its parity checks.
@@ -333,11 +340,24 @@ pub spec fn is_roster_report(
   budget: Int,
   roster: Roster,
 ) -> Bool {
-  count = guess_count(roster.lineup(received, confidences), roster.members.size)
+  is_report_under(outcome, message, received, confidences, budget, roster, none)
+}
+
+// The same, for the guesses that a level leaves.
+pub spec fn is_report_under(
+  outcome: RosterOutcome,
+  message: [Bool],
+  received: [Bool],
+  confidences: [F32],
+  budget: Int,
+  roster: Roster,
+  level: SureLevel?,
+) -> Bool {
+  count = guess_count(roster.lineup_under(received, confidences, level), roster.members.size)
   match outcome {
     :found(repair) => 1 <= repair.guesses <= min(budget, count)
-      and repair.sender == roster.sender_on(received, confidences, repair.guesses - 1)
-      and message == roster.message_on(received, confidences, repair.guesses - 1)
+      and repair.sender == roster.sender_under(received, confidences, repair.guesses - 1, level)
+      and message == roster.message_under(received, confidences, repair.guesses - 1, level)
       and repair.flips == distance(received, message)
     :gave_up(reason) => message == received and (reason is :out_of_budget) == (budget < count)
   }

@@ -21,6 +21,11 @@ pub spec fn by_trust(confidences: [F32]) -> List<Int> {
   sorted_positions(confidences, confidences.size)
 }
 
+// None is negative or NaN.
+pub spec fn are_confidences(confidences: [F32]) -> Bool {
+  every confidence in confidences { confidence >= 0.0 }
+}
+
 // Each bit has a rank, and of two bits, the less trusted has the lower one, or in a tie the
 // earlier.
 pub proof fn ranks_follow_trust(confidences: [F32], lower: Int, higher: Int) {

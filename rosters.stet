@@ -4,6 +4,7 @@ part proofs/rosters
 
 must not panic
 
+import ./levels { SureLevel, is_sure }
 import ./lineups { Candidate, guess_on }
 import ./messages { guess_among }
 import ./order
@@ -168,9 +169,40 @@ spec fn Member.sum_differing(self, frame: [Bool], confidences: [F32], end: Int) 
   if @differs_at(frame, end - 1) { earlier + rank_of(confidences, end - 1) } else { earlier }
 }
 
-pub spec fn Member.as_candidate(self, frame: [Bool], confidences: [F32]) -> Candidate? {
-  if not @tolerates(frame) { return none }
-  Candidate { handicap: @sum_differing(frame, confidences, frame.size), free_bits: @free_bits }
+// No message can have both this sender's known bits and the frame's sure ones.
+pub spec fn Member.clashes(self, frame: [Bool], confidences: [F32], level: SureLevel?) -> Bool {
+  any at in 0..frame.size { @differs_at(frame, at) and is_sure(confidences, at, level) }
+}
+
+// A pattern may only flip a bit that's neither known nor sure. Such a bit is called open.
+pub spec fn Member.is_open(self, confidences: [F32], at: Int, level: SureLevel?) -> Bool {
+  @is_known.get(at) == false and not is_sure(confidences, at, level)
+}
+
+pub spec fn Member.open_bits(self, confidences: [F32], level: SureLevel?) -> Int {
+  claim 0 <= result <= @values.size
+
+  range_list(0, @values.size).count(at => @is_open(confidences, at, level))
+}
+
+// This is none for a sender that has no guesses.
+pub spec fn Member.as_candidate(
+  self,
+  frame: [Bool],
+  confidences: [F32],
+  level: SureLevel?,
+) -> Candidate? {
+  if not @tolerates(frame) or @clashes(frame, confidences, level) { return none }
+  @with_open_bits(@open_bits(confidences, level), frame, confidences)
+}
+
+pub spec fn Member.with_open_bits(
+  self,
+  count: Size,
+  frame: [Bool],
+  confidences: [F32],
+) -> Candidate {
+  Candidate { handicap: @sum_differing(frame, confidences, frame.size), free_bits: count }
 }
 
 // The positions of a sender's free bits, from the least trusted upward.
@@ -184,6 +216,13 @@ pub spec fn Member.free_among(self, positions: [Int]) -> List<Int> {
   positions.filter(at => @is_known.get(at) == false)
 }
 
+// The same, for its open bits. A sure bit outranks all of those, so they keep their ranks.
+pub spec fn Member.open_by_trust(self, confidences: [F32], level: SureLevel?) -> List<Int> {
+  opaque
+
+  by_trust(confidences).filter(at => @is_open(confidences, at, level))
+}
+
 // The frame, with its known bits put right.
 pub spec fn Member.first_guess(self, frame: [Bool]) -> List<Bool> {
   opaque
@@ -195,8 +234,14 @@ pub spec fn Member.first_guess(self, frame: [Bool]) -> List<Bool> {
 }
 
 // The guess whose turn this is, among this sender's own.
-pub spec fn Member.guess_at(self, frame: [Bool], confidences: [F32], own_turn: Int) -> List<Bool> {
-  guess_among(@first_guess(frame), @free_by_trust(confidences), own_turn)
+pub spec fn Member.guess_at(
+  self,
+  frame: [Bool],
+  confidences: [F32],
+  own_turn: Int,
+  level: SureLevel?,
+) -> List<Bool> {
+  guess_among(@first_guess(frame), @open_by_trust(confidences, level), own_turn)
 }
 
 // The handicap, plus the ranks among the free bits of those that were flipped.
@@ -206,29 +251,59 @@ pub spec fn Member.score_of(self, message: [Bool], frame: [Bool], confidences: [
     + messages.ranks_between(@first_guess(frame), message, free, free.size).sum()
 }
 
-pub spec fn Roster.lineup(self, frame: [Bool], confidences: [F32]) -> List<Candidate?> {
+pub spec fn Roster.lineup_under(
+  self,
+  frame: [Bool],
+  confidences: [F32],
+  level: SureLevel?,
+) -> List<Candidate?> {
   opaque
 
   claim result.size == @members.size
   claim every place in 0..@members.size {
-    result[place] == @members[place].as_candidate(frame, confidences)
+    result[place] == @members[place].as_candidate(frame, confidences, level)
   }
 
-  @members.map(member => member.as_candidate(frame, confidences))
+  @members.map(member => member.as_candidate(frame, confidences, level))
 }
 
 // Whose guess has this turn, among all the candidates'.
-pub spec fn Roster.sender_on(self, frame: [Bool], confidences: [F32], turn: Int) -> Int {
-  guess_on(@lineup(frame, confidences), turn).place
+pub spec fn Roster.sender_under(
+  self,
+  frame: [Bool],
+  confidences: [F32],
+  turn: Int,
+  level: SureLevel?,
+) -> Int {
+  guess_on(@lineup_under(frame, confidences, level), turn).place
 }
 
 // The message that it tests.
-pub spec fn Roster.message_on(self, frame: [Bool], confidences: [F32], turn: Int) -> List<Bool> {
+pub spec fn Roster.message_under(
+  self,
+  frame: [Bool],
+  confidences: [F32],
+  turn: Int,
+  level: SureLevel?,
+) -> List<Bool> {
   claim result.size == frame.size
 
-  guess = guess_on(@lineup(frame, confidences), turn)
+  guess = guess_on(@lineup_under(frame, confidences, level), turn)
   member = @members.get(guess.place) else return frame
-  member.guess_at(frame, confidences, guess.own_turn)
+  member.guess_at(frame, confidences, guess.own_turn, level)
+}
+
+// The same three, with no level.
+pub spec fn Roster.lineup(self, frame: [Bool], confidences: [F32]) -> List<Candidate?> {
+  @lineup_under(frame, confidences, none)
+}
+
+pub spec fn Roster.sender_on(self, frame: [Bool], confidences: [F32], turn: Int) -> Int {
+  @sender_under(frame, confidences, turn, none)
+}
+
+pub spec fn Roster.message_on(self, frame: [Bool], confidences: [F32], turn: Int) -> List<Bool> {
+  @message_under(frame, confidences, turn, none)
 }
 
 // Returns the first candidate's place and the one after the last's, or none if there's no
@@ -276,12 +351,34 @@ internal simd fn Member.handicap(self, frame: [Bool], confidences: [F32]) -> Sco
   sum
 }
 
-// The sum of the last pattern, which flips every free bit.
-internal fn Member.top_sum(self) -> Score {
-  claim result == order.greatest(@free_bits, @free_bits) and 0 <= result <= 1 << 112
+// Returns how many bits a pattern may flip, or none if a sure bit would have to be put right.
+internal simd fn Member.count_open(
+  self,
+  frame: [Bool],
+  confidences: [F32],
+  level: SureLevel?,
+) -> Size? {
+  require frame.size == @values.size and confidences.size == frame.size
+  claim (result is none) == @clashes(frame, confidences, level)
+  claim if result is some(count) { count == @open_bits(confidences, level) }
 
-  proof order.greatest_formula(@free_bits, @free_bits)
-  i128(@free_bits) * i128(@free_bits + 1) / 2
+  sure = level else return @free_bits
+  var open = 0, clashing = 0
+  for at, bit in frame {
+    is_sure_here = confidences[at] >= sure.confidence
+    open += Int(not (@is_known[at] | is_sure_here))
+    clashing += Int(@differs(at, bit) & is_sure_here)
+  }
+
+  if clashing > 0 { none } else { open }
+}
+
+// The sum of the last pattern, which flips every open bit.
+internal fn top_sum(open_bits: Size) -> Score {
+  claim result == order.greatest(open_bits, open_bits) and 0 <= result <= 1 << 112
+
+  proof order.greatest_formula(open_bits, open_bits)
+  i128(open_bits) * i128(open_bits + 1) / 2
 }
 
 internal simd fn Member.write_first_guess(self, frame: [Bool], edit attempt: [Bool]) {

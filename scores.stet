@@ -20,27 +20,31 @@ simd fn Decoder.search_scores(
   confidences: [F32],
   budget: Size,
   roster: Roster,
+  level: SureLevel?,
   first: Size,
   end: Size,
   is_valid: fn(Size, [Bool]) -> Bool,
 ) -> RosterOutcome {
   spec received = old message
-  spec lineup = roster.lineup(received, confidences)
+  spec lineup = roster.lineup_under(received, confidences, level)
   spec count = guess_count(lineup, lineup.size)
   require message.size <= @max_bits, end <= roster.members.size
   proved require @is_ranking(received, confidences) and first <= end
+  proved require ranking.are_confidences(confidences)
   proved require has_none_in(lineup, 0, first) and has_none_in(lineup, end, lineup.size)
   claim if result is :found(repair) { is_valid(repair.sender, message) }
-  claim is_search_report(result, message, received, confidences, budget, roster)
+  claim is_search_report(result, message, received, confidences, budget, roster, level)
   claim are_turned_down(
     0,
     roster_misses(result, count, budget),
     received,
     confidences,
     roster,
+    level,
     is_valid,
   )
   claim before ask_about(place, attempt, _) { may_ask_about(place, attempt, received, roster) }
+  claim before ask_about(_, attempt, _) { keeps_sure_bits(attempt, received, confidences, level) }
 
   proof lineups.first_run(lineup)
   var score: Score = 0, guesses = 0
@@ -48,7 +52,7 @@ simd fn Decoder.search_scores(
     invariant message == received and @is_ranking(received, confidences)
     invariant score >= 0 and guesses == run_start(lineup, score, 0) <= budget
     invariant score < no_score or guesses == count
-    invariant are_turned_down(0, guesses, received, confidences, roster, is_valid)
+    invariant are_turned_down(0, guesses, received, confidences, roster, level, is_valid)
     decreases no_score - score
 
     proof lineups.passes_over(lineup, score, 0, first)
@@ -58,15 +62,26 @@ simd fn Decoder.search_scores(
       invariant guesses == run_start(lineup, score, place) <= budget
       invariant score < next
       invariant all_wait(lineup, place, score, next, no_score)
-      invariant are_turned_down(0, guesses, received, confidences, roster, is_valid)
+      invariant are_turned_down(0, guesses, received, confidences, roster, level, is_valid)
 
       proof lineups.run_length(lineup, score, place)
       member = roster.members[place]
       if not member.is_candidate(message) { continue }
 
-      sum = sum_for(member, score, message, confidences, edit next) else continue
-      ending =
-        @try_sum(edit message, confidences, budget, roster, place, sum, edit guesses, is_valid)
+      open_bits = member.count_open(message, confidences, level) else continue
+      sum = sum_for(member, open_bits, score, message, confidences, edit next) else continue
+      ending = @try_sum(
+        edit message,
+        confidences,
+        budget,
+        roster,
+        proof_only(level),
+        place,
+        open_bits,
+        sum,
+        edit guesses,
+        is_valid,
+      )
       if ending is some(outcome) { return outcome }
     }
 
@@ -82,33 +97,31 @@ simd fn Decoder.search_scores(
 // higher score that's below `next`, then `next` becomes the lowest of those.
 fn sum_for(
   member: Member,
+  open_bits: Size,
   score: Score,
   frame: [Bool],
   confidences: [F32],
   edit next: Score,
 ) -> Size? {
-  spec sender = member.as_candidate(frame, confidences)
+  spec sender = member.with_open_bits(open_bits, frame, confidences)
   require score < next
   proved require member.tolerates(frame) and confidences.size == frame.size
   proved require own_below(sender, score) <= 1 << 56
   claim score < next <= old next
   claim waits(sender, score, next, no_score)
   claim if result is some(sum) {
-    sender is some(candidate)
-      and candidate.handicap + sum == score
-      and sum <= order.greatest(member.free_bits, member.free_bits)
-      and sum < patterns.max_sum
+    sender.handicap + sum == score and has_small_sum(open_bits, sum)
   } else {
     own_below(sender, score + 1) == own_below(sender, score)
   }
 
   handicap = member.handicap(frame, confidences)
-  last = handicap + member.top_sum()
+  last = handicap + rosters.top_sum(open_bits)
   if score < last { next = min(next, max(score + 1, handicap)) }
-  proof order.last_sum(score - handicap, member.free_bits)
+  proof order.last_sum(score - handicap, open_bits)
   if not (handicap <= score <= last) { return none }
 
-  proof has_patterns(score - handicap, member.free_bits)
+  proof has_patterns(score - handicap, open_bits)
   Int(score - handicap)
 }
 
@@ -119,23 +132,27 @@ inline fn Decoder.try_sum(
   confidences: [F32],
   budget: Size,
   roster: Roster,
+  level: ProofOnly<SureLevel?>,
   place: Size,
+  open_bits: Size,
   sum: Size,
   edit guesses: Int,
   is_valid: fn(Size, [Bool]) -> Bool,
 ) -> RosterOutcome? {
   spec received = old message
-  spec lineup = roster.lineup(received, confidences)
+  spec lineup = roster.lineup_under(received, confidences, level)
   spec count = guess_count(lineup, lineup.size)
   spec score = score_for(lineup, place, sum)
   require place < roster.members.size
     and message.size == roster.members[place].values.size <= @max_bits
   proved require @is_ranking(received, confidences) and roster.members[place].tolerates(received)
-  proved require has_small_sum(roster.members[place], sum)
+  proved require ranking.are_confidences(confidences)
+  proved require lineup[place] is some(candidate) and candidate.free_bits == open_bits
+  proved require has_small_sum(open_bits, sum)
   proved require guesses == run_start(lineup, score, place) <= budget
   claim if result is some(:found(repair)) { is_valid(repair.sender, message) }
   claim if result is some(outcome) {
-    is_search_report(outcome, message, received, confidences, budget, roster)
+    is_search_report(outcome, message, received, confidences, budget, roster, level)
   } else {
     message == received
       and @is_ranking(received, confidences)
@@ -148,22 +165,24 @@ inline fn Decoder.try_sum(
     received,
     confidences,
     roster,
+    level,
     is_valid,
   )
   claim before ask_about(asked, attempt, _) { may_ask_about(asked, attempt, received, roster) }
+  claim before ask_about(_, attempt, _) { keeps_sure_bits(attempt, received, confidences, level) }
 
   member = roster.members[place]
   proof lineups.run_length(lineup, score, place)
   proof lineups.run_bounds(lineup, score, place + 1)
   proof rosters.has_free_bits(member, confidences)
-  syndrome = @take_up(member, sum, message, confidences)
+  syndrome = @take_up(member, open_bits, sum, message, confidences)
   edit attempt = @attempt[..message.size]
   spec start = guesses
   ending = finish_sum(
     edit @patterns,
     edit attempt,
-    @free_positions[..min(sum, member.free_bits)],
-    proof_only(member.free_by_trust(confidences)),
+    @free_positions[..min(sum, open_bits)],
+    proof_only(member.open_by_trust(confidences, level)),
     @columns,
     budget,
     member.checks,
@@ -174,7 +193,7 @@ inline fn Decoder.try_sum(
 
   spec missed = misses_or(guesses, ending, budget)
   prove every turn in start..missed {
-    is_turned_down(turn, received, confidences, roster, is_valid)
+    is_turned_down(turn, received, confidences, roster, level, is_valid)
   } by {
     lineups.guess_in_run(lineup, score, place, turn)
   }
@@ -196,22 +215,23 @@ inline fn Decoder.try_sum(
 simd fn Decoder.take_up(
   edit self,
   member: Member,
+  open_bits: Size,
   sum: Size,
   frame: [Bool],
   confidences: [F32],
 ) -> u32 {
   proved require @is_ranking(frame, confidences) and frame.size == member.values.size
-  proved require has_small_sum(member, sum)
+  proved require open_bits <= member.free_bits and has_small_sum(open_bits, sum)
   claim @is_ranking(frame, confidences)
-  claim @has_free_ranks(member, min(sum, member.free_bits), confidences)
-  claim @patterns.top_rank == member.free_bits and @patterns.sum == sum
-  claim @patterns.turn() == first_turn(sum, member.free_bits)
+  claim @has_free_ranks(member, min(sum, open_bits), confidences)
+  claim @patterns.top_rank == open_bits and @patterns.sum == sum
+  claim @patterns.turn() == first_turn(sum, open_bits)
   claim @attempt[..frame.size] == member.first_guess(frame)
   claim is_syndrome(result, member.checks, member.first_guess(frame))
 
-  // A pattern's ranks are never above its sum.
-  @rank_free_bits(member, min(sum, member.free_bits), confidences)
-  @patterns.restart(member.free_bits)
+  // A pattern's ranks are never above its sum, and the open bits have the lowest of the free ones'.
+  @rank_free_bits(member, min(sum, open_bits), confidences)
+  @patterns.restart(open_bits)
   @patterns.start_sum(sum)
   edit attempt = @attempt[..frame.size]
   member.write_first_guess(frame, edit attempt)

@@ -43,7 +43,7 @@ pub proof fn takes_next(member: Member, positions: [Int], seen: Int) {
 // No pattern flips a known bit.
 pub proof fn guess_agrees(member: Member, frame: [Bool], confidences: [F32], own_turn: Int) {
   require frame.size == member.values.size, confidences.size == frame.size
-  claim member.agrees_with(member.guess_at(frame, confidences, own_turn))
+  claim member.agrees_with(member.guess_at(frame, confidences, own_turn, none))
 
   has_free_bits(member, confidences)
   ranking.ranks_among(member.free_by_trust(confidences), frame.size)
@@ -152,7 +152,7 @@ pub proof fn has_same_guesses(a: Roster, b: Roster, frame: [Bool], confidences: 
 }
 
 pub spec fn guesses_alike(a: Member, b: Member, frame: [Bool], confidences: [F32]) -> Bool {
-  a.as_candidate(frame, confidences) == b.as_candidate(frame, confidences)
+  a.as_candidate(frame, confidences, none) == b.as_candidate(frame, confidences, none)
     and a.first_guess(frame) == b.first_guess(frame)
     and a.free_by_trust(confidences) == b.free_by_trust(confidences)
 }

@@ -10,11 +10,13 @@ spec fn is_search_report(
   confidences: [F32],
   budget: Int,
   roster: Roster,
+  level: SureLevel?,
 ) -> Bool {
-  is_roster_report(outcome, message, received, confidences, budget, roster)
+  is_report_under(outcome, message, received, confidences, budget, roster, level)
     and outcome is not :gave_up(:unknown_sender)
     and if outcome is :found(repair) {
       may_ask_about(repair.sender, message, received, roster)
+        and keeps_sure_bits(message, received, confidences, level)
     } else {
       true
     }
@@ -25,8 +27,8 @@ spec fn score_for(lineup: [Candidate?], place: Int, sum: Int) -> Int {
   candidate.handicap + sum
 }
 
-spec fn has_small_sum(member: Member, sum: Int) -> Bool {
-  sum <= order.greatest(member.free_bits, member.free_bits) and sum < patterns.max_sum
+spec fn has_small_sum(open_bits: Int, sum: Int) -> Bool {
+  sum <= order.greatest(open_bits, open_bits) and sum < patterns.max_sum
 }
 
 // The decoder has the positions and the columns of this sender's ranks up to `top`.
@@ -44,10 +46,11 @@ spec fn are_turned_down(
   received: [Bool],
   confidences: [F32],
   roster: Roster,
+  level: SureLevel?,
   is_valid: fn(Size, [Bool]) -> Bool,
 ) -> Bool {
   every turn in from..to {
-    is_turned_down(turn, received, confidences, roster, is_valid)
+    is_turned_down(turn, received, confidences, roster, level, is_valid)
   }
 }
 
@@ -56,10 +59,11 @@ spec fn is_turned_down(
   received: [Bool],
   confidences: [F32],
   roster: Roster,
+  level: SureLevel?,
   is_valid: fn(Size, [Bool]) -> Bool,
 ) -> Bool {
-  place = roster.sender_on(received, confidences, turn)
-  attempt = roster.message_on(received, confidences, turn)
+  place = roster.sender_under(received, confidences, turn, level)
+  attempt = roster.message_under(received, confidences, turn, level)
   0 <= place < roster.members.size
     and (not passes(roster.members[place].checks, attempt)
       or ask_about(place, attempt, is_valid) returns _ and not is_valid(place, attempt))
