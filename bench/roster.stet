@@ -1,7 +1,7 @@
 // Times a search as the roster grows. Each sender has 100 bits, a known id in the first 32, and 40
 // random checks. The frames are the last sender's, with three doubtful bits flipped.
 
-import noiseguess { Decoder, KnownBit, ParityCheck, ParityChecks, Roster, Sender }
+import noiseguess { Decoder, KnownBit, ParityCheck, ParityChecks, Roster, Sender, SureLevel }
 import random { Rng }
 
 const bits = 100
@@ -23,7 +23,7 @@ fn sender_of(sent: [Bool], edit rng: Rng) -> Sender {
   Sender { bits, known, tolerance: 6, checks }
 }
 
-fn time(load: Load) {
+fn time(load: Load, level: SureLevel?) {
   var rng = random.new(1), sent = List<Bool>(), senders = List<Sender>()
   for place in 0..load.senders {
     sent = List.filled_by(bits, at => {
@@ -44,14 +44,18 @@ fn time(load: Load) {
     }
 
     start = Clock.monotonic()
-    outcome = decoder.decode_roster(edit frame, confidences, 10_000, roster, (_, _) => true)
+    outcome = decoder.decode_roster(edit frame, confidences, 10_000, roster, (_, _) => true, level)
     taken += Clock.monotonic() - start
     found += Int(outcome is :found(_))
   }
 
-  Console.print("{load.name}: {taken / load.frames} a frame, and {found} of {load.frames} found")
+  name = if level is none { "{load.name}" } else { "{load.name}, with a level" }
+  Console.print("{name}: {taken / load.frames} a frame, and {found} of {load.frames} found")
 }
 
 fn main() {
-  for load in Load.all { time(load) }
+  for load in Load.all {
+    time(load, none)
+    time(load, SureLevel(0.5))
+  }
 }

@@ -1,6 +1,6 @@
 // Runs the built package with rosters, at sizes that would be too slow for an ordinary test.
 
-import noiseguess { Decoder, KnownBit, Roster, RosterRepair, Sender }
+import noiseguess { Decoder, KnownBit, Roster, RosterRepair, Sender, SureLevel }
 import ../demo/lorry { Settings }
 
 fn check(holds: Bool, rule: Str) {
@@ -55,7 +55,24 @@ fn name_the_sender_of_a_long_frame() {
   )
 }
 
+// Only the last ten bits aren't sure, so the search has to end long before its budget does.
+fn give_up_on_a_frame_of_sure_bits(bits: Size, limit: Duration) {
+  var decoder = Decoder(bits), message = List.filled(bits, false), asked = 0
+  confidences = List.filled_by(bits, at => F32(bits - at))
+  roster = Roster([Sender { bits, known: [], tolerance: 0 }])
+  start = Clock.monotonic()
+  outcome = decoder.decode_roster(edit message, confidences, 1_000_000_000, roster, (_, _) => {
+    asked += 1
+    false
+  }, level: SureLevel(11.0))
+
+  check(Clock.monotonic() - start < limit, "no time goes on the patterns that flip a sure bit")
+  check(outcome == :gave_up(:no_valid_message) and asked == 1_024, "ten bits have 1,024 guesses")
+}
+
 fn main() {
   drive_with_a_roster()
   name_the_sender_of_a_long_frame()
+  give_up_on_a_frame_of_sure_bits(100, 500ms)
+  give_up_on_a_frame_of_sure_bits(1_000_000, 10s)
 }

@@ -55,6 +55,17 @@ pub fn roster_guesses(
   found
 }
 
+// Drops each guess that changes a bit whose confidence is at or above the level.
+pub fn keeping_sure_bits(
+  all: [Guess],
+  received: [Bool],
+  confidences: [F32],
+  level: F32,
+) -> List<Guess> {
+  sure = by_trust(confidences).filter(at => confidences[at] >= level)
+  all.filter(guess => sure.all(at => guess.message[at] == received[at]))
+}
+
 fn as_candidate(sender: Sender, place: Size, received: [Bool], confidences: [F32]) -> Candidate? {
   if sender.bits != received.size { return none }
   differing = sender.known.filter(bit => received[bit.position] != bit.value)
