@@ -92,6 +92,31 @@ pub proof fn is_guessed_once(turn: Int, start: [Bool], positions: [Int]) {
   order.pattern_has_turn(turn, bits)
 }
 
+// A guess among the first few positions has the same ranks among them all.
+pub proof fn guess_among_first(start: [Bool], positions: [Int], count: Int, turn: Int) {
+  require 0 <= count <= positions.size, are_positions(positions, start.size)
+  require 0 <= turn < pattern_count(count)
+
+  spec guess = guess_among(start, positions[..count], turn)
+  claim ranks_between(start, guess, positions, positions.size) == pattern(turn, count)
+
+  prove are_positions(positions[..count], start.size)
+  is_guessed_once(turn, start, positions[..count])
+  ranking.ranks_among(positions, start.size)
+  ranking.ranks_among(positions[..count], start.size)
+  prove every at in count..positions.size { rank_among(positions[..count], positions[at]) == 0 }
+  has_no_later_ranks(start, guess, positions, count, positions.size)
+}
+
+proof fn has_no_later_ranks(a: [Bool], b: [Bool], positions: [Int], count: Int, top: Int) {
+  require 0 <= count <= positions.size, top <= positions.size
+  require every at in count..positions.size { a.get(positions[at]) == b.get(positions[at]) }
+  claim ranks_between(a, b, positions, top)
+    == ranks_between(a, b, positions[..count], min(top, count))
+
+  if top > 0 { has_no_later_ranks(a, b, positions, count, top - 1) }
+}
+
 proof fn has_differing_rank(a: [Bool], b: [Bool], positions: [Int], top: Int, rank: Int) {
   require 1 <= rank <= top <= positions.size
 

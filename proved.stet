@@ -3,10 +3,11 @@
 // A function that takes a test is only proved for the tests that are passed to it. Nothing is known
 // about this port but that it answers the same way each time, so it stands for all of them.
 
+import ./levels { keeps_sure_bits }
 import ./lineups
 import ./messages { guess_at }
 import ./noiseguess {
-  Decoder, InputError, Outcome, ParityCheck, ParityChecks, Roster, RosterOutcome, Sender,
+  Decoder, InputError, Outcome, ParityCheck, ParityChecks, Roster, RosterOutcome, Sender, SureLevel,
 }
 import ./order
 import ./ranking { by_trust }
@@ -116,18 +117,19 @@ pub fn decode_any_roster(
   confidences: [F32],
   budget: Size,
   roster: Roster,
+  level: SureLevel?,
 ) -> RosterOutcome fails InputError uses Code {
   spec received = old message
   claim never panics
   claim if succeeds and result is :found(repair) {
-    is_sendable(roster, repair.sender, message, received)
+    is_sendable(roster, repair.sender, message, received, confidences, level)
   }
 
   // No candidate's valid message was passed over for one with a higher score.
   claim if succeeds and result is :found(repair) {
     every place in 0..roster.members.size {
       every other: List<Bool> {
-        if is_sendable(roster, place, other, received) {
+        if is_sendable(roster, place, other, received, confidences, level) {
           roster.members[repair.sender].score_of(message, received, confidences)
             <= roster.members[place].score_of(other, received, confidences)
         }
@@ -138,37 +140,49 @@ pub fn decode_any_roster(
   // If any candidate has a valid message, then only the budget can keep it from finding one.
   claim if succeeds and result is :gave_up(reason) and reason is not :out_of_budget {
     every place in 0..roster.members.size {
-      every other: List<Bool> { not is_sendable(roster, place, other, received) }
+      every other: List<Bool> {
+        not is_sendable(roster, place, other, received, confidences, level)
+      }
     }
   }
 
   outcome = decoder.decode_roster(edit message, confidences, budget, roster, (sender, guess) => {
     Code.accepts_from(sender, guess)
-  })
+  }, level)
 
-  spec lineup = roster.lineup(received, confidences)
+  spec lineup = roster.lineup_under(received, confidences, level)
   spec count = lineups.guess_count(lineup, lineup.size)
   spec missed = noiseguess.roster_misses(outcome, count, budget)
   prove every place in 0..roster.members.size {
     every other: List<Bool> {
-      if is_sendable(roster, place, other, received) {
-        missed <= roster.turn_of(place, other, received, confidences) < count
-          and roster.score_on(received, confidences, missed)
+      if is_sendable(roster, place, other, received, confidences, level) {
+        missed <= roster.turn_under(place, other, received, confidences, level) < count
+          and roster.score_under(received, confidences, missed, level)
             <= roster.members[place].score_of(other, received, confidences)
       }
     }
   } by {
-    rosters.is_guessed(roster, place, other, received, confidences)
-    turn = roster.turn_of(place, other, received, confidences)
-    rosters.later_scores_are_no_lower(roster, received, confidences, missed, turn)
+    rosters.is_guessed(roster, place, other, received, confidences, level)
+    turn = roster.turn_under(place, other, received, confidences, level)
+    rosters.later_scores_are_no_lower(roster, received, confidences, missed, turn, level)
   }
 
   outcome
 }
 
-// The sender is a candidate, and the message has its known bits and passes its whole code.
-spec fn is_sendable(roster: Roster, place: Int, message: [Bool], received: [Bool]) -> Bool {
-  noiseguess.may_ask_about(place, message, received, roster) and Code.accepts_from(place, message)
+// The sender is a candidate, and the message has its known bits and the frame's sure ones, and
+// passes its whole code.
+spec fn is_sendable(
+  roster: Roster,
+  place: Int,
+  message: [Bool],
+  received: [Bool],
+  confidences: [F32],
+  level: SureLevel?,
+) -> Bool {
+  noiseguess.may_ask_about(place, message, received, roster)
+    and keeps_sure_bits(message, received, confidences, level)
+    and Code.accepts_from(place, message)
 }
 
 // A roster with checks gives the same answer as one that leaves them to its test.
@@ -180,6 +194,7 @@ pub fn roster_checks_change_nothing(
   budget: Size,
   checked: Roster,
   unchecked: Roster,
+  level: SureLevel?,
 ) -> Bool fails InputError uses Code {
   claim never panics
   claim if succeeds and unchecked.is_without_checks(checked) { result }
@@ -187,14 +202,14 @@ pub fn roster_checks_change_nothing(
   var quick = copy received, slow = copy received
   by_checks = one.decode_roster(edit quick, confidences, budget, checked, (sender, guess) => {
     Code.accepts_from(sender, guess)
-  })
+  }, level)
 
   by_test = another.decode_roster(edit slow, confidences, budget, unchecked, (sender, guess) => {
     passes_checks(checked, sender, guess) and Code.accepts_from(sender, guess)
-  })
+  }, level)
 
   proof if unchecked.is_without_checks(checked) {
-    rosters.has_same_guesses(unchecked, checked, received, confidences)
+    rosters.has_same_guesses(unchecked, checked, received, confidences, level)
   }
 
   by_checks == by_test and quick == slow
@@ -212,6 +227,7 @@ pub fn decode_listed_senders(
   confidences: [F32],
   budget: Size,
   senders: [Sender],
+  level: SureLevel?,
 ) -> RosterOutcome uses Code {
   spec received = old message
   claim if succeeds and result is :found(repair) {
@@ -237,7 +253,7 @@ pub fn decode_listed_senders(
 
   decoder.decode_roster(edit message, confidences, budget, roster, (sender, guess) => {
     Code.accepts_from(sender, guess)
-  })
+  }, level)
 }
 
 // The sum of the ranks of the bits that were flipped.

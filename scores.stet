@@ -174,7 +174,7 @@ inline fn Decoder.try_sum(
   member = roster.members[place]
   proof lineups.run_length(lineup, score, place)
   proof lineups.run_bounds(lineup, score, place + 1)
-  proof rosters.has_free_bits(member, confidences)
+  proof rosters.has_open_bits(member, confidences, level)
   syndrome = @take_up(member, open_bits, sum, message, confidences)
   edit attempt = @attempt[..message.size]
   spec start = guesses
@@ -205,6 +205,7 @@ inline fn Decoder.try_sum(
     received,
     confidences,
     lineups.guess_on(lineup, repair.guesses - 1).own_turn,
+    level,
   )
   flips = count_differences(message, attempt)
   message.copy_from(attempt)

@@ -40,13 +40,59 @@ pub proof fn takes_next(member: Member, positions: [Int], seen: Int) {
   }
 }
 
-// No pattern flips a known bit.
-pub proof fn guess_agrees(member: Member, frame: [Bool], confidences: [F32], own_turn: Int) {
-  require frame.size == member.values.size, confidences.size == frame.size
-  claim member.agrees_with(member.guess_at(frame, confidences, own_turn, none))
+// The open bits are the least trusted of the free ones.
+pub proof fn has_open_bits(member: Member, confidences: [F32], level: SureLevel?) {
+  require confidences.size == member.values.size, ranking.are_confidences(confidences)
+
+  spec open = member.open_by_trust(confidences, level)
+  spec free = member.free_by_trust(confidences)
+  claim open.size == member.open_bits(confidences, level) <= member.free_bits == free.size
+  claim open == free[..open.size] and are_positions(open, confidences.size)
+  claim every at in 0..confidences.size { open.has(at) == member.is_open(confidences, at, level) }
 
   has_free_bits(member, confidences)
-  ranking.ranks_among(member.free_by_trust(confidences), frame.size)
+  ranking.ranks_each_once(confidences)
+  ranking.counts_each_position(
+    confidences,
+    confidences.size,
+    at => member.is_open(confidences, at, level),
+  )
+  open_bits_come_first(member, confidences, level, confidences.size)
+}
+
+proof fn open_bits_come_first(member: Member, confidences: [F32], level: SureLevel?, end: Int) {
+  require 0 <= end <= confidences.size, ranking.are_confidences(confidences)
+
+  spec positions = by_trust(confidences)
+  spec open = positions[..end].filter(at => member.is_open(confidences, at, level))
+  spec free = member.free_among(positions[..end])
+  claim open.size <= free.size and open == free[..open.size]
+  claim if end == 0 or not is_sure(confidences, positions[end - 1], level) { open == free }
+
+  if end > 0 {
+    open_bits_come_first(member, confidences, level, end - 1)
+    prove positions[..end] == positions[..end - 1] + [positions[end - 1]]
+  }
+
+  if end > 1 { ranking.ranks_follow_trust(confidences, end - 2, end - 1) }
+}
+
+// No guess lacks a known bit, or changes a sure one.
+pub proof fn guess_agrees(
+  member: Member,
+  frame: [Bool],
+  confidences: [F32],
+  own_turn: Int,
+  level: SureLevel?,
+) {
+  require frame.size == member.values.size, confidences.size == frame.size
+  require ranking.are_confidences(confidences), not member.clashes(frame, confidences, level)
+
+  spec guess = member.guess_at(frame, confidences, own_turn, level)
+  claim member.agrees_with(guess) and levels.keeps_sure_bits(guess, frame, confidences, level)
+
+  has_open_bits(member, confidences, level)
+  ranking.ranks_among(member.open_by_trust(confidences, level), frame.size)
 }
 
 pub proof fn is_candidate_as_listed(member: Member, sender: Sender, frame: [Bool]) {
@@ -65,45 +111,62 @@ proof fn counts_listed(member: Member, sender: Sender, frame: [Bool], end: Int) 
 }
 
 // The turn on which a message is guessed for this sender.
-pub spec fn Roster.turn_of(
+pub spec fn Roster.turn_under(
   self,
   place: Int,
   message: [Bool],
   frame: [Bool],
   confidences: [F32],
+  level: SureLevel?,
 ) -> Int {
   member = @members.get(place) else return 0
-  own_turn = messages.turn_of(message, member.first_guess(frame), member.free_by_trust(confidences))
-  lineups.turn_of(@lineup(frame, confidences), lineups.Guess { place, own_turn })
+  own_turn =
+    messages.turn_of(message, member.first_guess(frame), member.open_by_trust(confidences, level))
+  lineups.turn_of(@lineup_under(frame, confidences, level), lineups.Guess { place, own_turn })
 }
 
-pub spec fn Roster.score_on(self, frame: [Bool], confidences: [F32], turn: Int) -> Int {
-  member = @members.get(@sender_on(frame, confidences, turn)) else return 0
-  member.score_of(@message_on(frame, confidences, turn), frame, confidences)
+pub spec fn Roster.score_under(
+  self,
+  frame: [Bool],
+  confidences: [F32],
+  turn: Int,
+  level: SureLevel?,
+) -> Int {
+  member = @members.get(@sender_under(frame, confidences, turn, level)) else return 0
+  member.score_of(@message_under(frame, confidences, turn, level), frame, confidences)
 }
 
-// Every message with a candidate's known bits is guessed for it on some turn.
+// Every message with a candidate's known bits and the frame's sure ones is guessed for it on some
+// turn.
 pub proof fn is_guessed(
   roster: Roster,
   place: Int,
   message: [Bool],
   frame: [Bool],
   confidences: [F32],
+  level: SureLevel?,
 ) {
   require 0 <= place < roster.members.size, confidences.size == frame.size
   require roster.members[place].tolerates(frame), roster.members[place].agrees_with(message)
+  require ranking.are_confidences(confidences)
+  require levels.keeps_sure_bits(message, frame, confidences, level)
 
-  spec turn = roster.turn_of(place, message, frame, confidences)
-  claim 0 <= turn < lineups.guess_count(roster.lineup(frame, confidences), roster.members.size)
-  claim roster.sender_on(frame, confidences, turn) == place
-  claim roster.message_on(frame, confidences, turn) == message
+  spec turn = roster.turn_under(place, message, frame, confidences, level)
+  claim 0
+    <= turn
+    < lineups.guess_count(roster.lineup_under(frame, confidences, level), roster.members.size)
+  claim roster.sender_under(frame, confidences, turn, level) == place
+  claim roster.message_under(frame, confidences, turn, level) == message
 
   member = roster.members[place]
-  (start, free) = (member.first_guess(frame), member.free_by_trust(confidences))
-  has_free_bits(member, confidences)
-  messages.is_guessed(message, start, free)
-  own_turn = messages.turn_of(message, start, free)
-  lineups.has_a_turn(roster.lineup(frame, confidences), lineups.Guess { place, own_turn })
+  (start, open) = (member.first_guess(frame), member.open_by_trust(confidences, level))
+  has_open_bits(member, confidences, level)
+  messages.is_guessed(message, start, open)
+  own_turn = messages.turn_of(message, start, open)
+  lineups.has_a_turn(roster.lineup_under(frame, confidences, level), lineups.Guess {
+    place,
+    own_turn,
+  })
 }
 
 pub proof fn later_scores_are_no_lower(
@@ -112,47 +175,87 @@ pub proof fn later_scores_are_no_lower(
   confidences: [F32],
   earlier: Int,
   later: Int,
+  level: SureLevel?,
 ) {
-  spec lineup = roster.lineup(frame, confidences)
+  spec lineup = roster.lineup_under(frame, confidences, level)
 
   require 0 <= earlier <= later < lineups.guess_count(lineup, lineup.size),
     confidences.size == frame.size
+  require ranking.are_confidences(confidences)
 
-  claim roster.score_on(frame, confidences, earlier) <= roster.score_on(frame, confidences, later)
+  claim roster.score_under(frame, confidences, earlier, level)
+    <= roster.score_under(frame, confidences, later, level)
 
   if earlier < later {
     lineups.turns_are_in_order(lineup, earlier, later)
-    has_its_score(roster, frame, confidences, earlier)
+    has_its_score(roster, frame, confidences, earlier, level)
+    has_its_score(roster, frame, confidences, later, level)
   }
 }
 
-proof fn has_its_score(roster: Roster, frame: [Bool], confidences: [F32], turn: Int) {
-  spec lineup = roster.lineup(frame, confidences)
+proof fn has_its_score(
+  roster: Roster,
+  frame: [Bool],
+  confidences: [F32],
+  turn: Int,
+  level: SureLevel?,
+) {
+  spec lineup = roster.lineup_under(frame, confidences, level)
   spec guess = guess_on(lineup, turn)
 
   require lineups.is_guess(lineup, guess), confidences.size == frame.size
+  require ranking.are_confidences(confidences)
 
-  claim roster.score_on(frame, confidences, turn) == lineups.score_of(lineup, guess)
+  claim roster.score_under(frame, confidences, turn, level) == lineups.score_of(lineup, guess)
 
   member = roster.members[guess.place]
-  has_free_bits(member, confidences)
-  messages.is_guessed_once(
-    guess.own_turn,
-    member.first_guess(frame),
-    member.free_by_trust(confidences),
-  )
+  keeps_its_ranks(member, frame, confidences, guess.own_turn, level)
 }
 
-pub proof fn has_same_guesses(a: Roster, b: Roster, frame: [Bool], confidences: [F32]) {
+// A pattern of the open bits has the same ranks among all the free ones.
+proof fn keeps_its_ranks(
+  member: Member,
+  frame: [Bool],
+  confidences: [F32],
+  own_turn: Int,
+  level: SureLevel?,
+) {
+  spec open_bits = member.open_bits(confidences, level)
+
+  require frame.size == member.values.size, confidences.size == frame.size
+  require ranking.are_confidences(confidences), 0 <= own_turn < order.pattern_count(open_bits)
+
+  spec (start, free) = (member.first_guess(frame), member.free_by_trust(confidences))
+  spec guess = member.guess_at(frame, confidences, own_turn, level)
+  claim messages.ranks_between(start, guess, free, free.size) == order.pattern(own_turn, open_bits)
+
+  has_free_bits(member, confidences)
+  has_open_bits(member, confidences, level)
+  messages.guess_among_first(start, free, open_bits, own_turn)
+}
+
+pub proof fn has_same_guesses(
+  a: Roster,
+  b: Roster,
+  frame: [Bool],
+  confidences: [F32],
+  level: SureLevel?,
+) {
   require a.is_without_checks(b)
-  claim a.lineup(frame, confidences) == b.lineup(frame, confidences)
+  claim a.lineup_under(frame, confidences, level) == b.lineup_under(frame, confidences, level)
   claim every place, member in a.members {
-    guesses_alike(member, b.members[place], frame, confidences)
+    guesses_alike(member, b.members[place], frame, confidences, level)
   }
 }
 
-pub spec fn guesses_alike(a: Member, b: Member, frame: [Bool], confidences: [F32]) -> Bool {
-  a.as_candidate(frame, confidences, none) == b.as_candidate(frame, confidences, none)
+pub spec fn guesses_alike(
+  a: Member,
+  b: Member,
+  frame: [Bool],
+  confidences: [F32],
+  level: SureLevel?,
+) -> Bool {
+  a.as_candidate(frame, confidences, level) == b.as_candidate(frame, confidences, level)
     and a.first_guess(frame) == b.first_guess(frame)
-    and a.free_by_trust(confidences) == b.free_by_trust(confidences)
+    and a.open_by_trust(confidences, level) == b.open_by_trust(confidences, level)
 }
