@@ -256,6 +256,93 @@ pub fn decode_listed_senders(
   }, level)
 }
 
+// A level's guesses are just those that keep the sure bits, in the order that they have without it.
+pub proof fn level_only_drops_guesses(
+  roster: Roster,
+  received: [Bool],
+  confidences: [F32],
+  level: SureLevel?,
+) {
+  require confidences.size == received.size, ranking.are_confidences(confidences)
+
+  spec all = lineups.guess_count(roster.lineup(received, confidences), roster.members.size)
+  spec left =
+    lineups.guess_count(roster.lineup_under(received, confidences, level), roster.members.size)
+
+  // Each guess that's left is one of those with no level, and keeps the sure bits.
+  claim every turn in 0..left {
+    full_turn = roster.turn_without_level(received, confidences, turn, level)
+    message = roster.message_under(received, confidences, turn, level)
+    0 <= full_turn < all
+      and roster.sender_on(received, confidences, full_turn)
+        == roster.sender_under(received, confidences, turn, level)
+      and roster.message_on(received, confidences, full_turn) == message
+      and keeps_sure_bits(message, received, confidences, level)
+  } by {
+    rosters.is_same_guess(roster, received, confidences, turn, level)
+  }
+
+  // None comes twice, or out of order.
+  claim every later in 0..left {
+    every earlier in 0..later {
+      roster.turn_without_level(received, confidences, earlier, level)
+        < roster.turn_without_level(received, confidences, later, level)
+    }
+  } by {
+    rosters.keeps_order(roster, received, confidences, earlier, later, level)
+  }
+
+  // None that keeps the sure bits is dropped.
+  claim every full_turn in 0..all {
+    place = roster.sender_on(received, confidences, full_turn)
+    message = roster.message_on(received, confidences, full_turn)
+    turn = roster.turn_under(place, message, received, confidences, level)
+    if keeps_sure_bits(message, received, confidences, level) {
+      0 <= turn < left
+        and roster.turn_without_level(received, confidences, turn, level) == full_turn
+    }
+  } by {
+    if keeps_sure_bits(
+      roster.message_on(received, confidences, full_turn),
+      received,
+      confidences,
+      level,
+    ) {
+      rosters.is_left(roster, received, confidences, full_turn, level)
+    }
+  }
+}
+
+// A level that's above every confidence gives the same answer as no level.
+pub fn high_level_changes_nothing(
+  edit one: Decoder,
+  edit another: Decoder,
+  received: [Bool],
+  confidences: [F32],
+  budget: Size,
+  roster: Roster,
+  level: SureLevel,
+) -> Bool fails InputError uses Code {
+  spec is_high = every confidence in confidences { confidence < level.confidence }
+  claim never panics
+  claim if succeeds and is_high { result }
+
+  var leveled = copy received, plain = copy received
+  with_level = one.decode_roster(edit leveled, confidences, budget, roster, (sender, guess) => {
+    Code.accepts_from(sender, guess)
+  }, level)
+
+  without = another.decode_roster(edit plain, confidences, budget, roster, (sender, guess) => {
+    Code.accepts_from(sender, guess)
+  })
+
+  proof if is_high {
+    rosters.has_all_its_guesses(roster, received, confidences, level)
+  }
+
+  with_level == without and leveled == plain
+}
+
 // The sum of the ranks of the bits that were flipped.
 pub spec fn rank_sum(message: [Bool], received: [Bool], confidences: [F32]) -> Int {
   messages.ranks_between(received, message, by_trust(confidences), received.size).sum()

@@ -1,6 +1,6 @@
 // The senders that a receiver knows, and what it knows of each one's messages.
 
-part proofs/rosters
+part proofs/levels, proofs/rosters
 
 must not panic
 

@@ -186,6 +186,14 @@ pub proof fn guess_in_run(lineup: [Candidate?], score: Int, place: Int, turn: In
   }
 }
 
+pub proof fn has_a_guess(lineup: [Candidate?], turn: Int) {
+  require 0 <= turn < guess_count(lineup, lineup.size)
+  claim is_guess(lineup, guess_on(lineup, turn)) and turn_of(lineup, guess_on(lineup, turn)) == turn
+
+  is_in_a_run(lineup, turn)
+  guess_in_run(lineup, score_on(lineup, turn), place_on(lineup, turn), turn)
+}
+
 pub proof fn first_run(lineup: [Candidate?]) { claim run_start(lineup, 0, 0) == 0 }
 
 // None of the senders with these places is a candidate.

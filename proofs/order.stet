@@ -214,6 +214,22 @@ pub proof fn same_pattern(turn: Int, sum: Int, bits: Int, other_bits: Int) {
   has_a_turn(ranks, other_bits)
 }
 
+// Patterns keep their order when there are more bits to choose from.
+pub proof fn same_order(earlier: Int, later: Int, bits: Int, more_bits: Int) {
+  require 0 <= earlier < later < pattern_count(bits), 0 <= bits <= more_bits
+  claim turn_of(pattern(earlier, bits), more_bits) < turn_of(pattern(later, bits), more_bits)
+
+  turns_are_in_order(earlier, later, bits)
+  compare_turns(pattern(later, bits), pattern(earlier, bits), more_bits)
+  only_one_starts_lower(pattern(earlier, bits), pattern(later, bits))
+}
+
+proof fn only_one_starts_lower(a: [Int], b: [Int]) {
+  claim not (starts_lower(a, b) and starts_lower(b, a))
+
+  if a.size > 0 and b.size > 0 { only_one_starts_lower(a[1..], b[1..]) }
+}
+
 pub proof fn first_pattern(bits: Int) {
   require bits >= 0
   claim pattern(0, bits).size == 0 and first_turn(1, bits) == 1
