@@ -176,12 +176,13 @@ inline fn Decoder.try_sum(
   proof lineups.run_bounds(lineup, score, place + 1)
   proof rosters.has_open_bits(member, confidences, level)
   syndrome = @take_up(member, open_bits, sum, message, confidences)
+  ranked = min(sum, @patterns.top_rank)  // An importer can see that this fits, unlike `open_bits`.
   edit attempt = @attempt[..message.size]
   spec start = guesses
   ending = finish_sum(
     edit @patterns,
     edit attempt,
-    @free_positions[..min(sum, open_bits)],
+    @free_positions[..ranked],
     proof_only(member.open_by_trust(confidences, level)),
     @columns,
     budget,

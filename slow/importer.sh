@@ -17,7 +17,7 @@ stet add "$package" radio/noiseguess > added.txt 2>&1
 if grep -E 'guard|panic|terminate' added.txt; then exit 1; fi
 
 cat > src/main.stet <<'END'
-import radio/noiseguess { Decoder, KnownBit, ParityCheck, ParityChecks, Roster, Sender }
+import radio/noiseguess { Decoder, KnownBit, ParityCheck, ParityChecks, Roster, Sender, SureLevel }
 
 fn main() {
   var decoder = Decoder(3), bits = [true, false, false], calls = 0
@@ -41,6 +41,10 @@ fn main() {
   })
 
   Console.print("{bits}")
+  _ = decoder.decode_roster(edit bits, confidences, 9, roster, (_, guess) => {
+    Console.print("{guess[calls]} {guess[2]}")
+    false
+  }, level: SureLevel(2.0))
 }
 END
 
@@ -49,12 +53,16 @@ test "$(out/main)" = "true
 false
 [true, true, true]
 0
-[false, false, true]"
+[false, false, true]
+false true
+false false"
 
 cat > src/main.stet <<'END'
 must only panic explicitly
 
-import radio/noiseguess { Decoder, Outcome, ParityCheck, ParityChecks, Roster, RosterOutcome, Sender }
+import radio/noiseguess {
+  Decoder, InputError, Outcome, ParityCheck, ParityChecks, Roster, RosterOutcome, Sender, SureLevel,
+}
 
 fn has_two_set(message: [Bool]) -> Bool { message.count(bit => bit) == 2 }
 
@@ -71,7 +79,7 @@ fn repair(edit decoder: Decoder, edit bits: [Bool], checks: ParityChecks?) -> Ou
   }
 }
 
-fn identify(edit decoder: Decoder, edit bits: [Bool], roster: Roster) -> RosterOutcome {
+fn identify(edit decoder: Decoder, edit bits: [Bool], roster: Roster) -> RosterOutcome fails InputError {
   claim if succeeds and result is :found(_) { has_two_set(bits) }
   claim never panics
   claim never allocates
@@ -80,11 +88,23 @@ fn identify(edit decoder: Decoder, edit bits: [Bool], roster: Roster) -> RosterO
   decoder.decode_roster(edit bits, confidences, 9, roster, (_, guess) => has_two_set(guess))
 }
 
+fn identify_surely(edit decoder: Decoder, edit bits: [Bool], roster: Roster) -> RosterOutcome {
+  claim bits.get(0) == (old bits).get(0)
+  claim never panics
+  claim never allocates
+
+  confidences: [F32; 3] = [3.0, 2.0, 1.0]
+  level = SureLevel(3.0)
+  decoder.decode_roster(edit bits, confidences, 9, roster, (_, guess) => has_two_set(guess), level)
+}
+
 fn main() {
   var decoder = Decoder(3), bits = [true, false, false]
   _ = repair(edit decoder, edit bits, none)
   _ = repair(edit decoder, edit bits, ParityChecks(3, [ParityCheck { positions: [0, 1] }]))
-  _ = identify(edit decoder, edit bits, Roster([Sender { bits: 3, known: [], tolerance: 0 }]))
+  roster = Roster([Sender { bits: 3, known: [], tolerance: 0 }])
+  _ = identify(edit decoder, edit bits, roster)
+  _ = identify_surely(edit decoder, edit bits, roster)
   Console.print("{bits}")
 }
 END
