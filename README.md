@@ -116,6 +116,30 @@ that at most that many of `k` coins come up heads. Strangers whose ids are close
 numbers are, get in far more often, and so do those that share your other known bits, such as a
 header. Your own senders' ids can be close, since their handicaps and codes tell them apart.
 
+### Leaving sure bits alone
+Only a bit's rank counts, so a search will flip it however clearly it arrived. To stop that, give a
+`SureLevel`, which can differ for each frame. A bit is *sure* if its confidence is at or above the
+level. With the roster and the frame above, and `SureLevel` imported:
+
+```stet
+confidences: [F32; 5] = [5.0, 1.0, 2.0, 3.0, 4.0]
+outcome = decoder.decode_roster(edit bits, confidences, 1_000, roster, is_valid, SureLevel(3.0))
+```
+
+That finds the same message. **Too low a level loses frames that could have been repaired.** At
+`SureLevel(2.0)`, a bit that this repair has to flip is sure, so it gives up with
+`:no_valid_message` after two guesses. In other frames, a less likely message may be found in place
+of the right one. So choose a level that a wrong bit hardly ever reaches.
+
+- **Every guess leaves the sure bits as they arrived.** A pattern that would flip one is no guess.
+  It costs no budget and no time, and your test isn't asked about it.
+- **The other guesses keep their scores and their order,** and a repair counts only those. Once
+  they've all been tried, the reason is `:no_valid_message`, however much budget is left.
+- **A known bit isn't put right if it's sure.** A candidate that would need that has no guesses. It's
+  still a candidate, so the reason is never `:unknown_sender` because of a level.
+- **A level of 0** makes every bit sure, and one of infinity only the infinite confidences. With no
+  level, no bit is sure. `SureLevel(…)` fails with a `LevelError` if it's negative or NaN.
+
 ## The lorry
 The demo simulates six tyre-pressure sensors, each with its own code, and one receiver. Gaussian
 noise is added to every bit, and more of it for the wheels that are further from the cab.
@@ -179,7 +203,9 @@ bench/main.stet times 100-bit messages with 40 checks:
   frame takes 12 µs with 6 senders, 2 ms with 1,000 whose ids are alike, and 1.4 ms with 10,000
   whose ids are random. A known bit costs a pass over the frame if it's less trusted than a flipped
   one, and a pass for each score if it differs. That only matters in a very long frame, such as a
-  million bits whose 100,000 least trusted are known, which takes 12 s.
+  million bits whose 100,000 least trusted are known, which takes 12 s. A sure level adds
+  a pass for each candidate and score. It can save far more, by ruling senders out: those 1,000
+  alike take 0.4 ms with one.
 - **A decoder** for more than 20 bits holds about 100 KB, and takes 2 µs to make, so keep one. The
   package also adds 150 KB of listed patterns to your program.
 - **Parity checks** take a bit of memory for each check and each bit of the message, however sparse
@@ -207,19 +233,25 @@ only on the message. They're proved of the tuned code itself, with its lists, ro
   pattern. `decode_roster` stops at the first that's valid, and its sender, `guesses` and `flips`
   are right. No candidate has a valid message with a lower score. It's `out_of_budget` just when the
   whole budget went on invalid guesses and some are left, and `no_valid_message` only if no
-  candidate has a valid message.
+  candidate has a valid message. With a sure level, all of that goes by the guesses that are left,
+  and by the valid messages that keep the sure bits.
+- **Sure bits stay as they arrived,** in your frame and in all that your test is asked about.
+- **A level only drops guesses.** Those that are left are just the ones that keep the sure bits, each
+  once, and in the order that they have with no level. A level that's above every confidence gives
+  the same outcome and message as no level.
 - **A roster's checks change no answer,** compared with leaving them to its test. That test is only
   asked about a candidate's messages that have its known bits and pass its checks.
 - **The bits are left as they arrived** on giving up or refusing.
-- **A call is refused just when its arguments are bad,** and so is a list of checks or of senders.
+- **A call is refused just when its arguments are bad,** and so is a list of checks, a list of
+  senders or a level.
 - **Decoding ends, never panics and allocates nothing,** unless your own test is to blame.
 - **The simulation counts each message once,** under its own wheel. It's counted as `gave up` just
   when the decoder did. Otherwise it's a success if the receiver has just the bits that were sent,
   and no other wheel was named. If not, it's `wrong`.
 
 The claims are in noiseguess.stet and proved.stet, and they go by the definitions in order.stet,
-messages.stet, ranking.stet, parity.stet, rosters.stet and lineups.stet. The lemmas in proofs/ don't
-have to be read.
+messages.stet, ranking.stet, parity.stet, rosters.stet, lineups.stet and levels.stet. The lemmas in
+proofs/ don't have to be read.
 
 ### Where the proofs stop
 - **A test that keeps state or uses a port** isn't covered by the claims about which messages are
@@ -240,6 +272,7 @@ fail. Those in the demo and the benchmarks aren't all proved.
 - Which error a refusal gives, which sender it names, and its wording.
 - That `decode_linear` asks your further rule about each guess once, and in order.
 - The same for `decode_roster` and your test, and that it asks about none past the budget.
+- That no time goes on the patterns that a sure level drops.
 - That a roster of one sender with no known bits gives the answer of the calls without a roster.
 - That a long search uses the sieve, and that the sieve decides a sum when it can. Only the
   benchmarks show that this saves time.
@@ -250,7 +283,8 @@ fail. Those in the demo and the benchmarks aren't all proved.
 The tests also check what's proved, on the built program and against a plain decoder that shares no
 code with it. They compare each of the first 100,000 guesses at lengths from 20 to 129 bits, plant
 repairs over ten million guesses deep, and go through all 4 million patterns of 22 bits. They
-compare the first 100,000 guesses for rosters of six senders too.
+compare the first 100,000 guesses for rosters of six senders too. With a level, they drop each plain
+guess that changes a sure bit, and compare the rest.
 
 `stet prove --thorough` takes several minutes. After changing the search, run slow/importer.sh too,
 which sees that another program can still add the package and be released without those proofs.

@@ -1,6 +1,8 @@
 // Defines the order of a roster's guesses. Only claims use this, so none of it is built.
 //
-// A lineup has an item for each sender, which is none unless it's a candidate.
+// A lineup has an item for each sender, which is none unless it's a candidate that has guesses.
+// With a sure level, its `free_bits` leaves out the sure ones.
+//
 // `guess_on(lineup, n)` is the guess whose turn is `n`, counting from 0. The two lemmas below leave
 // it only one possible meaning, so the counting that works it out doesn't have to be read or
 // trusted.
