@@ -100,11 +100,8 @@ pub proof fn guess_among_first(start: [Bool], positions: [Int], count: Int, turn
   spec guess = guess_among(start, positions[..count], turn)
   claim ranks_between(start, guess, positions, positions.size) == pattern(turn, count)
 
-  prove are_positions(positions[..count], start.size)
   is_guessed_once(turn, start, positions[..count])
-  ranking.ranks_among(positions, start.size)
   ranking.ranks_among(positions[..count], start.size)
-  prove every at in count..positions.size { rank_among(positions[..count], positions[at]) == 0 }
   has_no_later_ranks(start, guess, positions, count, positions.size)
 }
 

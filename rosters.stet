@@ -362,7 +362,6 @@ internal simd fn Member.count_open(
   claim (result is none) == @clashes(frame, confidences, level)
   claim if result is some(count) { count == @open_bits(confidences, level) }
 
-  proof counts_free_bits(self, frame.size)
   sure = level else return @free_bits
   var open = 0, clashing = 0
   for at, bit in frame {

@@ -37,8 +37,6 @@ pub proof fn all_free_bits_are_open(
   claim not member.clashes(frame, confidences, level)
   claim member.open_bits(confidences, level) == member.free_bits
   claim member.open_by_trust(confidences, level) == member.free_by_trust(confidences)
-
-  counts_free_bits(member, member.values.size)
 }
 
 pub proof fn has_all_its_guesses(
@@ -94,7 +92,6 @@ pub proof fn is_same_guess(
   lineups.has_a_guess(left, turn)
   member = roster.members[guess.place]
   has_free_bits(member, confidences)
-  has_open_bits(member, confidences, level)
   all_free_bits_are_open(member, frame, confidences, none)
   guess_agrees(member, frame, confidences, guess.own_turn, level)
   keeps_its_ranks(member, frame, confidences, guess.own_turn, level)
@@ -134,7 +131,6 @@ pub proof fn keeps_order(
   is_same_guess(roster, frame, confidences, later, level)
   if a.place == b.place and a.own_turn < b.own_turn {
     member = roster.members[a.place]
-    has_open_bits(member, confidences, level)
     order.same_order(a.own_turn, b.own_turn, member.open_bits(confidences, level), member.free_bits)
   }
 
@@ -169,13 +165,6 @@ pub proof fn is_left(
   is_guessed(roster, place, message, frame, confidences, level)
   is_same_guess(roster, frame, confidences, turn, level)
   is_guessed_once(roster, frame, confidences, full_turn, none)
-  is_guessed_once(
-    roster,
-    frame,
-    confidences,
-    roster.turn_without_level(frame, confidences, turn, level),
-    none,
-  )
 }
 
 proof fn is_guessed_once(

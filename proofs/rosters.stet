@@ -69,10 +69,7 @@ proof fn open_bits_come_first(member: Member, confidences: [F32], level: SureLev
   claim open.size <= free.size and open == free[..open.size]
   claim if end == 0 or not is_sure(confidences, positions[end - 1], level) { open == free }
 
-  if end > 0 {
-    open_bits_come_first(member, confidences, level, end - 1)
-    prove positions[..end] == positions[..end - 1] + [positions[end - 1]]
-  }
+  if end > 0 { open_bits_come_first(member, confidences, level, end - 1) }
 
   if end > 1 { ranking.ranks_follow_trust(confidences, end - 2, end - 1) }
 }
@@ -189,7 +186,6 @@ pub proof fn later_scores_are_no_lower(
   if earlier < later {
     lineups.turns_are_in_order(lineup, earlier, later)
     has_its_score(roster, frame, confidences, earlier, level)
-    has_its_score(roster, frame, confidences, later, level)
   }
 }
 
