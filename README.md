@@ -135,8 +135,8 @@ of the right one. So choose a level that a wrong bit hardly ever reaches.
   It costs no budget and no time, and your test isn't asked about it.
 - **The other guesses keep their scores and their order,** and a repair counts only those. Once
   they've all been tried, the reason is `:no_valid_message`, however much budget is left.
-- **A known bit isn't put right if it's sure.** A candidate that would need that has no guesses. It's
-  still a candidate, so the reason is never `:unknown_sender` because of a level.
+- **A known bit isn't put right if it's sure.** A candidate that would need that has no guesses.
+  It's still a candidate, so the reason is never `:unknown_sender` because of a level.
 - **A level of 0** makes every bit sure, and one of infinity only the infinite confidences. With no
   level, no bit is sure. `SureLevel(…)` fails with a `LevelError` if it's negative or NaN.
 
@@ -236,9 +236,9 @@ only on the message. They're proved of the tuned code itself, with its lists, ro
   candidate has a valid message. With a sure level, all of that goes by the guesses that are left,
   and by the valid messages that keep the sure bits.
 - **Sure bits stay as they arrived,** in your frame and in all that your test is asked about.
-- **A level only drops guesses.** Those that are left are just the ones that keep the sure bits, each
-  once, and in the order that they have with no level. A level that's above every confidence gives
-  the same outcome and message as no level.
+- **A level only drops guesses.** Those that are left are just the ones that keep the sure bits,
+  each once, and in the order that they have with no level. A level that's above every confidence
+  gives the same outcome and message as no level.
 - **A roster's checks change no answer,** compared with leaving them to its test. That test is only
   asked about a candidate's messages that have its known bits and pass its checks.
 - **The bits are left as they arrived** on giving up or refusing.
