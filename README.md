@@ -212,53 +212,68 @@ bench/main.stet times 100-bit messages with 40 checks:
   they are. That's tiny for a short code, but about 260 MB for 32,400 checks on 64,800 bits.
 
 ## What's proved
-These hold for messages of every length, for every budget, and for any test whose answer depends
-only on the message. They're proved of the tuned code itself, with its lists, rough keys and sieve.
+These hold for messages of every length, for every budget, and for any test that goes only by its
+arguments. They're proved of the tuned code itself, and not of a simpler model.
 
-- **A message that's found passes the code's test.** One from `decode_linear` passes its checks and
-  your further rule, and `ParityChecks.accepts` is true of a message of the code's length just when
-  each check that you listed holds.
+For every call:
+- **A call is refused just when its arguments are bad,** and so is a list of checks, a list of
+  senders or a level.
+- **The bits are left as they arrived** on giving up or refusing.
 - **The ranks follow the confidences,** from the least trusted bit, and a tie goes to the earlier.
 - **The order has every pattern once,** by sum, then by number of flips, then by lowest ranks.
-- **`decode` calls your test on each guess of that order in turn,** and on nothing else. It stops at
-  the first that's valid, and never makes more calls than the budget.
+- **Parity checks mean what you listed.** A message of the code's length passes them just when each
+  one holds.
+- **Decoding ends, never panics and allocates nothing,** unless your own test is to blame.
+
+Without a roster:
+- **A message that's found passes your test,** and with `decode_linear`, your checks too.
+- **`decode` calls your test on each guess in order,** and on nothing else. It stops at the first
+  that's valid, and never makes more calls than the budget.
 - **`decode_linear` gives the same outcome and message** as `decode` does with a test of its checks.
   It only asks your further rule about guesses that pass them, and no more often than the budget.
 - **A repair's `guesses` and `flips` are right,** and no valid message has a lower sum of ranks.
-- **Giving up is true.** `out_of_budget` means that the whole budget went on invalid guesses, and
-  that some patterns are left. `no_valid_message` means that no message of that length is valid.
-- **A message from a roster** names a candidate, has all of that sender's known bits, and passes its
-  checks and your test. The reason is `unknown_sender` just when there's no candidate.
-- **A roster's order has each candidate's every guess once,** by score, then by place, then by
-  pattern. `decode_roster` stops at the first that's valid, and its sender, `guesses` and `flips`
-  are right. No candidate has a valid message with a lower score. It's `out_of_budget` just when the
-  whole budget went on invalid guesses and some are left, and `no_valid_message` only if no
-  candidate has a valid message. With a sure level, all of that goes by the guesses that are left,
-  and by the valid messages that keep the sure bits.
-- **Sure bits stay as they arrived,** in your frame and in all that your test is asked about.
-- **A level only drops guesses.** Those that are left are just the ones that keep the sure bits,
-  each once, and in the order that they have with no level. A level that's above every confidence
-  gives the same outcome and message as no level.
-- **A roster's checks change no answer,** compared with leaving them to its test. That test is only
-  asked about a candidate's messages that have its known bits and pass its checks.
-- **The bits are left as they arrived** on giving up or refusing.
-- **A call is refused just when its arguments are bad,** and so is a list of checks, a list of
-  senders or a level.
-- **Decoding ends, never panics and allocates nothing,** unless your own test is to blame.
-- **The simulation counts each message once,** under its own wheel. It's counted as `gave up` just
-  when the decoder did. Otherwise it's a success if the receiver has just the bits that were sent,
-  and no other wheel was named. If not, it's `wrong`.
+- **The reason for giving up is true.** `out_of_budget` means that the whole budget went on invalid
+  guesses, and some are left. `no_valid_message` means that no message of that length is valid.
 
-The claims are in noiseguess.stet and proved.stet, and they go by the definitions in order.stet,
-messages.stet, ranking.stet, parity.stet, rosters.stet, lineups.stet and levels.stet. The lemmas in
-proofs/ don't have to be read.
+With a roster:
+- **A message that's found** names a candidate, has all of that sender's known bits, and passes its
+  checks and your test.
+- **The order has each candidate's every guess once,** by score, then by place, then by pattern.
+- **You get the first valid guess within the budget,** and its `sender`, `guesses` and `flips` are
+  right. No candidate has a valid message with a lower score.
+- **The reason for giving up is true.** It's `unknown_sender` just when there's no candidate.
+  `out_of_budget` means the same as above, and `no_valid_message` means that no candidate has a
+  valid message.
+- **Checks change no answer,** compared with leaving them to your test. That test is only asked
+  about a candidate's messages that have its known bits and pass its checks.
+
+With a sure level:
+- **Sure bits stay as they arrived,** in your frame and in all that your test is asked about.
+- **A level only drops the guesses that would change a sure bit.** The rest come once each, in the
+  order that they have with no level.
+- **The roster's rules hold for the guesses that are left.** So a message that changes a sure bit
+  may be valid even after `no_valid_message`, or have a lower score than the one that you get.
+- **A level above every confidence** gives the same outcome and message as no level.
+
+In the lorry:
+- **Each message is counted once, under its own wheel, as it's decoded.** It's `gave up` just when
+  the decoder gave up. Otherwise it's a success if the receiver has exactly the bits that were sent,
+  and named no other wheel. If not, it's `wrong`. Of the counts at the end of a drive, only their
+  total is proved.
+
+The main claims are in noiseguess.stet, proved.stet and demo/lorry.stet. They go by the definitions
+in order.stet, messages.stet, ranking.stet, parity.stet, rosters.stet, lineups.stet and levels.stet,
+and by a few short ones in proofs/, such as `rank_of` and `passes`. The lemmas there don't have to
+be read.
 
 ### Where the proofs stop
-- **A test that keeps state or uses a port** isn't covered by the claims about which messages are
-  valid. Stet also proves a function separately for each test that it's given. proved.stet gives it
-  one that it knows nothing about, but to use a claim in your own proofs, put one on your function.
-- **Calls of your test** are counted at the helpers `ask` and `ask_about`. Every call goes through
-  those today, but only the tests would notice one that went around them.
+- **A test that keeps state or uses a port,** such as one that counts its calls or prints, isn't
+  covered. Stet proves a function for the tests that it's given, and the one in proved.stet stands
+  for all that go only by their arguments. To rely on a rule in your own proofs, claim it on your
+  function that decodes.
+- **What your test is asked, and how often,** is proved of two one-line helpers that call it, `ask`
+  and `ask_about`. That they pass each guess on once, and that nothing else calls it, is only
+  tested.
 - **A program that says `must not panic` can't be released** if that line covers a call of the
   decoder, since Stet doesn't use the package's claims for it. Say `must only panic explicitly`, and
   put `claim never panics` on your function that decodes, as slow/importer.sh does.
@@ -270,8 +285,9 @@ fail. Those in the demo and the benchmarks aren't all proved.
 
 ## What's only tested
 - Which error a refusal gives, which sender it names, and its wording.
-- That `decode_linear` asks your further rule about each guess once, and in order.
-- The same for `decode_roster` and your test, and that it asks about none past the budget.
+- That `decode_linear` and `decode_roster` ask your test about each guess that passes the checks
+  once, in order, and about none after the first valid one or past the budget. Their answers are
+  proved.
 - That no time goes on the patterns that a sure level drops.
 - That a roster of one sender with no known bits gives the answer of the calls without a roster.
 - That a long search uses the sieve, and that the sieve decides a sum when it can. Only the
