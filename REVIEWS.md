@@ -36,3 +36,50 @@ README.md or NOTES.md names each of these gaps, and each could hurt a user.
    into halves.stet. README gives the way around it.
 5. **`Decoder(max_bits)` ends the program if that's more than memory holds,** as 2^56 is. A caller
    who takes it from a frame's header has to limit it.
+
+## 2027-01-07, a second look (84a2358)
+**No bug was found.** This went where the review above didn't:
+
+- **Other builds.** 4,000 random frames, through all three calls, gave the same answers and the same
+  calls of the test in six builds: plain, `--no-avx512`, `--dev`, `--min`, JavaScript and Wasm. One
+  for arm64 builds, but wasn't run.
+- **Unusual callers.** Tests that sleep, run another decoder or panic. 24 tasks, and a parallel
+  loop, sharing one roster. A roster and a decoder as constants, a used decoder's copy, and searches
+  stopped by a limit on CPU time. That program was released too.
+- **Codes that aren't random.** 13 shapes, such as repetition, sparse, repeated and empty checks, at
+  24 to 1,000 bits, with a million guesses each. Checks were never slower than a test of them.
+- **An importer.** `stet prove deps` and slow/importer.sh pass. Through a wrapper, Python decoded
+  1,000 noisy frames with zlib's CRC-32, by a test and by checks. The two agreed, and none of the
+  888 that were found was wrong. Eight refusals each gave the right error and place.
+- **The lorry.** 150 drives, with extreme seeds and lengths on each side of where tapes begin, gave
+  the same table on one, two and four cores, and with `--no-checks`. Over 72 million messages, the
+  `intact` counts fit what Gaussian noise should give.
+
+### For the owner to decide
+The five gaps above are still open. None of these breaks a rule in SPEC.md, but each could hurt a
+user.
+
+6. **With equal confidences, one wrong bit is often not repaired, or is repaired wrongly.** A tie
+   goes to the earlier bit, so a radio that gives no confidences has its bits ranked by position.
+   Give every bit a confidence of 1, flip one, and allow 10,000 guesses. No code of the lorry's
+   repaired more than 42 of its positions. Of its Hamming code's 88, which that code alone would all
+   mend, 28 were repaired, 24 gave a wrong message and 36 gave up. The last bit of a CRC-24 message
+   took 6,850,600 guesses. README gives the rule for ties, but doesn't warn of this.
+7. **README's "one guess in 2^r" can understate wrong messages 200 times over.** It's the only guide
+   to choosing a budget, but in some codes a few flips turn one valid message into another. These
+   are 200,000 random messages for each code, at noise 0.5, with a budget of only 100:
+
+   | Code | r | Wrong, by that rule | Wrong, as counted |
+   |-|-:|-:|-:|
+   | CRC-16 | 16 | 140 | 243 |
+   | Fletcher-16 | 16 | 139 | 1,998 |
+   | parity grid | 19 | 18 | 1,445 |
+   | mod 1000003 | 20 | 9 | 2,053 |
+
+8. **Close ids do get mixed up,** though README says that handicaps and codes tell them apart. Take
+   two senders whose 32-bit ids differ in one bit, with a tolerance of 6 and a budget of 10,000. Of
+   20,000 frames at noise 0.5, the wrong sender was named for 144 with the Hamming code, and for 12
+   with CRC-16. With ids that are far apart, it never was. At noise 0.38, it was once at most.
+9. **Only Stet programs can import the package.** It has no `export fn`, so `stet build --lib
+   python` refuses it. A wrapper works, but needs its own types in place of `ParityCheck` and
+   `LevelError`, which Stet won't export from a private module. SPEC.md doesn't name a language.
