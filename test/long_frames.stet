@@ -1,7 +1,12 @@
 // Times a roster's search for one sender's frame of a million bits.
 
-import noiseguess { Decoder, KnownBit, Roster, RosterOutcome, RosterRepair, Sender, SureLevel }
+import noiseguess {
+  Decoder, KnownBit, ParityCheck, ParityChecks, Roster, RosterOutcome, RosterRepair, Sender,
+  SureLevel,
+}
+import random { Rng }
 import tasks
+import ../tests/plain
 
 const bits = 1_000_000
 const budget = 10_000
@@ -63,7 +68,86 @@ fn put_a_thousand_known_bits_right() {
   Scene { sender: sender_with_ones(1_000), confidences }.use_the_whole_budget()
 }
 
+// Which of the bits are known.
+type Layout = least_trusted | most_trusted | first | scattered
+
+// Returns every position, with those that are to be known first.
+fn Layout.arrange(self, by_trust: [Int], edit rng: Rng) -> List<Int> {
+  var positions = copy by_trust
+  match self {
+    :least_trusted => {}
+    :most_trusted => positions.reverse()
+    :first => positions.sort()
+    :scattered => rng.shuffle(edit positions)
+  }
+
+  positions
+}
+
+// They may all tie, have many ties or have few, and may be in order either way.
+fn draw_confidences(edit rng: Rng) -> List<F32> {
+  values = rng.choice([1, 3, bits, bits]) else never
+  var confidences = List.filled_by(bits, _ => F32(rng.below(values)))
+  if rng.chance(0.3) { confidences.sort() }
+  if rng.chance(0.5) { confidences.reverse() }
+  confidences
+}
+
+// Returns a pattern of the highest sum that the budget covers, and which guess it is.
+fn draw_late_pattern(edit rng: Rng, free_bits: Size) -> (List<Int>, Size) {
+  var sum = 1
+  while 2 * sum < free_bits * (free_bits + 1)
+      and plain.count_patterns(free_bits, sum + 1) <= budget {
+    sum += 1
+  }
+
+  patterns = plain.patterns_of(sum, free_bits)
+  place = rng.below(patterns.size)
+  (patterns[place], plain.count_patterns(free_bits, sum - 1) + place + 1)
+}
+
+// With 13 free bits, a search goes through the most scores that its budget allows.
+fn repair_a_drawn_frame(edit rng: Rng, layout: Layout, differing: Size) {
+  confidences = draw_confidences(edit rng)
+  by_trust = plain.by_trust(confidences)
+  free_bits = if rng.chance(0.5) { 13 } else { rng.between(14, bits - differing) }
+  var positions = layout.arrange(by_trust, edit rng)
+  positions.truncate(bits - free_bits)
+  rng.shuffle(edit positions)
+
+  var first_guess = List.filled(bits, false), is_known = List.filled(bits, false)
+  for index, at in positions { (first_guess[at], is_known[at]) = (index < differing, true) }
+  free = by_trust.filter(at => not is_known[at])
+  (ranks, guesses) = draw_late_pattern(edit rng, free_bits)
+  sent = plain.flipped(first_guess, free, ranks)
+
+  known = positions.map(position => KnownBit { position, value: sent[position] })
+  var scene = Scene { sender: Sender { bits, known, tolerance: differing }, confidences }
+  flips = differing + ranks.size
+  if rng.chance(0.5) { scene.level = SureLevel(F32.infinity()) }
+  if rng.chance(0.5) {
+    all = List.filled_by<Size>(bits, at => at)
+    scene.sender.checks =
+      ParityChecks(bits, [ParityCheck { positions: all, is_odd: flips % 2 == 1 }])
+  }
+
+  Console.print("{layout.name}, with {free_bits} free bits and {differing} known ones that differ")
+  decoded = scene.decode_in_time(guess => ranks.all(rank => guess[free[rank - 1]]))
+  check(
+    decoded.outcome == :found(RosterRepair { sender: 0, flips, guesses })
+      and decoded.message == sent,
+    "a long frame is repaired on just its turn",
+  )
+}
+
 fn main() {
+  var rng = random.new(1)
+  for layout in Layout.all {
+    for differing in [0, 10, 1_000, 10_000, bits / 2, bits - 14] {
+      repair_a_drawn_frame(edit rng, layout, rng.between(differing / 2, differing))
+    }
+  }
+
   pass_over_the_least_trusted_bits()
   put_a_thousand_known_bits_right()
 }
