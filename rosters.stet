@@ -161,7 +161,7 @@ spec fn Member.count_differing(self, frame: [Bool], end: Int) -> Int {
 }
 
 // The sum of those bits' ranks, among all of the frame's.
-spec fn Member.sum_differing(self, frame: [Bool], confidences: [F32], end: Int) -> Int {
+pub spec fn Member.sum_differing(self, frame: [Bool], confidences: [F32], end: Int) -> Int {
   claim result >= 0
 
   if end <= 0 { return 0 }
@@ -338,7 +338,7 @@ internal simd fn Member.is_candidate(self, frame: [Bool]) -> Bool {
 }
 
 internal simd fn Member.handicap(self, frame: [Bool], confidences: [F32]) -> Score {
-  require frame.size == @values.size and confidences.size == frame.size
+  proved require frame.size == @values.size and confidences.size == frame.size
   claim result == @sum_differing(frame, confidences, frame.size) and result <= 1 << 112
 
   var sum: Score = 0

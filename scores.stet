@@ -1,12 +1,20 @@
 // A search among a roster's candidates, a score at a time.
 //
 // A candidate's guesses of one score are the patterns of one sum, and nobody else's come between
-// them. So each candidate starts afresh at each score, and the decoder keeps nothing for it. That's
-// how a roster can be any size, with nothing allocated.
+// them. So a candidate can start afresh at each score, and the decoder only keeps what it has
+// worked out for the latest one. That's how a roster can be any size, with nothing allocated.
 //
 // What search.stet says about guards goes for the functions here that take the test.
 
 part of noiseguess
+
+// What's been worked out for one candidate. With a lone one, it serves for every score.
+type Progress {
+  place: Size,
+  handicap: Score,
+  seen: Size = 0,   // How many bits have been looked at, from the least trusted upward.
+  found: Size = 0,  // How many of those are free. The decoder has their positions and columns.
+}
 
 // Every call of a roster's test has to go through here, or the claims about them won't see it.
 inline fn ask_about(place: Size, attempt: [Bool], is_valid: fn(Size, [Bool]) -> Bool) -> Bool {
@@ -48,11 +56,13 @@ simd fn Decoder.search_scores(
 
   proof lineups.first_run(lineup)
   var score: Score = 0, guesses = 0
+  var latest = Progress { place: end, handicap: 0 }  // No candidate has that place.
   while score < no_score {
     invariant message == received and @is_ranking(received, confidences)
     invariant score >= 0 and guesses == run_start(lineup, score, 0) <= budget
     invariant score < no_score or guesses == count
     invariant are_turned_down(0, guesses, received, confidences, roster, level, is_valid)
+    invariant latest.place == end or @is_up_to_date(latest, roster, received, confidences)
     decreases no_score - score
 
     proof lineups.passes_over(lineup, score, 0, first)
@@ -61,6 +71,7 @@ simd fn Decoder.search_scores(
       invariant message == received and @is_ranking(received, confidences)
       invariant guesses == run_start(lineup, score, place) <= budget
       invariant score < next
+      invariant latest.place == end or @is_up_to_date(latest, roster, received, confidences)
       invariant all_wait(lineup, place, score, next, no_score)
       invariant are_turned_down(0, guesses, received, confidences, roster, level, is_valid)
 
@@ -69,7 +80,11 @@ simd fn Decoder.search_scores(
       if not member.is_candidate(message) { continue }
 
       open_bits = member.count_open(message, confidences, level) else continue
-      sum = sum_for(member, open_bits, score, message, confidences, edit next) else continue
+      if latest.place != place {
+        latest = Progress { place, handicap: member.handicap(message, confidences) }
+      }
+
+      sum = sum_for(latest.handicap, open_bits, score, edit next) else continue
       ending = @try_sum(
         edit message,
         confidences,
@@ -79,6 +94,7 @@ simd fn Decoder.search_scores(
         place,
         open_bits,
         sum,
+        edit latest,
         edit guesses,
         is_valid,
       )
@@ -95,17 +111,10 @@ simd fn Decoder.search_scores(
 
 // Returns the sum of the patterns that give a candidate this score, if it has any. If it has a
 // higher score that's below `next`, then `next` becomes the lowest of those.
-fn sum_for(
-  member: Member,
-  open_bits: Size,
-  score: Score,
-  frame: [Bool],
-  confidences: [F32],
-  edit next: Score,
-) -> Size? {
-  spec sender = member.with_open_bits(open_bits, frame, confidences)
+fn sum_for(handicap: Score, open_bits: Size, score: Score, edit next: Score) -> Size? {
+  spec sender = Candidate { handicap, free_bits: open_bits }
   require score < next
-  proved require member.tolerates(frame) and confidences.size == frame.size
+  proved require 0 <= handicap <= 1 << 112
   proved require own_below(sender, score) <= 1 << 56
   claim score < next <= old next
   claim waits(sender, score, next, no_score)
@@ -115,7 +124,6 @@ fn sum_for(
     own_below(sender, score + 1) == own_below(sender, score)
   }
 
-  handicap = member.handicap(frame, confidences)
   last = handicap + rosters.top_sum(open_bits)
   if score < last { next = min(next, max(score + 1, handicap)) }
   proof order.last_sum(score - handicap, open_bits)
@@ -136,6 +144,7 @@ inline fn Decoder.try_sum(
   place: Size,
   open_bits: Size,
   sum: Size,
+  edit progress: Progress,
   edit guesses: Int,
   is_valid: fn(Size, [Bool]) -> Bool,
 ) -> RosterOutcome? {
@@ -149,6 +158,7 @@ inline fn Decoder.try_sum(
   proved require ranking.are_confidences(confidences)
   proved require lineup[place] is some(candidate) and candidate.free_bits == open_bits
   proved require has_small_sum(open_bits, sum)
+  proved require @has_found(progress, roster.members[place], confidences)
   proved require guesses == run_start(lineup, score, place) <= budget
   claim if result is some(:found(repair)) { is_valid(repair.sender, message) }
   claim if result is some(outcome) {
@@ -156,6 +166,7 @@ inline fn Decoder.try_sum(
   } else {
     message == received
       and @is_ranking(received, confidences)
+      and @has_found(progress, roster.members[place], confidences)
       and guesses == run_start(lineup, score, place + 1) <= budget
   }
 
@@ -175,7 +186,7 @@ inline fn Decoder.try_sum(
   proof lineups.run_length(lineup, score, place)
   proof lineups.run_bounds(lineup, score, place + 1)
   proof rosters.has_open_bits(member, confidences, level)
-  syndrome = @take_up(member, open_bits, sum, message, confidences)
+  syndrome = @take_up(member, open_bits, sum, message, confidences, edit progress)
   ranked = min(sum, @patterns.top_rank)  // An importer can see that this fits, unlike `open_bits`.
   edit attempt = @attempt[..message.size]
   spec start = guesses
@@ -221,10 +232,12 @@ simd fn Decoder.take_up(
   sum: Size,
   frame: [Bool],
   confidences: [F32],
+  edit progress: Progress,
 ) -> u32 {
   proved require @is_ranking(frame, confidences) and frame.size == member.values.size
   proved require open_bits <= member.free_bits and has_small_sum(open_bits, sum)
-  claim @is_ranking(frame, confidences)
+  proved require @has_found(progress, member, confidences)
+  claim @is_ranking(frame, confidences) and @has_found(progress, member, confidences)
   claim @has_free_ranks(member, min(sum, open_bits), confidences)
   claim @patterns.top_rank == open_bits and @patterns.sum == sum
   claim @patterns.turn() == first_turn(sum, open_bits)
@@ -232,7 +245,7 @@ simd fn Decoder.take_up(
   claim is_syndrome(result, member.checks, member.first_guess(frame))
 
   // A pattern's ranks are never above its sum, and the open bits have the lowest of the free ones'.
-  @rank_free_bits(member, min(sum, open_bits), confidences)
+  @rank_free_bits(member, min(sum, open_bits), confidences, edit progress)
   @patterns.restart(open_bits)
   @patterns.start_sum(sum)
   edit attempt = @attempt[..frame.size]
@@ -242,29 +255,34 @@ simd fn Decoder.take_up(
 
 // Finds the positions and columns of a sender's least trusted free bits. They're in the same order
 // as among all the frame's bits, so one ranking serves every candidate.
-simd fn Decoder.rank_free_bits(edit self, member: Member, count: Size, confidences: [F32]) {
+simd fn Decoder.rank_free_bits(
+  edit self,
+  member: Member,
+  count: Size,
+  confidences: [F32],
+  edit progress: Progress,
+) {
   spec positions = by_trust(confidences)
   proved require @is_ranking(member.values, confidences) and count <= member.free_bits
+  proved require @has_found(progress, member, confidences)
   claim @ranking.is_for(confidences) and @has_free_ranks(member, count, confidences)
+  claim @has_found(progress, member, confidences)
 
   proof rosters.has_free_bits(member, confidences)
-  var found: Size = 0, seen: Size = 0
-  while found < count {
-    // Each free bit among those seen has its position and its column.
-    invariant found == member.free_among(positions[..seen]).size
-    invariant @has_free_ranks(member, found, confidences)
-    decreases confidences.size - seen
+  while progress.found < count {
+    invariant @ranking.is_for(confidences) and @has_found(progress, member, confidences)
+    decreases confidences.size - progress.seen
 
-    proof rosters.takes_next(member, positions, seen)
-    if seen == @ranking.ranked { _ = @ranking.rank_next(confidences) }
+    proof rosters.takes_next(member, positions, progress.seen)
+    if progress.seen == @ranking.ranked { _ = @ranking.rank_next(confidences) }
     proof has_ranked(@ranking, confidences)
-    position = @ranking.so_far()[seen]
-    seen += 1
+    position = @ranking.so_far()[progress.seen]
+    progress.seen += 1
     if member.is_known[position] { continue }
 
-    @free_positions[found] = position
-    @columns[found] = column_at(member.checks, position)
-    found += 1
+    @free_positions[progress.found] = position
+    @columns[progress.found] = column_at(member.checks, position)
+    progress.found += 1
   }
 }
 

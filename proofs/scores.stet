@@ -39,6 +39,26 @@ spec fn Decoder.has_free_ranks(self, member: Member, top: Int, confidences: [F32
     and are_columns(@columns, member.checks, free, top)
 }
 
+// Each free bit among those seen has its position and its column.
+spec fn Decoder.has_found(self, progress: Progress, member: Member, confidences: [F32]) -> Bool {
+  progress.seen <= min(@ranking.ranked, confidences.size)
+    and progress.found == member.free_among(by_trust(confidences)[..progress.seen]).size
+    and @has_free_ranks(member, progress.found, confidences)
+}
+
+// All that it says is true of the sender at its place.
+spec fn Decoder.is_up_to_date(
+  self,
+  progress: Progress,
+  roster: Roster,
+  frame: [Bool],
+  confidences: [F32],
+) -> Bool {
+  member = roster.members.get(progress.place) else return false
+  progress.handicap == member.sum_differing(frame, confidences, frame.size) <= 1 << 112
+    and @has_found(progress, member, confidences)
+}
+
 // This is `are_invalid`, for a roster's turns.
 spec fn are_turned_down(
   from: Int,
