@@ -4,6 +4,7 @@ part proofs/levels, proofs/rosters
 
 must not panic
 
+import masks
 import ./levels { SureLevel, is_sure }
 import ./lineups { Candidate, guess_on }
 import ./messages { guess_among }
@@ -341,11 +342,25 @@ internal simd fn Member.handicap(self, frame: [Bool], confidences: [F32]) -> Sco
   proved require frame.size == @values.size and confidences.size == frame.size
   claim result == @sum_differing(frame, confidences, frame.size) and result <= 1 << 112
 
-  var sum: Score = 0
-  for at, bit in frame {
-    invariant 0 <= sum <= at << 56
+  var sum: Score = 0, start: Size = 0
+  while start < frame.size {
+    invariant start <= frame.size
+      and sum == @sum_differing(frame, confidences, start) <= start << 56
+    decreases frame.size - start
 
-    if @differs(at, bit) { sum += ranking.count_rank(confidences, at) }
+    // Few bits differ as a rule, so most rows of 16 can be passed over at once.
+    end = min(start + 16, frame.size)
+    if end - start < 16 or masks.bitmask_x16(k => @differs(start + k, frame[start + k])) != 0 {
+      for at in start..end {
+        invariant sum == @sum_differing(frame, confidences, at) <= at << 56
+
+        if @differs(at, frame[at]) { sum += ranking.count_rank(confidences, at) }
+      }
+    } else {
+      proof adds_no_ranks(self, frame, confidences, start, end)
+    }
+
+    start = end
   }
 
   sum

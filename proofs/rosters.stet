@@ -40,6 +40,15 @@ pub proof fn takes_next(member: Member, positions: [Int], seen: Int) {
   }
 }
 
+proof fn adds_no_ranks(member: Member, frame: [Bool], confidences: [F32], start: Int, end: Int) {
+  require 0 <= start <= end, every at in start..end { not member.differs_at(frame, at) }
+  decreases end
+  claim member.sum_differing(frame, confidences, end)
+    == member.sum_differing(frame, confidences, start)
+
+  if start < end { adds_no_ranks(member, frame, confidences, start, end - 1) }
+}
+
 // The open bits are the least trusted of the free ones.
 pub proof fn has_open_bits(member: Member, confidences: [F32], level: SureLevel?) {
   require confidences.size == member.values.size, ranking.are_confidences(confidences)
