@@ -1,4 +1,5 @@
-// Times a roster's search for one sender's frame of a million bits.
+// Times a roster's search for one sender's frame of a million bits, and fails if one is slow or
+// gives the wrong answer. test/long_frames.sh runs it.
 
 import noiseguess {
   Decoder, KnownBit, ParityCheck, ParityChecks, Roster, RosterOutcome, RosterRepair, Sender,
@@ -28,11 +29,13 @@ fn Scene.decode_in_time(self, is_valid: concurrent fn([Bool]) -> Bool) -> Decode
   roster = Roster([@sender])
   tasks.isolated(limits: tasks.Limits { cpu: :total(time_limit) }, () => {
     var decoder = Decoder(bits), message = List.filled(bits, false), asked = 0
+    start = Clock.monotonic()
     outcome = decoder.decode_roster(edit message, @confidences, budget, roster, (_, guess) => {
       asked += 1
       is_valid(guess)
     }, @level)
 
+    Console.print("  {Clock.monotonic() - start}")
     Decoded { outcome, message, asked }
   })
 }
@@ -53,6 +56,7 @@ fn sender_with_ones(ones: Size) -> Sender {
 }
 
 fn pass_over_the_least_trusted_bits() {
+  Console.print("equal confidences, with the first 100,000 bits known")
   scene = Scene { sender: sender_with_ones(0), confidences: List.filled(bits, F32(1)) }
   scene.use_the_whole_budget()
 
@@ -64,6 +68,7 @@ fn pass_over_the_least_trusted_bits() {
 }
 
 fn put_a_thousand_known_bits_right() {
+  Console.print("scattered confidences, with 1,000 of those bits different")
   confidences = List.filled_by(bits, at => F32(7_919 * at % 1_000_003))
   Scene { sender: sender_with_ones(1_000), confidences }.use_the_whole_budget()
 }
