@@ -1,7 +1,8 @@
 // Ranks a message's bits from the least trusted upward.
 //
-// Most searches end after a few ranks, and a million guesses only reach rank 83 or so. So the bits
-// aren't sorted. Each rank is found when it's first needed, by a vector scan for the least key.
+// Most searches end after a few ranks, and a million guesses only reach rank 83 or so. So each rank
+// is found when it's first needed, by a vector scan for the least key. But a roster's search may
+// need the ranks of any number of known bits too, so it has them all sorted once that's quicker.
 //
 // An exact key is a confidence's bits, and it takes a second scan to find whose it was. A message
 // of the usual length starts with rough keys, which give up their lowest bits to hold the position.
@@ -47,15 +48,22 @@ const position_bits = 7
 const rough_count = 1 << position_bits
 const position_mask = u32(rough_count - 1)
 
-// `keys[..bits]` is indexed by position, and `positions[..ranked]` by rank, less one.
+// A sort takes about as long as this many passes over a long message.
+const max_passes = 1_000
+
+// `keys[..bits]` and `ranks[..bits]` are indexed by position, and `positions[..ranked]` by rank,
+// less one.
 pub type Ranking {
   keys: List<u32>,
   positions: List<Size>,
+  ranks: List<Size>,  // These are only there once the bits are sorted.
+  is_sorted: Bool = false,
+  passes: Size = 0,  // How many have been planned for this message.
   rough_keys: [u32; rough_count] = [0; rough_count],
   next_rough_key: u32? = none,  // The least that has no rank, or none if the exact keys are in use.
   pub readonly bits: Size = 0,
   pub readonly ranked: Size = 0,
-} where ranked <= bits <= keys.size and positions.size == keys.size
+} where ranked <= bits <= keys.size and positions.size == keys.size and ranks.size == keys.size
 
 pub fn Ranking.max_bits(self) -> Size { @keys.size }
 
@@ -65,14 +73,28 @@ pub spec fn Ranking.is_for(self, confidences: [F32]) -> Bool {
 
   claim if result { @ranked <= confidences.size == @bits }
 
-  @has_positions(confidences) and @has_keys(confidences, @ranked)
+  @has_positions(confidences)
+    and if @is_sorted {
+      @ranked == @bits and are_ranks(@ranks[..@bits], confidences)
+    } else {
+      @has_keys(confidences, @ranked)
+    }
+}
+
+spec fn are_ranks(ranks: [Size], confidences: [F32]) -> Bool {
+  ranks.size == confidences.size
+    and every at in 0..ranks.size { ranks[at] == rank_of(confidences, at) }
 }
 
 // This allocates all the room that a message of up to `max_bits` bits can need.
 pub fn Ranking.new(max_bits: Size) -> Ranking {
   claim result.max_bits() == max_bits
 
-  Ranking { keys: List.filled(max_bits, u32(0)), positions: List.filled(max_bits, 0) }
+  Ranking {
+    keys: List.filled(max_bits, u32(0)),
+    positions: List.filled(max_bits, 0),
+    ranks: List.filled(max_bits, 0),
+  }
 }
 
 // Starts on a new message. No confidence may be negative or NaN.
@@ -81,6 +103,8 @@ pub inline fn Ranking.restart(edit self, confidences: [F32]) {
   claim @is_for(confidences) and @ranked == 0
 
   @ranked = 0
+  @passes = 0
+  @is_sorted = false
   @bits = confidences.size
   if 16 <= confidences.size <= rough_count {
     least = write_rough_keys(edit @rough_keys, confidences)
@@ -108,8 +132,133 @@ internal inline fn Ranking.rank_next(edit self, confidences: [F32]) -> Size {
 // The positions of the bits that have a rank, from rank 1 upward.
 pub inline fn Ranking.so_far(self) -> [Size] { @positions[..@ranked] }
 
+// Gives at least one more rank. This is `rank_next` for a caller that may need very many.
+internal inline fn Ranking.rank_more(edit self, confidences: [F32]) {
+  require @ranked < @bits
+  proved require @is_for(confidences)
+  claim @is_for(confidences) and @ranked > old @ranked
+
+  @plan_passes(1, confidences)
+  if not @is_sorted { _ = @rank_next(confidences) }
+}
+
+// Returns one bit's rank, however high it is. That takes a pass unless the bits are sorted.
+internal inline fn Ranking.rank_at(self, position: Size, confidences: [F32]) -> Size {
+  require position < confidences.size
+  proved require @is_for(confidences)
+  claim result == rank_of(confidences, position)
+
+  if @is_sorted { @ranks[position] } else { count_rank(confidences, position) }
+}
+
+// Counts the passes that are about to be made, or sorts the bits if there would be too many.
+internal inline fn Ranking.plan_passes(edit self, count: Size, confidences: [F32]) {
+  proved require @is_for(confidences)
+  claim @is_for(confidences) and @ranked == if @is_sorted { @bits } else { old @ranked }
+
+  if @is_sorted { return }
+  if count <= max_passes - @passes { @passes += count } else { @sort(confidences) }
+}
+
+// A merge sort, which has `ranks` as its spare room until the end. std's sorts may allocate, and
+// the one in lib/sorted doesn't claim that its result is in order.
+fn Ranking.sort(edit self, confidences: [F32]) {
+  proved require confidences.size == @bits
+  claim @is_for(confidences) and @is_sorted
+
+  bits = @bits
+  for at in 0..bits { @positions[at] = at }
+  var width = 1
+  while width < bits {
+    invariant width >= 1 and are_runs(@positions[..bits], width, confidences)
+    decreases max(bits - width, 0)
+
+    merge_runs(@positions[..bits], width, confidences, edit @ranks[..bits])
+    swap(edit @positions, edit @ranks)
+    width *= 2
+  }
+
+  proof one_run_is_by_trust(@positions[..bits], width, confidences)
+  proof ranks_and_positions(confidences)
+  for done, position in @positions[..bits] {
+    invariant every at in 0..done { @ranks[by_trust(confidences)[at]] == at + 1 }
+
+    @ranks[position] = done + 1
+  }
+
+  @ranked = bits
+  @is_sorted = true
+}
+
+// Merges each two runs of this width into one.
+fn merge_runs(order: [Size], width: Size, confidences: [F32], edit merged: [Size]) {
+  require width >= 1, merged.size == order.size
+  proved require are_runs(order, width, confidences)
+  claim are_runs(merged, 2 * width, confidences)
+
+  var start: Size = 0
+  spec var pair = 0
+  while start < order.size {
+    invariant pair >= 0 and start == min(pair * (2 * width), order.size)
+    invariant every done in 0..pair { has_run(merged, done, 2 * width, confidences) }
+    decreases order.size - start
+
+    middle = min(start + width, order.size)
+    end = min(middle + width, order.size)
+    prove has_run(order, 2 * pair, width, confidences)
+      and has_run(order, 2 * pair + 1, width, confidences)
+    merge(order, start, middle, end, confidences, edit merged)
+    start = end
+    spec pair += 1
+  }
+}
+
+fn merge(
+  order: [Size],
+  start: Size,
+  middle: Size,
+  end: Size,
+  confidences: [F32],
+  edit merged: [Size],
+) {
+  require start <= middle <= end <= order.size, merged.size == order.size
+  proved require order.size == confidences.size
+  proved require is_run(order, start, middle, confidences)
+    and is_run(order, middle, end, confidences)
+  claim is_run(merged, start, end, confidences)
+  claim every at in 0..start { merged[at] == (old merged)[at] }
+
+  var left = start, right = middle
+  for at in start..end {
+    invariant start <= left <= middle <= right <= end and at == left + right - middle
+    invariant every done in 0..start { merged[done] == (old merged)[done] }
+    invariant every done in start..at { start <= merged[done] < end }
+    invariant every done in start + 1..at {
+      is_less_trusted(confidences, merged[done - 1], merged[done])
+    }
+
+    invariant at == start
+      or left == middle
+      or is_less_trusted(confidences, merged[at - 1], order[left])
+    invariant at == start
+      or right == end
+      or is_less_trusted(confidences, merged[at - 1], order[right])
+
+    // The left run has the earlier bits, so it wins a tie.
+    if right == end
+        or left < middle
+          and confidences[order[left]].abs().bits() <= confidences[order[right]].abs().bits() {
+      merged[at] = order[left]
+      left += 1
+    } else {
+      merged[at] = order[right]
+      right += 1
+    }
+  }
+}
+
 // Returns one bit's rank in a single pass, however high it is.
-internal simd fn count_rank(confidences: [F32], position: Size) -> Size {
+simd fn count_rank(confidences: [F32], position: Size) -> Size {
   require position < confidences.size
   claim result == rank_of(confidences, position)
 

@@ -45,3 +45,42 @@ test "it agrees with a stable sort on confidences that are barely different" (se
     expect rank_all(edit ranking, confidences) == positions
   }
 }
+
+// Ranks some bits by passes, and the rest by a sort. Those that came first mustn't move.
+fn expect_sort(edit ranking: Ranking, confidences: [F32], first: Size) {
+  var positions = List.filled_by(confidences.size, i => i)
+  positions.sort_with((a, b) => confidences[a] < confidences[b])
+  ranking.restart(confidences)
+  for _ in 0..first { ranking.rank_more(confidences) }
+  expect not ranking.is_sorted
+
+  ranking.plan_passes(max_passes - first + 1, confidences)
+  expect ranking.is_sorted and ranking.ranked == confidences.size
+  for lower, position in positions {
+    expect ranking.so_far()[lower] == position
+      and ranking.rank_at(position, confidences) == lower + 1
+  }
+}
+
+test "its own sort agrees with a stable one, message after message" (seed: u16) {
+  var rng = random.new(seed), ranking = Ranking(300)
+  extremes = [F32(-0.0), F32(0), F32.from_bits(1), F32.max_value(), F32.infinity()]
+  for bits in [each(0, 1, 2, 3, 63, 64, 65), rng.below(301), rng.below(20)] {
+    confidences = List.filled_by(bits, _ => {
+      if rng.chance(0.5) { extremes[rng.below(extremes.size)] } else { F32(rng.float()) }
+    })
+
+    expect_sort(edit ranking, confidences, rng.below(bits + 1))
+  }
+}
+
+test "the bits are only sorted once the passes have run out" {
+  confidences = List.filled_by(max_passes + 9, i => F32(i * 37 % 41))
+  var ranking = Ranking(confidences.size)
+  ranking.restart(confidences)
+  for _ in 0..max_passes { ranking.rank_more(confidences) }
+  expect ranking.ranked == max_passes
+
+  ranking.rank_more(confidences)
+  expect ranking.ranked == confidences.size
+}

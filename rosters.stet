@@ -10,7 +10,7 @@ import ./lineups { Candidate, guess_on }
 import ./messages { guess_among }
 import ./order
 import ./parity { ParityChecks }
-import ./ranking { are_positions, by_trust, rank_of }
+import ./ranking { Ranking, are_positions, by_trust, rank_of }
 
 // A bit that's the same in all of a sender's messages, such as one of its id's.
 pub data KnownBit { position: Size, value: Bool }
@@ -331,17 +331,31 @@ internal simd fn Member.is_candidate(self, frame: [Bool]) -> Bool {
   claim if result { frame.size == @values.size }
   claim result == @tolerates(frame)
 
-  if frame.size != @values.size { return false }
-  var differing = 0
-  for at, bit in frame { differing += Int(@differs(at, bit)) }
-
-  differing <= @tolerance
+  frame.size == @values.size and @differing_bits(frame) <= @tolerance
 }
 
-internal simd fn Member.handicap(self, frame: [Bool], confidences: [F32]) -> Score {
-  proved require frame.size == @values.size and confidences.size == frame.size
-  claim result == @sum_differing(frame, confidences, frame.size) and result <= 1 << 112
+inline fn Member.differing_bits(self, frame: [Bool]) -> Size {
+  require frame.size == @values.size
+  claim result == @count_differing(frame, frame.size)
 
+  var count = 0
+  for at, bit in frame { count += Int(@differs(at, bit)) }
+
+  count
+}
+
+internal simd fn Member.handicap(
+  self,
+  frame: [Bool],
+  confidences: [F32],
+  edit ranks: Ranking,
+) -> Score {
+  proved require frame.size == @values.size and confidences.size == frame.size
+  proved require ranks.is_for(confidences)
+  claim result == @sum_differing(frame, confidences, frame.size) and result <= 1 << 112
+  claim ranks.is_for(confidences) and ranks.max_bits() == (old ranks).max_bits()
+
+  ranks.plan_passes(@differing_bits(frame), confidences)
   var sum: Score = 0, start: Size = 0
   while start < frame.size {
     invariant start <= frame.size
@@ -354,7 +368,7 @@ internal simd fn Member.handicap(self, frame: [Bool], confidences: [F32]) -> Sco
       for at in start..end {
         invariant sum == @sum_differing(frame, confidences, at) <= at << 56
 
-        if @differs(at, frame[at]) { sum += ranking.count_rank(confidences, at) }
+        if @differs(at, frame[at]) { sum += ranks.rank_at(at, confidences) }
       }
     } else {
       proof adds_no_ranks(self, frame, confidences, start, end)

@@ -148,6 +148,50 @@ proof fn rank_is_a_count(confidences: [F32], position: Int) {
   prove positions[below..].count(at => is_less_trusted(confidences, at, position)) == 0
 }
 
+// This stretch of `order` has its own positions, from the least trusted upward.
+spec fn is_run(order: [Size], start: Int, end: Int, confidences: [F32]) -> Bool {
+  0 <= start
+    and end <= order.size
+    and (every at in start..end { start <= order[at] < end })
+    and every at in start + 1..end { is_less_trusted(confidences, order[at - 1], order[at]) }
+}
+
+// The last run may be short, and those after it are empty.
+spec fn has_run(order: [Size], index: Int, width: Int, confidences: [F32]) -> Bool {
+  is_run(order, min(index * width, order.size), min(index * width + width, order.size), confidences)
+}
+
+spec fn are_runs(order: [Size], width: Int, confidences: [F32]) -> Bool {
+  order.size == confidences.size
+    and every index: Int { index < 0 or has_run(order, index, width, confidences) }
+}
+
+proof fn one_run_is_by_trust(order: [Size], width: Int, confidences: [F32]) {
+  require are_runs(order, width, confidences), width >= order.size
+  claim every at in 0..order.size { order[at] == by_trust(confidences)[at] }
+
+  prove has_run(order, 0, width, confidences)
+
+  ranks_and_positions(confidences)
+  prove every at in 0..order.size { rank_of(confidences, order[at]) == at + 1 } by {
+    ranks_rise(order, confidences, 0, at)
+    ranks_rise(order, confidences, at, order.size - 1)
+  }
+}
+
+proof fn ranks_rise(order: [Size], confidences: [F32], from: Int, to: Int) {
+  require order.size == confidences.size,
+    is_run(order, 0, order.size, confidences),
+    0 <= from <= to < order.size
+  decreases to
+  claim rank_of(confidences, order[to]) - rank_of(confidences, order[from]) >= to - from
+
+  if from < to {
+    ranks_rise(order, confidences, from, to - 1)
+    compare_ranks(confidences, order[to - 1], order[to])
+  }
+}
+
 spec fn Ranking.has_positions(self, confidences: [F32]) -> Bool {
   @bits == confidences.size
     and every at in 0..@ranked { @positions[at] == by_trust(confidences)[at] }

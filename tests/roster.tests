@@ -382,6 +382,22 @@ test "one decoder makes the plain one's guesses, and asks about those that pass"
   }
 }
 
+// Their differing bits take so many passes that the frame is sorted partway through the search.
+test "a crowd of candidates makes the plain decoder's guesses too" (seed: u8) {
+  var rng = random.new(seed), decoder = Decoder(40)
+  for bits in [40, 12] {
+    var scene = random_scene(edit rng, bits)
+    scene.senders = List.filled_by(40, _ => {
+      positions = rng.sample(List.filled_by<Size>(bits, at => at), bits / 2)
+      known = positions.map(position => KnownBit { position, value: rng.chance(0.5) })
+      Sender { bits, known, tolerance: bits }
+    })
+
+    scene.listed = List.filled(40, [])
+    scene.expect_order(edit decoder, scene.plain_guesses(301), 300, 300, none)
+  }
+}
+
 test "a level drops just the plain guesses that change a sure bit" (seed: u16) {
   var rng = random.new(seed), decoder = Decoder(7)
   scene = random_scene(edit rng, rng.below(8))
