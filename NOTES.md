@@ -6,6 +6,9 @@
    no guesses. It still counts as a candidate, since the ticket doesn't change who is one. So if all
    the candidates are like that, the reason is `no_valid_message`, even with a budget of 0. Would
    you rather have `unknown_sender` there?
+2. Does rule 13 have to cover a sender's parity checks too? I count them as part of the code's test.
+   They only matter if there are over 32, and thousands of guesses pass them but fail the test. With
+   40 checks that every guess passes, a million bits take 2.6 s, whichever bits are known.
 
 ## Rules that must always hold
 1. A message that I'm given passes my code's test.
@@ -24,6 +27,8 @@
 11. With a sure level, up to my budget, every guess that's left is tried once, in the order that it
     has without one.
 12. A level that's above every confidence gives the same answer as no level.
+13. With one sender, a million bits and a budget of 10,000, a search takes about a second at most,
+    wherever its known bits lie and however many differ. That leaves out the time of my code's test.
 
 ## Other rules
 - The first guess counts against the budget, so a budget of 0 always gives up.

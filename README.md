@@ -200,12 +200,13 @@ bench/main.stet times 100-bit messages with 40 checks:
 - **`decode_roster`** uses neither the listed patterns nor the sieve, so a guess takes a few
   nanoseconds with checks, and about 30 without. The lorry's default drive takes 0.1 s with
   `--roster`. It goes through the roster again for each score, so in bench/roster.stet a damaged
-  frame takes 12 µs with 6 senders, 2 ms with 1,000 whose ids are alike, and 1.4 ms with 10,000
-  whose ids are random. A known bit costs a pass over the frame if it's less trusted than a flipped
-  one, and a pass for each score if it differs. That only matters in a very long frame, such as a
-  million bits whose 100,000 least trusted are known, which takes 12 s. A sure level adds
-  a pass for each candidate and score. It can save far more, by ruling senders out: those 1,000
-  alike take 0.4 ms with one.
+  frame takes 7 µs with 6 senders, 0.8 ms with 1,000 whose ids are alike, and 1.1 ms with 10,000
+  whose ids are random. A sure level adds a pass for each candidate and score. It can save more, by
+  ruling senders out: those 1,000 alike take 0.3 ms with one.
+- **A million bits from one sender** take 0.6 s at most for 10,000 guesses in
+  bench/long_frames.stet, wherever the known bits lie and however many differ. Your test's time is
+  extra. So is a pass over the frame for each 32 checks after the first 32, whenever a guess passes
+  those.
 - **A decoder** for more than 20 bits holds about 100 KB, and takes 2 µs to make, so keep one. The
   package also adds 150 KB of listed patterns to your program.
 - **Parity checks** take a bit of memory for each check and each bit of the message, however sparse
@@ -288,7 +289,7 @@ fail. Those in the demo and the benchmarks aren't all proved.
 - That `decode_linear` and `decode_roster` ask your test about each guess that passes the checks
   once, in order, and about none after the first valid one or past the budget. Their answers are
   proved.
-- That no time goes on the patterns that a sure level drops.
+- That no time goes on the patterns that a sure level drops, and how long a million bits take.
 - That a roster of one sender with no known bits gives the answer of the calls without a roster.
 - That a long search uses the sieve, and that the sieve decides a sum when it can. Only the
   benchmarks show that this saves time.
