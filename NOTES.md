@@ -1,12 +1,7 @@
 # Notes
 
 ## Open questions
-1. What if a sure bit is one of a candidate's known bits, and arrived different? No case has that.
-   Putting it right would change a sure bit, and leaving it would break rule 8, so that sender gets
-   no guesses. It still counts as a candidate, since the ticket doesn't change who is one. So if all
-   the candidates are like that, the reason is `no_valid_message`, even with a budget of 0. Would
-   you rather have `unknown_sender` there?
-2. Does rule 13 have to cover a sender's parity checks too? I count them as part of the code's test.
+1. Does rule 13 have to cover a sender's parity checks too? I count them as part of the code's test.
    They only matter if there are over 32, and thousands of guesses pass them but fail the test. With
    40 checks that every guess passes, a million bits take 2.6 s, whichever bits are known.
 
@@ -45,6 +40,8 @@
   It's asked about senders that have checks too, once a guess passes those.
 - Bad confidences and overlong frames are refused before the roster is looked at. After that, a
   frame with no candidate is `unknown_sender`, even with a budget of 0.
+- If every candidate has a sure known bit that differs, the reason is `no_valid_message`, even with
+  a budget of 0. That way, too low a level can't make my own sensor look like a stranger.
 - A negative or NaN level is refused as it's made, so before any fault in the frame. It has its own
   error, since a new case of `InputError` would stop a `match` on that from building.
 - In the demo, `--noise` is from 0 to 100, and the same seed gives the same counts.

@@ -264,6 +264,11 @@ test "a candidate has no guesses if a sure bit would have to be put right" {
   expect decoded.asked.join(", ") == "01000 B, 01100 B, 01010 B, 01110 B"
 }
 
+test "too low a level can't make a lone candidate look like a stranger" {
+  expect hear("A", "01000", [5.0, 5.0, 1.0, 1.0, 1.0], each(0, 100), :by_test, SureLevel(5.0))
+    == Decoded { outcome: :gave_up(:no_valid_message), bits: "01000", asked: [] }
+}
+
 test "a long frame with ten bits that aren't sure has 1,024 guesses" {
   budget = each(1_023, 1_024, 1_000_000_000)
   roster = Roster([Sender { bits: 100, known: [], tolerance: 0 }])
