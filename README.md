@@ -46,6 +46,12 @@ fn main() {
 - **Giving up** is `:out_of_budget`, or `:no_valid_message` if every pattern was tried.
 - **A confidence** is 0 or more, and only their order matters. For a log-likelihood ratio, pass its
   absolute value. A negative or NaN one, or a list of the wrong length, fails with an `InputError`.
+- **Equal confidences rank the bits by position,** so several early flips come before one late one,
+  and even a single wrong bit may be lost or repaired wrongly. With the lorry's Hamming code and a
+  budget of 10,000, only 28 of the 88 are repaired, 36 give up and 24 give a wrong message. If you
+  have no confidences, and your code can mend any one bit, have your test also require that a
+  message differs from what arrived in one bit at most. Then none of those is wrong, but 10,000
+  guesses only reach the first 42 bits. All 88 take a budget of 1,617,800, and 104 take 6,850,600.
 - **The budget** counts the first guess, which is that the bits arrived intact.
 - **A valid message may still be the wrong one.** Under heavy noise, a code with `r` check bits
   passes about one guess in 2^r by luck, so keep the budget far below 2^r.

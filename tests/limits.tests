@@ -1,0 +1,55 @@
+// The limits that README warns of. Each follows from the order of guesses that the spec gives.
+
+import noiseguess { Decoder, Outcome, Repair }
+import ../demo/codes { Code }
+
+fn with_ones(code: Code, ones: [Int]) -> List<Bool> {
+  List.filled_by(code.bits(), at => ones.has(at))
+}
+
+// Decodes the Hamming code's zeros with one bit flipped, and every confidence the same.
+fn hear_one_flip(at: Size, budget: Size, max_flips: Size) -> (Outcome, List<Bool>) {
+  checks = Code.hamming.parity_checks() else never
+  arrived = with_ones(:hamming, [at])
+  var decoder = Decoder(88), bits = copy arrived
+  outcome = decoder.decode_linear(edit bits, [1.0; 88], budget, checks, guess => {
+    List.filled_by(88, i => guess[i] != arrived[i]).count(differs => differs) <= max_flips
+  })
+
+  (outcome, bits)
+}
+
+// Returns how many of the 88 are repaired, how many run out of budget, and how many are wrong.
+fn count_single_flips(budget: Size, max_flips: Size) -> (Int, Int, Int) {
+  heard = List.filled_by(88, at => hear_one_flip(at, budget, max_flips))
+  (
+    heard.count(((outcome, bits)) => outcome is :found(_) and not bits.has(true)),
+    heard.count(((outcome, _)) => outcome is :gave_up(:out_of_budget)),
+    heard.count(((outcome, bits)) => outcome is :found(_) and bits.has(true)),
+  )
+}
+
+test "with equal confidences, three early flips come before one late one" {
+  expect hear_one_flip(87, 10_000, 88)
+    == (:found(Repair { flips: 3, guesses: 14 }), with_ones(:hamming, [0, 1, 2, 87]))
+
+  var decoder = Decoder(88), bits = with_ones(:hamming, [87]), confidences = [F32(1); 88]
+  confidences[87] = 0.5
+  expect decoder.decode(edit bits, confidences, 10_000, guess => Code.hamming.is_valid(guess))
+    == :found(Repair { flips: 1, guesses: 2 })
+
+  expect not bits.has(true)
+}
+
+test "with equal confidences, most single wrong bits aren't repaired, whatever the budget" {
+  expect count_single_flips(10_000, 88) == (28, 36, 24)
+  expect count_single_flips(2_000_000, 88) == (37, 0, 51)
+}
+
+test "a rule of one flip at most repairs each single wrong bit that the budget reaches" {
+  expect hear_one_flip(87, 2_000_000, 1)
+    == (:found(Repair { flips: 1, guesses: 1_617_800 }), with_ones(:hamming, []))
+
+  expect count_single_flips(2_000_000, 1) == (88, 0, 0)
+  expect count_single_flips(10_000, 1) == (42, 46, 0)
+}
