@@ -54,7 +54,10 @@ fn main() {
   guesses only reach the first 42 bits. All 88 take a budget of 1,617,800, and 104 take 6,850,600.
 - **The budget** counts the first guess, which is that the bits arrived intact.
 - **A valid message may still be the wrong one.** Under heavy noise, a code with `r` check bits
-  passes about one guess in 2^r by luck, so keep the budget far below 2^r.
+  passes about one guess in 2^r by luck, but that's no upper limit. A code with valid messages only
+  a few flips apart does far worse, at any budget that reaches them. At noise 0.5 and a budget of
+  100, the figure allows the lorry's mod 1000003 wheel about 10 wrong messages in 100,000, and it
+  has 990. So keep the budget far below 2^r, and measure your own code at your worst noise.
 - **Parity checks** can be any in number. Give one `is_odd: true` if it wants an odd count, as some
   of a CRC's do. demo/codes.stet works out a CRC's checks from its encoder. If a valid message has
   to meet another rule too, pass that test as `decode_linear`'s last argument.

@@ -3,7 +3,7 @@
 import noiseguess { Decoder, ParityCheck, ParityChecks, Repair }
 import random
 import ../demo/codes
-import ../demo/lorry { Settings }
+import ../demo/lorry { Settings, Wheel }
 
 fn check(holds: Bool, rule: Str) {
   if not holds { panic("it isn't true that {rule}") }
@@ -26,6 +26,15 @@ fn drive_a_hundred_thousand_messages() {
   check(
     tallies == lorry.simulate_drive(Settings { ..settings, uses_checks: false }),
     "parity checks don't change the counts",
+  )
+}
+
+fn count_wrong_messages_at_a_small_budget() {
+  settings = Settings { messages: 600_000, noise: 0.5, budget: 100, seed: 1, uses_checks: true }
+  wrong = lorry.simulate_drive(settings).map(tally => tally.wrong)
+  check(
+    wrong[Int(Wheel.front_right)] == 279 and wrong[Int(Wheel.rear_right)] == 990,
+    "the parity grid and mod 1000003 have far more wrong messages than luck would give",
   )
 }
 
@@ -93,6 +102,7 @@ fn repair_a_million_bits() {
 
 fn main() {
   drive_a_hundred_thousand_messages()
+  count_wrong_messages_at_a_small_budget()
   try_every_pattern_of_22_bits()
   search_long_by_checks_and_by_test()
   repair_a_million_bits()

@@ -53,3 +53,12 @@ test "a rule of one flip at most repairs each single wrong bit that the budget r
   expect count_single_flips(2_000_000, 1) == (88, 0, 0)
   expect count_single_flips(10_000, 1) == (42, 46, 0)
 }
+
+test "19 check bits don't stop a wrong message that's four flips from the right one" {
+  var decoder = Decoder(99), bits = with_ones(:grid, [0, 1]), confidences = [F32(1); 99]
+  (confidences[10], confidences[11]) = (0.5, 0.5)
+  expect decoder.decode(edit bits, confidences, 100, guess => Code.grid.is_valid(guess))
+    == :found(Repair { flips: 2, guesses: 5 })
+
+  expect bits == with_ones(:grid, [0, 1, 10, 11])
+}
