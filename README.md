@@ -123,7 +123,13 @@ So take the lowest that loses few enough of your own at your worst noise. For a 
 For `k` known bits, those are the chance that over that many of `k` bits are wrong, and the chance
 that at most that many of `k` coins come up heads. Strangers whose ids are close to yours, as serial
 numbers are, get in far more often, and so do those that share your other known bits, such as a
-header. Your own senders' ids can be close, since their handicaps and codes tell them apart.
+header.
+
+**Your own senders can be mixed up if their ids are close.** In bench/close_ids.stet, two senders
+with the Hamming code and 32-bit ids send 100,000 frames at noise 0.5. The wrong one is named for
+736 if their ids differ in one bit, 116 if in two, 2 if in four, and none if in 8 or 16. So choose
+ids that differ in many bits, and not serial numbers. A stronger code helps too: with CRC-16, ids
+that differ in one bit give 40.
 
 ### Leaving sure bits alone
 Only a bit's rank counts, so a search will flip it however clearly it arrived. To stop that, give a

@@ -1,7 +1,8 @@
 // The limits that README warns of. Each follows from the order of guesses that the spec gives.
 
-import noiseguess { Decoder, Outcome, Repair }
+import noiseguess { Decoder, KnownBit, Outcome, Repair, Roster, RosterRepair, Sender }
 import ../demo/codes { Code }
+import ./plain { bits_of }
 
 fn with_ones(code: Code, ones: [Int]) -> List<Bool> {
   List.filled_by(code.bits(), at => ones.has(at))
@@ -61,4 +62,19 @@ test "19 check bits don't stop a wrong message that's four flips from the right 
     == :found(Repair { flips: 2, guesses: 5 })
 
   expect bits == with_ones(:grid, [0, 1, 10, 11])
+}
+
+test "a frame can be credited to a sender whose id is one bit from the right one's" {
+  roster = Roster([false, true].map(value => {
+    known = [KnownBit { position: 0, value: false }, KnownBit { position: 1, value }]
+    Sender { bits: 5, known, tolerance: 1 }
+  }))
+
+  var decoder = Decoder(5), bits = bits_of("01000")  // Sender 0 sent 00000.
+  outcome = decoder.decode_roster(edit bits, [5.0, 4.0, 1.0, 2.0, 3.0], 100, roster, (_, guess) => {
+    guess.count(bit => bit) % 2 == 0
+  })
+
+  expect outcome == :found(RosterRepair { sender: 1, flips: 1, guesses: 2 })
+  expect bits == bits_of("01100")
 }
