@@ -146,6 +146,12 @@ That finds the same message. **Too low a level loses frames that could have been
 `:no_valid_message` after two guesses. In other frames, a less likely message may be found in place
 of the right one. So choose a level that a wrong bit hardly ever reaches.
 
+**A level can also make a search slower.** If it leaves many candidates with few guesses each, the
+search reaches far higher scores, and it goes through the whole roster for each. In
+bench/roster.stet, 1,000 senders whose ids count upward take 2.2 ms for 10,000 guesses with no
+level. With one that leaves each only three bits to flip, the 6,768 guesses that are left take
+5.7 ms. So with a large roster, time your own frames both ways.
+
 - **Every guess leaves the sure bits as they arrived.** A pattern that would flip one is no guess.
   It costs no budget and no time, and your test isn't asked about it.
 - **The other guesses keep their scores and their order,** and a repair counts only those. Once
@@ -217,7 +223,8 @@ bench/main.stet times 100-bit messages with 40 checks:
   `--roster`. It goes through the roster again for each score, so in bench/roster.stet a damaged
   frame takes 7 µs with 6 senders, 0.8 ms with 1,000 whose ids are alike, and 1.1 ms with 10,000
   whose ids are random. A sure level adds a pass for each candidate and score. It can save more, by
-  ruling senders out: those 1,000 alike take 0.3 ms with one.
+  ruling senders out: those 1,000 alike take 0.3 ms with one. But if it leaves many candidates with
+  few guesses each, it costs time, as "Leaving sure bits alone" shows.
 - **A million bits from one sender** take 0.6 s at most for 10,000 guesses in
   bench/long_frames.stet, wherever the known bits lie and however many differ. Your test's time is
   extra. So is a pass over the frame for each 32 checks after the first 32, whenever a guess passes

@@ -53,9 +53,37 @@ fn time(load: Load, level: SureLevel?) {
   Console.print("{name}: {taken / load.frames} a frame, and {found} of {load.frames} found")
 }
 
+// This frame is nobody's, and the test says no. At level 5 each candidate has only 8 guesses, so
+// the search goes through far more scores.
+fn time_with_few_open_bits(level: SureLevel?) {
+  roster = Roster(List.filled_by(1_000, place => {
+    known =
+      List.filled_by(32, position => KnownBit { position, value: (place >> position) % 2 == 1 })
+    Sender { bits, known, tolerance: 6 }
+  }))
+
+  confidences = List.filled_by(bits, at => F32(if at < 35 { 1 } else { 9 }))
+  var decoder = Decoder(bits), frame = List.filled(bits, false), asked = 0
+  frames = 100
+  start = Clock.monotonic()
+  for _ in 0..frames {
+    _ = decoder.decode_roster(edit frame, confidences, 10_000, roster, (_, _) => {
+      asked += 1
+      false
+    }, level)
+  }
+
+  taken = Clock.monotonic() - start
+  name = if level is none { "hopeless" } else { "hopeless, with a level" }
+  Console.print("{name}: {taken / frames} a frame, for {asked / frames} guesses")
+}
+
 fn main() {
   for load in Load.all {
     time(load, none)
     time(load, SureLevel(0.5))
   }
+
+  time_with_few_open_bits(none)
+  time_with_few_open_bits(SureLevel(5.0))
 }

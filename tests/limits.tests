@@ -1,6 +1,6 @@
 // The limits that README warns of. Each follows from the order of guesses that the spec gives.
 
-import noiseguess { Decoder, KnownBit, Outcome, Repair, Roster, RosterRepair, Sender }
+import noiseguess { Decoder, KnownBit, Outcome, Repair, Roster, RosterRepair, Sender, SureLevel }
 import ../demo/codes { Code }
 import ./plain { bits_of }
 
@@ -77,4 +77,23 @@ test "a frame can be credited to a sender whose id is one bit from the right one
 
   expect outcome == :found(RosterRepair { sender: 1, flips: 1, guesses: 2 })
   expect bits == bits_of("01100")
+}
+
+test "a level can leave a large roster with fewer guesses than the budget" {
+  roster = Roster(List.filled_by(1_000, place => {
+    known =
+      List.filled_by(32, position => KnownBit { position, value: (place >> position) % 2 == 1 })
+    Sender { bits: 100, known, tolerance: 6 }
+  }))
+
+  confidences = List.filled_by(100, at => F32(if at < 35 { 1 } else { 9 }))
+  level: SureLevel? = if each(false, true) { SureLevel(5.0) } else { none }
+  var decoder = Decoder(100), bits = List.filled(100, false), asked = 0
+  outcome = decoder.decode_roster(edit bits, confidences, 10_000, roster, (_, _) => {
+    asked += 1
+    false
+  }, level)
+
+  expect asked == if level is none { 10_000 } else { 6_768 }
+  expect outcome == :gave_up(if level is none { :out_of_budget } else { :no_valid_message })
 }
