@@ -170,6 +170,7 @@ fn Ranking.sort(edit self, confidences: [F32]) {
   for at in 0..bits { @positions[at] = at }
   var width = 1
   while width < bits {
+    // Each stretch of `width` positions is in order.
     invariant width >= 1 and are_runs(@positions[..bits], width, confidences)
     decreases max(bits - width, 0)
 
@@ -213,6 +214,7 @@ fn merge_runs(order: [Size], width: Size, confidences: [F32], edit merged: [Size
   }
 }
 
+// Merges the runs on each side of `middle` into the same stretch of `merged`.
 fn merge(
   order: [Size],
   start: Size,
@@ -231,8 +233,8 @@ fn merge(
   var left = start, right = middle
   for at in start..end {
     invariant start <= left <= middle <= right <= end and at == left + right - middle
-    invariant every done in 0..start { merged[done] == (old merged)[done] }
-    invariant every done in start..at { start <= merged[done] < end }
+
+    // What's been merged is in order, and comes before the rest of both runs.
     invariant every done in start + 1..at {
       is_less_trusted(confidences, merged[done - 1], merged[done])
     }

@@ -170,11 +170,8 @@ proof fn one_run_is_by_trust(order: [Size], width: Int, confidences: [F32]) {
   require are_runs(order, width, confidences), width >= order.size
   claim every at in 0..order.size { order[at] == by_trust(confidences)[at] }
 
-  prove has_run(order, 0, width, confidences)
-
   ranks_and_positions(confidences)
   prove every at in 0..order.size { rank_of(confidences, order[at]) == at + 1 } by {
-    ranks_rise(order, confidences, 0, at)
     ranks_rise(order, confidences, at, order.size - 1)
   }
 }
