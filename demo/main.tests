@@ -43,6 +43,38 @@ test "the options reach a simulation with a roster" {
   expect text != report(lorry.simulate_drive(told))
 }
 
+test "with no messages, every wheel still has its row" {
+  (code, text) = run(["--messages", "0"])
+  expect code == 0
+    and text.lines() == [
+      "wheel        code         bits  sent  intact  repaired  wrong  gave up  last kPa",
+      "front left   Hamming        88     0       0         0      0        0         -",
+      "front right  parity grid    99     0       0         0      0        0         -",
+      "drive left   CRC-16         96     0       0         0      0        0         -",
+      "drive right  Fletcher-16    96     0       0         0      0        0         -",
+      "rear left    CRC-24        104     0       0         0      0        0         -",
+      "rear right   mod 1000003   100     0       0         0      0        0         -",
+      "all                                0       0         0      0        0",
+    ]
+}
+
+test "with a budget of 0, every message is given up, with or without a roster" {
+  var arguments: List<Text> = ["--messages", "600", "--budget", "0"]
+  if each(false, true) { arguments.push("--roster") }
+  (code, text) = run(arguments)
+  expect code == 0
+    and text.lines() == [
+      "wheel        code         bits  sent  intact  repaired  wrong  gave up  last kPa",
+      "front left   Hamming        88   100       0         0      0      100         -",
+      "front right  parity grid    99   100       0         0      0      100         -",
+      "drive left   CRC-16         96   100       0         0      0      100         -",
+      "drive right  Fletcher-16    96   100       0         0      0      100         -",
+      "rear left    CRC-24        104   100       0         0      0      100         -",
+      "rear right   mod 1000003   100   100       0         0      0      100         -",
+      "all                              600       0         0      0      600",
+    ]
+}
+
 test "a number that's out of range is refused" {
   expect run([each("--noise=-1", "--noise=nan", "--budget=-1", "--messages=-1")]) == (2, "")
 }

@@ -1,6 +1,6 @@
 import noiseguess {
   Decoder, InputError, KnownBit, ParityCheck, ParityChecks, Roster, RosterError, RosterOutcome,
-  RosterRepair, Sender, SureLevel, LevelError,
+  RosterRepair, Sender, SureLevel, LevelError, Repair,
 }
 import random { Rng }
 import ./plain { Guess, bits_of }
@@ -156,6 +156,69 @@ test "a message that's guessed for two senders counts twice, even an empty one" 
   var decoder = Decoder(0), bits = bits_of("")
   expect decoder.decode_roster(edit bits, [], 9, Roster([silent, silent]), (place, _) => place == 1)
     == :found(RosterRepair { sender: 1, flips: 0, guesses: 2 })
+}
+
+fn has_even_ones(_sender: Size, guess: [Bool]) -> Bool { guess.count(bit => bit) % 2 == 0 }
+
+test "a tolerance may be more than the number of known bits" {
+  roster = Roster([Sender { ..begins("00"), tolerance: 9 }])
+  var decoder = Decoder(5), bits = bits_of("11100")
+  expect decoder.decode_roster(edit bits, [5.0, 4.0, 3.0, 2.0, 1.0], 100, roster, has_even_ones)
+    == :found(RosterRepair { sender: 0, flips: 3, guesses: 2 })
+
+  expect bits == bits_of("00101")
+}
+
+test "a roster may have a sender that's too long for the decoder, and the same sender twice" {
+  roster = Roster([Sender { bits: 200, known: [], tolerance: 0 }, begins("00"), begins("00")])
+  var decoder = Decoder(5), bits = bits_of("00100")
+  expect decoder.decode_roster(edit bits, [5.0, 4.0, 1.0, 2.0, 3.0], 100, roster, has_even_ones)
+    == :found(RosterRepair { sender: 1, flips: 1, guesses: 3 })
+
+  expect bits == bits_of("00000")
+}
+
+test "senders that know different bits each rank their own free ones" {
+  roster = Roster(List.filled_by(2, position => {
+    Sender { bits: 4, known: [KnownBit { position, value: false }], tolerance: 0 }
+  }))
+
+  var decoder = Decoder(4), bits = bits_of("0000"), asked = List<Text>()
+  outcome = decoder.decode_roster(edit bits, [1.0, 2.0, 3.0, 4.0], 100, roster, (sender, guess) => {
+    asked.push("{text_of(guess)} {sender}")
+    false
+  })
+
+  expect outcome == :gave_up(:no_valid_message)
+  expect asked.join(",")
+    == "0000 0,0000 1,0100 0,1000 1,0010 0,0010 1,0001 0,0110 0,"
+      + "0001 1,1010 1,0101 0,1001 1,0011 0,0011 1,0111 0,1011 1"
+}
+
+// So many known bits differ that the frame is sorted, which mustn't affect the next message.
+test "1,500 known bits are put right, with or without a level, and then the decoder starts afresh" {
+  known = List.filled_by(1_500, position => KnownBit { position, value: true })
+  roster = Roster([Sender { bits: 2_000, known, tolerance: 1_500 }])
+  confidences = List.filled_by(2_000, at => F32(if at < 1_503 { 1 } else { 2 }))
+  level: SureLevel? = if each(false, true) { SureLevel(2.0) } else { none }
+  var decoder = Decoder(2_000), bits = List.filled(2_000, false), asked = 0
+  outcome = decoder.decode_roster(edit bits, confidences, 100, roster, (_, guess) => {
+    asked += 1
+    guess[1_503]
+  }, level)
+
+  if level is none {
+    expect outcome == :found(RosterRepair { sender: 0, flips: 1_501, guesses: 6 })
+    expect bits == List.filled_by(2_000, at => at < 1_500 or at == 1_503)
+  } else {
+    expect outcome == :gave_up(:no_valid_message) and asked == 8 and not bits.has(true)
+  }
+
+  var next = bits_of("0111")
+  expect decoder.decode(edit next, [4.0, 3.0, 1.0, 2.0], 100, guess => has_even_ones(0, guess))
+    == :found(Repair { flips: 1, guesses: 2 })
+
+  expect next == bits_of("0101")
 }
 
 test "a level above the bits that a repair needs leaves that repair alone" {
