@@ -1,4 +1,5 @@
 import random
+import ./tests/plain
 
 fn rank_all(edit ranking: Ranking, confidences: [F32]) -> List<Size> {
   ranking.restart(confidences)
@@ -18,18 +19,15 @@ test "it agrees with a stable sort, message after message" (messages: List<List<
   var ranking = Ranking(messages.map(message => message.size).max() else 0)
   for message in messages {
     confidences = message.map(x => if x.is_nan() { F32(1) } else { x.abs() })
-    var positions = List.filled_by(confidences.size, i => i)
-    positions.sort_with((a, b) => confidences[a] < confidences[b])
-    expect rank_all(edit ranking, confidences) == positions
+    expect rank_all(edit ranking, confidences) == plain.by_trust(confidences)
   }
 }
 
 test "it agrees with a stable sort on messages that span several vectors" {
   bits = each(31, 32, 33, 100, 257)
   confidences = List.filled_by(bits, i => F32((bits - i) * 37 % 41))
-  var ranking = Ranking(300), positions = List.filled_by(bits, i => i)
-  positions.sort_with((a, b) => confidences[a] < confidences[b])
-  expect rank_all(edit ranking, confidences) == positions
+  var ranking = Ranking(300)
+  expect rank_all(edit ranking, confidences) == plain.by_trust(confidences)
 }
 
 // A rough key lacks a confidence's lowest 6 bits, so these have many that it can't tell apart.
@@ -40,23 +38,19 @@ test "it agrees with a stable sort on confidences that are barely different" (se
     lowest = rng.between(0, 0x7f80_0000 - spread)
     var confidences = List.filled_by(bits, _ => F32.from_bits(u32(lowest + rng.below(spread))))
     for extreme in [F32(-0.0), F32.infinity()] { confidences[rng.below(bits)] = extreme }
-    var positions = List.filled_by(bits, i => i)
-    positions.sort_with((a, b) => confidences[a] < confidences[b])
-    expect rank_all(edit ranking, confidences) == positions
+    expect rank_all(edit ranking, confidences) == plain.by_trust(confidences)
   }
 }
 
 // Ranks some bits by passes, and the rest by a sort. Those that came first mustn't move.
 fn expect_sort(edit ranking: Ranking, confidences: [F32], first: Size) {
-  var positions = List.filled_by(confidences.size, i => i)
-  positions.sort_with((a, b) => confidences[a] < confidences[b])
   ranking.restart(confidences)
   for _ in 0..first { ranking.rank_more(confidences) }
   expect not ranking.is_sorted
 
   ranking.plan_passes(max_passes - first + 1, confidences)
   expect ranking.is_sorted and ranking.ranked == confidences.size
-  for lower, position in positions {
+  for lower, position in plain.by_trust(confidences) {
     expect ranking.so_far()[lower] == position
       and ranking.rank_at(position, confidences) == lower + 1
   }

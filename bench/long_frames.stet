@@ -7,6 +7,7 @@ import noiseguess {
 }
 import random { Rng }
 import tasks
+import ../tests/helpers { check }
 import ../tests/plain
 
 const bits = 1_000_000
@@ -14,10 +15,6 @@ const budget = 10_000
 
 // A search should take about a second at most. This leaves room for a slower machine.
 const time_limit = 2s
-
-fn check(holds: Bool, rule: Str) {
-  if not holds { panic("it isn't true that {rule}") }
-}
 
 // The frame is all zeros.
 data Scene { sender: Sender, confidences: List<F32>, level: SureLevel? = none }

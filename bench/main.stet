@@ -1,7 +1,8 @@
 // Times the decoder alone, on 100-bit messages in a random linear code with 40 checks.
 
-import noiseguess { Decoder, ParityCheck, ParityChecks }
+import noiseguess { Decoder, ParityChecks }
 import random { Rng }
+import ../tests/helpers { random_checks_for }
 
 const bits = 100
 
@@ -48,10 +49,7 @@ fn time(checks: ParityChecks, load: Load, way: Way) {
 
 fn main() {
   var rng = random.new(1)
-  checks = ParityChecks(bits, List.filled_by(40, _ => {
-    ParityCheck { positions: List.filled_by<Size>(bits, i => i).filter(_ => rng.chance(0.5)) }
-  }))
-
+  checks = ParityChecks(bits, random_checks_for(edit rng, [false; bits], 40))
   for load in Load.all {
     for way in Way.all { time(checks, load, way) }
   }

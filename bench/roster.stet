@@ -1,8 +1,9 @@
 // Times a search as the roster grows. Each sender has 100 bits, a known id in the first 32, and 40
 // random checks. The frames are the last sender's, with three doubtful bits flipped.
 
-import noiseguess { Decoder, KnownBit, ParityCheck, ParityChecks, Roster, Sender, SureLevel }
+import noiseguess { Decoder, KnownBit, ParityChecks, Roster, Sender, SureLevel }
 import random { Rng }
+import ../tests/helpers { random_checks_for }
 
 const bits = 100
 
@@ -14,11 +15,7 @@ table Load | senders: Size | counts_up: Bool | frames: Size {
 }
 
 fn sender_of(sent: [Bool], edit rng: Rng) -> Sender {
-  checks = ParityChecks(bits, List.filled_by(40, _ => {
-    positions = List.filled_by<Size>(bits, at => at).filter(_ => rng.chance(0.5))
-    ParityCheck { is_odd: positions.count(at => sent[at]) % 2 == 1, positions }
-  }))
-
+  checks = ParityChecks(bits, random_checks_for(edit rng, sent, 40))
   known = List.filled_by(32, position => KnownBit { position, value: sent[position] })
   Sender { bits, known, tolerance: 6, checks }
 }

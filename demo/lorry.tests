@@ -1,4 +1,5 @@
 import noiseguess { Repair, RosterRepair }
+import ../tests/helpers { count_flips }
 
 const mild = Settings { messages: 300, noise: 0.4, budget: 300, seed: 1, uses_checks: true }
 
@@ -143,6 +144,5 @@ test "the air flips as many bits as Gaussian noise should" {
   var rng = random.new(7), heard = copy sent, confidences = List.filled(sent.size, F32(0))
   normals = List.filled_by(sent.size, _ => F32(rng.normal()))
   transmit(sent, 0.5, normals, edit heard, edit confidences)
-  flipped = List.filled_by(sent.size, i => heard[i] != sent[i]).count(is_flipped => is_flipped)
-  expect (flipped - 910).abs() < 120
+  expect (count_flips(sent, heard) - 910).abs() < 120
 }

@@ -1,19 +1,14 @@
 // Compares long searches with the plain decoder, at the lengths of real messages.
 
-import noiseguess {
-  Decoder, KnownBit, ParityCheck, ParityChecks, Repair, Roster, RosterRepair, Sender,
-}
+import noiseguess { Decoder, KnownBit, Repair, Roster, RosterRepair, Sender }
 import random { Rng }
+import ../tests/helpers { check, checks_passing_only, count_flips, random_bits }
 import ../tests/plain
-
-fn check(holds: Bool, rule: Str) {
-  if not holds { panic("it isn't true that {rule}") }
-}
 
 // The list holds about 24,000 patterns, and isn't used for a message of over 128 bits.
 fn compare_each_guess(edit decoder: Decoder, edit rng: Rng, bits: Size) {
   budget = 100_000
-  received = List.filled_by(bits, _ => rng.chance(0.5))
+  received = random_bits(edit rng, bits)
   confidences = List.filled_by(bits, _ => F32(rng.float()))
   expected = plain.guesses(received, confidences, budget)
   var message = copy received, calls = 0
@@ -29,15 +24,12 @@ fn compare_each_guess(edit decoder: Decoder, edit rng: Rng, bits: Size) {
 
 // Makes one pattern of this sum the only repair, and sees that it's reached on just its turn.
 fn find_planted_repairs(edit decoder: Decoder, edit rng: Rng, bits: Size, sum: Size) {
-  received = List.filled_by(bits, _ => rng.chance(0.5))
+  received = random_bits(edit rng, bits)
   confidences = List.filled_by(bits, _ => F32(rng.float()))
   patterns = plain.patterns_of(sum, bits)
   for place in [0, rng.below(patterns.size), patterns.size - 1] {
     sent = plain.flipped(received, plain.by_trust(confidences), patterns[place])
-    checks = ParityChecks(bits, List.filled_by(bits, at => {
-      ParityCheck { positions: [at], is_odd: sent[at] }
-    }))
-
+    checks = checks_passing_only(sent)
     guesses = plain.count_patterns(bits, sum - 1) + place + 1
     var message = copy received
     early = decoder.decode_linear(edit message, confidences, guesses - 1, checks)
@@ -52,7 +44,7 @@ fn find_planted_repairs(edit decoder: Decoder, edit rng: Rng, bits: Size, sum: S
 // Each sender knows a different share of the bits, and up to two of those arrived different.
 fn compare_each_roster_guess(edit decoder: Decoder, edit rng: Rng, bits: Size) {
   budget = 100_000
-  received = List.filled_by(bits, _ => rng.chance(0.5))
+  received = random_bits(edit rng, bits)
   confidences = List.filled_by(bits, _ => F32(rng.float()))
   least_trusted = plain.by_trust(confidences).first_items(12).map(at => Size(at))
   var senders = List.filled_by(6, place => {
@@ -83,13 +75,9 @@ fn compare_each_roster_guess(edit decoder: Decoder, edit rng: Rng, bits: Size) {
 
   // Now each sender's checks pass only the last of those guesses, and only its sender's test does.
   last = expected[budget - 1]
-  for edit sender in senders {
-    sender.checks = ParityChecks(bits, List.filled_by(bits, at => {
-      ParityCheck { positions: [at], is_odd: last.message[at] }
-    }))
-  }
+  for edit sender in senders { sender.checks = checks_passing_only(last.message) }
 
-  flips = List.filled_by(bits, at => received[at] != last.message[at]).count(differs => differs)
+  flips = count_flips(received, last.message)
   check(
     decoder.decode_roster(edit message, confidences, budget, Roster(senders), (sender, _) => {
       sender == last.sender

@@ -2,10 +2,7 @@
 
 import noiseguess { Decoder, KnownBit, Roster, RosterRepair, Sender, SureLevel }
 import ../demo/lorry { Settings }
-
-fn check(holds: Bool, rule: Str) {
-  if not holds { panic("it isn't true that {rule}") }
-}
+import ../tests/helpers { check }
 
 fn drive_with_a_roster() {
   told = Settings { messages: 100_000, noise: 0.5, budget: 10_000, seed: 1, uses_checks: true }

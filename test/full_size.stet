@@ -4,10 +4,7 @@ import noiseguess { Decoder, ParityCheck, ParityChecks, Repair }
 import random
 import ../demo/codes
 import ../demo/lorry { Settings, Wheel }
-
-fn check(holds: Bool, rule: Str) {
-  if not holds { panic("it isn't true that {rule}") }
-}
+import ../tests/helpers { check, checks_passing_only, random_bits, random_checks_for }
 
 fn drive_a_hundred_thousand_messages() {
   settings = Settings { messages: 100_000, noise: 0.38, budget: 10_000, seed: 1, uses_checks: true }
@@ -56,10 +53,7 @@ fn try_every_pattern_of_22_bits() {
   check(seen.all(is_seen => is_seen), "no pattern is skipped")
 
   // Only the very last pattern passes these.
-  all_set = ParityChecks(bits, List.filled_by(bits, at => {
-    ParityCheck { positions: [at], is_odd: true }
-  }))
-
+  all_set = checks_passing_only(List.filled(bits, true))
   check(
     decoder.decode_linear(edit message, confidences, 1 << 56, all_set)
       == :found(Repair { flips: bits, guesses: 1 << bits }),
@@ -75,12 +69,9 @@ fn search_long_by_checks_and_by_test() {
     for _ in 0..(if count <= 20 { 16 } else { 4 }) {
       bits = rng.between(18, 130)
       budget = rng.between(1 << count, 2 << count)
-      checks = ParityChecks(bits, List.filled_by(count, _ => {
-        ParityCheck { positions: List.filled_by<Size>(bits, i => i).filter(_ => rng.chance(0.5)) }
-      }))
-
+      checks = ParityChecks(bits, random_checks_for(edit rng, List.filled(bits, false), count))
       confidences = List.filled_by(bits, _ => F32(rng.float()))
-      var quick = List.filled_by(bits, _ => rng.chance(0.5)), slow = copy quick
+      var quick = random_bits(edit rng, bits), slow = copy quick
       outcome = decoder.decode_linear(edit quick, confidences, budget, checks, m => m[0])
       expected = decoder.decode(edit slow, confidences, budget, m => m[0] and checks.accepts(m))
       check(outcome == expected and quick == slow, "parity checks only make a long search quicker")

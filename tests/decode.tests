@@ -1,6 +1,7 @@
 import noiseguess { CheckError, Decoder, InputError, Repair }
 import random
-import ./plain { bits_of }
+import ./helpers { bits_of, count_flips, random_bits }
+import ./plain
 
 fn has_even_parity(message: [Bool]) -> Bool { message.count(bit => bit) % 2 == 0 }
 
@@ -84,8 +85,7 @@ test "one decoder makes the plain one's guesses, and stops at the first valid on
     match outcome {
       :found(repair) => {
         expect valid is not none and repair.guesses == tested.size
-        expect repair.flips
-          == List.filled_by(received.size, i => received[i] != bits[i]).count(x => x)
+        expect repair.flips == count_flips(received, bits)
       }
       :gave_up(reason) => {
         expect valid is none
@@ -98,7 +98,7 @@ test "one decoder makes the plain one's guesses, and stops at the first valid on
 test "a message of real length gets the plain decoder's first 3,000 guesses" {
   bits = each(20, 100, 128, 129)
   var rng = random.new(bits), decoder = Decoder(129), tested = List<List<Bool>>()
-  received = List.filled_by(bits, _ => rng.chance(0.5))
+  received = random_bits(edit rng, bits)
   confidences = List.filled_by(bits, _ => F32(rng.float()))
   var guess = copy received
   outcome = decoder.decode(edit guess, confidences, 3_000, message => {

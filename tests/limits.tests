@@ -2,7 +2,7 @@
 
 import noiseguess { Decoder, KnownBit, Outcome, Repair, Roster, RosterRepair, Sender, SureLevel }
 import ../demo/codes { Code }
-import ./plain { bits_of }
+import ./helpers { bits_of, count_flips }
 
 fn with_ones(code: Code, ones: [Int]) -> List<Bool> {
   List.filled_by(code.bits(), at => ones.has(at))
@@ -14,7 +14,7 @@ fn hear_one_flip(at: Size, budget: Size, max_flips: Size) -> (Outcome, List<Bool
   arrived = with_ones(:hamming, [at])
   var decoder = Decoder(88), bits = copy arrived
   outcome = decoder.decode_linear(edit bits, [1.0; 88], budget, checks, guess => {
-    List.filled_by(88, i => guess[i] != arrived[i]).count(differs => differs) <= max_flips
+    count_flips(arrived, guess) <= max_flips
   })
 
   (outcome, bits)

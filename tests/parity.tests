@@ -1,6 +1,7 @@
 import noiseguess { Decoder, ParityCheck, ParityChecks, Repair }
 import random
-import ./plain { bits_of }
+import ./helpers { bits_of, checks_passing_only, random_bits, random_checks_for }
+import ./plain
 
 fn hamming_7_4() -> ParityChecks {
   ParityChecks(7, [
@@ -8,14 +9,6 @@ fn hamming_7_4() -> ParityChecks {
     ParityCheck { positions: [1, 2, 5, 6] },
     ParityCheck { positions: [3, 4, 5, 6] },
   ])
-}
-
-// Returns checks that `sent` passes, each on about half of its bits.
-fn random_checks(edit rng: random.Rng, sent: [Bool], count: Size) -> List<ParityCheck> {
-  List.filled_by(count, _ => {
-    positions = List.filled_by<Size>(sent.size, i => i).filter(_ => rng.chance(0.5))
-    ParityCheck { is_odd: positions.count(at => sent[at]) % 2 == 1, positions }
-  })
 }
 
 test "the Hamming code accepts 16 of its 128 words, and none of another length" {
@@ -29,8 +22,8 @@ test "the Hamming code accepts 16 of its 128 words, and none of another length" 
 test "every check counts, however many there are" (seed: u16) {
   var rng = random.new(seed)
   count = each(1, 16, 17, 32, 33, 63, 64, 65, 130)
-  sent = List.filled_by(rng.below(100), _ => rng.chance(0.5))
-  var checks = random_checks(edit rng, sent, count)
+  sent = random_bits(edit rng, rng.below(100))
+  var checks = random_checks_for(edit rng, sent, count)
   expect ParityChecks(sent.size, checks).accepts(sent)
 
   edit broken = checks[each(0, rng.below(count), count - 1)]
@@ -40,7 +33,8 @@ test "every check counts, however many there are" (seed: u16) {
 
 test "checks agree with counting the bits" (seed: u16) {
   var rng = random.new(seed)
-  checks = random_checks(edit rng, List.filled_by(6, _ => rng.chance(0.5)), rng.below(5))
+  sent = random_bits(edit rng, 6)
+  checks = random_checks_for(edit rng, sent, rng.below(5))
   prepared = ParityChecks(6, checks)
   for n in 0..64 {
     word = bits_of(n.to_radix(2, 6))
@@ -51,8 +45,8 @@ test "checks agree with counting the bits" (seed: u16) {
 test "checks agree with counting the bits, at lengths around a vector's" (seed: u16) {
   var rng = random.new(seed)
   bits = each(15, 16, 17, 31, 32, 33, 100)
-  var word = List.filled_by(bits, _ => rng.chance(0.5))
-  checks = random_checks(edit rng, word, each(1, 24, 40))
+  var word = random_bits(edit rng, bits)
+  checks = random_checks_for(edit rng, word, each(1, 24, 40))
   prepared = ParityChecks(bits, checks)
   expect prepared.accepts(word)
   at = each(0, rng.below(bits), bits - 1)
@@ -81,9 +75,9 @@ test "soft guessing mends two errors in a Hamming word, which the code alone can
 test "checks give the same outcome as a test of them, whatever the budget" (seed: u16) {
   var rng = random.new(seed), decoder = Decoder(100)
   bits = each(0, 1, 5, 9, 24, 100)
-  sent = List.filled_by(bits, _ => rng.chance(0.5))
-  checks = random_checks(edit rng, sent, rng.below(11))
-  received = List.filled_by(bits, _ => rng.chance(0.5))
+  sent = random_bits(edit rng, bits)
+  checks = random_checks_for(edit rng, sent, rng.below(11))
+  received = random_bits(edit rng, bits)
   confidences = List.filled_by(bits, _ => F32(rng.below(20)))
   budget = rng.below(400)
 
@@ -96,9 +90,9 @@ test "checks give the same outcome as a test of them, whatever the budget" (seed
 test "a longer search asks a further rule about the same words as a test would" (seed: u16) {
   var rng = random.new(seed), decoder = Decoder(40)
   bits = each(11, 21, 40)
-  checks = random_checks(edit rng, List.filled(bits, false), rng.between(4, 10))
+  checks = random_checks_for(edit rng, List.filled(bits, false), rng.between(4, 10))
   prepared = ParityChecks(bits, checks)
-  received = List.filled_by(bits, _ => rng.chance(0.5))
+  received = random_bits(edit rng, bits)
   confidences = List.filled_by(bits, _ => F32(rng.float()))
   budget = rng.between(300, 2_100)
 
@@ -119,13 +113,10 @@ test "a longer search asks a further rule about the same words as a test would" 
 test "every guess is reached on its turn, and not with one guess less in the budget" {
   bits = each(8, 70)
   var rng = random.new(bits), decoder = Decoder(bits)
-  received = List.filled_by(bits, _ => rng.chance(0.5))
+  received = random_bits(edit rng, bits)
   confidences = List.filled_by(bits, _ => F32(rng.float()))
   for before, only_valid in plain.guesses(received, confidences, 400) {
-    checks = ParityChecks(bits, List.filled_by(bits, at => {
-      ParityCheck { positions: [at], is_odd: only_valid[at] }
-    }))
-
+    checks = checks_passing_only(only_valid)
     var message = copy received
     expect decoder.decode_linear(edit message, confidences, before, checks)
       == :gave_up(:out_of_budget)

@@ -2,9 +2,6 @@
 
 import noiseguess { ParityCheck, Sender }
 
-// Reads bits from text such as "0110".
-pub fn bits_of(text: Str) -> List<Bool> { text.bytes.map(digit => digit == '1') }
-
 pub fn passes(checks: [ParityCheck], message: [Bool]) -> Bool {
   checks.all(check => check.positions.count(at => message[at]) % 2 == Int(check.is_odd))
 }

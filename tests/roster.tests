@@ -3,7 +3,8 @@ import noiseguess {
   RosterRepair, Sender, SureLevel, LevelError, Repair,
 }
 import random { Rng }
-import ./plain { Guess, bits_of }
+import ./helpers { bits_of, count_flips, random_bits, random_checks }
+import ./plain { Guess }
 
 // A sender of five bits, with a tolerance of 1, whose messages are known to begin with these.
 fn begins(start: Str) -> Sender {
@@ -348,21 +349,10 @@ test "a long frame with ten bits that aren't sure has 1,024 guesses" {
   expect not bits.has(true)
 }
 
-fn random_bits(edit rng: Rng, bits: Size) -> List<Bool> {
-  List.filled_by(bits, _ => rng.chance(0.5))
-}
-
 // There are only a few values, so that ties are common.
 fn random_confidences(edit rng: Rng, bits: Size) -> List<F32> {
   values: List<F32> = [-0.0, 0.0, 0.5, 1.0, 1.000001, 2.0, 3.0, F32.infinity()]
   List.filled_by(bits, _ => values[rng.below(values.size)])
-}
-
-fn random_checks(edit rng: Rng, bits: Size, count: Size) -> List<ParityCheck> {
-  List.filled_by(count, _ => {
-    positions = List.filled_by<Size>(bits, at => at).filter(_ => rng.chance(0.5))
-    ParityCheck { positions, is_odd: rng.chance(0.5) }
-  })
 }
 
 // It usually has the frame's length, and knows anything from none of its bits to all of them.
@@ -429,7 +419,7 @@ fn Scene.expect_order(
 
   expect asked == passing.first_items(refusals + 1)
   if passing.get(refusals) is some(valid) {
-    flips = List.filled_by(message.size, at => @frame[at] != valid.message[at]).count(it => it)
+    flips = count_flips(@frame, valid.message)
     guesses = 1 + (order.find(valid) else never)
     expect outcome == :found(RosterRepair { sender: valid.sender, flips, guesses })
     expect message == valid.message
