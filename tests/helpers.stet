@@ -11,6 +11,8 @@ pub fn check(holds: Bool, rule: Str) {
 // Reads bits from text such as "0110".
 pub fn bits_of(text: Str) -> List<Bool> { text.bytes.map(digit => digit == '1') }
 
+pub fn text_of(bits: [Bool]) -> Text { bits.map(bit => "{Int(bit)}").join("") }
+
 pub fn count_flips(before: [Bool], after: [Bool]) -> Size {
   require before.size == after.size
 

@@ -1,17 +1,11 @@
-import noiseguess {
-  Decoder, InputError, KnownBit, ParityCheck, ParityChecks, Roster, RosterError, RosterOutcome,
-  RosterRepair, Sender, SureLevel, LevelError, Repair,
-}
-import random { Rng }
-import ./helpers { bits_of, count_flips, random_bits, random_checks }
-import ./plain { Guess }
+// A roster's cases, each worked out by hand.
 
-// A sender of five bits, with a tolerance of 1, whose messages are known to begin with these.
-fn begins(start: Str) -> Sender {
-  values = bits_of(start)
-  known = List.filled_by(values.size, position => KnownBit { position, value: values[position] })
-  Sender { bits: 5, known, tolerance: 1 }
+import noiseguess {
+  Decoder, InputError, KnownBit, ParityChecks, Repair, Roster, RosterError, RosterRepair, Sender,
+  SureLevel,
 }
+import ./five_bits { Codes, Decoded, begins, hear }
+import ./helpers { bits_of, text_of }
 
 fn also_knowing(sender: Sender, position: Size, value: Bool) -> Sender {
   Sender { ..sender, known: sender.known + [KnownBit { position, value }] }
@@ -33,48 +27,6 @@ test "a roster's refusal says what was wrong" {
   expect "{RosterError.repeated_position(1, 0)}" == "sender 1 has known bit 0 twice"
   expect "{RosterError.wrong_length_for_code(1, 5, 7)}"
     == "sender 1 has 5 bits, but its checks are for 7"
-}
-
-test "a sure level is 0 or more, and its refusal says what was wrong" {
-  confidence = each(F32(-0.0), F32(0), F32(3.5), F32.infinity())
-  expect SureLevel(confidence).confidence == confidence
-  expect SureLevel(each(F32(-1), F32(-1e-45), -F32.infinity(), F32.nan())) fails LevelError { .. }
-  expect "{LevelError { confidence: -1.0 }}" == "the sure level -1 is negative or NaN"
-}
-
-// What a call did. Each of `asked` is a guess and its sender's name, as in "01100 B".
-data Decoded { outcome: RosterOutcome, bits: Text, asked: List<Text> }
-
-// How A's even number of ones is judged, or else that nobody's message is ever valid.
-type Codes = by_test | by_check | always_no
-
-fn text_of(bits: [Bool]) -> Text { bits.map(bit => "{Int(bit)}").join("") }
-
-// `names` lists the roster. A's messages begin 00, and B's begin 01 and have exactly three ones.
-fn hear(
-  names: Str,
-  frame: Str,
-  confidences: [F32],
-  budget: Size,
-  codes: Codes,
-  level: SureLevel? = none,
-) -> Decoded {
-  var a = begins("00")
-  if codes is :by_check {
-    a.checks = ParityChecks(5, [ParityCheck { positions: [0, 1, 2, 3, 4] }])
-  }
-
-  roster = Roster(names.bytes.map(name => if name == 'A' { a } else { begins("01") }))
-
-  var decoder = Decoder(5), bits = bits_of(frame), asked = List<Text>()
-  outcome = decoder.decode_roster(edit bits, confidences, budget, roster, (sender, guess) => {
-    asked.push("{text_of(guess)} {Char(names[sender])}")
-    ones = guess.count(bit => bit)
-    codes is not :always_no
-      and if names[sender] == 'A' { codes is :by_check or ones % 2 == 0 } else { ones == 3 }
-  }, level)
-
-  Decoded { outcome, bits: text_of(bits), asked }
 }
 
 test "the candidates' guesses go by score, and share one budget" {
@@ -220,302 +172,4 @@ test "1,500 known bits are put right, with or without a level, and then the deco
     == :found(Repair { flips: 1, guesses: 2 })
 
   expect next == bits_of("0101")
-}
-
-test "a level above the bits that a repair needs leaves that repair alone" {
-  codes = each(Codes.by_test, Codes.by_check)
-  decoded = hear("AB", "01100", [5.0, 1.0, 2.0, 3.0, 4.0], 100, codes, SureLevel(3.0))
-  expect decoded.outcome == :found(RosterRepair { sender: 0, flips: 2, guesses: 4 })
-  expect decoded.bits == "00000"
-  expect decoded == hear("AB", "01100", [5.0, 1.0, 2.0, 3.0, 4.0], 100, codes)
-}
-
-test "a bit that's just at the level is sure, and its repair is lost" {
-  (budget, codes) = (each(1, 2, 100), each(Codes.by_test, Codes.by_check))
-  decoded = hear("AB", "01100", [5.0, 1.0, 2.0, 3.0, 4.0], budget, codes, SureLevel(2.0))
-  expect decoded.outcome == :gave_up(if budget == 1 { :out_of_budget } else { :no_valid_message })
-  expect decoded.bits == "01100"
-  expect decoded.asked.join(", ")
-    == if codes is :by_test and budget > 1 { "01100 B, 00100 A" } else { "01100 B" }
-}
-
-test "a level can change the sender, and a repair counts only the guesses that are left" {
-  codes = each(Codes.by_test, Codes.by_check)
-  higher = hear("BA", "01100", [5.0, 1.0, 2.0, 3.0, 4.0], 100, codes, SureLevel(3.5))
-  expect higher.outcome == :found(RosterRepair { sender: 0, flips: 1, guesses: 4 })
-  expect higher.bits == "01110"
-
-  lower = hear("BA", "01100", [5.0, 1.0, 2.0, 3.0, 4.0], 100, codes, SureLevel(3.0))
-  expect lower.outcome == :found(RosterRepair { sender: 1, flips: 2, guesses: 4 })
-  expect lower.bits == "00000"
-  expect lower.asked.join(", ")
-    == if codes is :by_test {
-      "01100 B, 01000 B, 00100 A, 00000 A"
-    } else {
-      "01100 B, 01000 B, 00000 A"
-    }
-}
-
-test "with a level, there's no valid message once the guesses that are left have been tried" {
-  all = "00100 A,00000 A,00110 A,01100 B,00010 A,01000 B,01110 B,01010 B"
-  budget = each(0..10)
-  decoded = hear("AB", "00100", [5.0, 2.0, 1.0, 3.0, 4.0], budget, :always_no, SureLevel(4.0))
-  expect decoded.outcome == :gave_up(if budget < 8 { :out_of_budget } else { :no_valid_message })
-  expect decoded.bits == "00100"
-  expect decoded.asked.join(",") == all.split(',').list().first_items(budget).join(",")
-}
-
-test "an infinite confidence is only sure with a level" {
-  (infinity, codes) = (F32.infinity(), each(Codes.by_test, Codes.by_check))
-  var confidences = [infinity; 5]
-  unsure = hear("A", "00100", confidences, 100, codes)
-  expect unsure.outcome == :found(RosterRepair { sender: 0, flips: 1, guesses: 2 })
-  expect unsure.bits == "00000"
-  expect hear("A", "00100", confidences, 100, codes, SureLevel(infinity)).outcome
-    == :gave_up(:no_valid_message)
-
-  confidences[4] = 9.0
-  decoded = hear("A", "00100", confidences, 100, codes, SureLevel(infinity))
-  expect decoded.outcome == :found(RosterRepair { sender: 0, flips: 1, guesses: 2 })
-  expect decoded.bits == "00101"
-}
-
-test "a level of 0 makes every bit sure, whichever zero has a sign" {
-  (level, codes) = (SureLevel(each(F32(0), F32(-0.0))), each(Codes.by_test, Codes.by_check))
-  confidences: [F32; 5] = [1.0, 1.0, 0.0, -0.0, 1.0]
-  expect hear("A", "00110", confidences, 100, codes, level).outcome
-    == :found(RosterRepair { sender: 0, flips: 0, guesses: 1 })
-
-  expect hear("A", "00100", confidences, each(1, 100), codes, level).outcome
-    == :gave_up(:no_valid_message)
-
-  expect hear("A", "00100", confidences, 0, codes, level).outcome == :gave_up(:out_of_budget)
-  expect hear("A", "0000", [1.0; 4], 100, codes, level).outcome == :gave_up(:unknown_sender)
-}
-
-fn decode_untested(
-  edit decoder: Decoder,
-  edit bits: [Bool],
-  roster: Roster,
-  sure: F32,
-) -> RosterOutcome {
-  decoder.decode_roster(
-    edit bits,
-    [5.0, 1.0, 2.0, 3.0, 4.0],
-    100,
-    roster,
-    (_, _) => panic("no test is asked"),
-    level: SureLevel(sure),
-  )
-}
-
-test "a bad level is refused before anything is asked or changed, even with an empty roster" {
-  roster = Roster(if each(true, false) { [begins("00"), begins("01")] } else { [] })
-  var decoder = Decoder(5), bits = bits_of("01100")
-  confidence = each(F32(-1), F32.nan())
-  expect decode_untested(edit decoder, edit bits, roster, confidence) fails LevelError { .. }
-  expect bits == bits_of("01100")
-}
-
-test "a candidate has no guesses if a sure bit would have to be put right" {
-  (level, codes) = (SureLevel(4.0), each(Codes.by_test, Codes.by_check))
-  confidences: [F32; 5] = [5.0, 4.0, 1.0, 2.0, 4.0]
-  expect hear("A", "01000", confidences, each(0, 100), codes, level)
-    == Decoded { outcome: :gave_up(:no_valid_message), bits: "01000", asked: [] }
-
-  decoded = hear(each("AB", "BA"), "01000", confidences, 4, :always_no, level)
-  expect decoded.outcome == :gave_up(:no_valid_message)
-  expect decoded.asked.join(", ") == "01000 B, 01100 B, 01010 B, 01110 B"
-}
-
-test "too low a level can't make a lone candidate look like a stranger" {
-  expect hear("A", "01000", [5.0, 5.0, 1.0, 1.0, 1.0], each(0, 100), :by_test, SureLevel(5.0))
-    == Decoded { outcome: :gave_up(:no_valid_message), bits: "01000", asked: [] }
-}
-
-test "a long frame with ten bits that aren't sure has 1,024 guesses" {
-  budget = each(1_023, 1_024, 1_000_000_000)
-  roster = Roster([Sender { bits: 100, known: [], tolerance: 0 }])
-  confidences = List.filled_by(100, at => F32(100 - at))
-  var decoder = Decoder(100), bits = List.filled(100, false), asked = List<Text>()
-  outcome = decoder.decode_roster(edit bits, confidences, budget, roster, (_, guess) => {
-    asked.push(text_of(guess))
-    false
-  }, SureLevel(11.0))
-
-  expect outcome == :gave_up(if budget == 1_023 { :out_of_budget } else { :no_valid_message })
-  expect asked.size == min(budget, 1_024) and Set.of(asked).size == asked.size
-  expect asked.all(guess => guess.starts_with("0".repeat(90)))
-  expect not bits.has(true)
-}
-
-// There are only a few values, so that ties are common.
-fn random_confidences(edit rng: Rng, bits: Size) -> List<F32> {
-  values: List<F32> = [-0.0, 0.0, 0.5, 1.0, 1.000001, 2.0, 3.0, F32.infinity()]
-  List.filled_by(bits, _ => values[rng.below(values.size)])
-}
-
-// It usually has the frame's length, and knows anything from none of its bits to all of them.
-fn random_sender(edit rng: Rng, frame: [Bool]) -> Sender {
-  bits = if rng.chance(0.85) { frame.size } else { rng.below(frame.size + 3) }
-  var positions = List.filled_by<Size>(bits, at => at)
-  rng.shuffle(edit positions)
-  known = positions[..rng.below(bits + 1)].map(position => {
-    value = (frame.get(position) else false) != (rng.below(bits) < 2)
-    KnownBit { position, value }
-  })
-
-  Sender { bits, known, tolerance: rng.below(4) }
-}
-
-// A frame and its roster. `listed` has each sender's checks.
-data Scene {
-  frame: List<Bool>,
-  confidences: List<F32>,
-  senders: List<Sender>,
-  listed: List<List<ParityCheck>>,
-}
-
-fn random_scene(edit rng: Rng, bits: Size) -> Scene {
-  (frame, confidences) = (random_bits(edit rng, bits), random_confidences(edit rng, bits))
-  var senders = List.filled_by(rng.below(5), _ => random_sender(edit rng, frame))
-  listed = senders.map(sender => random_checks(edit rng, sender.bits, rng.below(3)))
-  for place, checks in listed {
-    if not checks.is_empty() {
-      senders[place].checks = ParityChecks(senders[place].bits, checks)
-    }
-  }
-
-  Scene { frame, confidences, senders, listed }
-}
-
-fn Scene.plain_guesses(self, limit: Size) -> List<Guess> {
-  plain.roster_guesses(@frame, @confidences, @senders, limit)
-}
-
-// `order` has the guesses that should be made, and one past the budget if there is one. The test
-// turns down `refusals` of those that it's asked about, and says yes to the next.
-fn Scene.expect_order(
-  self,
-  edit decoder: Decoder,
-  order: [Guess],
-  budget: Size,
-  refusals: Size,
-  level: SureLevel?,
-) {
-  passing = order.first_items(budget).filter(it => plain.passes(@listed[it.sender], it.message))
-  var message = copy @frame, asked = List<Guess>()
-  outcome = decoder.decode_roster(
-    edit message,
-    @confidences,
-    budget,
-    Roster(@senders),
-    (sender, guess) => {
-      asked.push(Guess { sender, message: copy guess })
-      asked.size > refusals
-    },
-    level,
-  )
-
-  expect asked == passing.first_items(refusals + 1)
-  if passing.get(refusals) is some(valid) {
-    flips = count_flips(@frame, valid.message)
-    guesses = 1 + (order.find(valid) else never)
-    expect outcome == :found(RosterRepair { sender: valid.sender, flips, guesses })
-    expect message == valid.message
-  } else {
-    :gave_up(reason) = outcome else panic("no guess is valid")
-    expect (reason is :unknown_sender) == @plain_guesses(1).is_empty()
-    expect (reason is :out_of_budget) == (order.size > budget)
-    expect message == @frame
-  }
-}
-
-test "one decoder makes the plain one's guesses, and asks about those that pass" (seed: u16) {
-  var rng = random.new(seed), decoder = Decoder(130)
-  for bits in [rng.below(7), rng.below(7), each(9, 17, 130)] {
-    scene = random_scene(edit rng, bits)
-    (budget, refusals) = (rng.below(100), rng.below(40))
-    scene.expect_order(edit decoder, scene.plain_guesses(budget + 1), budget, refusals, none)
-  }
-}
-
-// Their differing bits take so many passes that the frame is sorted partway through the search.
-test "a crowd of candidates makes the plain decoder's guesses too" (seed: u8) {
-  var rng = random.new(seed), decoder = Decoder(40)
-  for bits in [40, 12] {
-    var scene = random_scene(edit rng, bits)
-    scene.senders = List.filled_by(40, _ => {
-      positions = rng.sample(List.filled_by<Size>(bits, at => at), bits / 2)
-      known = positions.map(position => KnownBit { position, value: rng.chance(0.5) })
-      Sender { bits, known, tolerance: bits }
-    })
-
-    scene.listed = List.filled(40, [])
-    scene.expect_order(edit decoder, scene.plain_guesses(301), 300, 300, none)
-  }
-}
-
-test "a level drops just the plain guesses that change a sure bit" (seed: u16) {
-  var rng = random.new(seed), decoder = Decoder(7)
-  scene = random_scene(edit rng, rng.below(8))
-  all = scene.plain_guesses(Size.largest())
-  for level in random_confidences(edit rng, 4) + [1.5, 9.0] {
-    left = plain.keeping_sure_bits(all, scene.frame, scene.confidences, level)
-    budget = rng.below(left.size + 3)
-    scene.expect_order(edit decoder, left, budget, rng.below(left.size + 1), SureLevel(level))
-  }
-}
-
-// These have too many guesses to list, so the budget ends just before the last one that's known.
-test "a level drops those of a longer frame's first guesses too" (seed: u16) {
-  var rng = random.new(seed), decoder = Decoder(130)
-  var scene = random_scene(edit rng, each(17, 70, 130))
-
-  // Only a few bits are doubtful, and those include the known ones that differ for some senders.
-  for edit confidence in scene.confidences {
-    if rng.below(scene.frame.size) > 5 { confidence += 4.0 }
-  }
-
-  for sender in scene.senders.filter(it => it.bits == scene.frame.size and rng.chance(0.7)) {
-    for bit in sender.known.filter(it => it.value != scene.frame[it.position]) {
-      scene.confidences[bit.position] = 1.0
-    }
-  }
-
-  left = plain.keeping_sure_bits(scene.plain_guesses(100), scene.frame, scene.confidences, 4.0)
-  if left.is_empty() { return }
-  scene.expect_order(edit decoder, left, left.size - 1, rng.below(100), SureLevel(4.0))
-}
-
-test "one sender with no known bits gets the answer of the calls without a roster" (seed: u16) {
-  var rng = random.new(seed), decoder = Decoder(130)
-  bits = each(0, 1, 5, 9, 24, 130)
-  (frame, confidences) = (random_bits(edit rng, bits), random_confidences(edit rng, bits))
-  checks = ParityChecks(bits, random_checks(edit rng, bits, rng.below(10)))
-  (budget, has_checks) = (rng.below(600), rng.chance(0.5))
-
-  var expected = copy frame, message = copy frame, sender = Sender { bits, known: [], tolerance: 0 }
-  if has_checks { sender.checks = checks }
-  outcome = decoder.decode_roster(
-    edit message,
-    confidences,
-    budget,
-    Roster([sender]),
-    (_, guess) => { has_checks or checks.accepts(guess) },
-  )
-
-  alone = if has_checks {
-    decoder.decode_linear(edit expected, confidences, budget, checks)
-  } else {
-    decoder.decode(edit expected, confidences, budget, guess => checks.accepts(guess))
-  }
-
-  expect message == expected
-  match alone {
-    :found(repair) => expect outcome
-      == :found(RosterRepair { sender: 0, flips: repair.flips, guesses: repair.guesses })
-    :gave_up(:out_of_budget) => expect outcome == :gave_up(:out_of_budget)
-    :gave_up(:no_valid_message) => expect outcome == :gave_up(:no_valid_message)
-  }
 }
