@@ -1,7 +1,7 @@
 // Defines the order of a roster's guesses. Only claims use this, so none of it is built.
 //
 // A lineup has an item for each sender, which is none unless it's a candidate that has guesses.
-// With a sure level, its `free_bits` leaves out the sure ones.
+// Its open bits are those that a pattern may flip, since they're neither known nor sure.
 //
 // `guess_on(lineup, n)` is the guess whose turn is `n`, counting from 0. The two lemmas below leave
 // it only one possible meaning, so the counting that works it out doesn't have to be read or
@@ -11,7 +11,7 @@ part proofs/lineups
 
 import ./order { first_turn, greatest, pattern, pattern_count }
 
-pub spec data Candidate { handicap: Int, free_bits: Int } where handicap >= 0 and free_bits >= 0
+pub spec data Candidate { handicap: Int, open_bits: Int } where handicap >= 0 and open_bits >= 0
 
 // `own_turn` is its pattern's turn in the order that order.stet defines.
 pub spec data Guess { place: Int, own_turn: Int }
@@ -20,15 +20,15 @@ pub spec fn candidate_at(lineup: [Candidate?], place: Int) -> Candidate? {
   if 0 <= place < lineup.size { lineup[place] } else { none }
 }
 
-// Each candidate has a guess for every pattern of its free bits.
+// Each candidate has a guess for every pattern of its open bits.
 pub spec fn is_guess(lineup: [Candidate?], guess: Guess) -> Bool {
   candidate_at(lineup, guess.place) is some(candidate)
-    and 0 <= guess.own_turn < pattern_count(candidate.free_bits)
+    and 0 <= guess.own_turn < pattern_count(candidate.open_bits)
 }
 
 pub spec fn score_of(lineup: [Candidate?], guess: Guess) -> Int {
   candidate = candidate_at(lineup, guess.place) else return 0
-  candidate.handicap + pattern(guess.own_turn, candidate.free_bits).sum()
+  candidate.handicap + pattern(guess.own_turn, candidate.open_bits).sum()
 }
 
 // Lower scores come first, then earlier senders, and then earlier patterns.
@@ -44,7 +44,7 @@ pub spec fn guess_count(lineup: [Candidate?], count: Int) -> Int {
   if count <= 0 { return 0 }
   earlier = guess_count(lineup, count - 1)
   candidate = candidate_at(lineup, count - 1) else return earlier
-  earlier + pattern_count(candidate.free_bits)
+  earlier + pattern_count(candidate.open_bits)
 }
 
 // No guess comes twice, and no higher score comes before a lower.
@@ -68,8 +68,8 @@ pub proof fn has_a_turn(lineup: [Candidate?], guess: Guess) {
   claim guess_on(lineup, turn_of(lineup, guess)) == guess
 
   if candidate_at(lineup, guess.place) is some(candidate) {
-    order.pattern_has_turn(guess.own_turn, candidate.free_bits)
-    order.turn_bounds(pattern(guess.own_turn, candidate.free_bits), candidate.free_bits)
+    order.pattern_has_turn(guess.own_turn, candidate.open_bits)
+    order.turn_bounds(pattern(guess.own_turn, candidate.open_bits), candidate.open_bits)
     guess_in_run(lineup, score_of(lineup, guess), guess.place, turn_of(lineup, guess))
   }
 }

@@ -20,7 +20,7 @@ import masks
 import ./effects { effect }
 import ./guess { Guesser }
 import ./levels { keeps_sure_bits }
-import ./lineups { all_wait, guess_count, has_none_in, own_below, run_start, waits }
+import ./lineups { Candidate, all_wait, guess_count, has_none_in, own_below, run_start, waits }
 import ./listed
 import ./messages { distance, flipped, guess_among, guess_at }
 import ./order { first_turn, pattern, pattern_count }
@@ -29,8 +29,6 @@ import ./patterns { Patterns }
 import ./ranking { Ranking, are_positions, by_trust }
 import ./rosters { Member, Score, no_score }
 import ./sieve { Sieve, Sifted }
-
-pub type Candidate = lineups.Candidate
 
 pub type ParityCheck = parity.ParityCheck
 pub type ParityChecks = parity.ParityChecks
@@ -247,7 +245,7 @@ pub simd fn Decoder.decode_roster(
   level: SureLevel? = none,
 ) -> RosterOutcome fails InputError {
   spec received = old message
-  spec lineup = roster.lineup_under(received, confidences, level)
+  spec lineup = roster.lineup(received, confidences, level)
   claim succeeds == is_usable(received, confidences, @max_bits)
   claim if succeeds and result is :found(repair) {
     may_ask_about(repair.sender, message, received, roster) and is_valid(repair.sender, message)
@@ -261,14 +259,14 @@ pub simd fn Decoder.decode_roster(
   }
 
   claim if succeeds {
-    is_report_under(result, message, received, confidences, budget, roster, level)
+    is_roster_report(result, message, received, confidences, budget, roster, level)
   }
 
   // It stops at the first valid message, and only gives up if there's none within the budget.
   claim if succeeds {
     every turn in 0..roster_misses(result, guess_count(lineup, lineup.size), budget) {
-      place = roster.sender_under(received, confidences, turn, level)
-      attempt = roster.message_under(received, confidences, turn, level)
+      place = roster.sender_on(received, confidences, turn, level)
+      attempt = roster.message_on(received, confidences, turn, level)
       0 <= place < roster.members.size
         and not (passes(roster.members[place].checks, attempt) and is_valid(place, attempt))
     }
@@ -331,20 +329,8 @@ pub spec fn may_ask_about(place: Int, message: [Bool], received: [Bool], roster:
   member.tolerates(received) and member.agrees_with(message) and passes(member.checks, message)
 }
 
-// This is `is_true_report`, for all the candidates' guesses.
+// This is `is_true_report`, for all the candidates' guesses that the level leaves.
 pub spec fn is_roster_report(
-  outcome: RosterOutcome,
-  message: [Bool],
-  received: [Bool],
-  confidences: [F32],
-  budget: Int,
-  roster: Roster,
-) -> Bool {
-  is_report_under(outcome, message, received, confidences, budget, roster, none)
-}
-
-// The same, for the guesses that a level leaves.
-pub spec fn is_report_under(
   outcome: RosterOutcome,
   message: [Bool],
   received: [Bool],
@@ -353,11 +339,11 @@ pub spec fn is_report_under(
   roster: Roster,
   level: SureLevel?,
 ) -> Bool {
-  count = guess_count(roster.lineup_under(received, confidences, level), roster.members.size)
+  count = guess_count(roster.lineup(received, confidences, level), roster.members.size)
   match outcome {
     :found(repair) => 1 <= repair.guesses <= min(budget, count)
-      and repair.sender == roster.sender_under(received, confidences, repair.guesses - 1, level)
-      and message == roster.message_under(received, confidences, repair.guesses - 1, level)
+      and repair.sender == roster.sender_on(received, confidences, repair.guesses - 1, level)
+      and message == roster.message_on(received, confidences, repair.guesses - 1, level)
       and repair.flips == distance(received, message)
     :gave_up(reason) => message == received and (reason is :out_of_budget) == (budget < count)
   }

@@ -150,20 +150,20 @@ pub fn decode_any_roster(
     Code.accepts_from(sender, guess)
   }, level)
 
-  spec lineup = roster.lineup_under(received, confidences, level)
+  spec lineup = roster.lineup(received, confidences, level)
   spec count = lineups.guess_count(lineup, lineup.size)
   spec missed = noiseguess.roster_misses(outcome, count, budget)
   prove every place in 0..roster.members.size {
     every other: List<Bool> {
       if is_sendable(roster, place, other, received, confidences, level) {
-        missed <= roster.turn_under(place, other, received, confidences, level) < count
-          and roster.score_under(received, confidences, missed, level)
+        missed <= roster.turn_of(place, other, received, confidences, level) < count
+          and roster.score_on(received, confidences, missed, level)
             <= roster.members[place].score_of(other, received, confidences)
       }
     }
   } by {
     rosters.is_guessed(roster, place, other, received, confidences, level)
-    turn = roster.turn_under(place, other, received, confidences, level)
+    turn = roster.turn_of(place, other, received, confidences, level)
     rosters.later_scores_are_no_lower(roster, received, confidences, missed, turn, level)
   }
 
@@ -265,18 +265,17 @@ pub proof fn level_only_drops_guesses(
 ) {
   require confidences.size == received.size, ranking.are_confidences(confidences)
 
-  spec all = lineups.guess_count(roster.lineup(received, confidences), roster.members.size)
-  spec left =
-    lineups.guess_count(roster.lineup_under(received, confidences, level), roster.members.size)
+  spec all = lineups.guess_count(roster.lineup(received, confidences, none), roster.members.size)
+  spec left = lineups.guess_count(roster.lineup(received, confidences, level), roster.members.size)
 
   // Each guess that's left is one of those with no level, and keeps the sure bits.
   claim every turn in 0..left {
     full_turn = roster.turn_without_level(received, confidences, turn, level)
-    message = roster.message_under(received, confidences, turn, level)
+    message = roster.message_on(received, confidences, turn, level)
     0 <= full_turn < all
-      and roster.sender_on(received, confidences, full_turn)
-        == roster.sender_under(received, confidences, turn, level)
-      and roster.message_on(received, confidences, full_turn) == message
+      and roster.sender_on(received, confidences, full_turn, none)
+        == roster.sender_on(received, confidences, turn, level)
+      and roster.message_on(received, confidences, full_turn, none) == message
       and keeps_sure_bits(message, received, confidences, level)
   } by {
     rosters.is_same_guess(roster, received, confidences, turn, level)
@@ -294,16 +293,16 @@ pub proof fn level_only_drops_guesses(
 
   // None that keeps the sure bits is dropped.
   claim every full_turn in 0..all {
-    place = roster.sender_on(received, confidences, full_turn)
-    message = roster.message_on(received, confidences, full_turn)
-    turn = roster.turn_under(place, message, received, confidences, level)
+    place = roster.sender_on(received, confidences, full_turn, none)
+    message = roster.message_on(received, confidences, full_turn, none)
+    turn = roster.turn_of(place, message, received, confidences, level)
     if keeps_sure_bits(message, received, confidences, level) {
       0 <= turn < left
         and roster.turn_without_level(received, confidences, turn, level) == full_turn
     }
   } by {
     if keeps_sure_bits(
-      roster.message_on(received, confidences, full_turn),
+      roster.message_on(received, confidences, full_turn, none),
       received,
       confidences,
       level,

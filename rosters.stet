@@ -203,7 +203,7 @@ pub spec fn Member.with_open_bits(
   frame: [Bool],
   confidences: [F32],
 ) -> Candidate {
-  Candidate { handicap: @sum_differing(frame, confidences, frame.size), free_bits: count }
+  Candidate { handicap: @sum_differing(frame, confidences, frame.size), open_bits: count }
 }
 
 // The positions of a sender's free bits, from the least trusted upward.
@@ -252,7 +252,8 @@ pub spec fn Member.score_of(self, message: [Bool], frame: [Bool], confidences: [
     + messages.ranks_between(@first_guess(frame), message, free, free.size).sum()
 }
 
-pub spec fn Roster.lineup_under(
+// The senders as lineups.stet sees them. Here and below, a `level` of none leaves every guess in.
+internal spec fn Roster.lineup(
   self,
   frame: [Bool],
   confidences: [F32],
@@ -269,18 +270,18 @@ pub spec fn Roster.lineup_under(
 }
 
 // Whose guess has this turn, among all the candidates'.
-pub spec fn Roster.sender_under(
+pub spec fn Roster.sender_on(
   self,
   frame: [Bool],
   confidences: [F32],
   turn: Int,
   level: SureLevel?,
 ) -> Int {
-  guess_on(@lineup_under(frame, confidences, level), turn).place
+  guess_on(@lineup(frame, confidences, level), turn).place
 }
 
 // The message that it tests.
-pub spec fn Roster.message_under(
+pub spec fn Roster.message_on(
   self,
   frame: [Bool],
   confidences: [F32],
@@ -289,22 +290,9 @@ pub spec fn Roster.message_under(
 ) -> List<Bool> {
   claim result.size == frame.size
 
-  guess = guess_on(@lineup_under(frame, confidences, level), turn)
+  guess = guess_on(@lineup(frame, confidences, level), turn)
   member = @members.get(guess.place) else return frame
   member.guess_at(frame, confidences, guess.own_turn, level)
-}
-
-// The same three, with no level.
-pub spec fn Roster.lineup(self, frame: [Bool], confidences: [F32]) -> List<Candidate?> {
-  @lineup_under(frame, confidences, none)
-}
-
-pub spec fn Roster.sender_on(self, frame: [Bool], confidences: [F32], turn: Int) -> Int {
-  @sender_under(frame, confidences, turn, none)
-}
-
-pub spec fn Roster.message_on(self, frame: [Bool], confidences: [F32], turn: Int) -> List<Bool> {
-  @message_under(frame, confidences, turn, none)
 }
 
 // Returns the first candidate's place and the one after the last's, or none if there's no

@@ -34,7 +34,7 @@ simd fn Decoder.search_scores(
   is_valid: fn(Size, [Bool]) -> Bool,
 ) -> RosterOutcome {
   spec received = old message
-  spec lineup = roster.lineup_under(received, confidences, level)
+  spec lineup = roster.lineup(received, confidences, level)
   spec count = guess_count(lineup, lineup.size)
   require message.size <= @max_bits, end <= roster.members.size
   proved require @is_ranking(received, confidences) and first <= end
@@ -112,7 +112,7 @@ simd fn Decoder.search_scores(
 // Returns the sum of the patterns that give a candidate this score, if it has any. If it has a
 // higher score that's below `next`, then `next` becomes the lowest of those.
 fn sum_for(handicap: Score, open_bits: Size, score: Score, edit next: Score) -> Size? {
-  spec sender = Candidate { handicap, free_bits: open_bits }
+  spec sender = Candidate { handicap, open_bits }
   require score < next
   proved require 0 <= handicap <= 1 << 112
   proved require own_below(sender, score) <= 1 << 56
@@ -149,14 +149,14 @@ inline fn Decoder.try_sum(
   is_valid: fn(Size, [Bool]) -> Bool,
 ) -> RosterOutcome? {
   spec received = old message
-  spec lineup = roster.lineup_under(received, confidences, level)
+  spec lineup = roster.lineup(received, confidences, level)
   spec count = guess_count(lineup, lineup.size)
   spec score = score_for(lineup, place, sum)
   require place < roster.members.size
     and message.size == roster.members[place].values.size <= @max_bits
   proved require @is_ranking(received, confidences) and roster.members[place].tolerates(received)
   proved require ranking.are_confidences(confidences)
-  proved require lineup[place] is some(candidate) and candidate.free_bits == open_bits
+  proved require lineup[place] is some(candidate) and candidate.open_bits == open_bits
   proved require has_small_sum(open_bits, sum)
   proved require @has_found(progress, roster.members[place], confidences)
   proved require guesses == run_start(lineup, score, place) <= budget

@@ -22,8 +22,8 @@ pub spec fn Roster.turn_without_level(
   turn: Int,
   level: SureLevel?,
 ) -> Int {
-  guess = guess_on(@lineup_under(frame, confidences, level), turn)
-  lineups.turn_of(@lineup(frame, confidences), @without_level(guess, confidences, level))
+  guess = guess_on(@lineup(frame, confidences, level), turn)
+  lineups.turn_of(@lineup(frame, confidences, none), @without_level(guess, confidences, level))
 }
 
 // If no bit is sure, every candidate has a guess for each pattern of its free bits.
@@ -46,10 +46,10 @@ pub proof fn has_all_its_guesses(
   level: SureLevel?,
 ) {
   require every at in 0..confidences.size { not is_sure(confidences, at, level) }
-  claim roster.lineup_under(frame, confidences, level) == roster.lineup(frame, confidences)
+  claim roster.lineup(frame, confidences, level) == roster.lineup(frame, confidences, none)
   claim every turn: Int {
-    roster.message_under(frame, confidences, turn, level)
-      == roster.message_on(frame, confidences, turn)
+    roster.message_on(frame, confidences, turn, level)
+      == roster.message_on(frame, confidences, turn, none)
   }
 
   prove every member in roster.members {
@@ -70,7 +70,7 @@ pub proof fn is_same_guess(
   level: SureLevel?,
 ) {
   spec (left, all) =
-    (roster.lineup_under(frame, confidences, level), roster.lineup(frame, confidences))
+    (roster.lineup(frame, confidences, level), roster.lineup(frame, confidences, none))
 
   require 0 <= turn < lineups.guess_count(left, left.size), confidences.size == frame.size
   require ranking.are_confidences(confidences)
@@ -80,10 +80,10 @@ pub proof fn is_same_guess(
   spec same_turn = roster.turn_without_level(frame, confidences, turn, level)
   claim 0 <= same_turn < lineups.guess_count(all, all.size) and guess_on(all, same_turn) == same
   claim same.place == guess.place and lineups.score_of(all, same) == lineups.score_of(left, guess)
-  claim roster.message_on(frame, confidences, same_turn)
-    == roster.message_under(frame, confidences, turn, level)
+  claim roster.message_on(frame, confidences, same_turn, none)
+    == roster.message_on(frame, confidences, turn, level)
   claim levels.keeps_sure_bits(
-    roster.message_under(frame, confidences, turn, level),
+    roster.message_on(frame, confidences, turn, level),
     frame,
     confidences,
     level,
@@ -115,7 +115,7 @@ pub proof fn keeps_order(
   later: Int,
   level: SureLevel?,
 ) {
-  spec left = roster.lineup_under(frame, confidences, level)
+  spec left = roster.lineup(frame, confidences, level)
 
   require 0 <= earlier < later < lineups.guess_count(left, left.size),
     confidences.size == frame.size
@@ -135,7 +135,7 @@ pub proof fn keeps_order(
   }
 
   if second < first {
-    lineups.turns_are_in_order(roster.lineup(frame, confidences), second, first)
+    lineups.turns_are_in_order(roster.lineup(frame, confidences, none), second, first)
   }
 }
 
@@ -148,15 +148,15 @@ pub proof fn is_left(
   level: SureLevel?,
 ) {
   spec (left, all) =
-    (roster.lineup_under(frame, confidences, level), roster.lineup(frame, confidences))
-  spec place = roster.sender_on(frame, confidences, full_turn)
-  spec message = roster.message_on(frame, confidences, full_turn)
+    (roster.lineup(frame, confidences, level), roster.lineup(frame, confidences, none))
+  spec place = roster.sender_on(frame, confidences, full_turn, none)
+  spec message = roster.message_on(frame, confidences, full_turn, none)
 
   require 0 <= full_turn < lineups.guess_count(all, all.size), confidences.size == frame.size
   require ranking.are_confidences(confidences)
   require levels.keeps_sure_bits(message, frame, confidences, level)
 
-  spec turn = roster.turn_under(place, message, frame, confidences, level)
+  spec turn = roster.turn_of(place, message, frame, confidences, level)
   claim 0 <= turn < lineups.guess_count(left, left.size)
   claim roster.turn_without_level(frame, confidences, turn, level) == full_turn
 
@@ -174,14 +174,14 @@ proof fn is_guessed_once(
   turn: Int,
   level: SureLevel?,
 ) {
-  spec lineup = roster.lineup_under(frame, confidences, level)
+  spec lineup = roster.lineup(frame, confidences, level)
 
   require 0 <= turn < lineups.guess_count(lineup, lineup.size), confidences.size == frame.size
   require ranking.are_confidences(confidences)
 
   spec guess = guess_on(lineup, turn)
-  spec message = roster.message_under(frame, confidences, turn, level)
-  claim roster.turn_under(guess.place, message, frame, confidences, level) == turn
+  spec message = roster.message_on(frame, confidences, turn, level)
+  claim roster.turn_of(guess.place, message, frame, confidences, level) == turn
 
   lineups.has_a_guess(lineup, turn)
   member = roster.members[guess.place]

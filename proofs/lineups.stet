@@ -7,7 +7,7 @@ pub spec fn own_below(sender: Candidate?, score: Int) -> Int {
   claim result >= 0
 
   candidate = sender else return 0
-  first_turn(score - candidate.handicap, candidate.free_bits)
+  first_turn(score - candidate.handicap, candidate.open_bits)
 }
 
 // The same, for all of the first `count` senders.
@@ -35,7 +35,7 @@ pub spec fn others_before(lineup: [Candidate?], score: Int, place: Int) -> Int {
 
 spec fn last_score(sender: Candidate?) -> Int {
   candidate = sender else return -1
-  candidate.handicap + greatest(candidate.free_bits, candidate.free_bits)
+  candidate.handicap + greatest(candidate.open_bits, candidate.open_bits)
 }
 
 spec fn top_score(lineup: [Candidate?], count: Int) -> Int {
@@ -90,7 +90,7 @@ proof fn all_below_grows(lineup: [Candidate?], score: Int, higher: Int, count: I
   if count > 0 {
     all_below_grows(lineup, score, higher, count - 1)
     if candidate_at(lineup, count - 1) is some(one) {
-      order.last_sum(higher - one.handicap, one.free_bits)
+      order.last_sum(higher - one.handicap, one.open_bits)
     }
   }
 }
@@ -154,7 +154,7 @@ proof fn ends_by(lineup: [Candidate?], score: Int, count: Int) {
   if count > 0 {
     ends_by(lineup, score, count - 1)
     if candidate_at(lineup, count - 1) is some(one) {
-      order.last_sum(score - one.handicap, one.free_bits)
+      order.last_sum(score - one.handicap, one.open_bits)
     }
   }
 }
@@ -181,8 +181,8 @@ pub proof fn guess_in_run(lineup: [Candidate?], score: Int, place: Int, turn: In
   runs_are_in_order(lineup, score, place, score_on(lineup, turn), place_on(lineup, turn))
   runs_are_in_order(lineup, score_on(lineup, turn), place_on(lineup, turn), score, place)
   if candidate_at(lineup, place) is some(one) {
-    order.sum_of_turn(guess.own_turn, score - one.handicap, one.free_bits)
-    order.last_sum(score + 1 - one.handicap, one.free_bits)
+    order.sum_of_turn(guess.own_turn, score - one.handicap, one.open_bits)
+    order.last_sum(score + 1 - one.handicap, one.open_bits)
   }
 }
 
@@ -244,7 +244,7 @@ proof fn has_none_between(lineup: [Candidate?], count: Int, score: Int, next: In
   if count > 0 {
     has_none_between(lineup, count - 1, score, next, limit)
     if candidate_at(lineup, count - 1) is some(one) {
-      order.last_sum(score + 1 - one.handicap, one.free_bits)
+      order.last_sum(score + 1 - one.handicap, one.open_bits)
     }
   }
 }

@@ -117,7 +117,7 @@ proof fn counts_listed(member: Member, sender: Sender, frame: [Bool], end: Int) 
 }
 
 // The turn on which a message is guessed for this sender.
-pub spec fn Roster.turn_under(
+pub spec fn Roster.turn_of(
   self,
   place: Int,
   message: [Bool],
@@ -128,18 +128,18 @@ pub spec fn Roster.turn_under(
   member = @members.get(place) else return 0
   own_turn =
     messages.turn_of(message, member.first_guess(frame), member.open_by_trust(confidences, level))
-  lineups.turn_of(@lineup_under(frame, confidences, level), lineups.Guess { place, own_turn })
+  lineups.turn_of(@lineup(frame, confidences, level), lineups.Guess { place, own_turn })
 }
 
-pub spec fn Roster.score_under(
+pub spec fn Roster.score_on(
   self,
   frame: [Bool],
   confidences: [F32],
   turn: Int,
   level: SureLevel?,
 ) -> Int {
-  member = @members.get(@sender_under(frame, confidences, turn, level)) else return 0
-  member.score_of(@message_under(frame, confidences, turn, level), frame, confidences)
+  member = @members.get(@sender_on(frame, confidences, turn, level)) else return 0
+  member.score_of(@message_on(frame, confidences, turn, level), frame, confidences)
 }
 
 // Every message with a candidate's known bits and the frame's sure ones is guessed for it on some
@@ -157,22 +157,19 @@ pub proof fn is_guessed(
   require ranking.are_confidences(confidences)
   require levels.keeps_sure_bits(message, frame, confidences, level)
 
-  spec turn = roster.turn_under(place, message, frame, confidences, level)
+  spec turn = roster.turn_of(place, message, frame, confidences, level)
   claim 0
     <= turn
-    < lineups.guess_count(roster.lineup_under(frame, confidences, level), roster.members.size)
-  claim roster.sender_under(frame, confidences, turn, level) == place
-  claim roster.message_under(frame, confidences, turn, level) == message
+    < lineups.guess_count(roster.lineup(frame, confidences, level), roster.members.size)
+  claim roster.sender_on(frame, confidences, turn, level) == place
+  claim roster.message_on(frame, confidences, turn, level) == message
 
   member = roster.members[place]
   (start, open) = (member.first_guess(frame), member.open_by_trust(confidences, level))
   has_open_bits(member, confidences, level)
   messages.is_guessed(message, start, open)
   own_turn = messages.turn_of(message, start, open)
-  lineups.has_a_turn(roster.lineup_under(frame, confidences, level), lineups.Guess {
-    place,
-    own_turn,
-  })
+  lineups.has_a_turn(roster.lineup(frame, confidences, level), lineups.Guess { place, own_turn })
 }
 
 pub proof fn later_scores_are_no_lower(
@@ -183,14 +180,14 @@ pub proof fn later_scores_are_no_lower(
   later: Int,
   level: SureLevel?,
 ) {
-  spec lineup = roster.lineup_under(frame, confidences, level)
+  spec lineup = roster.lineup(frame, confidences, level)
 
   require 0 <= earlier <= later < lineups.guess_count(lineup, lineup.size),
     confidences.size == frame.size
   require ranking.are_confidences(confidences)
 
-  claim roster.score_under(frame, confidences, earlier, level)
-    <= roster.score_under(frame, confidences, later, level)
+  claim roster.score_on(frame, confidences, earlier, level)
+    <= roster.score_on(frame, confidences, later, level)
 
   if earlier < later {
     lineups.turns_are_in_order(lineup, earlier, later)
@@ -205,13 +202,13 @@ proof fn has_its_score(
   turn: Int,
   level: SureLevel?,
 ) {
-  spec lineup = roster.lineup_under(frame, confidences, level)
+  spec lineup = roster.lineup(frame, confidences, level)
   spec guess = guess_on(lineup, turn)
 
   require lineups.is_guess(lineup, guess), confidences.size == frame.size
   require ranking.are_confidences(confidences)
 
-  claim roster.score_under(frame, confidences, turn, level) == lineups.score_of(lineup, guess)
+  claim roster.score_on(frame, confidences, turn, level) == lineups.score_of(lineup, guess)
 
   member = roster.members[guess.place]
   keeps_its_ranks(member, frame, confidences, guess.own_turn, level)
@@ -247,7 +244,7 @@ pub proof fn has_same_guesses(
   level: SureLevel?,
 ) {
   require a.is_without_checks(b)
-  claim a.lineup_under(frame, confidences, level) == b.lineup_under(frame, confidences, level)
+  claim a.lineup(frame, confidences, level) == b.lineup(frame, confidences, level)
   claim every place, member in a.members {
     guesses_alike(member, b.members[place], frame, confidences, level)
   }

@@ -12,7 +12,7 @@ spec fn is_search_report(
   roster: Roster,
   level: SureLevel?,
 ) -> Bool {
-  is_report_under(outcome, message, received, confidences, budget, roster, level)
+  is_roster_report(outcome, message, received, confidences, budget, roster, level)
     and outcome is not :gave_up(:unknown_sender)
     and if outcome is :found(repair) {
       may_ask_about(repair.sender, message, received, roster)
@@ -82,8 +82,8 @@ spec fn is_turned_down(
   level: SureLevel?,
   is_valid: fn(Size, [Bool]) -> Bool,
 ) -> Bool {
-  place = roster.sender_under(received, confidences, turn, level)
-  attempt = roster.message_under(received, confidences, turn, level)
+  place = roster.sender_on(received, confidences, turn, level)
+  attempt = roster.message_on(received, confidences, turn, level)
   0 <= place < roster.members.size
     and (not passes(roster.members[place].checks, attempt)
       or ask_about(place, attempt, is_valid) returns _ and not is_valid(place, attempt))
