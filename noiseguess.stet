@@ -9,10 +9,13 @@
 //       :found(_) => show(bits)
 //       :gave_up(_) => ask_again()
 //     }
+//
+// This file has the types and the three calls. reports.stet defines the terms in their claims, and
+// input.stet says which arguments are refused.
 
 pub module
 
-part search, scores, proofs/search, proofs/scores
+part input, reports, search, scores, proofs/search, proofs/scores
 
 must only panic explicitly
 
@@ -26,7 +29,7 @@ import ./messages { distance, flipped, guess_among, guess_at }
 import ./order { first_turn, pattern, pattern_count }
 import ./parity
 import ./patterns { Patterns }
-import ./ranking { Ranking, are_positions, by_trust }
+import ./ranking { Ranking, are_confidences, are_positions, by_trust }
 import ./rosters { Member, Score, no_score }
 import ./sieve { Sieve, Sifted }
 
@@ -289,117 +292,3 @@ pub simd fn Decoder.decode_roster(
 
 // The test for a code that has no rule but its parity checks.
 pub fn any_message(_message: [Bool]) -> Bool { true }
-
-// The arguments that aren't refused.
-pub spec fn is_usable(received: [Bool], confidences: [F32], max_bits: Int) -> Bool {
-  received.size == confidences.size <= max_bits
-    and every confidence in confidences { confidence >= 0.0 }
-}
-
-// A repair says which guess it was and how many bits that changed. A reason for giving up says
-// whether the budget was enough for every pattern.
-pub spec fn is_true_report(
-  outcome: Outcome,
-  message: [Bool],
-  received: [Bool],
-  confidences: [F32],
-  budget: Int,
-) -> Bool {
-  match outcome {
-    :found(repair) => 1 <= repair.guesses <= min(budget, pattern_count(received.size))
-      and message == guess_at(received, confidences, repair.guesses - 1)
-      and repair.flips == distance(received, message)
-    :gave_up(reason) =>
-      message == received and (reason is :out_of_budget) == (budget < pattern_count(received.size))
-  }
-}
-
-// How many guesses were invalid. Giving up takes the whole budget, or else every pattern.
-pub spec fn misses(outcome: Outcome, bits: Int, budget: Int) -> Int {
-  if outcome is :found(repair) { repair.guesses - 1 } else { min(budget, pattern_count(bits)) }
-}
-
-pub spec fn guesses_made(outcome: Outcome, bits: Int, budget: Int) -> Int {
-  misses(outcome, bits, budget) + Int(outcome is :found(_))
-}
-
-// The place is a candidate's, and the message has its known bits and passes its checks.
-pub spec fn may_ask_about(place: Int, message: [Bool], received: [Bool], roster: Roster) -> Bool {
-  member = roster.members.get(place) else return false
-  member.tolerates(received) and member.agrees_with(message) and passes(member.checks, message)
-}
-
-// This is `is_true_report`, for all the candidates' guesses that the level leaves.
-pub spec fn is_roster_report(
-  outcome: RosterOutcome,
-  message: [Bool],
-  received: [Bool],
-  confidences: [F32],
-  budget: Int,
-  roster: Roster,
-  level: SureLevel?,
-) -> Bool {
-  count = guess_count(roster.lineup(received, confidences, level), roster.members.size)
-  match outcome {
-    :found(repair) => 1 <= repair.guesses <= min(budget, count)
-      and repair.sender == roster.sender_on(received, confidences, repair.guesses - 1, level)
-      and message == roster.message_on(received, confidences, repair.guesses - 1, level)
-      and repair.flips == distance(received, message)
-    :gave_up(reason) => message == received and (reason is :out_of_budget) == (budget < count)
-  }
-}
-
-// How many of `count` guesses were invalid.
-pub spec fn roster_misses(outcome: RosterOutcome, count: Int, budget: Int) -> Int {
-  if outcome is :found(repair) { repair.guesses - 1 } else { min(budget, count) }
-}
-
-// A negative confidence is refused because it's most likely a signed ratio, which would rank the
-// most trusted bits first.
-inline fn check_input(bits: Size, confidences: [F32], max_bits: Size) {
-  claim succeeds
-    == (bits == confidences.size <= max_bits
-      and every confidence in confidences { confidence >= 0.0 })
-
-  if bits > max_bits { fail InputError.too_long(bits, max_bits) }
-  if confidences.size != bits {
-    fail InputError.wrong_confidence_count(bits, confidences.size)
-  }
-
-  if bits >= 16 and are_all_in_range(confidences) { return }
-  if confidences.find_where(confidence => not (confidence >= 0.0)) is some(position) {
-    fail InputError.bad_confidence(position)
-  }
-}
-
-// Tests 16 confidences at a time. The last 16 may overlap the ones before.
-inline fn are_all_in_range(confidences: [F32]) -> Bool {
-  require confidences.size >= 16
-  claim if result {
-    every confidence in confidences { confidence >= 0.0 }
-  }
-
-  var good = in_range_mask(confidences, confidences.size - 16), at: Size = 0
-  while at + 16 < confidences.size {
-    invariant if good == 0xffff {
-      every index in 0..confidences.size {
-        if index < at or index >= confidences.size - 16 { confidences[index] >= 0.0 }
-      }
-    }
-
-    good &= in_range_mask(confidences, at)
-    at += 16
-  }
-
-  good == 0xffff
-}
-
-inline fn in_range_mask(confidences: [F32], at: Size) -> u16 {
-  require at + 16 <= confidences.size
-  claim if result == 0xffff {
-    every index in at..at + 16 { confidences[index] >= 0.0 }
-  }
-
-  mask = masks.bitmask_x16(k => confidences[at + k] >= 0.0)
-  mask
-}

@@ -30,7 +30,7 @@ pub spec fn are_confidences(confidences: [F32]) -> Bool {
 // Each bit has a rank, and of two bits, the less trusted has the lower one, or in a tie the
 // earlier.
 pub proof fn ranks_follow_trust(confidences: [F32], lower: Int, higher: Int) {
-  require every confidence in confidences { confidence >= 0.0 }
+  require are_confidences(confidences)
   require 0 <= lower < higher < confidences.size
 
   spec a = by_trust(confidences)[lower]

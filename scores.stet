@@ -38,7 +38,7 @@ simd fn Decoder.search_scores(
   spec count = guess_count(lineup, lineup.size)
   require message.size <= @max_bits, end <= roster.members.size
   proved require @is_ranking(received, confidences) and first <= end
-  proved require ranking.are_confidences(confidences)
+  proved require are_confidences(confidences)
   proved require has_none_in(lineup, 0, first) and has_none_in(lineup, end, lineup.size)
   claim if result is :found(repair) { is_valid(repair.sender, message) }
   claim is_search_report(result, message, received, confidences, budget, roster, level)
@@ -155,7 +155,7 @@ inline fn Decoder.try_sum(
   require place < roster.members.size
     and message.size == roster.members[place].values.size <= @max_bits
   proved require @is_ranking(received, confidences) and roster.members[place].tolerates(received)
-  proved require ranking.are_confidences(confidences)
+  proved require are_confidences(confidences)
   proved require lineup[place] is some(candidate) and candidate.open_bits == open_bits
   proved require has_small_sum(open_bits, sum)
   proved require @has_found(progress, roster.members[place], confidences)
