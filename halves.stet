@@ -13,12 +13,13 @@ import ./order { is_set, sets }
 // How many hashes fit in a vector. A run is read and written in whole vectors, past its end.
 pub const lanes = 32
 
-pub const top_sum = 127
+// The sieve leaves any higher sum undecided.
+pub const max_sifted_sum = 127
 
 // The lowest rank of a set of two or more is under half its sum.
 const row_size = 64
 
-// Sixteen ranks add up to more than `top_sum`.
+// Sixteen ranks add up to more than `max_sifted_sum`.
 const max_ranks = 15
 
 // A pattern's ranks, in ascending order.
@@ -43,14 +44,14 @@ fn Ranks.push(edit self, rank: Int) {
 // them have only ranks above `rank`.
 pub type Half {
   pub readonly hashes: List<u16>,
-  starts: [u16; top_sum + 2] = [0; top_sum + 2],
+  starts: [u16; max_sifted_sum + 2] = [0; max_sifted_sum + 2],
   above: List<[u16; row_size]>,
   pub readonly floor: Size = 0,
   pub readonly ceiling: Size = 0,
   pub readonly sums: Size = 0,
 }
   where lanes < hashes.size <= 0xffff + lanes
-    and sums <= above.size <= top_sum + 1
+    and sums <= above.size <= max_sifted_sum + 1
     and above.size > 0
 
 // Each group has the hash of every set with its sum, by these columns.
@@ -75,7 +76,7 @@ pub spec fn Half.start_of(self, sum: Int) -> Int { @starts.get(sum) else 0 }
 
 // Makes room for `capacity` sets, with sums up to `max_sum`.
 pub fn Half.new(capacity: u16, max_sum: Size) -> Half {
-  require capacity > 0, max_sum <= top_sum
+  require capacity > 0, max_sum <= max_sifted_sum
   claim result.max_sum() == max_sum
 
   Half {
@@ -100,7 +101,7 @@ pub inline fn Half.restart(edit self, floor: Size, ceiling: Size) {
 
 // The sets with this sum are `hashes[start..end]`.
 pub inline fn Half.group(self, sum: Size) -> (Size, Size) {
-  require sum <= top_sum
+  require sum <= max_sifted_sum
   claim result.0 == @start_of(sum) and result.1 == @start_of(sum + 1)
 
   (@starts[sum], @starts[sum + 1])
@@ -168,7 +169,7 @@ internal fn Half.push_ranks(self, sum: Size, index: Size, edit ranks: Ranks) {
     invariant 0 <= place < sets(left, lowest, @ceiling)
     invariant ranks.all() + set_at(left, place, lowest, @ceiling)
       == (old ranks).all() + @ranks_at(sum, index)
-    decreases top_sum + @floor - lowest
+    decreases max_sifted_sum + @floor - lowest
 
     if 2 * lowest >= left {
       proof only_one_rank(left, lowest, @ceiling)

@@ -41,6 +41,9 @@ pub proof fn ranks_follow_trust(confidences: [F32], lower: Int, higher: Int) {
   is_sorted_by_key(confidences)
 }
 
+// A message has at most 2^56 bits, so no set of its ranks adds up to more than this.
+pub const max_rank_sum: i128 = 1 << 112
+
 // This is above the exact key of any confidence, even an infinite one.
 const already_ranked: u32 = 0xffff_ffff
 

@@ -10,7 +10,7 @@ import ./lineups { Candidate, guess_on }
 import ./messages { guess_among }
 import ./order
 import ./parity { ParityChecks }
-import ./ranking { Ranking, are_positions, by_trust, rank_of }
+import ./ranking { Ranking, are_positions, by_trust, max_rank_sum, rank_of }
 
 // A bit that's the same in all of a sender's messages, such as one of its id's.
 pub data KnownBit { position: Size, value: Bool }
@@ -340,7 +340,7 @@ internal simd fn Member.handicap(
 ) -> Score {
   proved require frame.size == @values.size and confidences.size == frame.size
   proved require ranks.is_for(confidences)
-  claim result == @sum_differing(frame, confidences, frame.size) and result <= 1 << 112
+  claim result == @sum_differing(frame, confidences, frame.size) and result <= max_rank_sum
   claim ranks.is_for(confidences) and ranks.max_bits() == (old ranks).max_bits()
 
   ranks.plan_passes(@differing_bits(frame), confidences)
@@ -391,8 +391,8 @@ internal simd fn Member.count_open(
 }
 
 // The sum of the last pattern, which flips every open bit.
-internal fn top_sum(open_bits: Size) -> Score {
-  claim result == order.greatest(open_bits, open_bits) and 0 <= result <= 1 << 112
+internal fn sum_of_all_ranks(open_bits: Size) -> Score {
+  claim result == order.greatest(open_bits, open_bits) and 0 <= result <= max_rank_sum
 
   proof order.greatest_formula(open_bits, open_bits)
   i128(open_bits) * i128(open_bits + 1) / 2

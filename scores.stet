@@ -114,7 +114,7 @@ simd fn Decoder.search_scores(
 fn sum_for(handicap: Score, open_bits: Size, score: Score, edit next: Score) -> Size? {
   spec sender = Candidate { handicap, open_bits }
   require score < next
-  proved require 0 <= handicap <= 1 << 112
+  proved require 0 <= handicap <= ranking.max_rank_sum
   proved require own_below(sender, score) <= 1 << 56
   claim score < next <= old next
   claim waits(sender, score, next, no_score)
@@ -124,7 +124,7 @@ fn sum_for(handicap: Score, open_bits: Size, score: Score, edit next: Score) -> 
     own_below(sender, score + 1) == own_below(sender, score)
   }
 
-  last = handicap + rosters.top_sum(open_bits)
+  last = handicap + rosters.sum_of_all_ranks(open_bits)
   if score < last { next = min(next, max(score + 1, handicap)) }
   proof order.last_sum(score - handicap, open_bits)
   if not (handicap <= score <= last) { return none }

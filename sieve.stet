@@ -42,7 +42,7 @@ pub spec fn is_verdict(sifted: Sifted, sum: Int, bits: Int, syndrome: u32, colum
 
 // `stage` is an index into `splits`, and is past the end once they've all been used.
 pub type Sieve { low: Half, high: Half, pub readonly bits: Size = 0, pub readonly stage: Size = 0 }
-  claim @low.max_sum() == low_sums - 1 and @high.max_sum() == halves.top_sum
+  claim @low.max_sum() == low_sums - 1 and @high.max_sum() == halves.max_sifted_sum
 
 // The groups that have been built are right for these columns, and none has a sum above `top`.
 pub spec fn Sieve.is_for(self, columns: [u32], top: Int) -> Bool {
@@ -53,7 +53,7 @@ pub spec fn Sieve.is_for(self, columns: [u32], top: Int) -> Bool {
 pub fn Sieve.new(capacity: u16 = high_capacity) -> Sieve {
   require capacity > 0
 
-  Sieve { low: Half(1 << last_split, low_sums - 1), high: Half(capacity, halves.top_sum) }
+  Sieve { low: Half(1 << last_split, low_sums - 1), high: Half(capacity, halves.max_sifted_sum) }
 }
 
 // Starts on a new message of this many bits.
@@ -154,7 +154,7 @@ inline fn Sieve.reach(edit self, sum: Size, columns: [u32]) -> Bool {
   claim @is_for(columns, sum)
   claim if result { @has_reached(sum, columns) }
 
-  if sum > halves.top_sum { return false }
+  if sum > halves.max_sifted_sum { return false }
   for stage in @stage..splits.size {
     invariant @is_for(columns, sum)
       and (stage == @stage or @stage >= splits.size and stage >= splits.size)
@@ -217,7 +217,7 @@ simd fn Sieve.check_matches(
   columns: [u32],
   edit sifted: Sifted,
 ) {
-  require low_sum <= sum <= halves.top_sum
+  require low_sum <= sum <= halves.max_sifted_sum
   proved require @has_reached(sum, columns) and low_sum < @low.sums and is_sound(sifted, sum, @bits)
   claim is_sound(sifted, sum, @bits) and follows(sifted, old sifted)
   claim sifted is :undecided or @covers_groups(sifted, low_sum, sum, syndrome, columns)

@@ -55,7 +55,7 @@ spec fn Decoder.is_up_to_date(
   confidences: [F32],
 ) -> Bool {
   member = roster.members.get(progress.place) else return false
-  progress.handicap == member.sum_differing(frame, confidences, frame.size) <= 1 << 112
+  progress.handicap == member.sum_differing(frame, confidences, frame.size) <= ranking.max_rank_sum
     and @has_found(progress, member, confidences)
 }
 

@@ -16,7 +16,7 @@ spec fn Sieve.is_ready(self, columns: [u32]) -> Bool {
 spec fn Sieve.has_reached(self, sum: Int, columns: [u32]) -> Bool {
   @is_ready(columns)
     and @bits <= columns.size
-    and 0 <= sum <= halves.top_sum
+    and 0 <= sum <= halves.max_sifted_sum
     and sum < @high.sums
     and min(sum, order.least(@low.ceiling, 1)) < @low.sums
 }
