@@ -45,11 +45,12 @@ test "it agrees with a stable sort on confidences that are barely different" (se
 // Ranks some bits by passes, and the rest by a sort. Those that came first mustn't move.
 fn expect_sort(edit ranking: Ranking, confidences: [F32], first: Size) {
   ranking.restart(confidences)
-  for _ in 0..first { ranking.rank_more(confidences) }
-  expect not ranking.is_sorted
+  for _ in 0..first { _ = ranking.rank_next(confidences) }
+  expect ranking.way is not :sorted
 
-  ranking.plan_passes(max_passes - first + 1, confidences)
-  expect ranking.is_sorted and ranking.ranked == confidences.size
+  ranking.plan_passes(max_passes - ranking.passes + 1, confidences)
+  expect ranking.way is :sorted and ranking.ranked == first
+  for _ in first..confidences.size { _ = ranking.rank_next(confidences) }
   for lower, position in plain.by_trust(confidences) {
     expect ranking.so_far()[lower] == position
       and ranking.rank_at(position, confidences) == lower + 1
@@ -72,9 +73,23 @@ test "the bits are only sorted once the passes have run out" {
   confidences = List.filled_by(max_passes + 9, i => F32(i * 37 % 41))
   var ranking = Ranking(confidences.size)
   ranking.restart(confidences)
-  for _ in 0..max_passes { ranking.rank_more(confidences) }
-  expect ranking.ranked == max_passes
+  for _ in 0..max_passes { _ = ranking.rank_next(confidences) }
+  expect ranking.way is :exact
 
-  ranking.rank_more(confidences)
-  expect ranking.ranked == confidences.size
+  _ = ranking.rank_next(confidences)
+  expect ranking.way is :sorted
+}
+
+test "a sum of too many ranks sorts the bits before it makes any pass" {
+  confidences = List.filled_by(max_passes + 9, i => F32(i * 37 % 41))
+  count = each(0, 17, max_passes, max_passes + 1)
+  var ranking = Ranking(confidences.size), expected = 0
+  for lower, position in plain.by_trust(confidences) {
+    if position < count { expected += lower + 1 }
+  }
+
+  ranking.restart(confidences)
+  expect ranking.add_up_ranks(confidences, at => at < count) == expected
+  expect (ranking.way is :sorted) == (count > max_passes)
+  expect ranking.passes == if count > max_passes { 0 } else { count }
 }

@@ -4,7 +4,6 @@ part proofs/levels, proofs/rosters
 
 must not panic
 
-import masks
 import ./levels { SureLevel, is_sure }
 import ./lineups { Candidate, guess_on }
 import ./messages { guess_among }
@@ -332,7 +331,8 @@ inline fn Member.differing_bits(self, frame: [Bool]) -> Size {
   count
 }
 
-internal simd fn Member.handicap(
+// Adds up the ranks of the known bits that differ, which may have `ranks` sort the whole frame.
+internal simd fn Member.work_out_handicap(
   self,
   frame: [Bool],
   confidences: [F32],
@@ -343,29 +343,8 @@ internal simd fn Member.handicap(
   claim result == @sum_differing(frame, confidences, frame.size) and result <= max_rank_sum
   claim ranks.is_for(confidences) and ranks.max_bits() == (old ranks).max_bits()
 
-  ranks.plan_passes(@differing_bits(frame), confidences)
-  var sum: Score = 0, start: Size = 0
-  while start < frame.size {
-    invariant start <= frame.size
-      and sum == @sum_differing(frame, confidences, start) <= start << 56
-    decreases frame.size - start
-
-    // Few bits differ as a rule, so most rows of 16 can be passed over at once.
-    end = min(start + 16, frame.size)
-    if end - start < 16 or masks.bitmask_x16(k => @differs(start + k, frame[start + k])) != 0 {
-      for at in start..end {
-        invariant sum == @sum_differing(frame, confidences, at) <= at << 56
-
-        if @differs(at, frame[at]) { sum += ranks.rank_at(at, confidences) }
-      }
-    } else {
-      proof adds_no_ranks(self, frame, confidences, start, end)
-    }
-
-    start = end
-  }
-
-  sum
+  proof adds_differing_ranks(self, frame, confidences, frame.size)
+  ranks.add_up_ranks(confidences, at => @differs(at, frame[at]))
 }
 
 // Returns how many bits a pattern may flip, or none if a sure bit would have to be put right.

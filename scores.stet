@@ -81,7 +81,8 @@ simd fn Decoder.search_scores(
 
       open_bits = member.count_open(message, confidences, level) else continue
       if latest.place != place {
-        latest = Progress { place, handicap: member.handicap(message, confidences, edit @ranking) }
+        handicap = member.work_out_handicap(message, confidences, edit @ranking)
+        latest = Progress { place, handicap }
       }
 
       sum = sum_for(latest.handicap, open_bits, score, edit next) else continue
@@ -274,7 +275,7 @@ simd fn Decoder.rank_free_bits(
     decreases confidences.size - progress.seen
 
     proof rosters.takes_next(member, positions, progress.seen)
-    if progress.seen == @ranking.ranked { @ranking.rank_more(confidences) }
+    if progress.seen == @ranking.ranked { _ = @ranking.rank_next(confidences) }
     proof has_ranked(@ranking, confidences)
     position = @ranking.so_far()[progress.seen]
     progress.seen += 1

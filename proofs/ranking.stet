@@ -148,6 +148,14 @@ proof fn rank_is_a_count(confidences: [F32], position: Int) {
   prove positions[below..].count(at => is_less_trusted(confidences, at, position)) == 0
 }
 
+proof fn adds_nothing(terms: [Int], start: Int, end: Int) {
+  require 0 <= start <= end <= terms.size, every at in start..end { terms[at] == 0 }
+  decreases end
+  claim terms[..end].sum() == terms[..start].sum()
+
+  if start < end { adds_nothing(terms, start, end - 1) }
+}
+
 // This stretch of `order` has its own positions, from the least trusted upward.
 spec fn is_run(order: [Size], start: Int, end: Int, confidences: [F32]) -> Bool {
   0 <= start
@@ -194,14 +202,16 @@ spec fn Ranking.has_positions(self, confidences: [F32]) -> Bool {
     and every at in 0..@ranked { @positions[at] == by_trust(confidences)[at] }
 }
 
-// The keys are as they should be once this many bits have a rank.
-spec fn Ranking.has_keys(self, confidences: [F32], ranked: Int) -> Bool {
-  @bits == confidences.size
-    and if @next_rough_key is some(key) {
+// The way that's in use has what it needs to go on, once this many bits have a rank.
+spec fn Ranking.is_ready(self, confidences: [F32], ranked: Int) -> Bool {
+  @bits == confidences.size and match @way {
+    :rough(key) =>
       are_rough(@rough_keys, confidences) and (ranked == @bits or is_next(key, confidences, ranked))
-    } else {
-      are_exact(@keys[..@bits], confidences, ranked)
+    :exact => are_exact(@keys[..@bits], confidences, ranked)
+    :sorted => every at in 0..@bits {
+      @positions[at] == by_trust(confidences)[at] and @ranks[at] == rank_of(confidences, at)
     }
+  }
 }
 
 spec fn are_exact(keys: [u32], confidences: [F32], ranked: Int) -> Bool {

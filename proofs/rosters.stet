@@ -40,13 +40,14 @@ pub proof fn takes_next(member: Member, positions: [Int], seen: Int) {
   }
 }
 
-proof fn adds_no_ranks(member: Member, frame: [Bool], confidences: [F32], start: Int, end: Int) {
-  require 0 <= start <= end, every at in start..end { not member.differs_at(frame, at) }
-  decreases end
-  claim member.sum_differing(frame, confidences, end)
-    == member.sum_differing(frame, confidences, start)
+proof fn adds_differing_ranks(member: Member, frame: [Bool], confidences: [F32], end: Int) {
+  require 0 <= end <= frame.size
 
-  if start < end { adds_no_ranks(member, frame, confidences, start, end - 1) }
+  spec terms = range_list(0, frame.size)
+    .map(at => if member.differs_at(frame, at) { rank_of(confidences, at) } else { 0 })
+  claim member.sum_differing(frame, confidences, end) == terms[..end].sum()
+
+  if end > 0 { adds_differing_ranks(member, frame, confidences, end - 1) }
 }
 
 // The open bits are the least trusted of the free ones.

@@ -8,8 +8,8 @@ part of ranking
 const already_ranked: u32 = 0xffff_ffff
 
 inline fn Ranking.take_exact(edit self, _confidences: [F32]) -> Size {
-  proved require @next_rough_key is none and @has_keys(_confidences, @ranked) and @ranked < @bits
-  claim result == by_trust(_confidences)[@ranked] and @has_keys(_confidences, @ranked + 1)
+  proved require @way is :exact and @is_ready(_confidences, @ranked) and @ranked < @bits
+  claim result == by_trust(_confidences)[@ranked] and @is_ready(_confidences, @ranked + 1)
 
   spec before = @keys[..@bits]
   position = take_least(edit @keys[..@bits])
@@ -20,10 +20,10 @@ inline fn Ranking.take_exact(edit self, _confidences: [F32]) -> Size {
 // Floats with no sign are in the same order as their bits. `abs` is for -0, which ties with 0.
 simd fn Ranking.use_exact_keys(edit self, confidences: [F32]) {
   proved require @has_positions(confidences)
-  claim @next_rough_key is none and @has_keys(confidences, @ranked)
+  claim @way is :exact and @is_ready(confidences, @ranked)
 
   proof ranks_and_positions(confidences)
-  @next_rough_key = none
+  @way = :exact
   edit keys = @keys[..confidences.size]
   for i, confidence in confidences { keys[i] = confidence.abs().bits() }
 

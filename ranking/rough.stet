@@ -9,17 +9,17 @@ const position_bits = 7
 const rough_count = 1 << position_bits
 const position_mask = u32(rough_count - 1)
 
-// Returns the next position if the rough keys can tell it, and otherwise leaves the exact ones
-// ready.
+// Returns the next position if the rough keys are in use and can tell it. If they can't, it moves
+// on to the exact ones.
 inline fn Ranking.take_rough(edit self, confidences: [F32]) -> Size? {
-  proved require @has_positions(confidences) and @has_keys(confidences, @ranked) and @ranked < @bits
+  proved require @has_positions(confidences) and @is_ready(confidences, @ranked) and @ranked < @bits
   claim if result is some(position) {
-    position == by_trust(confidences)[@ranked] and @has_keys(confidences, @ranked + 1)
+    position == by_trust(confidences)[@ranked] and @is_ready(confidences, @ranked + 1)
   } else {
-    @next_rough_key is none and @has_keys(confidences, @ranked)
+    @way is not :rough(_) and @is_ready(confidences, @ranked)
   }
 
-  key = try @next_rough_key
+  :rough(key) = @way else return none
   following = least_after(@rough_keys, key)
   if (following ^ key) <= position_mask {
     @use_exact_keys(confidences)
@@ -27,7 +27,7 @@ inline fn Ranking.take_rough(edit self, confidences: [F32]) -> Size? {
   }
 
   proof rough_is_next(confidences, @rough_keys, @ranked, key, following)
-  @next_rough_key = following
+  @way = :rough(following)
   Int(key & position_mask)
 }
 

@@ -6,7 +6,7 @@ part of ranking
 // the one in lib/sorted doesn't claim that its result is in order.
 fn Ranking.sort(edit self, confidences: [F32]) {
   proved require confidences.size == @bits
-  claim @is_for(confidences) and @is_sorted
+  claim @is_for(confidences) and @way is :sorted
 
   bits = @bits
   for at in 0..bits { @positions[at] = at }
@@ -29,8 +29,7 @@ fn Ranking.sort(edit self, confidences: [F32]) {
     @ranks[position] = done + 1
   }
 
-  @ranked = bits
-  @is_sorted = true
+  @way = :sorted
 }
 
 // Merges each two runs of this width into one.
