@@ -287,7 +287,8 @@ pub simd fn Decoder.decode_roster(
   }
 
   @ranking.restart(confidences)
-  @search_scores(edit message, confidences, budget, roster, level, first, end, is_valid)
+  request = Request { confidences, budget, roster, level }
+  @search_scores(edit message, request, first, end, is_valid)
 }
 
 // The test for a code that has no rule but its parity checks.

@@ -338,7 +338,7 @@ internal simd fn Member.work_out_handicap(
   confidences: [F32],
   edit ranks: Ranking,
 ) -> Score {
-  proved require frame.size == @values.size and confidences.size == frame.size
+  require frame.size == @values.size, confidences.size == frame.size
   proved require ranks.is_for(confidences)
   claim result == @sum_differing(frame, confidences, frame.size) and result <= max_rank_sum
   claim ranks.is_for(confidences) and ranks.max_bits() == (old ranks).max_bits()

@@ -8,10 +8,14 @@
 
 part of noiseguess
 
+// The arguments of `decode_roster` that stay the same throughout its search.
+type Request { confidences: [F32], budget: Size, roster: read Roster, level: SureLevel? }
+
 // What's been worked out for one candidate. With a lone one, it serves for every score.
 type Progress {
   place: Size,
   handicap: Score,
+  open_bits: Size,
   seen: Size = 0,   // How many bits have been looked at, from the least trusted upward.
   found: Size = 0,  // How many of those are free. The decoder has their positions and columns.
 }
@@ -25,80 +29,54 @@ inline fn ask_about(place: Size, attempt: [Bool], is_valid: fn(Size, [Bool]) -> 
 simd fn Decoder.search_scores(
   edit self,
   edit message: [Bool],
-  confidences: [F32],
-  budget: Size,
-  roster: Roster,
-  level: SureLevel?,
+  request: Request,
   first: Size,
   end: Size,
   is_valid: fn(Size, [Bool]) -> Bool,
 ) -> RosterOutcome {
   spec received = old message
-  spec lineup = roster.lineup(received, confidences, level)
+  spec lineup = request.lineup(received)
   spec count = guess_count(lineup, lineup.size)
-  require message.size <= @max_bits, end <= roster.members.size
-  proved require @is_ranking(received, confidences) and first <= end
-  proved require are_confidences(confidences)
+  require request.confidences.size == message.size <= @max_bits, end <= request.roster.members.size
+  proved require @is_ranking(received, request.confidences) and first <= end
+  proved require are_confidences(request.confidences)
   proved require has_none_in(lineup, 0, first) and has_none_in(lineup, end, lineup.size)
   claim if result is :found(repair) { is_valid(repair.sender, message) }
-  claim is_search_report(result, message, received, confidences, budget, roster, level)
+  claim is_search_report(result, message, received, request)
   claim are_turned_down(
     0,
-    roster_misses(result, count, budget),
+    roster_misses(result, count, request.budget),
     received,
-    confidences,
-    roster,
-    level,
+    request,
     is_valid,
   )
-  claim before ask_about(place, attempt, _) { may_ask_about(place, attempt, received, roster) }
-  claim before ask_about(_, attempt, _) { keeps_sure_bits(attempt, received, confidences, level) }
+  claim before ask_about(place, attempt, _) { request.allows(place, attempt, received) }
 
   proof lineups.first_run(lineup)
-  var score: Score = 0, guesses = 0
-  var latest = Progress { place: end, handicap: 0 }  // No candidate has that place.
+  var score: Score = 0, guesses = 0, latest: Progress? = none
   while score < no_score {
-    invariant message == received and @is_ranking(received, confidences)
-    invariant score >= 0 and guesses == run_start(lineup, score, 0) <= budget
+    invariant message == received and @is_ranking(received, request.confidences)
+    invariant score >= 0 and guesses == run_start(lineup, score, 0) <= request.budget
     invariant score < no_score or guesses == count
-    invariant are_turned_down(0, guesses, received, confidences, roster, level, is_valid)
-    invariant latest.place == end or @is_up_to_date(latest, roster, received, confidences)
+    invariant are_turned_down(0, guesses, received, request, is_valid)
+    invariant if latest is some(progress) { @is_up_to_date(progress, received, request) }
     decreases no_score - score
 
     proof lineups.passes_over(lineup, score, 0, first)
     var next = no_score
     for place in first..end {
-      invariant message == received and @is_ranking(received, confidences)
-      invariant guesses == run_start(lineup, score, place) <= budget
+      invariant message == received and @is_ranking(received, request.confidences)
+      invariant guesses == run_start(lineup, score, place) <= request.budget
       invariant score < next
-      invariant latest.place == end or @is_up_to_date(latest, roster, received, confidences)
+      invariant if latest is some(progress) { @is_up_to_date(progress, received, request) }
       invariant all_wait(lineup, place, score, next, no_score)
-      invariant are_turned_down(0, guesses, received, confidences, roster, level, is_valid)
+      invariant are_turned_down(0, guesses, received, request, is_valid)
 
       proof lineups.run_length(lineup, score, place)
-      member = roster.members[place]
-      if not member.is_candidate(message) { continue }
-
-      open_bits = member.count_open(message, confidences, level) else continue
-      if latest.place != place {
-        handicap = member.work_out_handicap(message, confidences, edit @ranking)
-        latest = Progress { place, handicap }
-      }
-
-      sum = sum_for(latest.handicap, open_bits, score, edit next) else continue
-      ending = @try_sum(
-        edit message,
-        confidences,
-        budget,
-        roster,
-        proof_only(level),
-        place,
-        open_bits,
-        sum,
-        edit latest,
-        edit guesses,
-        is_valid,
-      )
+      if latest?.place != place { latest = @start_on(place, message, request) else continue }
+      edit progress = latest else never
+      sum = progress.sum_for(score, edit next) else continue
+      ending = @try_sum(edit message, request, edit progress, sum, edit guesses, is_valid)
       if ending is some(outcome) { return outcome }
     }
 
@@ -110,84 +88,95 @@ simd fn Decoder.search_scores(
   :gave_up(:no_valid_message)
 }
 
-// Returns the sum of the patterns that give a candidate this score, if it has any. If it has a
+// Begins the work on the sender at this place, or returns none if it has no guesses.
+inline fn Decoder.start_on(edit self, place: Size, frame: [Bool], request: Request) -> Progress? {
+  require place < request.roster.members.size, request.confidences.size == frame.size
+  proved require @is_ranking(frame, request.confidences)
+  claim @is_ranking(frame, request.confidences) and @ranking.ranked == old @ranking.ranked
+  claim if result is some(progress) {
+    progress.place == place and @is_up_to_date(progress, frame, request)
+  } else {
+    request.lineup(frame)[place] is none
+  }
+
+  member = request.roster.members[place]
+  if not member.is_candidate(frame) { return none }
+
+  open_bits = try member.count_open(frame, request.confidences, request.level)
+  handicap = member.work_out_handicap(frame, request.confidences, edit @ranking)
+  Progress { place, handicap, open_bits }
+}
+
+// Returns the sum of the patterns that give the candidate this score, if it has any. If it has a
 // higher score that's below `next`, then `next` becomes the lowest of those.
-fn sum_for(handicap: Score, open_bits: Size, score: Score, edit next: Score) -> Size? {
-  spec sender = Candidate { handicap, open_bits }
+fn Progress.sum_for(self, score: Score, edit next: Score) -> Size? {
+  spec sender = Candidate { handicap: @handicap, open_bits: @open_bits }
   require score < next
-  proved require 0 <= handicap <= ranking.max_rank_sum
+  proved require 0 <= @handicap <= ranking.max_rank_sum
   proved require own_below(sender, score) <= 1 << 56
   claim score < next <= old next
   claim waits(sender, score, next, no_score)
   claim if result is some(sum) {
-    sender.handicap + sum == score and has_small_sum(open_bits, sum)
+    @handicap + sum == score and has_small_sum(@open_bits, sum)
   } else {
     own_below(sender, score + 1) == own_below(sender, score)
   }
 
-  last = handicap + rosters.sum_of_all_ranks(open_bits)
-  if score < last { next = min(next, max(score + 1, handicap)) }
-  proof order.last_sum(score - handicap, open_bits)
-  if not (handicap <= score <= last) { return none }
+  last = @handicap + rosters.sum_of_all_ranks(@open_bits)
+  if score < last { next = min(next, max(score + 1, @handicap)) }
+  proof order.last_sum(score - @handicap, @open_bits)
+  if not (@handicap <= score <= last) { return none }
 
-  proof has_patterns(score - handicap, open_bits)
-  Int(score - handicap)
+  proof has_patterns(score - @handicap, @open_bits)
+  Int(score - @handicap)
 }
 
 // Tries one candidate's patterns of one sum, and returns none if the search has to go further.
 inline fn Decoder.try_sum(
   edit self,
   edit message: [Bool],
-  confidences: [F32],
-  budget: Size,
-  roster: Roster,
-  level: ProofOnly<SureLevel?>,
-  place: Size,
-  open_bits: Size,
-  sum: Size,
+  request: Request,
   edit progress: Progress,
+  sum: Size,
   edit guesses: Int,
   is_valid: fn(Size, [Bool]) -> Bool,
 ) -> RosterOutcome? {
   spec received = old message
-  spec lineup = roster.lineup(received, confidences, level)
+  spec lineup = request.lineup(received)
   spec count = guess_count(lineup, lineup.size)
-  spec score = score_for(lineup, place, sum)
-  require place < roster.members.size
-    and message.size == roster.members[place].values.size <= @max_bits
-  proved require @is_ranking(received, confidences) and roster.members[place].tolerates(received)
-  proved require are_confidences(confidences)
-  proved require lineup[place] is some(candidate) and candidate.open_bits == open_bits
-  proved require has_small_sum(open_bits, sum)
-  proved require @has_found(progress, roster.members[place], confidences)
-  proved require guesses == run_start(lineup, score, place) <= budget
+  spec score = old progress.handicap + sum
+  require progress.place < request.roster.members.size, message.size <= @max_bits
+  proved require @is_ranking(received, request.confidences) and are_confidences(request.confidences)
+  proved require @is_up_to_date(progress, received, request)
+  proved require has_small_sum(progress.open_bits, sum)
+  proved require guesses == run_start(lineup, score, progress.place) <= request.budget
+  claim progress.place == old progress.place
   claim if result is some(:found(repair)) { is_valid(repair.sender, message) }
   claim if result is some(outcome) {
-    is_search_report(outcome, message, received, confidences, budget, roster, level)
+    is_search_report(outcome, message, received, request)
   } else {
     message == received
-      and @is_ranking(received, confidences)
-      and @has_found(progress, roster.members[place], confidences)
-      and guesses == run_start(lineup, score, place + 1) <= budget
+      and @is_ranking(received, request.confidences)
+      and @is_up_to_date(progress, received, request)
+      and guesses == run_start(lineup, score, progress.place + 1) <= request.budget
   }
 
   claim are_turned_down(
     old guesses,
-    if result is some(outcome) { roster_misses(outcome, count, budget) } else { guesses },
+    if result is some(outcome) { roster_misses(outcome, count, request.budget) } else { guesses },
     received,
-    confidences,
-    roster,
-    level,
+    request,
     is_valid,
   )
-  claim before ask_about(asked, attempt, _) { may_ask_about(asked, attempt, received, roster) }
-  claim before ask_about(_, attempt, _) { keeps_sure_bits(attempt, received, confidences, level) }
+  claim before ask_about(asked, attempt, _) { request.allows(asked, attempt, received) }
 
+  Request { confidences, budget, roster, level } = request
+  place = progress.place
   member = roster.members[place]
   proof lineups.run_length(lineup, score, place)
   proof lineups.run_bounds(lineup, score, place + 1)
   proof rosters.has_open_bits(member, confidences, level)
-  syndrome = @take_up(member, open_bits, sum, message, confidences, edit progress)
+  syndrome = @take_up(member, sum, message, confidences, edit progress)
   ranked = min(sum, @patterns.top_rank)  // An importer can see that this fits, unlike `open_bits`.
   edit attempt = @attempt[..message.size]
   spec start = guesses
@@ -205,9 +194,7 @@ inline fn Decoder.try_sum(
   )
 
   spec missed = misses_or(guesses, ending, budget)
-  prove every turn in start..missed {
-    is_turned_down(turn, received, confidences, roster, level, is_valid)
-  } by {
+  prove every turn in start..missed { is_turned_down(turn, received, request, is_valid) } by {
     lineups.guess_in_run(lineup, score, place, turn)
   }
 
@@ -229,25 +216,24 @@ inline fn Decoder.try_sum(
 simd fn Decoder.take_up(
   edit self,
   member: Member,
-  open_bits: Size,
   sum: Size,
   frame: [Bool],
   confidences: [F32],
   edit progress: Progress,
 ) -> u32 {
   proved require @is_ranking(frame, confidences) and frame.size == member.values.size
-  proved require open_bits <= member.free_bits and has_small_sum(open_bits, sum)
+  proved require progress.open_bits <= member.free_bits and has_small_sum(progress.open_bits, sum)
   proved require @has_found(progress, member, confidences)
   claim @is_ranking(frame, confidences) and @has_found(progress, member, confidences)
-  claim @has_free_ranks(member, min(sum, open_bits), confidences)
-  claim @patterns.top_rank == open_bits and @patterns.sum == sum
-  claim @patterns.turn() == first_turn(sum, open_bits)
+  claim @has_free_ranks(member, min(sum, progress.open_bits), confidences)
+  claim @patterns.top_rank == progress.open_bits and @patterns.sum == sum
+  claim @patterns.turn() == first_turn(sum, progress.open_bits)
   claim @attempt[..frame.size] == member.first_guess(frame)
   claim is_syndrome(result, member.checks, member.first_guess(frame))
 
   // A pattern's ranks are never above its sum, and the open bits have the lowest of the free ones'.
-  @rank_free_bits(member, min(sum, open_bits), confidences, edit progress)
-  @patterns.restart(open_bits)
+  @rank_free_bits(member, min(sum, progress.open_bits), confidences, edit progress)
+  @patterns.restart(progress.open_bits)
   @patterns.start_sum(sum)
   edit attempt = @attempt[..frame.size]
   member.write_first_guess(frame, edit attempt)

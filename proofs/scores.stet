@@ -2,29 +2,31 @@
 
 part of noiseguess
 
+spec fn Request.lineup(self, received: [Bool]) -> List<Candidate?> {
+  @roster.lineup(received, @confidences, @level)
+}
+
+// The test may be asked about this message for the sender at this place.
+spec fn Request.allows(self, place: Int, message: [Bool], received: [Bool]) -> Bool {
+  may_ask_about(place, message, received, @roster)
+    and keeps_sure_bits(message, received, @confidences, @level)
+}
+
 // A search has some candidate, so it never says that the sender is unknown.
 spec fn is_search_report(
   outcome: RosterOutcome,
   message: [Bool],
   received: [Bool],
-  confidences: [F32],
-  budget: Int,
-  roster: Roster,
-  level: SureLevel?,
+  request: Request,
 ) -> Bool {
+  Request { confidences, budget, roster, level } = request
   is_roster_report(outcome, message, received, confidences, budget, roster, level)
     and outcome is not :gave_up(:unknown_sender)
     and if outcome is :found(repair) {
-      may_ask_about(repair.sender, message, received, roster)
-        and keeps_sure_bits(message, received, confidences, level)
+      request.allows(repair.sender, message, received)
     } else {
       true
     }
-}
-
-spec fn score_for(lineup: [Candidate?], place: Int, sum: Int) -> Int {
-  candidate = lineups.candidate_at(lineup, place) else return sum
-  candidate.handicap + sum
 }
 
 spec fn has_small_sum(open_bits: Int, sum: Int) -> Bool {
@@ -46,17 +48,13 @@ spec fn Decoder.has_found(self, progress: Progress, member: Member, confidences:
     and @has_free_ranks(member, progress.found, confidences)
 }
 
-// All that it says is true of the sender at its place.
-spec fn Decoder.is_up_to_date(
-  self,
-  progress: Progress,
-  roster: Roster,
-  frame: [Bool],
-  confidences: [F32],
-) -> Bool {
-  member = roster.members.get(progress.place) else return false
-  progress.handicap == member.sum_differing(frame, confidences, frame.size) <= ranking.max_rank_sum
-    and @has_found(progress, member, confidences)
+// The sender at its place has guesses, and all that it says is true of that sender.
+spec fn Decoder.is_up_to_date(self, progress: Progress, frame: [Bool], request: Request) -> Bool {
+  member = request.roster.members.get(progress.place) else return false
+  candidate = member.as_candidate(frame, request.confidences, request.level) else return false
+  progress.handicap == candidate.handicap <= ranking.max_rank_sum
+    and progress.open_bits == candidate.open_bits
+    and @has_found(progress, member, request.confidences)
 }
 
 // This is `are_invalid`, for a roster's turns.
@@ -64,26 +62,21 @@ spec fn are_turned_down(
   from: Int,
   to: Int,
   received: [Bool],
-  confidences: [F32],
-  roster: Roster,
-  level: SureLevel?,
+  request: Request,
   is_valid: fn(Size, [Bool]) -> Bool,
 ) -> Bool {
-  every turn in from..to {
-    is_turned_down(turn, received, confidences, roster, level, is_valid)
-  }
+  every turn in from..to { is_turned_down(turn, received, request, is_valid) }
 }
 
 spec fn is_turned_down(
   turn: Int,
   received: [Bool],
-  confidences: [F32],
-  roster: Roster,
-  level: SureLevel?,
+  request: Request,
   is_valid: fn(Size, [Bool]) -> Bool,
 ) -> Bool {
-  place = roster.sender_on(received, confidences, turn, level)
-  attempt = roster.message_on(received, confidences, turn, level)
+  roster = request.roster
+  place = roster.sender_on(received, request.confidences, turn, request.level)
+  attempt = roster.message_on(received, request.confidences, turn, request.level)
   0 <= place < roster.members.size
     and (not passes(roster.members[place].checks, attempt)
       or ask_about(place, attempt, is_valid) returns _ and not is_valid(place, attempt))
