@@ -1,7 +1,7 @@
 // Simulates a lorry's tyre sensors, the noisy air around them, and one receiver that hears them
 // all.
 
-import noiseguess { Decoder, KnownBit, Outcome, ParityChecks, Roster, RosterOutcome, Sender }
+import noiseguess { Decoder, KnownBit, ParityChecks, Roster, Sender }
 import parallel
 import random { Rng }
 import ./codes { Code }
@@ -39,6 +39,10 @@ pub data Tally {
   gave_up: Size = 0,
   last_pressure: u64? = none,  // This is what the dashboard shows, so it could be a wrong one.
 }
+
+// A message that the decoder found. `sender` is the place in `Wheel.all` of the wheel that the
+// receiver takes it to be from.
+data Reception { sender: Size, flips: Size }
 
 type Verdict = intact | repaired | wrong | gave_up
 
@@ -168,39 +172,51 @@ simd fn Drive.take_turn(edit self, edit player: Player, tape: Tape) {
   }
 
   wheel = Wheel.all[@turn % Wheel.all.size]
-  code = wheel.code
-  bits = code.bits()
+  @send(wheel, edit player, tape)
+  reception = @receive(wheel)
+  @count(wheel, reception)
+}
+
+// Writes the wheel's reading in `sent`, and what arrives of it in `heard` and `confidences`.
+inline fn Drive.send(edit self, wheel: Wheel, edit player: Player, tape: Tape) {
+  bits = wheel.code.bits()
   write_reading(edit @sent[..bits], wheel, @turn / Wheel.all.size, edit player.rng)
   player.fill(tape, edit @normals[..bits])
   transmit(@sent, @settings.noise * wheel.distance, @normals, edit @heard, edit @confidences)
+}
 
-  edit heard = @heard[..bits]
-  confidences = @confidences[..bits]
+// Repairs `heard`, or returns none if the decoder gives up. With a roster, the decoder only learns
+// the message's length from `wheel`.
+inline fn Drive.receive(edit self, wheel: Wheel) -> Reception? {
+  (code, budget) = (wheel.code, @settings.budget)
+  edit heard = @heard[..code.bits()]
+  confidences = @confidences[..code.bits()]
   if @roster is some(roster) {
-    outcome = @decoder.decode_roster(
-      edit heard,
-      confidences,
-      @settings.budget,
-      roster,
-      (sender, guess) => {
-        @checks[sender] is not none or Wheel.all[sender].code.is_valid(guess)
-      },
-    )
+    named = @decoder.decode_roster(edit heard, confidences, budget, roster, (sender, guess) => {
+      @checks[sender] is not none or Wheel.all[sender].code.is_valid(guess)
+    })
 
-    @tallies[Int(wheel)].record(judge_named(outcome, wheel, @sent[..bits], heard))
-    if outcome is :found(repair) { @tallies[repair.sender].last_pressure = pressure_in(heard) }
-  } else {
-    outcome = if @checks[Int(wheel)] is some(checks) {
-      @decoder.decode_linear(edit heard, confidences, @settings.budget, checks)
-    } else {
-      @decoder.decode(edit heard, confidences, @settings.budget, guess => code.is_valid(guess))
-    }
-
-    edit tally = @tallies[Int(wheel)]
-    tally.record(judge(outcome, @sent[..bits], heard))
-    if outcome is :found(_) { tally.last_pressure = pressure_in(heard) }
+    :found(repair) = named else return none
+    return Reception { sender: repair.sender, flips: repair.flips }
   }
 
+  outcome = if @checks[Int(wheel)] is some(checks) {
+    @decoder.decode_linear(edit heard, confidences, budget, checks)
+  } else {
+    @decoder.decode(edit heard, confidences, budget, guess => code.is_valid(guess))
+  }
+
+  :found(repair) = outcome else return none
+  Reception { sender: Int(wheel), flips: repair.flips }
+}
+
+// Ends the turn. A message counts under the wheel that sent it, and its pressure shows on the one
+// that it was taken to be from.
+inline fn Drive.count(edit self, wheel: Wheel, reception: Reception?) {
+  bits = wheel.code.bits()
+  heard = @heard[..bits]
+  @tallies[Int(wheel)].record(judge(reception, wheel, @sent[..bits], heard))
+  if reception is some(found) { @tallies[found.sender].last_pressure = pressure_in(heard) }
   @turn += 1
 }
 
@@ -271,28 +287,14 @@ inline fn transmit(
 }
 
 // Only a simulation can tell that a valid message is wrong, since it knows what was sent.
-fn judge(outcome: Outcome, sent: [Bool], decoded: [Bool]) -> Verdict {
-  claim (result is :intact | :repaired) == (outcome is :found(_) and decoded == sent)
-  claim (result is :wrong) == (outcome is :found(_) and decoded != sent)
-
-  match outcome {
-    :gave_up(_) => :gave_up
-    :found(_) if decoded != sent => :wrong
-    :found(repair) => if repair.flips == 0 { :intact } else { :repaired }
-  }
-}
-
-// The same, when the decoder had to name the wheel too.
-fn judge_named(outcome: RosterOutcome, wheel: Wheel, sent: [Bool], decoded: [Bool]) -> Verdict {
-  claim (result is :gave_up) == (outcome is :gave_up(_))
+fn judge(reception: Reception?, wheel: Wheel, sent: [Bool], decoded: [Bool]) -> Verdict {
+  claim (result is :gave_up) == (reception is none)
   claim (result is :intact | :repaired)
-    == (outcome is :found(repair) and repair.sender == Int(wheel) and decoded == sent)
+    == (reception is some(found) and found.sender == Int(wheel) and decoded == sent)
 
-  match outcome {
-    :gave_up(_) => :gave_up
-    :found(repair) if repair.sender != Int(wheel) or decoded != sent => :wrong
-    :found(repair) => if repair.flips == 0 { :intact } else { :repaired }
-  }
+  found = reception else return :gave_up
+  if found.sender != Int(wheel) or decoded != sent { return :wrong }
+  if found.flips == 0 { :intact } else { :repaired }
 }
 
 fn Tally.record(edit self, verdict: Verdict) {

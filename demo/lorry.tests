@@ -1,4 +1,3 @@
-import noiseguess { Repair, RosterRepair }
 import ../tests/helpers { count_flips }
 
 const mild = Settings { messages: 300, noise: 0.4, budget: 300, seed: 1, uses_checks: true }
@@ -64,27 +63,29 @@ fn plain_drive(settings: Settings) -> List<Tally> {
     levels = sent.map(bit => F32(2 * Int(bit) - 1) + noise * F32(rng.normal()))
     var heard = levels.map(level => level > 0.0)
     confidences = levels.map(level => level.abs())
-    if settings.uses_roster {
-      named = decoder.decode_roster(
-        edit heard,
-        confidences,
-        settings.budget,
-        roster,
-        (sender, m) => { Wheel.all[sender].code.is_valid(m) },
-      )
+    arrived = copy heard
+    budget = settings.budget
+    named: Size? = if settings.uses_roster {
+      outcome = decoder.decode_roster(edit heard, confidences, budget, roster, (sender, m) => {
+        Wheel.all[sender].code.is_valid(m)
+      })
 
-      tallies[turn % 6].record(judge_named(named, wheel, sent, heard))
-      if named is :found(repair) {
-        tallies[repair.sender].last_pressure = codes.read_number(heard[48..64])
-      }
-
-      continue
+      if outcome is :found(repair) { repair.sender } else { none }
+    } else {
+      outcome = decoder.decode(edit heard, confidences, budget, m => wheel.code.is_valid(m))
+      if outcome is :found(_) { turn % 6 } else { none }
     }
 
-    outcome = decoder.decode(edit heard, confidences, settings.budget, m => wheel.code.is_valid(m))
-    tallies[turn % 6].record(judge(outcome, sent, heard))
-    if outcome is :found(_) {
-      tallies[turn % 6].last_pressure = codes.read_number(heard[48..64])
+    edit tally = tallies[turn % 6]
+    match named {
+      none => tally.gave_up += 1
+      some(sender) if sender != turn % 6 or heard != sent => tally.wrong += 1
+      some(_) if heard == arrived => tally.intact += 1
+      some(_) => tally.repaired += 1
+    }
+
+    if named is some(sender) {
+      tallies[sender].last_pressure = codes.read_number(heard[48..64])
     }
   }
 
@@ -117,15 +118,15 @@ test "tapes of noise don't change a drive" {
 }
 
 test "a wrong message is counted as wrong, even if it arrived valid" {
-  flips = each(0, 2)
-  expect judge(:found(Repair { flips, guesses: 1 }), [true, true], [false, false]) == :wrong
+  reception = Reception { sender: 0, flips: each(0, 2) }
+  expect judge(reception, :front_left, [true, true], [false, false]) == :wrong
 }
 
 test "the right bits are counted as wrong if the decoder named another wheel" {
-  outcome = RosterOutcome.found(RosterRepair { sender: 2, flips: each(0, 2), guesses: 1 })
-  expect judge_named(outcome, :drive_right, [true], [true]) == :wrong
-  expect judge_named(outcome, :drive_left, [true], [false]) == :wrong
-  expect judge_named(outcome, :drive_left, [true], [true]) is :intact | :repaired
+  reception = Reception { sender: 2, flips: each(0, 2) }
+  expect judge(reception, :drive_right, [true], [true]) == :wrong
+  expect judge(reception, :drive_left, [true], [false]) == :wrong
+  expect judge(reception, :drive_left, [true], [true]) is :intact | :repaired
 }
 
 // This roster takes anything of the first wheel's length to be from the second.
