@@ -1,70 +1,168 @@
 # noiseguess
-A decoder that repairs short messages in any code. Give it the received bits, a confidence for each,
-and a test for valid messages. It ranks the bits from the least trusted upward, and flips sets of
-them in order of their summed ranks, until the test passes or the budget of guesses runs out. The
-method is known as ORBGRAND.
+This Stet package repairs short messages that were damaged on their way, in any code that you can
+write a test for. You give it the bits that arrived, a confidence for each, and that test. It ranks
+the bits from the least trusted upward, and flips sets of them in order of their summed ranks, until
+the test passes or your budget of guesses runs out. The method is known as ORBGRAND.
 
-## Using it
-Add the package to your program with `stet add PATH/TO/THIS/FOLDER radio/noiseguess`.
+It can also use three things that you may know:
+- **Parity checks** describe a linear code, such as a CRC, and make a long search far quicker.
+- **A roster** lists your senders and their known bits, such as ids. The decoder then says which one
+  sent the message.
+- **A sure level** goes with a roster, and is the confidence from which a bit is never changed.
+
+The demo, called the lorry, simulates six tyre-pressure sensors that each use a different code. Most
+of the figures below come from those codes. Their *noise* is Gaussian, and is given as a standard
+deviation where a bit is sent as +1 or -1.
+
+## Repairing a message
+Add the package to a Stet program with `stet add PATH/TO/THIS/FOLDER radio/noiseguess`. It has no
+exports for other languages.
 
 ```stet
-import radio/noiseguess { Decoder, ParityCheck, ParityChecks }
+import radio/noiseguess { Decoder }
 
 // Any rule can be a code. In this one, a valid message has exactly three bits set.
 fn has_three_set(message: [Bool]) -> Bool { message.count(bit => bit) == 3 }
 
 fn main() {
   var decoder = Decoder(max_bits: 128)  // Make one, and use it for every message and code.
-  confidences: [F32; 7] = [0.2, 3.0, 2.5, 2.8, 3.1, 2.9, 0.1]
-
   var bits = [true, true, true, false, false, false, true]
+  confidences: [F32; 7] = [0.2, 3.0, 2.5, 2.8, 3.1, 2.9, 0.1]
   match decoder.decode(edit bits, confidences, 1_000, has_three_set) {
     :found(repair) => Console.print("{bits} on guess {repair.guesses}")
-    :gave_up(reason) => Console.print("gave up: {reason.name}")
-  }
-
-  // A linear code, such as this Hamming code, can give its parity checks in place of a test.
-  hamming = ParityChecks(7, [
-    ParityCheck { positions: [0, 2, 4, 6] },
-    ParityCheck { positions: [1, 2, 5, 6] },
-    ParityCheck { positions: [3, 4, 5, 6] },
-  ])
-
-  var word = [true, true, true, false, false, true, false]
-  match decoder.decode_linear(edit word, confidences, 1_000, hamming) {
-    :found(repair) => Console.print("{word} on guess {repair.guesses}")
     :gave_up(reason) => Console.print("gave up: {reason.name}")
   }
 }
 ```
 ```text
 [true, true, true, false, false, false, false] on guess 2
+```
+
+The budget here is 1,000 guesses. The first guess, which counts against it, is that the bits arrived
+intact. The second flips the least trusted bit, and that repairs `bits` in place. If the decoder
+gives up, the reason is `:out_of_budget`, or `:no_valid_message` if every guess was tried.
+
+A confidence is 0 or more, and only their order matters. For a log-likelihood ratio, pass its
+absolute value. A negative or NaN one, or a list of the wrong length, fails with an `InputError`.
+
+A valid message isn't always the one that was sent, so read [Wrong messages](#wrong-messages) before
+you choose a budget.
+
+## What's proved
+These hold for messages of every length, for every budget, and for any test that goes only by its
+arguments. They're proved of the tuned code itself, and not of a simpler model.
+
+These hold for every call:
+- A call is refused just when its arguments are bad, and so is a list of checks, a list of senders
+  or a level. On refusing or giving up, the decoder leaves your bits as they arrived.
+- The ranks follow the confidences, and a tie goes to the earlier bit. The order has every set of
+  flips once, by its sum of ranks, then by its size, and then by its lowest ranks.
+- You get the first guess within the budget that passes your test and any parity checks, and its
+  `guesses` and `flips` are right. Without a roster, no valid message has a lower sum of ranks.
+- The reason for giving up is true. `:out_of_budget` means that the whole budget went on invalid
+  guesses, and some are left. Without a roster, `:no_valid_message` means that no message of that
+  length is valid.
+- Parity checks mean what you listed, and give the same answer as a test of them would. Your own
+  test is only asked about guesses that pass them.
+- Without a roster, your test is never called more often than the budget. `decode` calls it on each
+  guess in order, up to the first valid one, and on nothing else.
+- Decoding ends, never panics and allocates nothing, unless your own test is to blame.
+
+With a roster, a *candidate* is a sender that has the message's length, and no more known bits that
+arrived different than it tolerates. These hold too:
+- A repair names the candidate whose guess it was, and has all of that sender's known bits. Your
+  test is only asked about a candidate's messages that have them too.
+- The order has each candidate's every guess once, by the [score](#a-roster-of-senders) that says
+  how unlikely it is. No candidate has a valid message with a lower score than the one you get.
+- The reason is `:unknown_sender` just when there's no candidate, and `:no_valid_message` means that
+  no candidate has a valid message.
+- With a sure level, the sure bits stay as they arrived, in your message and in all that your test
+  is asked about. The level only drops the guesses that would change one, and the rest keep their
+  order. The rules above then speak only of the messages that keep the sure bits.
+- A level above every confidence gives the same answer as no level.
+
+The lorry is proved to count each message once, under its own wheel, as it's decoded. It counts as
+given up just when the decoder gave up. Otherwise it's a success if the receiver has exactly the
+bits that were sent and named no other wheel, and it's wrong if not. Of the counts at the end of a
+drive, only their total is proved.
+
+### Where the proofs stop
+- A test that keeps state or uses a port, such as one that counts its calls or prints, isn't
+  covered. To rely on a rule in your own proofs, claim it on your function that decodes.
+- What your test is asked, and how often, is proved of two one-line helpers that call it, `ask` and
+  `ask_about`. That they pass each guess on once, and that nothing else calls it, is only tested.
+- A program can't be released if its `must not panic` covers a call of the decoder. Say `must only
+  panic explicitly`, and put `claim never panics` on your function that decodes, as slow/importer.sh
+  does.
+- Making a decoder, parity checks or a roster may run out of memory, which ends the program. So
+  limit a `max_bits` that comes from outside.
+- The first 24,000 or so sets of flips are listed when your program is built. That they fit in their
+  tables is checked then, and the build stops if they don't.
+- Some indexes and sums are still checked at run time. In the package they're proved never to fail,
+  but in the demo and the benchmarks they aren't all proved.
+
+## What's only tested
+- Which error a refusal gives, which sender it names and how it's worded are only tested.
+- With parity checks or a roster, the answer is proved. It's only tested that your test is asked
+  about each guess that passes the checks once, in order, and about none after the first valid one
+  or past the budget.
+- It's only tested that a roster of one sender with no known bits gives the same answer as no
+  roster.
+- Nothing about speed is proved. Tests time a million bits, and see that no time goes on the guesses
+  that a level drops. They also see that a long search by parity checks rules out whole sums of
+  guesses at once, but only the benchmarks show that this saves time.
+- The lorry's codes, roster, noise and table are only tested. So is that a drive ends, tells an
+  intact message from a repaired one, and shows the right pressure.
+
+The tests also check what's proved, against a plain decoder that shares no code with the real one.
+They compare the first 100,000 guesses at lengths from 20 to 129 bits, with and without a roster,
+and plant repairs over ten million guesses deep.
+
+## Wrong messages
+**Noise can turn one valid message into another.** Under heavy noise, a code with `r` check bits
+passes about one guess in 2^r by luck, but that's no upper limit. A code with valid messages only a
+few flips apart does far worse, at any budget that reaches them. At noise 0.5 and a budget of 100,
+that figure allows the lorry's mod 1000003 wheel about 10 wrong messages in 100,000, and it has 990.
+So keep the budget far below 2^r, and measure your own code at your worst noise.
+
+**Equal confidences rank the bits by position,** so several early flips come before one late one.
+With the lorry's 88-bit Hamming code and a budget of 10,000, a single wrong bit is repaired in only
+28 positions, while 36 give up and 24 give a wrong message. If you have no confidences, and your
+code can mend any one bit, have your test also require that a message differs from what arrived in
+one bit at most. Then none of those is wrong, but 10,000 guesses only reach the first 42 bits. All
+88 take a budget of 1,617,800, and 104 take 6,850,600.
+
+## Parity checks
+A linear code, such as this Hamming code, can give its checks in place of a test.
+
+```stet
+import radio/noiseguess { Decoder, ParityCheck, ParityChecks }
+
+fn main() {
+  hamming = ParityChecks(7, [
+    ParityCheck { positions: [0, 2, 4, 6] },
+    ParityCheck { positions: [1, 2, 5, 6] },
+    ParityCheck { positions: [3, 4, 5, 6] },
+  ])
+
+  var decoder = Decoder(max_bits: 128), bits = [true, true, true, false, false, true, false]
+  match decoder.decode_linear(edit bits, [0.2, 3.0, 2.5, 2.8, 3.1, 2.9, 0.1], 1_000, hamming) {
+    :found(repair) => Console.print("{bits} on guess {repair.guesses}")
+    :gave_up(reason) => Console.print("gave up: {reason.name}")
+  }
+}
+```
+```text
 [false, true, true, false, false, true, true] on guess 5
 ```
 
-- **The bits are repaired in place.** They only change if the outcome is `:found`.
-- **Giving up** is `:out_of_budget`, or `:no_valid_message` if every pattern was tried.
-- **A confidence** is 0 or more, and only their order matters. For a log-likelihood ratio, pass its
-  absolute value. A negative or NaN one, or a list of the wrong length, fails with an `InputError`.
-- **Equal confidences rank the bits by position,** so several early flips come before one late one,
-  and even a single wrong bit may be lost or repaired wrongly. With the lorry's Hamming code and a
-  budget of 10,000, only 28 of the 88 are repaired, 36 give up and 24 give a wrong message. If you
-  have no confidences, and your code can mend any one bit, have your test also require that a
-  message differs from what arrived in one bit at most. Then none of those is wrong, but 10,000
-  guesses only reach the first 42 bits. All 88 take a budget of 1,617,800, and 104 take 6,850,600.
-- **The budget** counts the first guess, which is that the bits arrived intact.
-- **A valid message may still be the wrong one.** Under heavy noise, a code with `r` check bits
-  passes about one guess in 2^r by luck, but that's no upper limit. A code with valid messages only
-  a few flips apart does far worse, at any budget that reaches them. At noise 0.5 and a budget of
-  100, the figure allows the lorry's mod 1000003 wheel about 10 wrong messages in 100,000, and it
-  has 990. So keep the budget far below 2^r, and measure your own code at your worst noise.
-- **Parity checks** can be any in number. Give one `is_odd: true` if it wants an odd count, as some
-  of a CRC's do. demo/codes.stet works out a CRC's checks from its encoder. If a valid message has
-  to meet another rule too, pass that test as `decode_linear`'s last argument.
+There can be any number of checks. Each wants an even count of ones, unless it says `is_odd: true`,
+as some of a CRC's do. demo/codes.stet works out a CRC's checks from its encoder. If a valid message
+has to meet another rule too, pass that test as `decode_linear`'s last argument.
 
 ## A roster of senders
 If you know your sensors' ids, but not which one spoke, list them in a roster. The decoder then
-names the sender, and spends no guesses on ids that you don't have.
+spends no guesses on ids that you don't have.
 
 ```stet
 import radio/noiseguess { Decoder, KnownBit, ParityCheck, ParityChecks, Roster, Sender }
@@ -94,25 +192,22 @@ fn main() {
 [false, false, false, false, false] from sender 0 on guess 4
 ```
 
-- **A candidate** is a sender that has the frame's length, and no more known bits that arrived
-  different than its tolerance. With no candidate, it gives up with `:unknown_sender`.
-- **A guess** puts a candidate's known bits right, and flips a pattern of its other bits, which are
-  ranked among themselves. Its score is the pattern's sum plus the candidate's handicap, which is
-  the sum of the ranks, in the whole frame, of the known bits that arrived different.
-- **All the candidates share one order and one budget.** The order is by score, then by place in the
-  roster, and then by pattern.
-- **Your test is told the sender's place,** from 0, and is only asked about guesses that pass that
-  sender's checks. If the checks are a sender's whole code, return true for it.
-- **A repair's `flips`** includes the known bits that were put right.
-- **A roster is refused** with a `RosterError` that names the sender, if a known position is
-  repeated or past the end, or if its checks are for another length.
+Your test is told the sender's place in the roster, from 0. If that sender's checks are its whole
+code, return true for it. `Roster(…)` fails with a `RosterError` that names the sender, if a known
+position is repeated or past the end, or if its checks are for another length.
+
+A guess puts a candidate's known bits right, and flips a set of its other bits, which are ranked
+among themselves. Its *score* is the sum of those ranks, plus the ranks in the whole message of the
+known bits that it put right. A repair's `flips` counts both kinds. All the candidates share one
+budget and one order, which goes by score, then by place, and then as it does without a roster.
 
 ### Choosing a tolerance
-Too low a tolerance loses your own frames, which noise has hit in their known bits. Too high a one
-lets in a passing lorry's, which then use up the budget and may be "repaired" into a wrong message.
-So take the lowest that loses few enough of your own at your worst noise. For a 32-bit id:
+A sender's tolerance is how many of its known bits may arrive different. Too low a one loses your
+own messages. Too high a one lets in a stranger's, which then use up the budget and may be
+"repaired" into a wrong message. So take the lowest that loses few enough of your own at your worst
+noise. These are the chances for a 32-bit id:
 
-| Tolerance | Own frames lost, with 1% of bits wrong | With 5% wrong | Random ids let in, per sender |
+| Tolerance | Yours lost, with 1% of bits wrong | With 5% wrong | Random ids let in, per sender |
 |-:|-:|-:|-:|
 | 0 | 1 in 4 | 4 in 5 | 1 in 4 billion |
 | 2 | 1 in 250 | 1 in 5 | 1 in 8 million |
@@ -120,50 +215,38 @@ So take the lowest that loses few enough of your own at your worst noise. For a 
 | 6 | 1 in 37 million | 1 in 1,200 | 1 in 3,700 |
 | 8 | 1 in 44 billion | 1 in 52,000 | 1 in 290 |
 
-For `k` known bits, those are the chance that over that many of `k` bits are wrong, and the chance
-that at most that many of `k` coins come up heads. Strangers whose ids are close to yours, as serial
-numbers are, get in far more often, and so do those that share your other known bits, such as a
-header.
+Strangers get in far more often than that if their ids are close to yours, as serial numbers are, or
+if they share your other known bits, such as a header.
 
 **Your own senders can be mixed up if their ids are close.** In bench/close_ids.stet, two senders
-with the Hamming code and 32-bit ids send 100,000 frames at noise 0.5. The wrong one is named for
+with the Hamming code and 32-bit ids send 100,000 messages at noise 0.5. The wrong one is named for
 736 if their ids differ in one bit, 116 if in two, 2 if in four, and none if in 8 or 16. So choose
-ids that differ in many bits, and not serial numbers. A stronger code helps too: with CRC-16, ids
-that differ in one bit give 40.
+ids that differ in many bits. A stronger code helps too, and CRC-16 cuts those 736 to 40.
 
 ### Leaving sure bits alone
 Only a bit's rank counts, so a search will flip it however clearly it arrived. To stop that, give a
-`SureLevel`, which can differ for each frame. A bit is *sure* if its confidence is at or above the
-level. With the roster and the frame above, and `SureLevel` imported:
+`SureLevel`, which can differ for each message. A bit is *sure* if its confidence is at or above the
+level. In the roster's example, you would import `SureLevel` and write:
 
 ```stet
 confidences: [F32; 5] = [5.0, 1.0, 2.0, 3.0, 4.0]
 outcome = decoder.decode_roster(edit bits, confidences, 1_000, roster, is_valid, SureLevel(3.0))
 ```
 
-That finds the same message. **Too low a level loses frames that could have been repaired.** At
-`SureLevel(2.0)`, a bit that this repair has to flip is sure, so it gives up with
-`:no_valid_message` after two guesses. In other frames, a less likely message may be found in place
-of the right one. So choose a level that a wrong bit hardly ever reaches.
+That finds the same message. A guess that would change a sure bit costs none of the budget, and a
+repair doesn't count it. A level of 0 makes every bit sure, and one of infinity only the infinite
+confidences. `SureLevel(…)` fails with a `LevelError` if it's negative or NaN.
 
-**A level can also make a search slower.** If it leaves many candidates with few guesses each, the
-search reaches far higher scores, and it goes through the whole roster for each. In
-bench/roster.stet, 1,000 senders whose ids count upward take 2.2 ms for 10,000 guesses with no
-level. With one that leaves each only three bits to flip, the 6,768 guesses that are left take
-5.7 ms. So with a large roster, time your own frames both ways.
+**Too low a level loses messages that could have been repaired.** At `SureLevel(2.0)`, this repair
+would have to flip a sure bit, so the decoder gives up with `:no_valid_message` after two guesses.
+Other messages may be repaired into a less likely one. So choose a level that a wrong bit hardly
+ever reaches.
 
-- **Every guess leaves the sure bits as they arrived.** A pattern that would flip one is no guess.
-  It costs no budget and no time, and your test isn't asked about it.
-- **The other guesses keep their scores and their order,** and a repair counts only those. Once
-  they've all been tried, the reason is `:no_valid_message`, however much budget is left.
-- **A known bit isn't put right if it's sure.** A candidate that would need that has no guesses.
-  It's still a candidate, so the reason is never `:unknown_sender` because of a level.
-- **A level of 0** makes every bit sure, and one of infinity only the infinite confidences. With no
-  level, no bit is sure. `SureLevel(…)` fails with a `LevelError` if it's negative or NaN.
+A candidate has no guesses if one of its known bits arrived different and is sure. It's still a
+candidate, so a level never makes the reason `:unknown_sender`, even for a stranger's message.
 
 ## The lorry
-The demo simulates six tyre-pressure sensors, each with its own code, and one receiver. Gaussian
-noise is added to every bit, and more of it for the wheels that are further from the cab.
+One receiver in the cab hears all six sensors, with more noise from the wheels that are further off.
 
 ```text
 $ stet build demo/main.stet -o tmp/lorry
@@ -178,33 +261,28 @@ rear right   mod 1000003   100   16,666   7,229     9,359     68       10       
 all                             100,000  64,805    35,090     82       23
 ```
 `wrong` counts messages that were valid, but weren't the ones sent. To see many more of those, run
-`tmp/lorry --noise 0.6 --messages 6000`. `--help` lists the other options.
+`tmp/lorry --noise 0.6 --messages 6000`. `--help` lists the other options. The counts are the same
+on any number of cores.
 
 With `--roster`, the receiver isn't told the wheel. Its roster has the six wheels, each with its
-32-bit id known and a tolerance of 6. A message counts under the wheel that sent it, and is a
-success only if both the sender and the bits are right. Its pressure shows on the wheel that was
-named.
+32-bit id known and a tolerance of 6. A message's pressure shows on the wheel that was named.
 
 | With `--noise 0.5` | intact | repaired | wrong | gave up |
 |-|-:|-:|-:|-:|
 | Told the wheel | 14,388 | 73,381 | 2,996 | 9,235 |
 | `--roster` | 14,388 | 82,052 | 1,651 | 1,909 |
 
-## Speed
-bench/day.stet times a receiver's long day with those six sensors, and a budget of 10,000 guesses.
-These are the best of several runs on a Xeon server with AVX-512. With only AVX2, the decoder takes
-up to 70% longer.
+## Speed and memory
+These are the best of several runs of the programs in bench/, on a Xeon server with AVX-512. With
+only AVX2, the decoder takes up to 70% longer. bench/day.stet uses the lorry's six codes and a
+budget of 10,000. Most of the whole lorry's work is drawing the noise, which other cores help with.
 
 | | The decoder alone, on one core | The whole lorry, on four |
 |-|-:|-:|
 | 5,000,000 messages at noise 0.38 | 0.30 s | 0.8 s |
 | 100,000 messages at noise 0.5 | 0.25 s | 0.27 s |
-| 2,000 lost CRC-24 messages again, with a budget of 1,000,000 | 0.024 s | |
 
-Most of the lorry's work is drawing the noise, so a long drive has other cores do that ahead of the
-one decoder. The counts are the same on any number of cores. On one, the first row takes 1.9 s.
-
-bench/main.stet times 100-bit messages with 40 checks:
+bench/main.stet times 100-bit messages with 40 parity checks.
 
 | | `decode`, testing the same checks | `decode_linear` |
 |-|-:|-:|
@@ -213,117 +291,26 @@ bench/main.stet times 100-bit messages with 40 checks:
 | Each guess of a search of up to 10,000 | 11 ns | 0.3 ns |
 | Each guess of a search of 10,000,000 | 33 ns | 0.2 ns |
 
-- **`decode`** is quickest for the first 24,000 guesses at a message of up to 128 bits. Most of that
+- `decode` is quickest for the first 24,000 guesses at a message of up to 128 bits. Most of that
   time is your test's, so it pays to read many bits at once, as demo/codes.stet does.
-- **`decode_linear`** compares 32 patterns' syndromes at a time, for the first 9 million guesses or
-  so. After that, or once the ranks add up to over 127, a guess takes a few nanoseconds. Going
-  through every pattern of a message of about 20 bits takes 10 to 40 ns a guess.
-- **`decode_roster`** uses neither the listed patterns nor the sieve, so a guess takes a few
-  nanoseconds with checks, and about 30 without. The lorry's default drive takes 0.1 s with
-  `--roster`. It goes through the roster again for each score, so in bench/roster.stet a damaged
-  frame takes 7 µs with 6 senders, 0.8 ms with 1,000 whose ids are alike, and 1.1 ms with 10,000
-  whose ids are random. A sure level adds a pass for each candidate and score. It can save more, by
-  ruling senders out: those 1,000 alike take 0.3 ms with one. But if it leaves many candidates with
-  few guesses each, it costs time, as "Leaving sure bits alone" shows.
-- **A million bits from one sender** take 0.6 s at most for 10,000 guesses in
-  bench/long_frames.stet, wherever the known bits lie and however many differ. Your test's time is
-  extra. So is a pass over the frame for each 32 checks after the first 32, whenever a guess passes
-  those.
-- **A decoder** for more than 20 bits holds about 100 KB, and takes 2 µs to make, so keep one. The
-  package also adds 150 KB of listed patterns to your program.
-- **Parity checks** take a bit of memory for each check and each bit of the message, however sparse
+- `decode_linear` is quickest for the first 9 million guesses or so. After that, or once the ranks
+  add up to over 127, a guess takes a few nanoseconds. Going through every guess at a message of
+  about 20 bits takes 10 to 40 ns for each.
+- `decode_roster` takes a few nanoseconds a guess with checks, and about 30 without. It goes through
+  the roster again for each score. So in bench/roster.stet, a damaged message takes 7 µs with 6
+  senders, 0.8 ms with 1,000 whose ids are alike, and 1.1 ms with 10,000 whose ids are random.
+- A sure level can save time by ruling senders out, and those 1,000 alike take 0.3 ms with one. But
+  it costs time if it leaves many candidates with few guesses each. There, 10,000 guesses among
+  1,000 senders take 2.2 ms, and the 6,768 that one level leaves take 5.7 ms. So with a large
+  roster, time your own messages both ways.
+- A million bits from one sender take 0.6 s at most for 10,000 guesses in bench/long_frames.stet.
+  Your test's time is extra. So is a pass over the message for each 32 checks after the first 32,
+  whenever a guess passes those.
+- A decoder for more than 20 bits holds about 100 KB, and takes 2 µs to make, so keep one. The
+  package also adds 150 KB of tables to your program.
+- Parity checks take one bit of memory for each check and each bit of the message, however sparse
   they are. That's tiny for a short code, but about 260 MB for 32,400 checks on 64,800 bits.
 
-## What's proved
-These hold for messages of every length, for every budget, and for any test that goes only by its
-arguments. They're proved of the tuned code itself, and not of a simpler model.
-
-For every call:
-- **A call is refused just when its arguments are bad,** and so is a list of checks, a list of
-  senders or a level.
-- **The bits are left as they arrived** on giving up or refusing.
-- **The ranks follow the confidences,** from the least trusted bit, and a tie goes to the earlier.
-- **The order has every pattern once,** by sum, then by number of flips, then by lowest ranks.
-- **Parity checks mean what you listed.** A message of the code's length passes them just when each
-  one holds.
-- **Decoding ends, never panics and allocates nothing,** unless your own test is to blame.
-
-Without a roster:
-- **A message that's found passes your test,** and with `decode_linear`, your checks too.
-- **`decode` calls your test on each guess in order,** and on nothing else. It stops at the first
-  that's valid, and never makes more calls than the budget.
-- **`decode_linear` gives the same outcome and message** as `decode` does with a test of its checks.
-  It only asks your further rule about guesses that pass them, and no more often than the budget.
-- **A repair's `guesses` and `flips` are right,** and no valid message has a lower sum of ranks.
-- **The reason for giving up is true.** `out_of_budget` means that the whole budget went on invalid
-  guesses, and some are left. `no_valid_message` means that no message of that length is valid.
-
-With a roster:
-- **A message that's found** names a candidate, has all of that sender's known bits, and passes its
-  checks and your test.
-- **The order has each candidate's every guess once,** by score, then by place, then by pattern.
-- **You get the first valid guess within the budget,** and its `sender`, `guesses` and `flips` are
-  right. No candidate has a valid message with a lower score.
-- **The reason for giving up is true.** It's `unknown_sender` just when there's no candidate.
-  `out_of_budget` means the same as above, and `no_valid_message` means that no candidate has a
-  valid message.
-- **Checks change no answer,** compared with leaving them to your test. That test is only asked
-  about a candidate's messages that have its known bits and pass its checks.
-
-With a sure level:
-- **Sure bits stay as they arrived,** in your frame and in all that your test is asked about.
-- **A level only drops the guesses that would change a sure bit.** The rest come once each, in the
-  order that they have with no level.
-- **The roster's rules hold for the guesses that are left.** So a message that changes a sure bit
-  may be valid even after `no_valid_message`, or have a lower score than the one that you get.
-- **A level above every confidence** gives the same outcome and message as no level.
-
-In the lorry:
-- **Each message is counted once, under its own wheel, as it's decoded.** It's `gave up` just when
-  the decoder gave up. Otherwise it's a success if the receiver has exactly the bits that were sent,
-  and named no other wheel. If not, it's `wrong`. Of the counts at the end of a drive, only their
-  total is proved.
-
-The main claims are in noiseguess.stet, proved.stet and demo/lorry.stet. They go by the definitions
-in order.stet, messages.stet, ranking.stet, parity.stet, rosters.stet, lineups.stet and levels.stet,
-and by a few short ones in proofs/, such as `rank_of` and `passes`. The lemmas there don't have to
-be read.
-
-### Where the proofs stop
-- **A test that keeps state or uses a port,** such as one that counts its calls or prints, isn't
-  covered. Stet proves a function for the tests that it's given, and the one in proved.stet stands
-  for all that go only by their arguments. To rely on a rule in your own proofs, claim it on your
-  function that decodes.
-- **What your test is asked, and how often,** is proved of two one-line helpers that call it, `ask`
-  and `ask_about`. That they pass each guess on once, and that nothing else calls it, is only
-  tested.
-- **A program that says `must not panic` can't be released** if that line covers a call of the
-  decoder, since Stet doesn't use the package's claims for it. Say `must only panic explicitly`, and
-  put `claim never panics` on your function that decodes, as slow/importer.sh does.
-- **Running out of memory** in `Decoder.new`, `ParityChecks.new` or `Roster.new` isn't ruled out.
-- **The listed patterns** are worked out when the program is built, which stops if they don't fit.
-
-Some indexes and sums are still checked at run time, though in the package they're proved never to
-fail. Those in the demo and the benchmarks aren't all proved.
-
-## What's only tested
-- Which error a refusal gives, which sender it names, and its wording.
-- That `decode_linear` and `decode_roster` ask your test about each guess that passes the checks
-  once, in order, and about none after the first valid one or past the budget. Their answers are
-  proved.
-- That no time goes on the patterns that a sure level drops, and how long a million bits take.
-- That a roster of one sender with no known bits gives the answer of the calls without a roster.
-- That a long search uses the sieve, and that the sieve decides a sum when it can. Only the
-  benchmarks show that this saves time.
-- The demo's codes, its roster, its noise and its table. The codes and the drive are compared with
-  plain versions that go a bit at a time. That the drive ends, and that it tells `intact` from
-  `repaired` and shows the right pressure, are only tested too.
-
-The tests also check what's proved, on the built program and against a plain decoder that shares no
-code with it. They compare each of the first 100,000 guesses at lengths from 20 to 129 bits, plant
-repairs over ten million guesses deep, and go through all 4 million patterns of 22 bits. They
-compare the first 100,000 guesses for rosters of six senders too. With a level, they drop each plain
-guess that changes a sure bit, and compare the rest.
-
-`stet prove --thorough` takes several minutes. After changing the search, run slow/importer.sh too,
-which sees that another program can still add the package and be released without those proofs.
+## Changing the package
+AGENTS.md says where the code, the claims and each kind of test are. NOTES.md has the rules that a
+change has to keep.
