@@ -343,7 +343,6 @@ internal simd fn Member.work_out_handicap(
   claim result == @sum_differing(frame, confidences, frame.size) and result <= max_rank_sum
   claim ranks.is_for(confidences) and ranks.max_bits() == (old ranks).max_bits()
 
-  proof adds_differing_ranks(self, frame, confidences, frame.size)
   ranks.add_up_ranks(confidences, at => @differs(at, frame[at]))
 }
 

@@ -40,16 +40,6 @@ pub proof fn takes_next(member: Member, positions: [Int], seen: Int) {
   }
 }
 
-proof fn adds_differing_ranks(member: Member, frame: [Bool], confidences: [F32], end: Int) {
-  require 0 <= end <= frame.size
-
-  spec terms = range_list(0, frame.size)
-    .map(at => if member.differs_at(frame, at) { rank_of(confidences, at) } else { 0 })
-  claim member.sum_differing(frame, confidences, end) == terms[..end].sum()
-
-  if end > 0 { adds_differing_ranks(member, frame, confidences, end - 1) }
-}
-
 // The open bits are the least trusted of the free ones.
 pub proof fn has_open_bits(member: Member, confidences: [F32], level: SureLevel?) {
   require confidences.size == member.values.size, ranking.are_confidences(confidences)
